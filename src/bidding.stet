@@ -1,0 +1,118 @@
+// What one bid does to one lot. The only time that it knows is the bid's arrival, so nothing here
+// can depend on how long a check took.
+import ./sale { Amount, Listing, Name, Rules }
+
+// `id` is the sender's own reference, and `at` is when the bid arrived.
+pub data Bid { id: Text, bidder: Name, max: Amount, at: Moment }
+
+pub type Outcome = leading | outbid | too_low | declined | late
+
+pub fn Outcome.is_accepted(self) -> Bool { self is :leading | :outbid }
+
+pub type Lead { pub readonly bid: Bid, pub readonly price: Amount }
+  claim @price <= @bid.max
+
+pub data Standing { lead: Lead? = none, closes_at: Moment }
+
+pub Lead is Equal
+
+pub fn Standing.is_late(self, bid: Bid) -> Bool { bid.at >= @closes_at }
+
+// The least that anyone but the leader can bid.
+pub fn Standing.next_bid(self, rules: Rules, listing: Listing) -> Int {
+  claim result
+    == if @lead is some(lead) { lead.price + rules.step_at(lead.price) } else { listing.opening }
+
+  lead = @lead else return listing.opening
+  lead.price + rules.step_at(lead.price)
+}
+
+// Returns how the lot stands after this bid, and what became of the bid.
+pub fn Standing.place(
+  self,
+  rules: Rules,
+  listing: Listing,
+  bid: Bid,
+  is_approved: Bool,
+) -> (Standing, Outcome) {
+  // A bid counts exactly when it's in time, approved and high enough. Any other changes nothing.
+  claim result.1.is_accepted()
+    == (bid.at < @closes_at
+      and is_approved
+      and if @lead is some(lead) and lead.bid.bidder == bid.bidder {
+        bid.max > lead.bid.max
+      } else {
+        bid.max >= @next_bid(rules, listing)
+      })
+
+  claim if not result.1.is_accepted() { result.0 == self }
+  claim (result.1 is :late) == (bid.at >= @closes_at)
+
+  // It leaves others the whole extension from its arrival, and no more.
+  claim if result.1.is_accepted() {
+    result.0.closes_at == max(@closes_at, bid.at + rules.extension)
+  }
+
+  // It only takes the lead with a higher maximum, so a tie stays with the earlier bid.
+  claim if result.1.is_accepted() {
+    result.0.lead is some(now)
+      and if @lead is some(was) and bid.max <= was.bid.max {
+        result.1 is :outbid and now.bid == was.bid
+      } else {
+        result.1 is :leading and now.bid == bid
+      }
+  }
+
+  // The price is what it takes to beat the runner-up, or the reserve if that's higher and the
+  // leader can meet it.
+  claim if result.1.is_accepted() and result.0.lead is some(now) {
+    now.price
+      == if listing.reserve is some(reserve) and reserve <= now.bid.max {
+        max(reserve, contested_price(@lead, bid, rules, listing))
+      } else {
+        contested_price(@lead, bid, rules, listing)
+      }
+  }
+
+  // The price never falls.
+  claim if @lead is some(was) { result.0.lead is some(now) and now.price >= was.price }
+
+  if @is_late(bid) { return (self, :late) }
+  if not is_approved { return (self, :declined) }
+
+  closes_at = max(@closes_at, bid.at + rules.extension)
+  match @lead {
+    some(was) if was.bid.bidder == bid.bidder => {
+      if bid.max <= was.bid.max { return (self, :too_low) }
+      (Standing { lead: lead_at(was.price, bid, listing), closes_at }, :leading)
+    }
+    _ if bid.max < @next_bid(rules, listing) => (self, :too_low)
+    none => (Standing { lead: lead_at(listing.opening, bid, listing), closes_at }, :leading)
+    some(was) if bid.max > was.bid.max =>
+      (Standing { lead: lead_over(was.bid, bid, rules, listing), closes_at }, :leading)
+    some(was) => (Standing { lead: lead_over(bid, was.bid, rules, listing), closes_at }, :outbid)
+  }
+}
+
+spec fn contested_price(lead: Lead?, bid: Bid, rules: Rules, listing: Listing) -> Int {
+  was = lead else return listing.opening
+  if was.bid.bidder == bid.bidder { return was.price }
+  lower = if bid.max < was.bid.max { bid.max } else { was.bid.max }
+  min(lower + rules.step_at(lower), max(bid.max, was.bid.max))
+}
+
+// The leader pays one increment more than the runner-up's maximum, or all that they can.
+fn lead_over(runner_up: Bid, leader: Bid, rules: Rules, listing: Listing) -> Lead {
+  lead_at(min(runner_up.max + rules.step_at(runner_up.max), leader.max), leader, listing)
+}
+
+// A leader who can meet the reserve pays at least that.
+fn lead_at(price: Amount, bid: Bid, listing: Listing) -> Lead {
+  require price <= bid.max
+
+  if listing.reserve is some(reserve) and price < reserve <= bid.max {
+    return Lead { bid, price: reserve }
+  }
+
+  Lead { bid, price }
+}
