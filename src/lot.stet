@@ -1,0 +1,187 @@
+// One lot, and the line of bids that are waiting for their checks. Verdicts come back in any order,
+// but a bid only leaves the line from the front.
+import ./bidding { Bid, Outcome, Standing }
+import ./sale { Amount, Listing, Name, Rules }
+
+pub type Check = pending | approved | declined
+pub data Entry { bid: Bid, check: Check }
+
+// `number` is the bid's place among its lot's arrivals, counting from 1.
+pub data Answer { number: Int, bid: Bid, outcome: Outcome }
+
+pub type Ending = sold(winner: Name, price: Amount) | no_sale
+
+// `settled` has the bids that have left the line, and `accepted` those of them that counted.
+pub type Lot {
+  rules: Frozen<Rules>,
+  pub readonly listing: Listing,
+  pub readonly standing: Standing,
+  pub readonly is_closed: Bool = false,
+  line: Deque<Entry> = Deque(),
+  settled_count: Int = 0,
+  settled: ProofOnly<List<Entry>> = proof_only([]),
+  accepted: ProofOnly<List<Bid>> = proof_only([]),
+}
+  // The lot stands as it would if each bid had been checked the moment that it arrived.
+  claim @standing == one_at_a_time(@rules, @listing, @settled)
+
+  // The leader is the first of the accepted bids with the highest maximum.
+  claim if @standing.lead is some(lead) {
+    any i in 0..@accepted.size {
+      @accepted[i] == lead.bid
+        and (every earlier in 0..i { @accepted[earlier].max < lead.bid.max })
+        and (every later in i..@accepted.size { @accepted[later].max <= lead.bid.max })
+    }
+  } else {
+    @accepted.size == 0
+  }
+
+  // Neither the price nor the closing time ever goes back.
+  claim every method {
+    @standing.closes_at >= (old @standing).closes_at
+      and if (old @standing).lead is some(was) {
+        @standing.lead is some(now) and now.price >= was.price
+      }
+  }
+
+  // A closed lot stays as it is.
+  claim every method {
+    if old @is_closed { @is_closed and @standing == old @standing }
+  }
+
+spec fn one_at_a_time(rules: Rules, listing: Listing, entries: [Entry]) -> Standing {
+  last = entries.last() else return Standing { closes_at: listing.closes_at }
+  before = one_at_a_time(rules, listing, entries[..entries.size - 1])
+  before.place(rules, listing, last.bid, last.check is :approved).0
+}
+
+pub fn Lot.new(take rules: Frozen<Rules>, take listing: Listing) -> Lot {
+  standing = Standing { closes_at: listing.closes_at }
+  Lot { rules, listing, standing }
+}
+
+pub fn Lot.next_bid(self) -> Int { @standing.next_bid(@rules, @listing) }
+
+// Puts a bid at the back of the line, and returns its number. Even one that looks late has to wait
+// its turn, since a bid ahead of it may extend the close.
+pub fn Lot.receive(edit self, take bid: Bid) -> Int {
+  claim @line.size == (old @line).size + 1 and result == @settled_count + @line.size
+  claim @line[@line.size - 1] == Entry { bid: old bid, check: :pending }
+  claim every i in 0..(old @line).size { @line[i] == (old @line)[i] }
+  claim @settled == old @settled and @settled_count == old @settled_count
+
+  @line.push_back(Entry { bid, check: :pending })
+  @settled_count + @line.size
+}
+
+// Whether the bid with this number is in the line, and has no verdict yet.
+pub fn Lot.awaits(self, number: Int) -> Bool {
+  number > @settled_count and @line.get(number - @settled_count - 1)?.check == :pending
+}
+
+// Returns the bids that have no verdict yet, with their numbers.
+pub fn Lot.unchecked(self) -> List<(Int, Bid)> {
+  var bids = List<(Int, Bid)>()
+  for i, entry in @line {
+    if entry.check is :pending { bids.push((@settled_count + i + 1, entry.bid)) }
+  }
+
+  bids
+}
+
+pub fn Lot.record_verdict(edit self, number: Int, is_approved: Bool) {
+  require @awaits(number)
+
+  // The verdict goes to that bid alone, and no bid moves.
+  claim @line.size == (old @line).size and every i in 0..@line.size {
+    @line[i].bid == (old @line)[i].bid
+      and @line[i].check
+        == if @settled_count + i + 1 == number {
+          if is_approved { Check.approved } else { Check.declined }
+        } else {
+          (old @line)[i].check
+        }
+  }
+
+  claim @settled == old @settled and @settled_count == old @settled_count
+
+  @line[number - @settled_count - 1].check = if is_approved { :approved } else { :declined }
+}
+
+// Settles the bid at the front of the line, unless it's still being checked. A late bid needs no
+// verdict, so it can't hold the lot open.
+pub fn Lot.settle_next(edit self) -> Answer? {
+  claim (result is not none)
+    == ((old @line).first() is some(front)
+      and (front.check is not :pending
+        or front.bid.at >= (old @standing).closes_at
+        or old @is_closed))
+  claim if result is none { identical(self, old self) }
+  claim if result is some(answer) {
+    answer.bid == (old @line)[0].bid
+      and answer.number == @settled_count
+      and @settled_count == old @settled_count + 1
+      and @line.size == (old @line).size - 1
+      and every i in 0..@line.size { @line[i] == (old @line)[i + 1] }
+  }
+
+  // Until the close, every bid joins the history in its turn, with its own verdict.
+  claim if result is some(answer) and not old @is_closed {
+    @settled == old @settled + [(old @line)[0]]
+      and @accepted
+        == if answer.outcome.is_accepted() { old @accepted + [answer.bid] } else { old @accepted }
+  }
+
+  // Only an approved bid changes anything.
+  claim @standing == old @standing or (old @line)[0].check is :approved
+
+  front = try @line.first()
+  if front.check is :pending and not @is_closed and not @standing.is_late(front.bid) { return none }
+
+  entry = @line.remove(0)
+  @settled_count += 1
+  if @is_closed {
+    return Answer { number: @settled_count, bid: entry.bid, outcome: :late }
+  }
+
+  (standing, outcome) = @standing.place(@rules, @listing, entry.bid, entry.check is :approved)
+  @standing = standing
+  @settled = proof_only(@settled + [entry])
+  if outcome.is_accepted() { @accepted = proof_only(@accepted + [entry.bid]) }
+  Answer { number: @settled_count, bid: entry.bid, outcome }
+}
+
+// Closes the lot if it's due, and returns how it ended.
+pub fn Lot.close_if_due(edit self, now: Moment) -> Ending? {
+  claim (result is not none)
+    == (not old @is_closed and now >= @standing.closes_at and @line.size == 0)
+  claim identical(self, Lot { ..old self, is_closed: old @is_closed or result is not none })
+
+  // It's sold to the leader at the visible price, unless that's under the reserve.
+  claim if result is some(ending) {
+    if @standing.lead is some(lead) and lead.price >= (@listing.reserve else 1) {
+      ending == :sold(lead.bid.bidder, lead.price)
+    } else {
+      ending is :no_sale
+    }
+  }
+
+  if not @is_due(now) { return none }
+  @is_closed = true
+  @ending()
+}
+
+pub fn Lot.is_due(self, now: Moment) -> Bool {
+  not @is_closed and now >= @standing.closes_at and @line.is_empty()
+}
+
+// How the lot would end if it closed as it stands.
+pub fn Lot.ending(self) -> Ending {
+  lead = @standing.lead else return :no_sale
+  if @is_reserve_met() { :sold(lead.bid.bidder, lead.price) } else { :no_sale }
+}
+
+pub fn Lot.is_reserve_met(self) -> Bool {
+  reserve = @listing.reserve else return true
+  @standing.lead is some(lead) and lead.price >= reserve
+}
