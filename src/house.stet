@@ -1,0 +1,143 @@
+// The state of a whole sale. It only changes by `apply`, which reads no clock, so the same events
+// always lead to the same notices, whether they're live or come from the log.
+import json { Json }
+import ./bidding { Bid }
+import ./lot { Ending, Lot }
+import ./notices { Answered, NoSale, Notice, Price, Received, Sold }
+import ./sale { Name, Sale }
+
+pub type Event = arrived(Arrival) | checked(Verdict) | closed(Closing)
+
+pub data Arrival { lot: Text, bid: Bid }
+pub data Verdict { lot: Text, number: Int, is_approved: Bool }
+
+// It holds the ending so that a replay which reaches another one is noticed.
+pub data Closing { lot: Text, at: Moment, ending: Ending }
+
+pub Event is Json { tag = :member("type") }
+
+// Why an event can't follow the ones before it.
+pub table Misfit | message: LogLine {
+  unknown_lot    | "a lot isn't in the sale"
+  out_of_order   | "the time goes backward"
+  not_awaited    | "a verdict is for no bid that was waiting"
+  not_due        | "a lot closes before it's due"
+  other_ending   | "a lot's bids lead to another result than the one that was recorded"
+}
+
+// A bid that needs a verdict from the approval service.
+pub data Question { lot: Text, number: Int, id: Text, bidder: Text }
+
+// `latest` is the time of the last arrival or closing.
+pub type House { lots: Map<Name, Lot>, open_count: Int, latest: Moment = Moment.epoch() }
+
+pub fn House.new(terms: Sale) -> House {
+  rules = Frozen.of(terms.rules)
+  lots = Map.of(terms.lots, listing => (listing.id, Lot(rules, listing)))
+  House { lots, open_count: lots.size }
+}
+
+pub fn House.has_lot(self, id: Str) -> Bool { @lots.has(id) }
+pub fn House.is_over(self) -> Bool { @open_count == 0 }
+
+// The sale's time when the clock shows this. It stands still if the clock has been set back.
+pub fn House.time_at(self, clock_time: Moment) -> Moment { max(clock_time, @latest) }
+
+pub fn House.awaits(self, question: Question) -> Bool {
+  @lots.get(question.lot) is some(lot) and lot.awaits(question.number)
+}
+
+// Every bid that's waiting for a verdict, oldest first.
+pub fn House.questions(self) -> List<Question> {
+  var found = List<(Moment, Question)>()
+  for id, lot in @lots {
+    for (number, bid) in lot.unchecked() {
+      found.push((bid.at, Question { lot: id, number, id: bid.id, bidder: bid.bidder }))
+    }
+  }
+
+  found.sorted_by(((at, _)) => at).map(((_, question)) => question)
+}
+
+// The events that would close each lot that's due.
+pub fn House.closings(self, now: Moment) -> List<Event> {
+  var events = List<Event>()
+  for id, lot in @lots {
+    if lot.is_due(now) {
+      events.push(:closed(Closing { lot: id, at: now, ending: lot.ending() }))
+    }
+  }
+
+  events
+}
+
+pub fn House.open_prices(self) -> List<Notice> {
+  @lots.filter_map((_, lot) => if lot.is_closed { none } else { Notice.price(price_of(lot)) })
+}
+
+// Returns what there is to announce. An event that doesn't fit changes nothing.
+pub fn House.apply(edit self, event: Event) -> List<Notice> {
+  match event {
+    :arrived(Arrival { lot: id, bid }) => {
+      edit lot = @lots.get(id) else fail Misfit.unknown_lot
+      if bid.at < @latest { fail Misfit.out_of_order }
+      @latest = bid.at
+      number = lot.receive(bid)
+      [Notice.received(Received { id: bid.id, lot: id, number, at: bid.at })] + settle(edit lot)
+    }
+    :checked(Verdict { lot: id, number, is_approved }) => {
+      edit lot = @lots.get(id) else fail Misfit.unknown_lot
+      if not lot.awaits(number) { fail Misfit.not_awaited }
+      lot.record_verdict(number, is_approved)
+      settle(edit lot)
+    }
+    :closed(Closing { lot: id, at, ending }) => {
+      edit lot = @lots.get(id) else fail Misfit.unknown_lot
+      if at < @latest { fail Misfit.out_of_order }
+      if lot.ending() != ending { fail Misfit.other_ending }
+      if lot.close_if_due(at) is none { fail Misfit.not_due }
+      @latest = at
+      @open_count -= 1
+      [ending_of(lot)]
+    }
+  }
+}
+
+// Settles every bid whose turn has come.
+fn settle(edit lot: Lot) -> List<Notice> {
+  var told = List<Notice>()
+  before = price_of(lot)
+  while lot.settle_next() is some(answer) {
+    told.push(:answer(Answered {
+      id: answer.bid.id,
+      lot: lot.listing.id,
+      number: answer.number,
+      bidder: answer.bid.bidder,
+      outcome: answer.outcome,
+    }))
+  }
+
+  // A notice that showed no change would give away that the leader had raised their maximum.
+  after = price_of(lot)
+  if after != before { told.push(:price(after)) }
+  told
+}
+
+fn price_of(lot: Lot) -> Price {
+  Price {
+    lot: lot.listing.id,
+    leader: lot.standing.lead?.bid.bidder,
+    price: lot.standing.lead?.price,
+    next_bid: lot.next_bid(),
+    is_reserve_met: lot.is_reserve_met(),
+    closes_at: lot.standing.closes_at,
+  }
+}
+
+fn ending_of(lot: Lot) -> Notice {
+  closed_at = lot.standing.closes_at
+  match lot.ending() {
+    :sold(winner, price) => :sold(Sold { lot: lot.listing.id, winner, price, closed_at })
+    :no_sale => :no_sale(NoSale { lot: lot.listing.id, closed_at })
+  }
+}
