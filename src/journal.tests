@@ -1,0 +1,77 @@
+import clock { FakeRandom }
+import system { FakeDisk, FakeLog }
+import ./bidding { Bid }
+import ./house { Arrival, Closing, Verdict }
+import ./sale { Increment, Listing, Rules }
+
+with Fs, Disk, FileInfo, FileControl = FakeDisk.new(),
+  Random = FakeRandom.new(),
+  Log = FakeLog.new()
+
+const end = Moment.from_seconds(60)
+
+fn closing(winner: Text) -> Event {
+  :closed(Closing { lot: "vase", at: end, ending: :sold(winner, 50) })
+}
+
+// Writes a log of four lines, in which Ann buys a vase, and returns them.
+fn write_log(last: Event = closing("ann")) -> List<Text> {
+  create("log", Sale {
+    rules: Rules { increments: [Increment { from: 0, step: 5 }], extension: 30s },
+    lots: [Listing { id: "vase", opening: 50, closes_at: end }],
+  })
+
+  var log = Journal.lock("log")
+  _ = log.recover()
+  bid = Bid { id: "b1", bidder: "ann", max: 200, at: Moment.epoch() }
+  log.save([:arrived(Arrival { lot: "vase", bid })])
+  log.save([:checked(Verdict { lot: "vase", number: 1, is_approved: true })])
+  log.save([last])
+  io.read_text("log").lines().map(line => "{line}\n")
+}
+
+fn replay_text(text: Str) -> Replay {
+  io.save("other", text)
+  replay(io.open("other"))
+}
+
+test "what's saved is replayed" {
+  replayed = replay_text(write_log().join(""))
+  expect replayed.house.is_over() and replayed.batch_count == 3 and not replayed.has_torn_end
+}
+
+test "a torn last line is cut off, and the log goes on from there" {
+  lines = write_log()
+  torn = each(lines[3].first_bytes(20), lines[3].trim_end(), "old\nbytes\n")
+  io.save("log", lines[..3].join("") + torn)
+
+  var log = Journal.lock("log")
+  replayed = log.recover()
+  expect replayed.has_torn_end and not replayed.house.is_over()
+  log.save([closing("ann")])
+  expect io.read_text("log") == lines.join("")
+}
+
+test "damage before the last line is refused" {
+  lines = write_log()
+  expect replay_text(lines.join("").replace(`"max":200`, `"max":900`)) fails Damage {
+    line_number: 2,
+    ..,
+  }
+
+  expect replay_text(lines[0] + lines[1] + lines[3]) fails Damage { line_number: 3, .. }
+  expect replay_text(each("", "notes\n", sealed("[]"))) fails Damage { line_number: 1, .. }
+}
+
+test "a recorded result that the bids don't lead to is refused" {
+  expect replay_text(write_log(closing("bo")).join("")) fails Damage { line_number: 4, .. }
+}
+
+test "a missing log isn't created, and one that's in use isn't shared" {
+  expect Journal.lock("log") fails io.Error { reason: :missing, .. }
+  expect not io.exists("log")
+
+  _ = write_log()
+  _first = Journal.lock("log")
+  expect Journal.lock("log") fails io.Error { reason: :busy, .. }
+}
