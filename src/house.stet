@@ -47,6 +47,12 @@ pub fn House.awaits(self, question: Question) -> Bool {
   @lots.get(question.lot) is some(lot) and lot.awaits(question.number)
 }
 
+// The question for the bid that has just arrived, or none if it was answered at once.
+pub fn House.newest_question(self, lot: Str) -> Question? {
+  (number, bid) = try @lots.get(lot)?.newest()
+  Question { lot, number, id: bid.id, bidder: bid.bidder }
+}
+
 // Every bid that's waiting for a verdict, oldest first.
 pub fn House.questions(self) -> List<Question> {
   var found = List<(Moment, Question)>()

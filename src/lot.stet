@@ -79,6 +79,9 @@ pub fn Lot.awaits(self, number: Int) -> Bool {
   number > @settled_count and @line.get(number - @settled_count - 1)?.check == :pending
 }
 
+// Returns the bid at the back of the line, with its number.
+pub fn Lot.newest(self) -> (Int, Bid)? { (@settled_count + @line.size, (try @line.last()).bid) }
+
 // Returns the bids that have no verdict yet, with their numbers.
 pub fn Lot.unchecked(self) -> List<(Int, Bid)> {
   var bids = List<(Int, Bid)>()

@@ -8,6 +8,8 @@ pub type Notice =
   | price(Price)
   | sold(Sold)
   | no_sale(NoSale)
+  | invalid(Invalid)
+  | delayed(Delayed)
 
 pub data Received { id: Text, lot: Text, number: Int, at: Moment }
 pub data Answered { id: Text, lot: Text, number: Int, bidder: Text, outcome: Outcome }
@@ -24,6 +26,10 @@ pub data Price {
 
 pub data Sold { lot: Text, winner: Text, price: Int, closed_at: Moment }
 pub data NoSale { lot: Text, closed_at: Moment }
+
+// These two change nothing in the sale, so they aren't logged or replayed.
+pub data Invalid { id: Text?, line: Int, reason: Text }
+pub data Delayed { id: Text, lot: Text, number: Int, reason: Text }
 
 pub Notice is Json { tag = :member("type") }
 
@@ -42,7 +48,7 @@ pub fn Outbox.add(edit self, take notice: Notice) {
       return
     }
     :sold(Sold { lot, .. }) | :no_sale(NoSale { lot, .. }) => @prices.swap_remove(lot)
-    :received(_) | :answer(_) => {}
+    :received(_) | :answer(_) | :invalid(_) | :delayed(_) => {}
   }
 
   @others.push(notice)

@@ -1,0 +1,70 @@
+// Decides what to log, announce and ask for each thing that reaches the worker.
+import json { Json }
+import ./bidding { Bid }
+import ./house { Arrival, Event, House, Question, Verdict }
+import ./notices { Delayed, Invalid, Notice }
+import ./sale { Amount, Name }
+
+// Time passes here only by ticks, which wait in the same queue as the bids. So a lot can't close
+// ahead of a bid that has been stamped, however far behind the worker is.
+pub type Input = line(Line) | tick(Moment) | verdict(Attempt, Bool) | no_verdict(Attempt, Text)
+
+// A line of standard input, and when it was read.
+pub data Line { number: Int, text: List<u8>, at: Moment }
+
+pub data Attempt { question: Question, is_first: Bool = true }
+
+// What some inputs led to. The events have to be saved before any of the notices is printed.
+pub data Work { events: List<Event> = [], notices: List<Notice> = [], attempts: List<Attempt> = [] }
+
+data Request is Json { id: Text, lot: Text, bidder: Name, max: Amount }
+
+pub fn Work.handle(edit self, edit sale: House, input: Input) {
+  match input {
+    :line(line) => @receive(edit sale, line)
+    :tick(time) => for closing in sale.closings(sale.time_at(time)) { @record(edit sale, closing) }
+
+    // A bid that turned out to be late was answered without waiting for its check.
+    :verdict(attempt, _) | :no_verdict(attempt, _) if not sale.awaits(attempt.question) => {}
+    :verdict(Attempt { question, .. }, is_approved) => {
+      verdict = Verdict { lot: question.lot, number: question.number, is_approved }
+      @record(edit sale, :checked(verdict))
+    }
+    :no_verdict(Attempt { question, is_first }, reason) => {
+      Question { id, lot, number, .. } = question
+      if is_first { @notices.push(:delayed(Delayed { id, lot, number, reason })) }
+      @attempts.push(Attempt { question, is_first: false })
+    }
+  }
+}
+
+fn Work.receive(edit self, edit sale: House, line: Line) {
+  if line.text.trim().is_empty() { return }
+  Request { id, lot, bidder, max } = json.decode_strict<Request>(line.text) catch e {
+    return @refuse(line, "{e}")
+  }
+
+  if not sale.has_lot(lot) { return @refuse(line, "there's no such lot") }
+  bid = Bid { id, bidder, max, at: sale.time_at(line.at) }
+  @record(edit sale, :arrived(Arrival { lot, bid }))
+  if sale.newest_question(lot) is some(question) { @attempts.push(Attempt { question }) }
+}
+
+fn Work.refuse(edit self, line: Line, reason: Str) {
+  @notices.push(:invalid(Invalid { id: id_in(line.text), line: line.number, reason }))
+}
+
+// A line that isn't a valid bid may still say which one it was meant to be.
+fn id_in(text: [u8]) -> Text? {
+  document = json.parse(text) catch _ { return none }
+  copy document.at("id").as_text()
+}
+
+fn Work.record(edit self, edit sale: House, take event: Event) {
+  told = sale.apply(event) catch misfit {
+    panic("the clerk made an event in which {misfit.message}")
+  }
+
+  @notices.append(told)
+  @events.push(event)
+}

@@ -1,0 +1,83 @@
+import ./sale { Increment, Listing, Rules, Sale }
+
+fn at(seconds: Int) -> Moment { Moment.from_seconds(seconds) }
+
+fn one_lot() -> House {
+  House(Sale {
+    rules: Rules { increments: [Increment { from: 0, step: 5 }], extension: 30s },
+    lots: [Listing { id: "vase", opening: 50, closes_at: at(60) }],
+  })
+}
+
+const anns_bid = `{"id":"b1","lot":"vase","bidder":"ann","max":777}`
+
+const anns_check = Attempt {
+  question: Question { lot: "vase", number: 1, id: "b1", bidder: "ann" },
+}
+
+fn line(text: Str, second: Int) -> Input {
+  :line(Line { number: 1, text: text.bytes, at: at(second) })
+}
+
+fn work_for(inputs: [Input]) -> Work {
+  var sale = one_lot(), work = Work {}
+  for input in inputs { work.handle(edit sale, input) }
+  work
+}
+
+fn Work.has_ending(self) -> Bool { @notices.any(notice => notice is :sold(_) | :no_sale(_)) }
+
+test "a timely bid is checked, and the first tick after its extension closes the lot" {
+  inputs: List<Input> = [
+    line(anns_bid, 59),
+    :tick(at(70)),
+    :verdict(anns_check, true),
+    :tick(at(88)),
+  ]
+  work = work_for(inputs)
+  expect work.attempts == [anns_check] and not work.has_ending()
+  expect work_for(inputs + [Input.tick(at(89))]).has_ending()
+}
+
+test "a late bid isn't checked, and a verdict that's no longer needed is dropped" {
+  work = work_for([line(anns_bid, 60), :verdict(anns_check, true), :no_verdict(anns_check, "down")])
+  expect work.attempts == [] and work.events.size == 1
+}
+
+test "a check with no verdict is tried again, and reported once" {
+  again = Attempt { ..anns_check, is_first: false }
+  work = work_for([line(anns_bid, 1), :no_verdict(anns_check, "down"), :no_verdict(again, "down")])
+  expect work.attempts == [anns_check, again, again]
+  expect work.notices.count(notice => notice is :delayed(_)) == 1
+}
+
+test "stamps don't go backward when the clock does" {
+  work = work_for([line(anns_bid, 20), line(anns_bid, 10)])
+  expect work.notices[1] is :received(second) and second.at == at(20)
+}
+
+test "an invalid bid is refused by its id, without showing its maximum" {
+  text = each(
+    anns_bid.replace("vase", "sofa"),
+    anns_bid.replace("ann", ""),
+    anns_bid.replace("777", "-777"),
+    anns_bid.replace("777", "777.5"),
+    anns_bid.replace("777", `"777"`),
+    anns_bid.replace("777", "7777777777777777"),
+    anns_bid.replace("max", "most"),
+  )
+  work = work_for([line(text, 1)])
+  expect work.events == [] and work.notices is [:invalid(Invalid { id: some("b1"), .. })]
+  expect not work.notices[0].line().contains("777")
+}
+
+test "a blank line is skipped, and any other that isn't JSON is refused" {
+  expect work_for([line(" ", 1)]) == Work {}
+  expect work_for([line(anns_bid.first_bytes(48), 1)]).notices
+    is [:invalid(Invalid { id: none, line: 1, .. })]
+}
+
+test "any bytes get a notice that can be printed" (text: List<u8>) {
+  work = work_for([:line(Line { number: 1, text, at: at(1) })])
+  expect work.notices.all(notice => notice.line().lines().size == 1)
+}
