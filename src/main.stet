@@ -1,23 +1,56 @@
 // auction open SALE LOG
+// auction run LOG --approval URL [--checks N] [--timeout DURATION]
 // auction replay LOG
 import cli
+import client
 import io
 import json
+import settings
 import system
-import ./journal { Damage }
+import ./approval { Service }
+import ./journal { Damage, Journal }
 import ./sale { Sale }
+import ./worker
 
 // Closes the lots of an auction.
 data Options { command: Command }
 
 type Command =
   | open(sale: cli.File, log: cli.File)  // start a sale's log from its terms
+  | run(log: cli.File, RunOptions)       // take bids from standard input until every lot has ended
   | replay(log: cli.File)                // print the notices that a log leads to
+
+data RunOptions {
+  approval: cli.Setting,   // where to ask whether a bidder is approved
+  checks: Checks = 64,     // how many bids to check at once
+  timeout: Timeout = 30s,  // how long to wait for a verdict before asking again
+}
+
+// Each check has a connection, and a process is often allowed only 1,024 open files.
+type Checks = Int where 1 <= it <= 1000
+type Timeout = Duration where it > 0s, "must be more than 0s"
 
 Options is cli.Cli { command as "COMMAND" }
 
+RunOptions is cli.Cli {
+  approval as "--approval URL", timeout as "--timeout DURATION"
+}
+
 fn open_sale(terms: Path, log: Path) {
   journal.create(log, json.decode_strict<Sale>(io.read(terms)))
+}
+
+fn run_sale(path: Path, options: RunOptions) {
+  not_a_url = cli.invalid("auction", "--approval must be an http or https URL")
+  url = settings.parse_url(options.approval.setting()) else fail not_a_url
+  service = Service(url, options.timeout) catch _ { fail not_a_url }
+  var log = Journal.lock(path)
+
+  // A write to a standard error that nobody reads would stop every task, so failed checks are
+  // reported as notices instead.
+  with Http = client.new_pool(max_idle: options.checks, quiet: true) {
+    worker.run(edit log, service, options.checks)
+  }
 }
 
 fn replay_log(log: Path) {
@@ -29,6 +62,7 @@ fn replay_log(log: Path) {
 fn perform(command: Command) {
   match command {
     :open(terms, log) => open_sale(terms.path(), log.path())
+    :run(log, options) => run_sale(log.path(), options)
     :replay(log) => replay_log(log.path())
   }
 }
@@ -38,6 +72,7 @@ fn main() -> u8 {
   options = cli.read<Options>("auction") catch e { return cli.report(e) }
   perform(options.command) catch e {
     return match e {
+      cli.Error(mistake) => cli.report(mistake)
       json.Error(mistake) => io.report(1, "auction: the sale is invalid: {mistake}")
       Damage(damage) =>
         io.report(1, "auction: line {damage.line_number} of the log: {damage.reason}")

@@ -1,0 +1,155 @@
+// The tasks of a running sale.
+//
+//   reader ───┐             ┌─> Outgoing ─> announcer
+//   ticker ───┼─> Inbox ─> clerk ─> the log
+//   checkers ─┘             └─> Attempts ─> checkers
+//
+// No queue has a limit. A full one would hold up the reader, and a bid would then be stamped late
+// because of the worker's own backlog.
+import io
+import queue
+import system
+import tasks
+import ./approval { Service }
+import ./clerk { Attempt, Input, Line, Work }
+import ./house { House }
+import ./journal { Journal }
+import ./notices { Notice, Outbox }
+
+const tick_interval = 100ms
+const notice_interval = 100ms
+const retry_pause = 1s
+
+// The most inputs that share one write to the log.
+const max_batch = 4096
+
+shared port Inbox = queue.Queue<Input> { handle }
+shared port Attempts = queue.Queue<Attempt> { handle }
+shared port Outgoing = Mailroom { post, collect }
+
+fn inbox(take request: queue.Request<Input>) -> queue.Response<Input> { Inbox.handle(request) }
+
+fn attempts(take request: queue.Request<Attempt>) -> queue.Response<Attempt> {
+  Attempts.handle(request)
+}
+
+// It never waits, so inputs are queued in the order of their stamps.
+fn submit(take input: Input) {
+  if not queue.try_put(inbox, input) { panic("the inbox has no limit, and is never closed") }
+}
+
+fn request_check(take attempt: Attempt) {
+  if not queue.try_put(attempts, attempt) { panic("the queue has no limit, and is never closed") }
+}
+
+const posted = tasks.Notify.new()
+
+type Mailroom { outbox: Outbox = Outbox() }
+
+fn Mailroom.post(edit self, take notices: List<Notice>) {
+  for notice in take notices { @outbox.add(notice) }
+  posted.wake_all()
+}
+
+fn Mailroom.collect(edit self) -> List<Notice>? {
+  if @outbox.is_empty() { none } else { @outbox.take_all() }
+}
+
+// Runs the sale until every lot has ended.
+pub fn run(edit log: Journal, service: Service, max_checks: Int) {
+  with Inbox = queue.Queue<Input>.new(system.no_limit),
+      Attempts = queue.Queue<Attempt>.new(system.no_limit),
+      Outgoing = Mailroom {} {
+    _ = tasks.all(
+      () => {
+        conduct_sale(edit log, service, max_checks)
+        tasks.cancel_siblings()
+      },
+      () => announce(),
+    )
+    if Outgoing.collect() is some(last) { print(last) }
+  }
+}
+
+fn conduct_sale(edit log: Journal, service: Service, max_checks: Int) {
+  (taken, _, _, _) = tasks.all(
+    () => {
+      var sale = resume(edit log)
+      while not sale.is_over() and queue.pop_many(inbox, max_batch) is :ok(inputs) {
+        process(edit sale, edit log, inputs)
+      }
+
+      tasks.cancel_siblings()
+      sale
+    },
+    () => read_bids(),
+    () => while tasks.sleep(tick_interval) is :woke { submit(:tick(Clock.now())) },
+    () => tasks.each_index(max_checks, _ => check_bidders(service)),
+  )
+
+  // Every bid that was read gets logged and acknowledged.
+  var sale = taken
+  for inputs in queue.drain(inbox).chunks(max_batch) { process(edit sale, edit log, inputs) }
+}
+
+// Picks up where the log ends. Its notices are all repeated, since a worker that crashed may not
+// have printed them.
+fn resume(edit log: Journal) -> House {
+  var replayed = log.recover()
+  Outgoing.post(replayed.outbox.take_all())
+  for question in replayed.house.questions() { request_check(Attempt { question }) }
+  replayed.house
+}
+
+fn process(edit sale: House, edit log: Journal, inputs: [Input]) {
+  var work = Work {}
+  for input in inputs {
+    work.handle(edit sale, input)
+    _ = tasks.yield_now()  // The reader mustn't be kept from stamping bids.
+  }
+
+  if not work.events.is_empty() { log.save(take work.events) }
+  Outgoing.post(take work.notices)
+  for attempt in take work.attempts { request_check(attempt) }
+}
+
+// It leaves even the parsing to the clerk, so that it's back for the next bid as soon as it can be.
+fn read_bids() {
+  var number = 0
+  io.each_stdin_line(text => {
+    number += 1
+    submit(:line(Line { number, text, at: Clock.now() }))
+  }) catch io.Error { reason: :canceled, .. } {}
+}
+
+// A check that fails goes to the back of the queue, so that it can't keep others from their turns.
+fn check_bidders(service: Service) {
+  while queue.pop(attempts) is :ok(attempt) {
+    match service.ask(attempt.question.lot, attempt.question.bidder) {
+      :verdict(is_approved) => submit(:verdict(attempt, is_approved))
+      :no_verdict(reason) => {
+        if tasks.sleep(retry_pause) is not :woke { return }
+        submit(:no_verdict(attempt, reason))
+      }
+    }
+  }
+}
+
+// Prices are combined during the pause, and while a slow reader holds up the output.
+fn announce() {
+  while posted.wait_for_item(() => Outgoing.collect()) is :ok(notices) {
+    print(notices)
+    _ = tasks.sleep(notice_interval)
+  }
+}
+
+// These notices have left the outbox, so a cancel mustn't drop them.
+fn print(notices: [Notice]) {
+  tasks.uncanceled(
+    forever,
+    () => for some_notices in notices.chunks(256) {
+      io.write_stdout(some_notices.map(notice => notice.line()).join(""))
+      _ = tasks.yield_now()
+    },
+  )
+}
