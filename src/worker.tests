@@ -1,8 +1,8 @@
 // These tests run the real main against a fake approval service, on a simulated clock.
 import json
 import server/scenarios {
-  FakeResponse, HostProcess, PeerRequest, Peers, peer_address, run_command, set_peer, start_command,
-  wait,
+  FakeResponse, HostProcess, PeerRequest, PeerResponse, Peers, peer_address, run_command,
+  set_disk_fault, set_peer, start_command, wait,
 }
 import ./bidding { Outcome }
 import ./main
@@ -120,5 +120,108 @@ test "a lot waits for a timely bid's check, while the others close" {
     send(worker, "desk", "cy", 300)
     expect finish(worker) == ["desk: no sale", "vase: bo at 205"]
     expect outcomes(worker.stdout()) == [:late, :leading, :leading]
+  })
+}
+
+// ## Backlogs and outages
+
+test "the number of checks at once changes the wait, and not the result" {
+  checks = each(1, 3, 64)
+  with_sale(() => {
+    worker = start_worker("--checks {checks}")
+    wait(55s)
+    for i in 0..6 {
+      send(worker, if i < 3 { "vase" } else { "desk" }, "slow {i}", 100 + i / 2 * 50)
+    }
+
+    wait(10s)
+    expect Peers.calls == min(checks, 6)
+
+    // They're stamped now, however many checks are ahead of them.
+    send(worker, "desk", "ann", 900)
+    wait(22s)
+    send(worker, "vase", "bo", 900)
+    expect finish(worker) == ["desk: ann at 205", "vase: slow 2 at 105"]
+  })
+}
+
+test "an outage delays the close, and costs nobody their bid" {
+  trouble = each(PeerResponse.down, :stall, :drop, :status(404))
+  with_sale(() => {
+    worker = start_worker()
+    set_peer("approval", trouble)
+    send(worker, "vase", "ann", 200)
+    wait(2m)
+    expect endings(worker.stdout()) == ["desk: no sale"]
+    expect notices_in(worker.stdout()).count(notice => notice is :delayed(_)) == 1
+
+    set_peer("approval", :ok)
+    expect finish(worker) == ["desk: no sale", "vase: ann at 50"]
+  })
+}
+
+test "a check that keeps failing holds up only its own lot" {
+  with_sale(() => {
+    worker = start_worker("--checks 1")
+    send(worker, "vase", "broken", 200)
+    send(worker, "desk", "ann", 200)
+    wait(70s)
+    expect endings(worker.stdout()) == ["desk: ann at 20"] and worker.exit_code() is none
+  })
+}
+
+test "a slow disk doesn't make a bid late" {
+  with_sale(() => {
+    worker = start_worker()
+    wait(55s)
+    set_disk_fault(:slow(20s))
+    send(worker, "vase", "ann", 200)
+    wait(3s)
+    send(worker, "desk", "bo", 200)
+    wait(10s)
+    expect not worker.stdout().contains("received")  // Nothing is announced until it's saved.
+    expect finish(worker) == ["desk: bo at 20", "vase: ann at 50"]
+  })
+}
+
+test "a burst of bids gets an answer each, and one price notice" {
+  with_sale(() => {
+    worker = start_worker()
+    send(worker, "vase", "slow ann", 100)
+    for i in 1..=20 { send(worker, "vase", "bidder {i}", 100 + i * 10) }
+    expect finish(worker) == ["desk: no sale", "vase: bidder 20 at 295"]
+    expect outcomes(worker.stdout()).size == 21
+
+    // The first two are the lots before any bid.
+    prices = notices_in(worker.stdout())
+      .filter_map(notice => if notice is :price(it) { it.next_bid } else { none })
+    expect prices == [50, 20, 300]
+  })
+}
+
+test "an invalid line is answered, and the sale goes on" {
+  with_sale(() => {
+    worker = start_worker()
+    worker.type_text("\nnonsense\n")
+    send(worker, "vase", "ann", 200)
+    expect finish(worker) == ["desk: no sale", "vase: ann at 50"]
+    expect worker.stdout().contains(`{"type":"invalid","line":2,`)
+  })
+}
+
+test "in any order of tasks, simultaneous bids are settled as they arrived" {
+  with_sale(() => {
+    worker = simulate(only: [], () => {
+      started = start_worker()
+      wait(40s)
+      for bidder in ["ann", "barred", "bo"] {
+        for lot in ["vase", "desk"] { send(started, lot, bidder, 200) }
+      }
+
+      wait(5s)
+      started
+    })
+
+    expect finish(worker) == ["desk: ann at 200", "vase: ann at 200"]
   })
 }
