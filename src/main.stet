@@ -6,6 +6,7 @@ import client
 import io
 import json
 import settings
+import sockets
 import system
 import ./approval { Service }
 import ./journal { Damage, Journal }
@@ -36,6 +37,11 @@ RunOptions is cli.Cli {
   approval as "--approval URL", timeout as "--timeout DURATION"
 }
 
+// How long a worker has after a signal to log the bids that it has read.
+const stop_grace = 30s
+
+data LogInUse {}
+
 fn open_sale(terms: Path, log: Path) {
   journal.create(log, json.decode_strict<Sale>(io.read(terms)))
 }
@@ -44,12 +50,16 @@ fn run_sale(path: Path, options: RunOptions) {
   not_a_url = cli.invalid("auction", "--approval must be an http or https URL")
   url = settings.parse_url(options.approval.setting()) else fail not_a_url
   service = Service(url, options.timeout) catch _ { fail not_a_url }
-  var log = Journal.lock(path)
+  var log = Journal.lock(path) catch io.Error { reason: :busy, .. } { fail LogInUse {} }
 
   // A write to a standard error that nobody reads would stop every task, so failed checks are
   // reported as notices instead.
   with Http = client.new_pool(max_idle: options.checks, quiet: true) {
-    worker.run(edit log, service, options.checks)
+    (_, received) = sockets.until_signal([:int, :term, :hup], stop_grace, () => {
+      worker.run(edit log, service, options.checks)
+    })
+
+    if received is some(signal) { Signals.exit_with_signal(signal) }
   }
 }
 
@@ -76,6 +86,7 @@ fn main() -> u8 {
       json.Error(mistake) => io.report(1, "auction: the sale is invalid: {mistake}")
       Damage(damage) =>
         io.report(1, "auction: line {damage.line_number} of the log: {damage.reason}")
+      LogInUse(_) => io.report(3, "auction: another worker is using this log")
       io.Error(cause) => io.report(3, "auction: {cause}")
     }
   }

@@ -55,7 +55,7 @@ fn Mailroom.collect(edit self) -> List<Notice>? {
   if @outbox.is_empty() { none } else { @outbox.take_all() }
 }
 
-// Runs the sale until every lot has ended.
+// Runs the sale until every lot has ended, or until it's canceled.
 pub fn run(edit log: Journal, service: Service, max_checks: Int) {
   with Inbox = queue.Queue<Input>.new(system.no_limit),
       Attempts = queue.Queue<Attempt>.new(system.no_limit),
@@ -72,9 +72,9 @@ pub fn run(edit log: Journal, service: Service, max_checks: Int) {
 }
 
 fn conduct_sale(edit log: Journal, service: Service, max_checks: Int) {
-  (taken, _, _, _) = tasks.all(
+  (stopped_sale, input_failure, _, _) = tasks.all(
     () => {
-      var sale = resume(edit log)
+      var sale = tasks.uncanceled(forever, () => resume(edit log))
       while not sale.is_over() and queue.pop_many(inbox, max_batch) is :ok(inputs) {
         process(edit sale, edit log, inputs)
       }
@@ -87,9 +87,10 @@ fn conduct_sale(edit log: Journal, service: Service, max_checks: Int) {
     () => tasks.each_index(max_checks, _ => check_bidders(service)),
   )
 
-  // Every bid that was read gets logged and acknowledged.
-  var sale = taken
+  // Unless the log itself has failed, every bid that was read gets logged and acknowledged.
+  var sale = stopped_sale
   for inputs in queue.drain(inbox).chunks(max_batch) { process(edit sale, edit log, inputs) }
+  if input_failure is some(failure) { fail failure }
 }
 
 // Picks up where the log ends. Its notices are all repeated, since a worker that crashed may not
@@ -101,25 +102,35 @@ fn resume(edit log: Journal) -> House {
   replayed.house
 }
 
+// A cancel has to wait for this, or the sale in memory would be ahead of its log.
 fn process(edit sale: House, edit log: Journal, inputs: [Input]) {
-  var work = Work {}
-  for input in inputs {
-    work.handle(edit sale, input)
-    _ = tasks.yield_now()  // The reader mustn't be kept from stamping bids.
-  }
+  tasks.uncanceled(forever, () => {
+    var work = Work {}
+    for input in inputs {
+      work.handle(edit sale, input)
+      _ = tasks.yield_now()  // The reader mustn't be kept from stamping bids.
+    }
 
-  if not work.events.is_empty() { log.save(take work.events) }
-  Outgoing.post(take work.notices)
-  for attempt in take work.attempts { request_check(attempt) }
+    if not work.events.is_empty() { log.save(take work.events) }
+    Outgoing.post(take work.notices)
+    for attempt in take work.attempts { request_check(attempt) }
+  })
 }
 
 // It leaves even the parsing to the clerk, so that it's back for the next bid as soon as it can be.
-fn read_bids() {
+// If the input breaks, it stops the worker, since lots would otherwise close on bids unheard.
+fn read_bids() -> io.Error? {
   var number = 0
   io.each_stdin_line(text => {
     number += 1
     submit(:line(Line { number, text, at: Clock.now() }))
-  }) catch io.Error { reason: :canceled, .. } {}
+  }) catch e {
+    if e.reason is :canceled { return none }
+    tasks.cancel_siblings()
+    return e
+  }
+
+  none
 }
 
 // A check that fails goes to the back of the queue, so that it can't keep others from their turns.

@@ -1,8 +1,8 @@
 // These tests run the real main against a fake approval service, on a simulated clock.
 import json
 import server/scenarios {
-  FakeResponse, HostProcess, PeerRequest, PeerResponse, Peers, peer_address, run_command,
-  set_disk_fault, set_peer, start_command, wait,
+  FakeResponse, HostProcess, PeerRequest, PeerResponse, Peers, peer_address, power_loss,
+  run_command, set_disk_fault, set_peer, start_command, wait,
 }
 import ./bidding { Outcome }
 import ./main
@@ -224,4 +224,104 @@ test "in any order of tasks, simultaneous bids are settled as they arrived" {
 
     expect finish(worker) == ["desk: ann at 200", "vase: ann at 200"]
   })
+}
+
+// ## Crashes and stops
+
+test "a worker that restarts after the close still checks the bids that came in time" {
+  with_sale(() => {
+    first = start_worker()
+    wait(50s)
+    send(first, "vase", "slow ann", 200)
+    send(first, "vase", "bo", 200)
+    wait(5s)
+    power_loss()
+    wait(1h)
+
+    second = start_worker()
+    expect finish(second) == ["desk: no sale", "vase: slow ann at 200"]
+    expect Peers.calls == 3  // Bo's verdict was in the log.
+    expect finish(start_worker()) == endings(second.stdout())
+  })
+}
+
+test "whatever fails, nothing that was announced is taken back" {
+  with_sale(() => {
+    command = "run log --approval {peer_address("approval")}/check"
+    bids = """
+      \{"id":"b1","lot":"vase","bidder":"slow ann","max":200}
+      \{"id":"b2","lot":"vase","bidder":"bo","max":200}
+      """
+    wait(50s)
+    output = simulate(() => run_command(command, input: bids)).stdout
+    power_loss()
+
+    second = start_command(command)
+    ended = finish(second)
+    whole_lines = output[..(output.find_last('\n') else 0)]
+    expect lasting(second.stdout()).starts_with(lasting(whole_lines))
+    expect ended.size == 2
+    if outcomes(second.stdout()) == [:leading, :outbid] {
+      expect ended[1] == "vase: slow ann at 200"
+    }
+  })
+}
+
+test "a second worker is refused, and a replay isn't" {
+  with_sale(() => {
+    first = start_worker()
+    send(first, "vase", "ann", 200)
+    wait(5s)
+    second = start_worker()
+    expect second.wait_for_exit(1s) == 3 and second.stderr().contains("another worker")
+    expect outcomes(run_command("replay log").stdout) == [:leading]
+    expect finish(first) == ["desk: no sale", "vase: ann at 50"]
+  })
+}
+
+test "a worker that can't write its log stops without acknowledging the bid" {
+  with_sale(() => {
+    worker = start_worker()
+    wait(1s)
+    set_disk_fault(:full)
+    send(worker, "vase", "ann", 200)
+    expect worker.wait_for_exit(5s) == 3 and lasting(worker.stdout()) == []
+  })
+}
+
+test "a worker whose output is closed stops, and the next one repeats the notices" {
+  with_sale(() => {
+    first = start_worker()
+    wait(1s)
+    first.close_output()
+    send(first, "vase", "ann", 200)
+    expect first.wait_for_exit(5s) == 3
+    expect finish(start_worker()) == ["desk: no sale", "vase: ann at 50"]
+  })
+}
+
+test "a signal stops the worker once it has logged every bid that it has read" {
+  with_sale(() => {
+    first = start_worker()
+    wait(1s)
+    set_disk_fault(:slow(1s))
+    send(first, "vase", "ann", 200)
+    wait(100ms)
+    send(first, "desk", "bo", 200)
+    wait(100ms)
+    first.signal(:term)
+    expect first.wait_for_exit(20s) == 143
+    expect lasting(first.stdout()) is [:received(_), :received(_)]
+    expect finish(start_worker()) == ["desk: bo at 20", "vase: ann at 50"]
+  })
+}
+
+test "a wrong option is refused" {
+  options = each(
+    "",
+    "--approval nowhere",
+    "--approval http://a --checks 0",
+    "--approval http://a --timeout 0s",
+  )
+  with_sale(() => { expect run_command("run log {options}").exit_code == 2 })
 }
