@@ -97,6 +97,7 @@ fn conduct_sale(edit log: Journal, service: Service, max_checks: Int) {
 // have printed them.
 fn resume(edit log: Journal) -> House {
   var replayed = log.recover()
+  if replayed.has_torn_end { Log.line("auction: removed the log's unfinished last line") }
   Outgoing.post(replayed.outbox.take_all())
   for question in replayed.house.questions() { request_check(Attempt { question }) }
   replayed.house

@@ -1,8 +1,8 @@
 // These tests run the real main against a fake approval service, on a simulated clock.
 import json
 import server/scenarios {
-  FakeResponse, HostProcess, PeerRequest, PeerResponse, Peers, peer_address, power_loss,
-  run_command, set_disk_fault, set_peer, start_command, wait,
+  FakeResponse, HostProcess, PeerRequest, PeerResponse, Peers, peer_address, power_loss, read_file,
+  run_command, set_disk_fault, set_peer, start_command, wait, write_file,
 }
 import ./bidding { Outcome }
 import ./main
@@ -76,8 +76,8 @@ fn lasting(output: Str) -> List<Notice> {
 }
 
 // Waits for the sale to end, and returns its endings once the replay has agreed with the worker.
-fn finish(worker: HostProcess) -> List<Text> {
-  expect worker.wait_for_exit(10m) == 0 and worker.stderr() == ""
+fn finish(worker: HostProcess, stderr: Str = "") -> List<Text> {
+  expect worker.wait_for_exit(10m) == 0 and worker.stderr() == stderr
   expect notices_in(run_command("replay log").stdout) == lasting(worker.stdout())
   endings(worker.stdout())
 }
@@ -245,6 +245,17 @@ test "a worker that restarts after the close still checks the bids that came in 
   })
 }
 
+const torn_line_ignored = "auction: ignoring the log's unfinished last line\n"
+const torn_line_removed = "auction: removed the log's unfinished last line\n"
+
+test "a torn last line is reported" {
+  with_sale(() => {
+    write_file("log", ((read_file("log") else panic("the sale is open")).bytes) + "0123")
+    expect run_command("replay log").stderr == torn_line_ignored
+    expect finish(start_worker(), torn_line_removed) == ["desk: no sale", "vase: no sale"]
+  })
+}
+
 test "whatever fails, nothing that was announced is taken back" {
   with_sale(() => {
     command = "run log --approval {peer_address("approval")}/check"
@@ -256,8 +267,9 @@ test "whatever fails, nothing that was announced is taken back" {
     output = simulate(() => run_command(command, input: bids)).stdout
     power_loss()
 
+    is_torn = run_command("replay log").stderr == torn_line_ignored
     second = start_command(command)
-    ended = finish(second)
+    ended = finish(second, if is_torn { torn_line_removed } else { "" })
     whole_lines = output[..(output.find_last('\n') else 0)]
     expect lasting(second.stdout()).starts_with(lasting(whole_lines))
     expect ended.size == 2
