@@ -44,6 +44,11 @@ pub type Lot {
       }
   }
 
+  // It never closes with a bid in the line.
+  claim every method {
+    if @is_closed and not old @is_closed { (old @line).size == 0 }
+  }
+
   // A closed lot stays as it is.
   claim every method {
     if old @is_closed { @is_closed and @standing == old @standing }
