@@ -13,3 +13,18 @@
 5. A bidder who wasn't approved never changes a lot.
 6. Every lot ends once, with a winner or no sale, and nothing changes it afterward.
 7. Whatever the worker has announced is in the log, and replaying the log gives the same result.
+
+## Other rules
+- A bid's stamp is when the worker read its line. Stamps follow the system's clock, but never go backward. Bids with the same stamp keep their order in the input.
+- A bid is in time if its stamp is before the closing time, as extended by the bids ahead of it. One stamped exactly at the close is late.
+- Every accepted bid extends the close, even one that's outbid at once or only raises the leader's maximum. A refused bid doesn't, and there's no limit on extensions.
+- The first bid has to reach the opening price, and pays that. Any later rival has to reach `next_bid`, which is the price plus its increment, even if less would beat the leader's maximum.
+- A leader can raise their maximum by any amount, which leaves the price alone unless it now meets the reserve. They can't repeat or lower it (`too_low`).
+- A bid with several faults is `late` before it's `declined`, and `declined` before it's `too_low`.
+- Ids needn't be unique, and a bid that's sent twice is two bids. Sending again one that wasn't `received` is safe, but it gets a new stamp.
+- `closed_at` is the lot's final closing time, even if a slow check made the notice come later.
+- A lot's ending replaces a price notice that hasn't been printed yet.
+- A worker that restarts prints the log's `received`, `answer`, `sold` and `no_sale` notices again, and the price of each open lot, as `replay` does. A reader can tell repeats by their type, lot and number.
+- The worker exits when the last lot ends, and doesn't read bids sent after that. It also stops if its input, its output or its log fails.
+- The log holds the maximums and the reserves, so only its owner can read it. `open` never replaces a file, and only one worker can use a log at a time.
+- Damage at the very end of the log is taken for a crash's unfinished write, and is dropped with a warning. A log that's damaged anywhere else is refused.
