@@ -12,7 +12,7 @@ A worker that closes the lots of an auction. It stamps each maximum bid as it ar
 Build it with `stet build`, which writes tmp/main. This needs Python and GNU date.
 
 ```sh
-python3 examples/approval.py &
+python3 examples/approval.py & sleep 1
 soon=$(date -u -d '+2 seconds' +%FT%TZ)
 cat > tmp/sale.json <<END
 {
