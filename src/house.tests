@@ -1,88 +1,10 @@
-import ./bidding { Outcome }
-import ./sale { Increment, Listing, Rules }
-
-fn at(seconds: Int) -> Moment { Moment.from_seconds(seconds) }
-
-table Item | opening: Int | reserve: Int? | closes: Int {
-  vase     | 2            | none          | 4
-  desk     | 1            | 15            | 9
+import ./model {
+  Bidder, Item, Max, Sent, answers_in, at, endings_in, expected_for, prices_in, small_sale,
 }
 
-fn two_lots() -> House {
-  increments = [Increment { from: 0, step: 2 }, Increment { from: 10, step: 5 }]
-  lots = Item.all.map(item => Listing {
-    id: item.name,
-    opening: item.opening,
-    reserve: item.reserve,
-    closes_at: at(item.closes),
-  })
+fn two_lots() -> House { House(small_sale()) }
 
-  House(Sale { rules: Rules { increments: copy increments, extension: 3s }, lots })
-}
-
-// ## A model, which knows every verdict from the start and so has no waiting
-
-type Bidder = ann | bo | cy | barred
-type Max = Int where 1 <= it <= 30
-data Sent { item: Item, bidder: Bidder, max: Max, second: Int }
-
-fn model_step(amount: Int) -> Int {
-  if amount < 10 { 2 } else { 5 }
-}
-
-// The first of the highest.
-fn model_leader(accepted: [Sent]) -> Sent? {
-  copy accepted.first_where(bid => accepted.all(other => other.max <= bid.max))
-}
-
-// Returns the outcome of each of the item's bids, and how it ends.
-fn model(item: Item, sent: [Sent]) -> (List<Outcome>, Notice) {
-  var accepted = List<Sent>()
-  var outcomes = List<Outcome>()
-  var price = item.opening
-  var closes = item.closes
-  for bid in sent.filter(bid => bid.item == item) {
-    was = model_leader(accepted)
-    is_raise = was?.bidder == bid.bidder
-    least = match was {
-      none => item.opening
-      some(leader) => if is_raise { leader.max + 1 } else { price + model_step(price) }
-    }
-
-    if bid.second >= closes {
-      outcomes.push(:late)
-      continue
-    }
-
-    if bid.bidder is :barred {
-      outcomes.push(:declined)
-      continue
-    }
-
-    if bid.max < least {
-      outcomes.push(:too_low)
-      continue
-    }
-
-    accepted.push(bid)
-    leader = model_leader(accepted) else panic("there's a bid")
-    rival = accepted.filter(other => other.bidder != leader.bidder).map(other => other.max).max()
-    if rival is some(most) and not is_raise { price = min(most + model_step(most), leader.max) }
-    if item.reserve is some(reserve) and leader.max >= reserve { price = max(price, reserve) }
-    closes = max(closes, bid.second + 3)
-    outcomes.push(if leader.bidder == bid.bidder { :leading } else { :outbid })
-  }
-
-  if model_leader(accepted) is some(leader) and leader.max >= (item.reserve else 0) {
-    sold = Sold { lot: item.name, winner: leader.bidder.name, price, closed_at: at(closes) }
-    return (outcomes, :sold(sold))
-  }
-
-  (outcomes, :no_sale(NoSale { lot: item.name, closed_at: at(closes) }))
-}
-
-// ## The real house, with verdicts in any order and at any time
-
+// The real house, with verdicts in any order and at any time.
 type Run { house: House = two_lots(), log: List<Text> = [], told: List<Notice> = [] }
 
 fn Run.record(edit self, event: Event) {
@@ -99,23 +21,33 @@ fn Run.tick(edit self, second: Int) {
   for event in @house.closings(at(second)) { @record(event) }
 }
 
-fn Run.outcomes(self, item: Item) -> List<Outcome> {
-  @told.filter_map(told => if told is :answer(it) and it.lot == item.name {
-    it.outcome
-  } else {
-    none
-  })
+// Whatever has been said so far is the model's, and each lot's latest price is up to date.
+fn Run.check_against_model(self, sent: [Sent]) {
+  for item in Item.all {
+    expected = expected_for(item, sent)
+    answers = answers_in(@told, item)
+    expect expected.answers.starts_with(answers)
+
+    price = expected.prices[answers.size]
+    shown = [expected.prices[0]] + prices_in(@told, item)
+    expect shown.last() == price
+    for i in 1..shown.size { expect shown[i] != shown[i - 1] }
+
+    // This is the price that a restart would print.
+    is_open = endings_in(@told, item).is_empty()
+    expect prices_in(@house.open_prices(), item) == if is_open { [price] } else { [] }
+  }
 }
 
 type Step = bid(Item, Bidder, Max) | verdict(u8) | next_second
 
-test "whenever the verdicts come, the results are the model's, and a replay's" (steps: List<Step>) {
+test "whenever the verdicts come, the notices are the model's, and a replay's" (steps: List<Step>) {
   var run = Run {}, sent = List<Sent>(), second = 0
   for step in steps {
     match step {
       :bid(item, bidder, max) => {
-        sent.push(Sent { item, bidder, max, second })
         bid = Bid { id: "b{sent.size}", bidder: bidder.name, max, at: at(second) }
+        sent.push(Sent { id: bid.id, item, bidder, max, at: bid.at })
         run.record(:arrived(Arrival { lot: item.name, bid }))
       }
       :verdict(choice) => {
@@ -127,15 +59,21 @@ test "whenever the verdicts come, the results are the model's, and a replay's" (
         run.tick(second)
       }
     }
+
+    run.check_against_model(sent)
   }
 
-  while run.house.questions().last() is some(question) { run.answer(question) }
-  run.tick(second + 10)
+  while run.house.questions().last() is some(question) {
+    run.answer(question)
+    run.check_against_model(sent)
+  }
 
+  run.tick(second + 10)
   expect run.house.is_over() and run.told.count(told => told is :sold(_) | :no_sale(_)) == 2
   for item in Item.all {
-    (outcomes, ending) = model(item, sent)
-    expect run.outcomes(item) == outcomes and run.told.has(ending)
+    expected = expected_for(item, sent)
+    expect answers_in(run.told, item) == expected.answers
+    expect endings_in(run.told, item) == [expected.ending]
   }
 
   var replayed = two_lots(), retold = List<Notice>()
@@ -176,7 +114,7 @@ test "a leader's higher maximum causes no price notice" {
     run.record(event)
   }
 
-  expect run.outcomes(:vase) == [:leading, :leading]
+  expect answers_in(run.told, :vase).map(answer => answer.outcome) == [:leading, :leading]
   expect run.told.count(told => told is :price(_)) == 1
 }
 
