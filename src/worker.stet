@@ -60,18 +60,21 @@ pub fn run(edit log: Journal, service: Service, max_checks: Int) {
   with Inbox = queue.Queue<Input>.new(system.no_limit),
       Attempts = queue.Queue<Attempt>.new(system.no_limit),
       Outgoing = Mailroom {} {
-    _ = tasks.all(
+    (input_failure, _) = tasks.all(
       () => {
-        conduct_sale(edit log, service, max_checks)
+        failure = conduct_sale(edit log, service, max_checks)
         tasks.cancel_siblings()
+        failure
       },
       () => announce(),
     )
     if Outgoing.collect() is some(last) { print(last) }
+    if input_failure is some(failure) { fail failure }
   }
 }
 
-fn conduct_sale(edit log: Journal, service: Service, max_checks: Int) {
+// Returns the input's failure, if it had one, so that the last notices can be printed first.
+fn conduct_sale(edit log: Journal, service: Service, max_checks: Int) -> io.Error? {
   (stopped_sale, input_failure, _, _) = tasks.all(
     () => {
       var sale = tasks.uncanceled(forever, () => resume(edit log))
@@ -90,7 +93,7 @@ fn conduct_sale(edit log: Journal, service: Service, max_checks: Int) {
   // Unless the log itself has failed, every bid that was read gets logged and acknowledged.
   var sale = stopped_sale
   for inputs in queue.drain(inbox).chunks(max_batch) { process(edit sale, edit log, inputs) }
-  if input_failure is some(failure) { fail failure }
+  input_failure
 }
 
 // Picks up where the log ends. Its notices are all repeated, since a worker that crashed may not

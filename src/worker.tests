@@ -312,6 +312,47 @@ test "a worker whose output is closed stops, and the next one repeats the notice
   })
 }
 
+// An input that fails where the scene's would have ended.
+data BreakingInput {}
+
+BreakingInput is Stdin {
+  fn read(self, max_bytes: Int) -> Stdin.read {
+    reply = Stdin.read(max_bytes)
+    if reply is :closed { :failed(:other) } else { reply }
+  }
+
+  fn read_into(self, edit into: [u8]) -> Stdin.read_into {
+    reply = Stdin.read_into(edit into)
+    if reply is :closed { :failed(:other) } else { reply }
+  }
+
+  forward open_file, stat_file
+}
+
+fn main_with_breaking_input() -> u8 {
+  with Stdin = BreakingInput {} { main.main() }
+}
+
+test "a worker whose input fails logs the bids that it has read, and stops before any lot closes" {
+  scenarios.run(main_with_breaking_input, autostart: false, files: [("sale.json", terms)], () => {
+    expect run_command("open sale.json log").exit_code == 0
+    first = start_worker()
+    wait(1s)
+    set_disk_fault(:slow(1s))
+    send(first, "vase", "ann", 200)
+    wait(100ms)
+    send(first, "vase", "bo", 100)
+    first.type_text(`{"id":"cut short","lot":"desk"`)
+    first.close_input()
+    expect first.wait_for_exit(5s) == 3 and first.stderr().contains("standard input")
+    expect lasting(first.stdout()) is [:received(_), :received(_)]
+
+    second = start_worker()
+    send(second, "desk", "cy", 200)
+    expect finish(second) == ["desk: cy at 20", "vase: ann at 105"]
+  })
+}
+
 test "a signal stops the worker once it has logged every bid that it has read" {
   with_sale(() => {
     first = start_worker()

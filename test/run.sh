@@ -15,4 +15,10 @@ END
 # Nobody else may read the maximums.
 ls -l log | grep -q '^-rw-------'
 
+# A worker that can't read its input stops, and doesn't wait for the close.
+status=0
+timeout 60 "$PROGRAM" run log --approval "$URL" < . > notices 2> errors || status=$?
+[ "$status" = 3 ]
+grep -q 'standard input' errors
+
 "$PROGRAM" --help | grep -q usage
