@@ -46,7 +46,12 @@ pub fn Standing.place(
       })
 
   claim if not result.1.is_accepted() { result.0 == self }
+
+  // A bid with several faults is late before it's declined, and declined before it's too low.
   claim (result.1 is :late) == (bid.at >= @closes_at)
+  claim (result.1 is :declined) == (bid.at < @closes_at and not is_approved)
+  claim (result.1 is :too_low)
+    == (bid.at < @closes_at and is_approved and not result.1.is_accepted())
 
   // It leaves others the whole extension from its arrival, and no more.
   claim if result.1.is_accepted() {

@@ -36,6 +36,12 @@ pub type Lot {
     @accepted.size == 0
   }
 
+  // The price has reached the opening price, and any reserve that the leader can meet.
+  claim if @standing.lead is some(lead) {
+    lead.price >= @listing.opening
+      and if @listing.reserve is some(reserve) and reserve <= lead.bid.max { lead.price >= reserve }
+  }
+
   // Neither the price nor the closing time ever goes back.
   claim every method {
     @standing.closes_at >= (old @standing).closes_at
@@ -48,6 +54,10 @@ pub type Lot {
   claim every method {
     if @is_closed and not old @is_closed { (old @line).size == 0 }
   }
+
+  // There's no other way to close it, and its terms never change.
+  claim every method except [close_if_due] { @is_closed == old @is_closed }
+  claim every method { @rules == old @rules and @listing == old @listing }
 
   // A closed lot stays as it is.
   claim every method {
@@ -133,6 +143,21 @@ pub fn Lot.settle_next(edit self) -> Answer? {
       and every i in 0..@line.size { @line[i] == (old @line)[i + 1] }
   }
 
+  // The outcome is the one that the rules of bidding give, with that bid's own verdict.
+  claim if result is some(answer) {
+    answer.outcome
+      == if old @is_closed {
+        Outcome.late
+      } else {
+        (old @standing).place(@rules, @listing, answer.bid, (old @line)[0].check is :approved).1
+      }
+  }
+
+  // Nobody is told that they were declined unless the service said so.
+  claim if result is some(answer) and answer.outcome is :declined {
+    (old @line)[0].check is :declined
+  }
+
   // Until the close, every bid joins the history in its turn, with its own verdict.
   claim if result is some(answer) and not old @is_closed {
     @settled == old @settled + [(old @line)[0]]
@@ -190,6 +215,9 @@ pub fn Lot.ending(self) -> Ending {
 }
 
 pub fn Lot.is_reserve_met(self) -> Bool {
+  // A seller never loses a sale to a leader who had offered enough, or sells to one who hadn't.
+  claim result == ((@standing.lead?.bid.max else 0) >= (@listing.reserve else 0))
+
   reserve = @listing.reserve else return true
   @standing.lead is some(lead) and lead.price >= reserve
 }
