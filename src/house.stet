@@ -1,7 +1,7 @@
 // The state of a whole sale. It only changes by `apply`, which reads no clock, so the same events
 // always lead to the same notices, whether they're live or come from the log.
 import json { Json }
-import ./bidding { Bid }
+import ./bidding { Bid, Standing }
 import ./lot { Ending, Lot }
 import ./notices { Answered, NoSale, Notice, Price, Received, Sold }
 import ./sale { Name, Sale }
@@ -15,6 +15,13 @@ pub data Verdict { lot: Text, number: Int, is_approved: Bool }
 pub data Closing { lot: Text, at: Moment, ending: Ending }
 
 pub Event is Json { tag = :member("type") }
+
+spec fn Event.lot(self) -> Text {
+  match self {
+    :arrived(Arrival { lot, .. }) | :checked(Verdict { lot, .. }) | :closed(Closing { lot, .. }) =>
+      lot
+  }
+}
 
 // Why an event can't follow the ones before it.
 pub table Misfit | message: LogLine {
@@ -30,15 +37,35 @@ pub data Question { lot: Text, number: Int, id: Text, bidder: Text }
 
 // `latest` is the time of the last arrival or closing.
 pub type House { lots: Map<Name, Lot>, open_count: Int, latest: Moment = Moment.epoch() }
+  claim every id, lot in @lots { lot.listing.id == id }
+  claim @open_count == @lots.values().count(lot => not lot.is_closed)
+
+  // A bid that finds its lot closed can't have a stamp that was in time.
+  claim every _, lot in @lots {
+    if lot.is_closed { lot.standing.closes_at <= @latest }
+  }
 
 pub fn House.new(terms: Sale) -> House {
+  // Every listed lot starts open, on its own terms, with no bids.
+  claim every listing in terms.lots {
+    result.lots.get(listing.id) is some(lot)
+      and lot.listing == listing
+      and not lot.is_closed
+      and lot.standing == Standing { closes_at: listing.closes_at }
+  }
+
   rules = Frozen.of(terms.rules)
   lots = Map.of(terms.lots, listing => (listing.id, Lot(rules, listing)))
   House { lots, open_count: lots.size }
 }
 
 pub fn House.has_lot(self, id: Str) -> Bool { @lots.has(id) }
-pub fn House.is_over(self) -> Bool { @open_count == 0 }
+
+pub fn House.is_over(self) -> Bool {
+  claim result == every _, lot in @lots { lot.is_closed }
+
+  @open_count == 0
+}
 
 // The sale's time when the clock shows this. It stands still if the clock has been set back.
 pub fn House.time_at(self, clock_time: Moment) -> Moment { max(clock_time, @latest) }
@@ -67,6 +94,17 @@ pub fn House.questions(self) -> List<Question> {
 
 // The events that would close each lot that's due.
 pub fn House.closings(self, now: Moment) -> List<Event> {
+  claim if now >= @latest {
+    every event in result { event is :closed(_) and @fits(event) }
+  }
+
+  // None is left open once its time has come and its bids are settled.
+  claim every id, lot in @lots {
+    if not lot.is_closed and now >= lot.standing.closes_at and lot.line.size == 0 {
+      any event in result { event.lot() == id }
+    }
+  }
+
   var events = List<Event>()
   for id, lot in @lots {
     if lot.is_due(now) {
@@ -83,6 +121,28 @@ pub fn House.open_prices(self) -> List<Notice> {
 
 // Returns what there is to announce. An event that doesn't fit changes nothing.
 pub fn House.apply(edit self, event: Event) -> List<Notice> {
+  claim succeeds == (old self).fits(event)
+  claim if fails { identical(self, old self) }
+
+  // An event reaches its own lot, and no other.
+  claim every id: Name {
+    if id == event.lot() {
+      @lots.has(id) == (old @lots).has(id)
+    } else {
+      identical(@lots.get(id), (old @lots).get(id))
+    }
+  }
+
+  claim if succeeds {
+    (old @lots).get(event.lot()) is some(was)
+      and @lots.get(event.lot()) is some(now)
+      and if event is :closed(_) {
+        is_closing(was, now, result)
+      } else {
+        now.is_closed == was.is_closed
+      }
+  }
+
   match event {
     :arrived(Arrival { lot: id, bid }) => {
       edit lot = @lots.get(id) else fail Misfit.unknown_lot
@@ -101,10 +161,10 @@ pub fn House.apply(edit self, event: Event) -> List<Notice> {
       edit lot = @lots.get(id) else fail Misfit.unknown_lot
       if at < @latest { fail Misfit.out_of_order }
       if lot.ending() != ending { fail Misfit.other_ending }
-      if lot.close_if_due(at) is none { fail Misfit.not_due }
+      reached = lot.close_if_due(at) else fail Misfit.not_due
       @latest = at
       @open_count -= 1
-      [ending_of(lot)]
+      [ending_notice(lot, reached)]
     }
   }
 }
@@ -140,10 +200,47 @@ fn price_of(lot: Lot) -> Price {
   }
 }
 
-fn ending_of(lot: Lot) -> Notice {
+fn ending_notice(lot: Lot, ending: Ending) -> Notice {
   closed_at = lot.standing.closes_at
-  match lot.ending() {
+  match ending {
     :sold(winner, price) => :sold(Sold { lot: lot.listing.id, winner, price, closed_at })
     :no_sale => :no_sale(NoSale { lot: lot.listing.id, closed_at })
   }
+}
+
+// ## The terms of the claims
+
+// Whether this event can come next. A lot can only close once, at or after its time, with no bid
+// waiting, and with the result that its bids lead to.
+spec fn House.fits(self, event: Event) -> Bool {
+  lot = @lots.get(event.lot()) else return false
+  match event {
+    :arrived(arrival) => arrival.bid.at >= @latest
+    :checked(verdict) => lot.awaits(verdict.number)
+    :closed(closing) => not lot.is_closed
+      and closing.at >= max(@latest, lot.standing.closes_at)
+      and lot.line.size == 0
+      and closing.ending == due_ending(lot)
+  }
+}
+
+// A lot goes to its leader, at the visible price, if their maximum reaches any reserve.
+spec fn due_ending(lot: Lot) -> Ending {
+  lead = lot.standing.lead else return :no_sale
+  if lead.bid.max >= (lot.listing.reserve else 0) {
+    :sold(lead.bid.bidder, lead.price)
+  } else {
+    :no_sale
+  }
+}
+
+// The lot has closed as it stood, and its ending is the only notice.
+spec fn is_closing(was: Lot, now: Lot, told: [Notice]) -> Bool {
+  (lot, closed_at) = (was.listing.id, was.standing.closes_at)
+  notice: Notice = match due_ending(was) {
+    :sold(winner, price) => :sold(Sold { lot, winner, price, closed_at })
+    :no_sale => :no_sale(NoSale { lot, closed_at })
+  }
+
+  now.is_closed and now.standing == was.standing and told == [notice]
 }

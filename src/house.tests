@@ -101,6 +101,8 @@ test "an event that can't have happened is refused" {
   expect house.apply(arrival("vase", 9, at(0))) fails :out_of_order
   expect house.apply(approval(each(Int.min_value(), 0, 2, Int.max_value()))) fails :not_awaited
   expect house.apply(no_sale("vase", 100)) fails :not_due
+  expect house.apply(no_sale("sofa", 100)) fails :unknown_lot
+  expect house.apply(no_sale("desk", 0)) fails :out_of_order
   expect house.apply(no_sale("desk", 8)) fails :not_due
 
   _ = house.apply(approval(1))

@@ -17,7 +17,7 @@ pub type Lot {
   pub readonly listing: Listing,
   pub readonly standing: Standing,
   pub readonly is_closed: Bool = false,
-  line: Deque<Entry> = Deque(),
+  pub readonly line: Deque<Entry> = Deque(),
   settled_count: Int = 0,
   settled: ProofOnly<List<Entry>> = proof_only([]),
   accepted: ProofOnly<List<Bid>> = proof_only([]),
