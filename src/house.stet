@@ -2,7 +2,7 @@
 // always lead to the same notices, whether they're live or come from the log.
 import json { Json }
 import ./bidding { Bid, Standing }
-import ./lot { Ending, Lot }
+import ./lot { Ending, Entry, Lot }
 import ./notices { Answered, NoSale, Notice, Price, Received, Sold }
 import ./sale { Name, Sale }
 
@@ -37,7 +37,7 @@ pub data Question { lot: Text, number: Int, id: Text, bidder: Text }
 
 // `latest` is the time of the last arrival or closing.
 pub type House { lots: Map<Name, Lot>, open_count: Int, latest: Moment = Moment.epoch() }
-  claim every id, lot in @lots { lot.listing.id == id }
+  claim every id, lot in @lots { lot.listing.id == id and lot.is_caught_up() }
   claim @open_count == @lots.values().count(lot => not lot.is_closed)
 
   // A bid that finds its lot closed can't have a stamp that was in time.
@@ -50,6 +50,9 @@ pub fn House.new(terms: Sale) -> House {
   claim every listing in terms.lots {
     result.lots.get(listing.id) is some(lot)
       and lot.listing == listing
+      and lot.rules == terms.rules
+      and lot.settled_count == 0
+      and lot.line.size == 0
       and not lot.is_closed
       and lot.standing == Standing { closes_at: listing.closes_at }
   }
@@ -136,11 +139,16 @@ pub fn House.apply(edit self, event: Event) -> List<Notice> {
   claim if succeeds {
     (old @lots).get(event.lot()) is some(was)
       and @lots.get(event.lot()) is some(now)
-      and if event is :closed(_) {
-        is_closing(was, now, result)
-      } else {
-        now.is_closed == was.is_closed
-      }
+      and leads_to(was, event, now, result)
+  }
+
+  // The sale's time never runs ahead of its events, which would make later bids late.
+  claim if succeeds {
+    @latest == match event {
+      :arrived(arrival) => arrival.bid.at
+      :checked(_) => old @latest
+      :closed(closing) => closing.at
+    }
   }
 
   match event {
@@ -171,9 +179,26 @@ pub fn House.apply(edit self, event: Event) -> List<Notice> {
 
 // Settles every bid whose turn has come.
 fn settle(edit lot: Lot) -> List<Notice> {
+  proved require if lot.is_closed {
+    every entry in lot.line { entry.bid.at >= lot.standing.closes_at }
+  }
+
+  claim is_settlement(old lot, (old lot).line.items(), lot, result)
+
+  spec was = lot
+  spec line = lot.line.items()
   var told = List<Notice>()
   before = price_of(lot)
   while lot.settle_next() is some(answer) {
+    invariant has_answered(was, line, lot, told)
+    invariant if lot.is_closed { lot.standing == was.standing }
+
+    spec entry = line[told.size]
+    spec placed = was.standing_after(line[..told.size])
+      .place(was.rules, was.listing, entry.bid, entry.check is :approved)
+    prove answer.bid == entry.bid
+    prove (lot.standing, answer.outcome) == placed
+    prove was.standing_after(line[..told.size + 1]) == placed.0
     told.push(:answer(Answered {
       id: answer.bid.id,
       lot: lot.listing.id,
@@ -190,6 +215,8 @@ fn settle(edit lot: Lot) -> List<Notice> {
 }
 
 fn price_of(lot: Lot) -> Price {
+  claim result == due_price(lot)
+
   Price {
     lot: lot.listing.id,
     leader: lot.standing.lead?.bid.bidder,
@@ -242,5 +269,83 @@ spec fn is_closing(was: Lot, now: Lot, told: [Notice]) -> Bool {
     :no_sale => :no_sale(NoSale { lot, closed_at })
   }
 
-  now.is_closed and now.standing == was.standing and told == [notice]
+  now.is_closed
+    and (now.rules, now.listing, now.standing, now.settled_count)
+      == (was.rules, was.listing, was.standing, was.settled_count)
+    and now.line.size == 0
+    and told == [notice]
+}
+
+// What an event does to its lot, and all that's said about it.
+spec fn leads_to(was: Lot, event: Event, now: Lot, told: [Notice]) -> Bool {
+  match event {
+    :arrived(Arrival { lot, bid }) => told.first() is some(:received(receipt))
+      and (receipt.id, receipt.lot, receipt.at) == (bid.id, lot, bid.at)
+      and receipt.number == was.settled_count + was.line.size + 1
+      and is_settlement(was, line_with(was, event), now, told[1..])
+    :checked(_) => is_settlement(was, line_with(was, event), now, told)
+    :closed(_) => is_closing(was, now, told)
+  }
+}
+
+// The lot's line once it has the event's bid or verdict.
+spec fn line_with(lot: Lot, event: Event) -> [Entry] {
+  line = lot.line.items()
+  match event {
+    :arrived(arrival) => line + [Entry { bid: arrival.bid, check: :pending }]
+    :checked(verdict) => {
+      i = verdict.number - lot.settled_count - 1
+      if i < 0 or i >= line.size { return line }
+      line.with_item_at(i, Entry {
+        bid: line[i].bid,
+        check: if verdict.is_approved { :approved } else { :declined },
+      })
+    }
+    :closed(_) => line
+  }
+}
+
+// The line has been settled as far as it can be. The answers are followed by the lot's price, if
+// that has changed, and by nothing else.
+spec fn is_settlement(was: Lot, line: [Entry], now: Lot, told: [Notice]) -> Bool {
+  count = now.settled_count - was.settled_count
+  0 <= count <= told.size
+    and has_answered(was, line, now, told[..count])
+    and now.is_caught_up()
+    and told[count..]
+      == if due_price(now) == due_price(was) { [] } else { [Notice.price(due_price(now))] }
+}
+
+// One bid has left the front of the line for each of these answers, and nothing else has happened.
+spec fn has_answered(was: Lot, line: [Entry], now: Lot, answers: [Notice]) -> Bool {
+  answers.size <= line.size
+    and (now.rules, now.listing, now.is_closed) == (was.rules, was.listing, was.is_closed)
+    and now.settled_count == was.settled_count + answers.size
+    and now.line.items() == line[answers.size..]
+    and now.standing == was.standing_after(line[..answers.size])
+    and every i in 0..answers.size {
+      is_answer(answers[i], was, was.standing_after(line[..i]), line[i], was.settled_count + i + 1)
+    }
+}
+
+// The bid has its verdict or is late, and the notice has its outcome against this standing.
+spec fn is_answer(notice: Notice, lot: Lot, standing: Standing, entry: Entry, number: Int) -> Bool {
+  Entry { bid, check } = entry
+  (check is not :pending or bid.at >= standing.closes_at)
+    and notice is :answer(answer)
+    and (answer.id, answer.lot, answer.bidder) == (bid.id, lot.listing.id, bid.bidder)
+    and answer.number == number
+    and answer.outcome == standing.place(lot.rules, lot.listing, bid, check is :approved).1
+}
+
+spec fn due_price(lot: Lot) -> Price {
+  lead = lot.standing.lead
+  Price {
+    lot: lot.listing.id,
+    leader: lead?.bid.bidder,
+    price: lead?.price,
+    next_bid: lot.standing.next_bid(lot.rules, lot.listing),
+    is_reserve_met: (lead?.bid.max else 0) >= (lot.listing.reserve else 0),
+    closes_at: lot.standing.closes_at,
+  }
 }

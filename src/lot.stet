@@ -13,17 +13,18 @@ pub type Ending = sold(winner: Name, price: Amount) | no_sale
 
 // `settled` has the bids that have left the line, and `accepted` those of them that counted.
 pub type Lot {
-  rules: Frozen<Rules>,
+  pub readonly rules: Frozen<Rules>,
   pub readonly listing: Listing,
   pub readonly standing: Standing,
   pub readonly is_closed: Bool = false,
   pub readonly line: Deque<Entry> = Deque(),
-  settled_count: Int = 0,
+  pub readonly settled_count: Int = 0,
   settled: ProofOnly<List<Entry>> = proof_only([]),
   accepted: ProofOnly<List<Bid>> = proof_only([]),
 }
   // The lot stands as it would if each bid had been checked the moment that it arrived.
-  claim @standing == one_at_a_time(@rules, @listing, @settled)
+  claim @standing
+    == one_at_a_time(@rules, @listing, Standing { closes_at: @listing.closes_at }, @settled)
 
   // The leader is the first of the accepted bids with the highest maximum.
   claim if @standing.lead is some(lead) {
@@ -64,10 +65,26 @@ pub type Lot {
     if old @is_closed { @is_closed and @standing == old @standing }
   }
 
-spec fn one_at_a_time(rules: Rules, listing: Listing, entries: [Entry]) -> Standing {
-  last = entries.last() else return Standing { closes_at: listing.closes_at }
-  before = one_at_a_time(rules, listing, entries[..entries.size - 1])
+spec fn one_at_a_time(
+  rules: Rules,
+  listing: Listing,
+  start: Standing,
+  entries: [Entry],
+) -> Standing {
+  last = entries.last() else return start
+  before = one_at_a_time(rules, listing, start, entries[..entries.size - 1])
   before.place(rules, listing, last.bid, last.check is :approved).0
+}
+
+// How the lot would stand if these bids were settled next.
+pub spec fn Lot.standing_after(self, entries: [Entry]) -> Standing {
+  one_at_a_time(@rules, @listing, @standing, entries)
+}
+
+// Whether every bid that could be settled has been. Only a timely one's check holds up the line.
+pub spec fn Lot.is_caught_up(self) -> Bool {
+  front = @line.first() else return true
+  not @is_closed and front.check is :pending and front.bid.at < @standing.closes_at
 }
 
 pub fn Lot.new(take rules: Frozen<Rules>, take listing: Listing) -> Lot {
@@ -143,13 +160,13 @@ pub fn Lot.settle_next(edit self) -> Answer? {
       and every i in 0..@line.size { @line[i] == (old @line)[i + 1] }
   }
 
-  // The outcome is the one that the rules of bidding give, with that bid's own verdict.
+  // What becomes of the bid is what the rules of bidding say, given that bid's own verdict.
   claim if result is some(answer) {
-    answer.outcome
+    (@standing, answer.outcome)
       == if old @is_closed {
-        Outcome.late
+        (old @standing, Outcome.late)
       } else {
-        (old @standing).place(@rules, @listing, answer.bid, (old @line)[0].check is :approved).1
+        (old @standing).place(@rules, @listing, answer.bid, (old @line)[0].check is :approved)
       }
   }
 
