@@ -1,10 +1,12 @@
 // The state of a whole sale. It only changes by `apply`, which reads no clock, so the same events
 // always lead to the same notices, whether they're live or come from the log.
 import json { Json }
-import ./bidding { Bid, Standing }
+import ./bidding { Bid, Outcome, Standing }
 import ./lot { Ending, Entry, Lot }
 import ./notices { Answered, NoSale, Notice, Price, Received, Sold }
-import ./sale { Name, Sale }
+import ./sale { Amount, Listing, Name, Rules, Sale }
+
+part secrecy
 
 pub type Event = arrived(Arrival) | checked(Verdict) | closed(Closing)
 
@@ -156,13 +158,19 @@ pub fn House.apply(edit self, event: Event) -> List<Notice> {
       edit lot = @lots.get(id) else fail Misfit.unknown_lot
       if bid.at < @latest { fail Misfit.out_of_order }
       @latest = bid.at
+      spec was = lot
       number = lot.receive(bid)
-      [Notice.received(Received { id: bid.id, lot: id, number, at: bid.at })] + settle(edit lot)
+      prove lot.line.items() == line_with(was, event)
+      told = settle(edit lot)
+      prove is_settlement(was, line_with(was, event), lot, told)
+      [Notice.received(Received { id: bid.id, lot: id, number, at: bid.at })] + told
     }
     :checked(Verdict { lot: id, number, is_approved }) => {
       edit lot = @lots.get(id) else fail Misfit.unknown_lot
       if not lot.awaits(number) { fail Misfit.not_awaited }
+      spec was = lot
       lot.record_verdict(number, is_approved)
+      prove lot.line.items() == line_with(was, event)
       settle(edit lot)
     }
     :closed(Closing { lot: id, at, ending }) => {
@@ -251,10 +259,14 @@ spec fn House.fits(self, event: Event) -> Bool {
   }
 }
 
+spec fn meets_reserve(listing: Listing, standing: Standing) -> Bool {
+  (standing.lead?.bid.max else 0) >= (listing.reserve else 0)
+}
+
 // A lot goes to its leader, at the visible price, if their maximum reaches any reserve.
 spec fn due_ending(lot: Lot) -> Ending {
   lead = lot.standing.lead else return :no_sale
-  if lead.bid.max >= (lot.listing.reserve else 0) {
+  if meets_reserve(lot.listing, lot.standing) {
     :sold(lead.bid.bidder, lead.price)
   } else {
     :no_sale
@@ -345,7 +357,7 @@ spec fn due_price(lot: Lot) -> Price {
     leader: lead?.bid.bidder,
     price: lead?.price,
     next_bid: lot.standing.next_bid(lot.rules, lot.listing),
-    is_reserve_met: (lead?.bid.max else 0) >= (lot.listing.reserve else 0),
+    is_reserve_met: meets_reserve(lot.listing, lot.standing),
     closes_at: lot.standing.closes_at,
   }
 }
