@@ -13,6 +13,7 @@
 5. A bidder who wasn't approved never changes a lot.
 6. Every lot ends once, with a winner or no sale, and nothing changes it afterward.
 7. Whatever the worker has announced is in the log, and replaying the log gives the same result.
+8. The notices give away no more of a maximum or a reserve than bidding has to. A contest shows the loser's maximum, and the winner's only if it's within an increment of that. A reserve shows only once the leader's maximum reaches it.
 
 ## Other rules
 - A bid's stamp is when the worker read its line. Stamps follow the system's clock, but never go backward. Bids with the same stamp keep their order in the input.
@@ -22,6 +23,8 @@
 - A leader can raise their maximum by any amount, which leaves the price alone unless it now meets the reserve. They can't repeat or lower it (`too_low`).
 - A bid with several faults is `late` before it's `declined`, and `declined` before it's `too_low`.
 - Ids needn't be unique, and a bid that's sent twice is two bids. Sending again one that wasn't `received` is safe, but it gets a new stamp.
+- The notices do show that a lot has a reserve that isn't met, and whether a leader's new bid raised their maximum.
+- An `invalid` notice doesn't say where in the line the mistake is, since that would show how many digits the maximum has.
 - `closed_at` is the lot's final closing time, even if a slow check made the notice come later.
 - A lot's ending replaces a price notice that hasn't been printed yet.
 - A worker that restarts prints the log's `received`, `answer`, `sold` and `no_sale` notices again, and the price of each open lot, as `replay` does. A reader can tell repeats by their type, lot and number.

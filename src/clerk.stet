@@ -41,7 +41,7 @@ pub fn Work.handle(edit self, edit sale: House, input: Input) {
 fn Work.receive(edit self, edit sale: House, line: Line) {
   if line.text.trim().is_empty() { return }
   Request { id, lot, bidder, max } = json.decode_strict<Request>(line.text) catch e {
-    return @refuse(line, "{e}")
+    return @refuse(line, reason_for(e))
   }
 
   if not sale.has_lot(lot) { return @refuse(line, "there's no such lot") }
@@ -52,6 +52,14 @@ fn Work.receive(edit self, edit sale: House, line: Line) {
 
 fn Work.refuse(edit self, line: Line, reason: Str) {
   @notices.push(:invalid(Invalid { id: id_in(line.text), line: line.number, reason }))
+}
+
+// The library gives the column of a syntax error or an unknown field, which would show how many
+// digits the maximum has.
+fn reason_for(mistake: json.Error) -> Text {
+  if mistake.cause is :not_json { return "must be JSON" }
+  is_unknown_field = mistake.logged_path() != mistake.path
+  if is_unknown_field { "may only have the fields id, lot, bidder and max" } else { "{mistake}" }
 }
 
 // A line that isn't a valid bid may still say which one it was meant to be.

@@ -1,3 +1,4 @@
+import ./model { Bidder, Item, Max, small_sale }
 import ./sale { Increment, Listing, Rules, Sale }
 
 fn at(seconds: Int) -> Moment { Moment.from_seconds(seconds) }
@@ -71,6 +72,16 @@ test "an invalid bid is refused by its id, without showing its maximum" {
   expect not work.notices[0].line().contains("777")
 }
 
+fn refusal_of(text: Str) -> Text? {
+  if work_for([line(text, 1)]).notices is [:invalid(invalid)] { invalid.reason } else { none }
+}
+
+test refusal_of {
+  `{"max":777,7}`           => "must be JSON"
+  `{"max":777,"note":1}`    => "may only have the fields id, lot, bidder and max"
+  `{"max":777,"bidder":""}` => `"bidder": can't be empty`
+}
+
 test "a blank line is skipped, and any other that isn't JSON is refused" {
   expect work_for([line(" ", 1)]) == Work {}
   expect work_for([line(anns_bid.first_bytes(48), 1)]).notices
@@ -80,4 +91,57 @@ test "a blank line is skipped, and any other that isn't JSON is refused" {
 test "any bytes get a notice that can be printed" (text: List<u8>) {
   work = work_for([:line(Line { number: 1, text, at: at(1) })])
   expect work.notices.all(notice => notice.line().lines().size == 1)
+}
+
+// ## Secrets
+
+type Step = bid(Item, Bidder, Max) | verdict(u8) | no_verdict(u8) | next_second
+
+// Plays a sale in which Ann adds this much to each of her bids, and the desk's reserve is twice as
+// much. Returns all that's printed, and all that's asked of the approval service.
+fn what_leaves(secret: Amount, steps: [Step]) -> (List<Text>, List<Attempt>) {
+  var terms = small_sale()
+  terms.lots[Int(Item.desk)].reserve = 2 * secret
+  var sale = House(terms), work = Work {}, second = 0
+  for number, step in steps {
+    input: Input = match step {
+      :bid(item, bidder, max) => {
+        most = if bidder is :ann { secret + max } else { max }
+        request = Request { id: "b{number}", lot: item.name, bidder: bidder.name, max: most }
+        :line(Line { number, text: json.encode(request).bytes, at: model.at(second) })
+      }
+      :verdict(choice) | :no_verdict(choice) => {
+        questions = sale.questions()
+        if questions.is_empty() { continue }
+        attempt = Attempt { question: questions[Int(choice) % questions.size] }
+        is_approved = attempt.question.bidder != "barred"
+        if step is :verdict(_) {
+          :verdict(attempt, is_approved)
+        } else {
+          :no_verdict(attempt, "down")
+        }
+      }
+      :next_second => {
+        second += 1
+        :tick(model.at(second))
+      }
+    }
+
+    work.handle(edit sale, input)
+  }
+
+  ((work.notices + sale.open_prices()).map(notice => notice.line()), work.attempts)
+}
+
+test "nothing that leaves depends on an unbeaten maximum or an unmet reserve" (steps: List<Step>) {
+  expect what_leaves(100, steps) == what_leaves(7_654_321, steps)
+}
+
+test "however a line is damaged, its notice doesn't depend on its maximum" {
+  template = `{"id":"b1","max":#,"lot":"vase","bidder":"ann"}`
+  place = each(0..template.size)
+  damaged =
+    template[..place] + each("", "x", ",", `"`, "-", "[", `,"note":1,`) + template[place + 1..]
+  expect work_for([line(damaged.replace("#", "777"), 1)]).notices
+    == work_for([line(damaged.replace("#", "8888888"), 1)]).notices
 }

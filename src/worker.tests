@@ -28,6 +28,8 @@ FakeApproval is Peers {
     expect request.route == ["POST", "check"] and not request.body.contains("max")
     @calls += 1
     bidder = request.text_at("bidder")
+    expect request.body
+      == json.object().put("lot", request.text_at("lot")).put("bidder", bidder).finish()
     if bidder == "broken" { return FakeResponse { status: 500 } }
     FakeResponse {
       body: `{"approved":` + "{not bidder.ends_with("barred")}}",
