@@ -1,5 +1,6 @@
 // A small sale, and a model of it that knows every verdict from the start and so has no waiting.
 // The model follows NOTES.md, and shares no logic with the program.
+import json
 import ./bidding { Outcome }
 import ./notices { Answered, NoSale, Notice, Price, Sold }
 import ./sale { Increment, Listing, Rules, Sale }
@@ -105,7 +106,11 @@ pub fn expected_for(item: Item, sent: [Sent]) -> Expected {
   Expected { answers, prices, ending: lot.ending() }
 }
 
-// ## What the program said of an item
+// ## What the program said
+
+pub fn notices_in(output: Str) -> List<Notice> {
+  output.lines().map(line => json.decode_strict<Notice>(line))
+}
 
 pub fn answers_in(told: [Notice], item: Item) -> List<Answered> {
   told.filter_map(notice => if notice is :answer(it) and it.lot == item.name { it } else { none })

@@ -21,7 +21,7 @@ const notice_interval = 100ms
 const retry_pause = 1s
 
 // The most inputs that share one write to the log.
-const max_batch = 4096
+pub const max_batch = 4096
 
 shared port Inbox = queue.Queue<Input> { handle }
 shared port Attempts = queue.Queue<Attempt> { handle }

@@ -6,6 +6,7 @@ import server/scenarios {
 }
 import ./bidding { Outcome }
 import ./main
+import ./model { notices_in }
 
 with scenarios, Peers = FakeApproval {}
 
@@ -52,10 +53,6 @@ fn start_worker(options: Str = "") -> HostProcess {
 fn send(worker: HostProcess, lot: Str, bidder: Str, max: Int) {
   bid = json.object().put("id", bidder).put("lot", lot).put("bidder", bidder).put("max", max)
   worker.type_text("{bid.finish()}\n")
-}
-
-fn notices_in(output: Str) -> List<Notice> {
-  output.lines().map(line => json.decode_strict<Notice>(line))
 }
 
 fn outcomes(output: Str) -> List<Outcome> {
