@@ -20,6 +20,10 @@ pub data Work { events: List<Event> = [], notices: List<Notice> = [], attempts: 
 data Request is Json { id: Text, lot: Text, bidder: Name, max: Amount }
 
 pub fn Work.handle(edit self, edit sale: House, input: Input) {
+  // Events are only ever added, and each is what this input stands for.
+  claim (old @events).is_prefix_of(@events)
+    and every i in (old @events).size..@events.size { stands_for(input, @events[i], old sale) }
+
   match input {
     :line(line) => @receive(edit sale, line)
     :tick(time) => for closing in sale.closings(sale.time_at(time)) { @record(edit sale, closing) }
@@ -35,6 +39,18 @@ pub fn Work.handle(edit self, edit sale: House, input: Input) {
       if is_first { @notices.push(:delayed(Delayed { id, lot, number, reason })) }
       @attempts.push(Attempt { question, is_first: false })
     }
+  }
+}
+
+// Only a tick closes a lot, and at its own time. A bid keeps the time that it was read, and a
+// failed check is never taken for a verdict.
+spec fn stands_for(input: Input, event: Event, sale: House) -> Bool {
+  match input {
+    :line(line) => event is :arrived(arrival) and arrival.bid.at == sale.time_at(line.at)
+    :tick(time) => event is :closed(closing) and closing.at == sale.time_at(time)
+    :verdict(Attempt { question, .. }, is_approved) =>
+      event == :checked(Verdict { lot: question.lot, number: question.number, is_approved })
+    :no_verdict(_, _) => false
   }
 }
 

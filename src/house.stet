@@ -73,7 +73,11 @@ pub fn House.is_over(self) -> Bool {
 }
 
 // The sale's time when the clock shows this. It stands still if the clock has been set back.
-pub fn House.time_at(self, clock_time: Moment) -> Moment { max(clock_time, @latest) }
+pub fn House.time_at(self, clock_time: Moment) -> Moment {
+  claim result == if clock_time >= @latest { clock_time } else { @latest }
+
+  max(clock_time, @latest)
+}
 
 pub fn House.awaits(self, question: Question) -> Bool {
   @lots.get(question.lot) is some(lot) and lot.awaits(question.number)
@@ -99,8 +103,9 @@ pub fn House.questions(self) -> List<Question> {
 
 // The events that would close each lot that's due.
 pub fn House.closings(self, now: Moment) -> List<Event> {
+  claim every event in result { event is :closed(closing) and closing.at == now }
   claim if now >= @latest {
-    every event in result { event is :closed(_) and @fits(event) }
+    every event in result { @fits(event) }
   }
 
   // None is left open once its time has come and its bids are settled.
@@ -121,6 +126,12 @@ pub fn House.closings(self, now: Moment) -> List<Event> {
 }
 
 pub fn House.open_prices(self) -> List<Notice> {
+  claim every notice in result {
+    any _, lot in @lots { not lot.is_closed and notice == :price(due_price(lot)) }
+  }
+
+  claim every _, lot in @lots { lot.is_closed or result.has(:price(due_price(lot))) }
+
   @lots.filter_map((_, lot) => if lot.is_closed { none } else { Notice.price(price_of(lot)) })
 }
 

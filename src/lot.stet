@@ -108,6 +108,10 @@ pub fn Lot.receive(edit self, take bid: Bid) -> Int {
 
 // Whether the bid with this number is in the line, and has no verdict yet.
 pub fn Lot.awaits(self, number: Int) -> Bool {
+  claim result == any i in 0..@line.size {
+    @settled_count + i + 1 == number and @line[i].check is :pending
+  }
+
   number > @settled_count and @line.get(number - @settled_count - 1)?.check == :pending
 }
 

@@ -33,9 +33,24 @@ fn attempts(take request: queue.Request<Attempt>) -> queue.Response<Attempt> {
   Attempts.handle(request)
 }
 
-// It never waits, so inputs are queued in the order of their stamps.
 fn submit(take input: Input) {
   if not queue.try_put(inbox, input) { panic("the inbox has no limit, and is never closed") }
+}
+
+// These two may use no port that waits. So no other task runs between reading the clock and joining
+// the queue, and a tick can't get ahead of a line that was stamped before it.
+fn submit_line(number: Int, text: [u8]) uses Clock.now, Inbox {
+  claim before submit(input) {
+    last Clock.now returned now and input is :line(line) and line.at == now
+  }
+
+  submit(:line(Line { number, text, at: Clock.now() }))
+}
+
+fn submit_tick() uses Clock.now, Inbox {
+  claim before submit(input) { last Clock.now returned now and input == :tick(now) }
+
+  submit(:tick(Clock.now()))
 }
 
 fn request_check(take attempt: Attempt) {
@@ -86,7 +101,7 @@ fn conduct_sale(edit log: Journal, service: Service, max_checks: Int) -> io.Erro
       sale
     },
     () => read_bids(),
-    () => while tasks.sleep(tick_interval) is :woke { submit(:tick(Clock.now())) },
+    () => while tasks.sleep(tick_interval) is :woke { submit_tick() },
     () => tasks.each_index(max_checks, _ => check_bidders(service)),
   )
 
@@ -127,7 +142,7 @@ fn read_bids() -> io.Error? {
   var number = 0
   io.each_stdin_line(text => {
     number += 1
-    submit(:line(Line { number, text, at: Clock.now() }))
+    submit_line(number, text)
   }) catch e {
     if e.reason is :canceled { return none }
     tasks.cancel_siblings()
