@@ -13,7 +13,7 @@
 5. A bidder who wasn't approved never changes a lot.
 6. Every lot ends once, with a winner or no sale, and nothing changes it afterward.
 7. Whatever the worker has announced is in the log, and replaying the log gives the same result.
-8. The notices give away no more of a maximum or a reserve than bidding has to. A contest shows the loser's maximum, and the winner's only if it's within an increment of that. A reserve shows only once the leader's maximum reaches it.
+8. The notices give away no more of a maximum or a reserve than bidding has to. A contest shows the loser's maximum, and the winner's only if it's less than an increment above that. A reserve shows only once the leader's maximum reaches it.
 
 ## Other rules
 - A bid's stamp is when the worker read its line. Stamps follow the system's clock, but never go backward. Bids with the same stamp keep their order in the input.
@@ -28,6 +28,6 @@
 - `closed_at` is the lot's final closing time, even if a slow check made the notice come later.
 - A lot's ending replaces a price notice that hasn't been printed yet.
 - A worker that restarts prints the log's `received`, `answer`, `sold` and `no_sale` notices again, and the price of each open lot, as `replay` does. A reader can tell repeats by their type, lot and number.
-- The worker exits when the last lot ends, and doesn't read bids sent after that. It also stops if its input, its output or its log fails.
+- The worker exits when the last lot ends, and doesn't read bids sent after that. It also stops if its input, its output or its log fails. After a signal or a failure of its input, it first logs and acknowledges the bids that it has read.
 - The log holds the maximums and the reserves, so only its owner can read it. `open` never replaces a file, and only one worker can use a log at a time.
 - Damage at the very end of the log is taken for a crash's unfinished write, and is dropped with a warning. A log that's damaged anywhere else is refused.

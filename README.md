@@ -60,14 +60,30 @@ NOTES.md has the detailed rules of bidding, and the questions that the spec leav
 These hold for a lot (src/lot.stet and src/bidding.stet), for any bids and any order of verdicts:
 - It doesn't close before its closing time, or while a bid that it has received is unsettled. It closes once, and its leader and price then stay as they are.
 - It settles bids in the order that it received them. Its leader, price and closing time are what they'd be if each bid had been checked at once.
-- A bid counts exactly when it's in time, approved and high enough. It then moves the close to one extension after its stamp, if that's later.
+- A bid counts exactly when it's in time, approved and high enough. It then moves the close to one extension after its stamp, if that's later. Any other is `late`, `declined` or `too_low`, by the first of those tests that it fails.
 - The leader has the highest accepted maximum, and of equal ones the earliest.
 - The price never falls or exceeds the leader's maximum. A contest sets it one increment above the lower maximum, or at the higher one if that's less, and it's raised to a reserve that the leader can meet.
-- It's sold to the leader at that price if the reserve is met, and otherwise it's no sale.
+- It's sold to the leader at that price if their maximum reaches any reserve, and otherwise it's no sale.
+
+These hold for a whole sale (src/house.stet), for any series of events. An event is a bid's arrival, a verdict or a closing.
+- An event changes only its own lot. It's refused exactly when it can't come next, and then changes nothing.
+- Each arrival gets a `received` notice. It gets one `answer`, with the outcome above, as soon as it's at the front of its line and either has a verdict or is late. A bid is only `late` if its stamp is.
+- A `price` notice follows the answers exactly when what it shows has changed. It has the lot's leader, price, next bid and extended close, and says whether the leader's maximum reaches the reserve. So do the prices that are worked out for a restart.
+- Every lot that's due is given a closing, whose one notice has the ending above. The sale is over exactly when every lot has closed.
+- The notices for a lot's events depend on the maximums and the reserve only as far as bidding gives those away (src/secrecy.stet). That's whether a bid was high enough, who won a contest, the loser's maximum, a winner's that's less than an increment above it, whether the reserve is met, and its amount once it is.
+
+The clerk (src/clerk.stet) makes a closing only from a tick, and a verdict only from a check that got one. An arrival has the time that its line was read and a closing the time of its tick, unless that's before the last such event's.
+
+The proofs stop at events and notices as values. They don't cover the JSON, the log, the queues or the tasks, and they say nothing of a panic.
 
 ## What's only tested
-- That each bid and verdict reaches its lot, that every lot does end, and that the notices say what happened. Generated sales are compared with a simple model.
-- That a slow service, disk or reader of the notices doesn't make a bid late, that prices are combined, and that a maximum isn't shown or sent to the approval service.
-- That a replay gives the same result, and that nothing announced is lost in a kill, a power cut or a disk failure. A replay also checks at run time that it reaches each recorded result.
+- That no tick overtakes a stamped bid, that each bid is checked under its own bidder's name, that every lot does end, and that the printed prices are up to date once they're combined. Generated sales go through the real `main`, with a slow disk, slow or failing checks, long backlogs and restarts, and their notices are compared with a simple model's (src/generated_sales.tests). The compiler also refuses a wait in the two functions that read the clock and queue a line or a tick.
+- That a slow reader of the notices doesn't make a bid late.
+- That a maximum doesn't reach an `invalid` or `delayed` notice, or the approval service. Nothing checks what the timing of a notice gives away.
+- That the worker stops if its input, its output or its log fails.
+- That a replay gives the same result, and that nothing announced is lost in a kill, a power cut or a disk failure.
+
+## What's checked at run time
+A replay or a restart checks each line's checksum and number, that each event can come next, and that the bids lead to each recorded result.
 
 test/burst.py runs the built program on 50,000 bids for 1,000 lots. In a run by hand with 100,000 lots and a million bids in about ten seconds, a bid was stamped within 1 ms of being sent at the median and 60 ms at worst, and the worker used 360 MB. The backlog is kept in memory with no limit, so feed it from a front end that you trust.
