@@ -183,6 +183,20 @@ test "a slow disk doesn't make a bid late" {
   })
 }
 
+test "a write to the log that hangs doesn't make a bid late" {
+  with_sale(() => {
+    worker = start_worker()
+    wait(55s)
+    set_disk_fault(:stalled("log"))
+    send(worker, "vase", "ann", 200)
+    wait(3s)
+    send(worker, "desk", "bo", 200)
+    wait(10s)
+    set_disk_fault(:ok)
+    expect finish(worker) == ["desk: bo at 20", "vase: ann at 50"]
+  })
+}
+
 test "a burst of bids gets an answer each, and one price notice" {
   with_sale(() => {
     worker = start_worker()
