@@ -35,8 +35,9 @@ type SyncSeconds = Int where 0 <= it <= 4
 type Checks = Int where 1 <= it <= 3
 type Stop = signal | kill | power_cut
 
-// A flood is more blank lines than the worker handles in one batch.
-type Trouble = approval(Pace) | disk(SyncSeconds) | flood | restart(Stop, downtime: Tenths)
+// A flood is more blank lines than the worker handles in one batch. A hang blocks any core that
+// touches the log, until the next change of disk, a restart or the last step.
+type Trouble = approval(Pace) | disk(SyncSeconds) | hang | flood | restart(Stop, downtime: Tenths)
 
 // Each step has a bid, so that most sales have some near a close.
 data Step { trouble: Trouble?, pause: Tenths, item: Item, bidder: Bidder, max: Max }
@@ -46,6 +47,7 @@ type Steps = List<Step> where it.size <= 16
 // worker that then crashed. `outputs` has what each of the earlier workers printed.
 type Trial {
   checks: Checks,
+  sync_seconds: SyncSeconds,
   worker: HostProcess,
   sent: List<Sent> = [],
   sent_before_start: Size = 0,
@@ -67,11 +69,20 @@ fn set_sync_time(seconds: SyncSeconds) {
   set_disk_fault(if seconds == 0 { :ok } else { :slow(1s * seconds) }, optional: true)
 }
 
+fn Trial.end_hang(self) { set_sync_time(@sync_seconds) }
+
 fn Trial.take_step(edit self, step: Step) {
   match step.trouble {
     none => {}
     some(:approval(pace)) => Peers.pace = pace
-    some(:disk(seconds)) => set_sync_time(seconds)
+    some(:disk(seconds)) => {
+      @sync_seconds = seconds
+      set_sync_time(seconds)
+    }
+    some(:hang) => {
+      wait(1ms)  // A new worker mustn't read any bids until it has locked the log.
+      set_disk_fault(:stalled("log"), optional: true)
+    }
     some(:flood) => @worker.type_text("\n".repeat(max_batch + 1))
     some(:restart(stop, downtime)) => @restart(stop, downtime)
   }
@@ -86,6 +97,7 @@ fn Trial.take_step(edit self, step: Step) {
 }
 
 fn Trial.restart(edit self, stop: Stop, downtime: Tenths) {
+  @end_hang()
   match stop {
     :signal => @worker.signal(:term)
     :kill => @worker.signal(:kill)
@@ -134,6 +146,7 @@ fn check_prices(told: [Notice], item: Item, stamped: [Sent]) {
 
 fn Trial.finish(self) {
   Peers.pace = :quick
+  @end_hang()
   expect @worker.wait_for_exit(5m) == 0
   told = notices_in(@worker.stdout())
   stamped = @stamped_bids(told)
@@ -161,7 +174,7 @@ fn play(checks: Checks, sync_seconds: SyncSeconds, steps: [Step]) {
   scenarios.run(main.main, autostart: false, files: [("sale.json", terms)], () => {
     expect run_command("open sale.json log").exit_code == 0
     set_sync_time(sync_seconds)
-    var trial = Trial { checks, worker: start_worker(checks) }
+    var trial = Trial { checks, sync_seconds, worker: start_worker(checks) }
     for step in steps { trial.take_step(step) }
     trial.finish()
   })
