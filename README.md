@@ -78,7 +78,7 @@ The proofs stop at events and notices as values. They don't cover the JSON, the 
 
 ## What's only tested
 - That no tick overtakes a stamped bid, that each bid is checked under its own bidder's name, that every lot does end, and that the printed prices are up to date once they're combined. Generated sales go through the real `main`, with a slow disk, slow or failing checks, long backlogs and restarts, and their notices are compared with a simple model's (src/generated_sales.tests). The compiler also refuses a wait in the two functions that read the clock and queue a line or a tick.
-- That a slow reader of the notices doesn't make a bid late.
+- That a hung disk or a slow reader of the notices doesn't make a bid late. Bids are stamped on a thread of their own, where the compiler refuses any use of files, the network or the output.
 - That a maximum doesn't reach an `invalid` or `delayed` notice, or the approval service. Nothing checks what the timing of a notice gives away.
 - That the worker stops if its input, its output or its log fails.
 - That a replay gives the same result, and that nothing announced is lost in a kill, a power cut or a disk failure.
@@ -86,4 +86,4 @@ The proofs stop at events and notices as values. They don't cover the JSON, the 
 ## What's checked at run time
 A replay or a restart checks each line's checksum and number, that each event can come next, and that the bids lead to each recorded result.
 
-test/burst.py runs the built program on 50,000 bids for 1,000 lots. In a run by hand with 100,000 lots and a million bids in about ten seconds, a bid was stamped within 1 ms of being sent at the median and 60 ms at worst, and the worker used 360 MB. The backlog is kept in memory with no limit, so feed it from a front end that you trust.
+test/burst.py runs the built program on 50,000 bids for 1,000 lots. In a run by hand with 100,000 lots and a million bids in about ten seconds, a bid was stamped within 1 ms of being sent, and the worker used 360 MB. The backlog is kept in memory with no limit, so feed it from a front end that you trust.

@@ -51,7 +51,7 @@ pub fn replay(file: io.File) -> Replay {
 
   var replayed = Replay { house: House(terms), outbox: Outbox(), intact_size: lines.at }
   while file.next_line(edit lines) {
-    // A worker that restarts has to go on stamping bids while it reads a long log.
+    // A worker that restarts has to notice a signal while it reads a long log.
     _ = tasks.yield_now()
 
     text = unsealed(lines.line_with_ending()) else {

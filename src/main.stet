@@ -50,13 +50,13 @@ fn run_sale(path: Path, options: RunOptions) {
   not_a_url = cli.invalid("auction", "--approval must be an http or https URL")
   url = settings.parse_url(options.approval.setting()) else fail not_a_url
   service = Service(url, options.timeout) catch _ { fail not_a_url }
-  var log = Journal.lock(path) catch io.Error { reason: :busy, .. } { fail LogInUse {} }
 
   // A write to a standard error that nobody reads would stop every task, so failed checks are
   // reported as notices instead.
   with Http = client.new_pool(max_idle: options.checks, quiet: true) {
     (_, received) = sockets.until_signal([:int, :term, :hup], stop_grace, () => {
-      worker.run(edit log, service, options.checks)
+      log = Journal.lock(path) catch io.Error { reason: :busy, .. } { fail LogInUse {} }
+      worker.run(log, service, options.checks)
     })
 
     if received is some(signal) { Signals.exit_with_signal(signal) }

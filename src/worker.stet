@@ -4,8 +4,9 @@
 //   ticker ───┼─> Inbox ─> clerk ─> the log
 //   checkers ─┘             └─> Attempts ─> checkers
 //
-// No queue has a limit. A full one would hold up the reader, and a bid would then be stamped late
-// because of the worker's own backlog.
+// Anything that held up the reader would make a bid late because of the worker's own backlog. So
+// no queue has a limit, and the reader shares its core only with the ticker.
+import cores
 import io
 import queue
 import system
@@ -23,9 +24,10 @@ const retry_pause = 1s
 // The most inputs that share one write to the log.
 pub const max_batch = 4096
 
-shared port Inbox = queue.Queue<Input> { handle }
+locked port Inbox = queue.Queue<Input> { handle }
 shared port Attempts = queue.Queue<Attempt> { handle }
 shared port Outgoing = Mailroom { post, collect }
+shared port Handover = Tray { take_log }
 
 fn inbox(take request: queue.Request<Input>) -> queue.Response<Input> { Inbox.handle(request) }
 
@@ -37,8 +39,8 @@ fn submit(take input: Input) {
   if not queue.try_put(inbox, input) { panic("the inbox has no limit, and is never closed") }
 }
 
-// These two may use no port that waits. So no other task runs between reading the clock and joining
-// the queue, and a tick can't get ahead of a line that was stamped before it.
+// These two run on the same core, and may use no port that waits. So neither interrupts the other,
+// and a tick can't get ahead of a line that was stamped before it.
 fn submit_line(number: Int, text: [u8]) uses Clock.now, Inbox {
   claim before submit(input) {
     last Clock.now returned now and input is :line(line) and line.at == now
@@ -70,14 +72,20 @@ fn Mailroom.collect(edit self) -> List<Notice>? {
   if @outbox.is_empty() { none } else { @outbox.take_all() }
 }
 
+// A task can't take what it captures, so the clerk gets the log from here.
+type Tray { log: Journal? }
+
+fn Tray.take_log(edit self) -> Journal { @log.take() else panic("only the clerk takes the log") }
+
 // Runs the sale until every lot has ended, or until it's canceled.
-pub fn run(edit log: Journal, service: Service, max_checks: Int) {
+pub fn run(take log: Journal, service: Service, max_checks: Int) {
   with Inbox = queue.Queue<Input>.new(system.no_limit),
       Attempts = queue.Queue<Attempt>.new(system.no_limit),
-      Outgoing = Mailroom {} {
+      Outgoing = Mailroom {},
+      Handover = Tray { log } {
     (input_failure, _) = tasks.all(
       () => {
-        failure = conduct_sale(edit log, service, max_checks)
+        failure = conduct_sale(service, max_checks)
         tasks.cancel_siblings()
         failure
       },
@@ -89,24 +97,25 @@ pub fn run(edit log: Journal, service: Service, max_checks: Int) {
 }
 
 // Returns the input's failure, if it had one, so that the last notices can be printed first.
-fn conduct_sale(edit log: Journal, service: Service, max_checks: Int) -> io.Error? {
-  (stopped_sale, input_failure, _, _) = tasks.all(
+fn conduct_sale(service: Service, max_checks: Int) -> io.Error? {
+  (input_failure, stopped, _) = tasks.all(
+    () => stamp_on_another_core(),
     () => {
+      _ = queue.wait_for_item(inbox)  // A long replay mustn't keep that core from starting.
+      var log = Handover.take_log()
       var sale = tasks.uncanceled(forever, () => resume(edit log))
       while not sale.is_over() and queue.pop_many(inbox, max_batch) is :ok(inputs) {
         process(edit sale, edit log, inputs)
       }
 
       tasks.cancel_siblings()
-      sale
+      (sale, log)
     },
-    () => read_bids(),
-    () => while tasks.sleep(tick_interval) is :woke { submit_tick() },
     () => tasks.each_index(max_checks, _ => check_bidders(service)),
   )
 
   // Unless the log itself has failed, every bid that was read gets logged and acknowledged.
-  var sale = stopped_sale
+  var (sale, log) = take stopped
   for inputs in queue.drain(inbox).chunks(max_batch) { process(edit sale, edit log, inputs) }
   input_failure
 }
@@ -127,7 +136,7 @@ fn process(edit sale: House, edit log: Journal, inputs: [Input]) {
     var work = Work {}
     for input in inputs {
       work.handle(edit sale, input)
-      _ = tasks.yield_now()  // The reader mustn't be kept from stamping bids.
+      _ = tasks.yield_now()  // Checks and notices go on during a long batch.
     }
 
     if not work.events.is_empty() { log.save(take work.events) }
@@ -136,20 +145,33 @@ fn process(edit sale: House, edit log: Journal, inputs: [Input]) {
   })
 }
 
-// It leaves even the parsing to the clerk, so that it's back for the next bid as soon as it can be.
-// If the input breaks, it stops the worker, since lots would otherwise close on bids unheard.
-fn read_bids() -> io.Error? {
-  var number = 0
-  io.each_stdin_line(text => {
-    number += 1
-    submit_line(number, text)
-  }) catch e {
+// A write, a print or a long computation blocks every task on the clerk's core, which is core 0.
+// If the input breaks, this stops the worker, since lots would otherwise close on bids unheard.
+fn stamp_on_another_core() -> io.Error? {
+  cores.each(2, core => if core == 1 { stamp() }) catch e {
     if e.reason is :canceled { return none }
     tasks.cancel_siblings()
     return e
   }
 
   none
+}
+
+// It may use no port that blocks its core.
+fn stamp() uses Stdin, Clock.now, Inbox, tasks {
+  _ = tasks.all(
+    () => read_bids(),
+    () => while tasks.sleep(tick_interval) is :woke { submit_tick() },
+  )
+}
+
+// It leaves even the parsing to the clerk, so that it's back for the next bid as soon as it can be.
+fn read_bids() {
+  var number = 0
+  io.each_stdin_line(text => {
+    number += 1
+    submit_line(number, text)
+  })
 }
 
 // A check that fails goes to the back of the queue, so that it can't keep others from their turns.
