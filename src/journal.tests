@@ -63,6 +63,15 @@ test "damage before the last line is refused" {
   expect replay_text(each("", "notes\n", sealed("[]"))) fails Damage { line_number: 1, .. }
 }
 
+test "several damaged lines at the end aren't taken for one torn line" {
+  damaged = write_log().join("").replace(`"lot"`, `"lox"`)
+  io.save("log", damaged)
+
+  var log = Journal.lock("log")
+  expect log.recover() fails Damage { line_number: 2, .. }
+  expect io.read_text("log") == damaged
+}
+
 test "a recorded result that the bids don't lead to is refused" {
   expect replay_text(write_log(closing("bo")).join("")) fails Damage { line_number: 4, .. }
 }
