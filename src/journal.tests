@@ -72,6 +72,21 @@ test "several damaged lines at the end aren't taken for one torn line" {
   expect io.read_text("log") == damaged
 }
 
+test "a line that another follows is never dropped, whichever of its bytes is damaged" {
+  lines = write_log()
+  place = each(0..lines[2].size)
+  damaged = lines[2][..place] + each("#", "#\n#") + lines[2][place + 1..]
+  last = each(lines[3], lines[3].first_bytes(30), lines[3].replace("ann", "amy"))
+  expect replay_text(lines[0] + lines[1] + damaged + last) fails Damage { line_number: 3, .. }
+}
+
+test "wherever a write is torn, and whatever older bytes follow it, only that line is dropped" {
+  lines = write_log(closing(`{"number":9,"events":[`))  // A name can't pass for a later line.
+  written = lines[3].first_bytes(each(1..lines[3].size))
+  replayed = replay_text(lines[..3].join("") + written + each("", "\0\0", "#" + lines[2], lines[3]))
+  expect replayed.has_torn_end and replayed.batch_count == 2
+}
+
 test "a recorded result that the bids don't lead to is refused" {
   expect replay_text(write_log(closing("bo")).join("")) fails Damage { line_number: 4, .. }
 }
