@@ -30,4 +30,4 @@
 - A worker that restarts prints the log's `received`, `answer`, `sold` and `no_sale` notices again, and the price of each open lot, as `replay` does. A reader can tell repeats by their type, lot and number.
 - The worker exits when the last lot ends, and doesn't read bids sent after that. It also stops if its input, its output or its log fails. After a signal or a failure of its input, it first logs and acknowledges the bids that it has read.
 - The log holds the maximums and the reserves, so only its owner can read it. `open` never replaces a file, and only one worker can use a log at a time.
-- Damage at the very end of the log is taken for a crash's unfinished write, and is dropped with a warning. A log that's damaged anywhere else is refused.
+- A damaged line is taken for a crash's unfinished write, and is dropped with a warning, only if the start of no later line can be read. Any other damaged log is refused, and left as it is.

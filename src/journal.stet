@@ -55,7 +55,7 @@ pub fn replay(file: io.File) -> Replay {
     _ = tasks.yield_now()
 
     text = unsealed(lines.line_with_ending()) else {
-      replayed.has_torn_end = true
+      replayed.skip_torn(lines.line_with_ending())
       continue
     }
 
@@ -67,8 +67,30 @@ pub fn replay(file: io.File) -> Replay {
   replayed
 }
 
+fn Replay.next_line_number(self) -> Int { @batch_count + 2 }
+
+// A torn write may hold older bytes, even line breaks, but not the start of a later batch. That
+// shows that this line had been synced, and so may have been announced.
+fn Replay.skip_torn(edit self, bytes: [u8]) {
+  if batch_numbers_in(bytes).any(number => number > @batch_count + 1) {
+    fail Damage { line_number: @next_line_number(), reason: "the checksum is wrong" }
+  }
+
+  @has_torn_end = true
+}
+
+// No text in a bid can look like the start of a batch, since its quotes are escaped.
+fn batch_numbers_in(bytes: [u8]) -> List<Int> {
+  text = bytes.utf8_lossy()
+  pieces = text.split_text(`{"number":`).list()
+  pieces[1..].filter_map(piece => {
+    (digits, some(_)) = piece.cut_text(`,"events":`) else return none
+    digits.to_int()
+  })
+}
+
 fn Replay.apply_batch(edit self, text: [u8]) {
-  line_number = @batch_count + 2
+  line_number = @next_line_number()
   if @has_torn_end { fail Damage { line_number, reason: "the checksum is wrong" } }
   batch = json.decode_strict<Batch>(text) catch e { fail Damage { line_number, reason: "{e}" } }
   if batch.number != @batch_count + 1 {
