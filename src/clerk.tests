@@ -79,7 +79,10 @@ fn refusal_of(text: Str) -> Text? {
 test refusal_of {
   `{"max":777,7}`           => "must be JSON"
   `{"max":777,"note":1}`    => "may only have the fields id, lot, bidder and max"
+  `{"max":777,"":1}`        => "may only have the fields id, lot, bidder and max"
   `{"max":777,"bidder":""}` => `"bidder": can't be empty`
+  `{"bidder":"ann\ud83d"}`  => `"bidder": has half of a surrogate pair`
+  `[777]`                   => "must be an object"
 }
 
 test "a blank line is skipped, and any other that isn't JSON is refused" {
