@@ -148,3 +148,13 @@ test "however a line is damaged, its notice doesn't depend on its maximum" {
   expect work_for([line(damaged.replace("#", "777"), 1)]).notices
     == work_for([line(damaged.replace("#", "8888888"), 1)]).notices
 }
+
+test "whatever field follows a maximum, it's blamed rightly and gives nothing away" (other: Text) {
+  name = each("id", "lot", "bidder", "max", other)
+  value = each("null", `"\ud83d"`, `{"":1}`)
+  template = `{"max":#,` + "{json.encode(name)}:{value}}"
+  reason = refusal_of(template.replace("#,", "777,")) else panic("it isn't a bid")
+  expect refusal_of(template.replace("#,", "8888888,")) == reason
+  is_known = name is "id" | "lot" | "bidder" | "max"
+  expect reason.starts_with(if is_known { "\"{name}\": " } else { "may only have the fields" })
+}
