@@ -57,7 +57,7 @@ spec fn stands_for(input: Input, event: Event, sale: House) -> Bool {
 fn Work.receive(edit self, edit sale: House, line: Line) {
   if line.text.trim().is_empty() { return }
   Request { id, lot, bidder, max } = json.decode_strict<Request>(line.text) catch e {
-    return @refuse(line, reason_for(e))
+    return @refuse(line, reason_for(e, line.text))
   }
 
   if not sale.has_lot(lot) { return @refuse(line, "there's no such lot") }
@@ -71,11 +71,12 @@ fn Work.refuse(edit self, line: Line, reason: Str) {
 }
 
 // The library gives the column of a syntax error or an unknown field, which would show how many
-// digits the maximum has.
-fn reason_for(mistake: json.Error) -> Text {
+// digits the maximum has. So its words are only used for the fields of a bid.
+fn reason_for(mistake: json.Error, text: [u8]) -> Text {
   if mistake.cause is :not_json { return "must be JSON" }
-  is_unknown_field = mistake.logged_path() != mistake.path
-  if is_unknown_field { "may only have the fields id, lot, bidder and max" } else { "{mistake}" }
+  if mistake.path is "id" | "lot" | "bidder" | "max" { return mistake.public_message() }
+  if mistake.has_wrong_form() or text.trim() == "null" { return "must be an object" }
+  "may only have the fields id, lot, bidder and max"
 }
 
 // A line that isn't a valid bid may still say which one it was meant to be.

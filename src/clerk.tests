@@ -82,6 +82,7 @@ test refusal_of {
   `{"max":777,"":1}`        => "may only have the fields id, lot, bidder and max"
   `{"max":777,"bidder":""}` => `"bidder": can't be empty`
   `{"bidder":"ann\ud83d"}`  => `"bidder": has half of a surrogate pair`
+  "null"                    => "must be an object"
   `[777]`                   => "must be an object"
 }
 
