@@ -93,7 +93,9 @@ fn Trial.take_step(edit self, step: Step) {
   @sent.push(Sent { id, item, bidder, max, at: scene_time() })
   bid = json.object().put("id", id).put("lot", item.name).put("bidder", bidder.name).put("max", max)
   @worker.type_text("{bid.finish()}\n")
-  wait(1ms)
+
+  // A signal only saves the bids that have been read, and a flood takes about 4 ms to read.
+  wait(if step.trouble is some(:flood) { 10ms } else { 1ms })
 }
 
 fn Trial.restart(edit self, stop: Stop, downtime: Tenths) {
