@@ -72,7 +72,7 @@ These hold for a whole sale (src/house.stet), for any series of events. An event
 - Every lot that's due is given a closing, whose one notice has the ending above. The sale is over exactly when every lot has closed.
 - The notices for a lot's events depend on the maximums and the reserve only as far as bidding gives those away (src/secrecy.stet). That's whether a bid was high enough, who won a contest, the loser's maximum, a winner's that's less than an increment above it, whether the reserve is met, and its amount once it is.
 
-The clerk (src/clerk.stet) makes a closing only from a tick, and a verdict only from a check that got one. An arrival has the time that its line was read and a closing the time of its tick, unless that's before the last such event's.
+The clerk (src/clerk.stet) makes a closing only from a tick, and a verdict only from a check that got one. It drops no closing that's due, and no verdict that a bid is waiting for. A line that the JSON library reads as a bid for a lot in the sale makes one arrival, with that id, lot, bidder and maximum, and no other line makes any. An arrival has the time that its line was read and a closing the time of its tick, unless that's before the last such event's.
 
 The proofs stop at events and notices as values. They don't cover the JSON, the log, the queues or the tasks, and they say nothing of a panic.
 

@@ -24,6 +24,26 @@ pub fn Work.handle(edit self, edit sale: House, input: Input) {
   claim (old @events).is_prefix_of(@events)
     and every i in (old @events).size..@events.size { stands_for(input, @events[i], old sale) }
 
+  // A bid for a lot in the sale is recorded once, just as it was sent, and no other line is.
+  claim if input is :line(line) {
+    if request_in(line) is some(sent) and (old sale).has_lot(sent.lot) {
+      @events.size == (old @events).size + 1
+        and @events.last() is some(:arrived(Arrival { lot, bid }))
+        and (bid.id, lot, bid.bidder, bid.max) == (sent.id, sent.lot, sent.bidder, sent.max)
+    } else {
+      @events == old @events
+    }
+  }
+
+  // No verdict that a bid is waiting for is dropped, and nor is any closing that's due.
+  claim if input is :verdict(attempt, _) and (old sale).awaits(attempt.question) {
+    @events.size == (old @events).size + 1
+  }
+
+  claim if input is :tick(time) {
+    @events == old @events + (old sale).closings((old sale).time_at(time))
+  }
+
   match input {
     :line(line) => @receive(edit sale, line)
     :tick(time) => for closing in sale.closings(sale.time_at(time)) { @record(edit sale, closing) }
@@ -54,9 +74,13 @@ spec fn stands_for(input: Input, event: Event, sale: House) -> Bool {
   }
 }
 
+spec fn request_in(line: Line) -> Request? {
+  json.decode_strict<Request>(line.text) catch _ { none }
+}
+
 fn Work.receive(edit self, edit sale: House, line: Line) {
-  if line.text.trim().is_empty() { return }
   Request { id, lot, bidder, max } = json.decode_strict<Request>(line.text) catch e {
+    if line.text.trim().is_empty() { return }
     return @refuse(line, reason_for(e, line.text))
   }
 

@@ -40,6 +40,14 @@ test "a timely bid is checked, and the first tick after its extension closes the
   expect work_for(inputs + [Input.tick(at(89))]).has_ending()
 }
 
+test "any bid is recorded and checked as it was sent" (id: Text, bidder: Name, max: Amount) {
+  text = json.object().put("id", id).put("lot", "vase").put("bidder", bidder).put("max", max)
+  work = work_for([line("{text.finish()}", 1)])
+  bid = Bid { id, bidder, max, at: at(1) }
+  expect work.events == [:arrived(Arrival { lot: "vase", bid })]
+  expect work.attempts == [Attempt { question: Question { lot: "vase", number: 1, id, bidder } }]
+}
+
 test "a late bid isn't checked, and a verdict that's no longer needed is dropped" {
   work = work_for([line(anns_bid, 60), :verdict(anns_check, true), :no_verdict(anns_check, "down")])
   expect work.attempts == [] and work.events.size == 1
