@@ -21,7 +21,8 @@ const terms = """
   }
   """
 
-// It takes 20 s over a bidder whose name begins with "slow", and 1 s over any other.
+// It takes 20 s over a bidder whose name begins with "slow", and 1 s over any other. It only lets
+// the potter bid on the vase.
 shared type FakeApproval { calls: Int = 0 }
 
 FakeApproval is Peers {
@@ -32,8 +33,9 @@ FakeApproval is Peers {
     expect request.body
       == json.object().put("lot", request.text_at("lot")).put("bidder", bidder).finish()
     if bidder == "broken" { return FakeResponse { status: 500 } }
+    may_bid_here = bidder != "potter" or request.text_at("lot") == "vase"
     FakeResponse {
-      body: `{"approved":` + "{not bidder.ends_with("barred")}}",
+      body: `{"approved":` + "{may_bid_here and not bidder.ends_with("barred")}}",
       delay_ms: if bidder.starts_with("slow") { 20_000 } else { 1000 },
     }
   }
@@ -122,6 +124,18 @@ test "a lot waits for a timely bid's check, while the others close" {
   })
 }
 
+test "a bidder's approval for one lot doesn't count for another" {
+  with_sale(() => {
+    worker = start_worker()
+    for lot in ["vase", "desk"] {
+      send(worker, lot, "potter", 200)
+      wait(5s)
+    }
+
+    expect finish(worker) == ["desk: no sale", "vase: potter at 50"]
+  })
+}
+
 // ## Backlogs and outages
 
 test "the number of checks at once changes the wait, and not the result" {
@@ -169,6 +183,17 @@ test "a check that keeps failing holds up only its own lot" {
   })
 }
 
+test "a check is given up at --timeout, and tried again a second later" {
+  with_sale(() => {
+    worker = start_worker("--timeout 2s")
+    send(worker, "vase", "slow ann", 200)
+    wait(2800ms)
+    expect Peers.calls == 1
+    wait(400ms)
+    expect Peers.calls == 2
+  })
+}
+
 test "a slow disk doesn't make a bid late" {
   with_sale(() => {
     worker = start_worker()
@@ -209,6 +234,21 @@ test "a burst of bids gets an answer each, and one price notice" {
     prices = notices_in(worker.stdout())
       .filter_map(notice => if notice is :price(it) { it.next_bid } else { none })
     expect prices == [50, 20, 300]
+  })
+}
+
+test "a steady stream of bids gets about ten price notices a second" {
+  with_sale(() => {
+    worker = start_worker()
+    for i in 0..50 {
+      send(worker, "vase", "bidder {i}", 100 + i * 10)
+      wait(20ms)
+    }
+
+    expect finish(worker) == ["desk: no sale", "vase: bidder 49 at 585"]
+    changes =
+      notices_in(worker.stdout()).count(notice => notice is :price(it) and it.leader is not none)
+    expect 9 <= changes <= 12
   })
 }
 
