@@ -2,8 +2,12 @@
 
 ## Open questions
 1. **What if the approval service never answers for a bid?** The spec wants every lot to end, but none while a timely bid is being checked. Giving up would let an outage pick the winner, so the worker keeps asking, and that lot stays open until it gets a yes or a no.
-2. **Should bidders get back the time that a slow check took?** An extension counts from the bid's arrival, so that the backlog can't change who wins. If a check takes longer than the extension, a rival may only hear of the bid when it's too late to answer it. So choose an extension that's well above the service's delay.
-3. **Should the clock stop while the worker is down, or once its input has ended?** It doesn't. Lots close at their times, on the bids that had arrived.
+2. **Should bidders get back the time that a slow check took?** An extension counts from the bid's arrival, so that the backlog can't change who wins. If a check takes longer than the extension, a rival may only hear of the bid when it's too late to answer it. So choose an extension that's well above the service's delay, including the wait for one of the `--checks`. The alternative is to extend from when the bid is announced, which lets the delay move the close.
+3. **Should the clock stop while the worker is down, or once its input has ended?** It doesn't. Lots close at their times, on the bids that had arrived. A front end that crashes looks like one that has finished. The alternative is to stop the worker unless the input ends with a line that says so.
+4. **Should a new bid's check go ahead of retries?** They share one queue, so checks that keep failing slow every lot's answers. With 640 bids that always got a 404, a bid for another lot waited 9 s, which matters as in question 2. Holding some checks back for new bids would help, but would slow the recovery from an outage.
+5. **What if the system's clock is changed during a sale?** The worker believes it. A jump forward closes lots at once and for good, and a jump back keeps them open longer. The alternative is to count from the worker's start, and so ignore corrections too.
+6. **Should a worker refuse a log whose last line is damaged?** That looks the same as a crash's unfinished write, so it drops the line and carries on, though a failing disk could lose an announced bid that way. Nor can it tell that whole lines are missing from the end. Refusing would need a person after some crashes.
+7. **Does the front end authenticate bidders, and show each only their own answers?** The worker assumes so. Anyone who can bid under the leader's name can probe their maximum, since a lower one is `too_low` and changes nothing.
 
 ## Rules that must always hold
 1. A lot never closes while a bid that came in time is still being checked, and never before its closing time.
@@ -28,6 +32,6 @@
 - `closed_at` is the lot's final closing time, even if a slow check made the notice come later.
 - A lot's ending replaces a price notice that hasn't been printed yet.
 - A worker that restarts prints the log's `received`, `answer`, `sold` and `no_sale` notices again, and the price of each open lot, as `replay` does. A reader can tell repeats by their type, lot and number.
-- The worker exits when the last lot ends, and doesn't read bids sent after that. It also stops if its input, its output or its log fails. After a signal or a failure of its input, it first logs and acknowledges the bids that it has read.
+- The worker exits when the last lot ends, and doesn't read bids sent after that. It also stops if its input, its output or its log fails. After a signal or a failure of its input, it first logs and acknowledges the bids that it has read. A signal gives it 30 s for that.
 - The log holds the maximums and the reserves, so only its owner can read it. `open` never replaces a file, and only one worker can use a log at a time.
 - A damaged line is taken for a crash's unfinished write, and is dropped with a warning, only if the start of no later line can be read. Any other damaged log is refused, and left as it is.

@@ -51,7 +51,7 @@ fn run_sale(path: Path, options: RunOptions) {
   url = settings.parse_url(options.approval.setting()) else fail not_a_url
   service = Service(url, options.timeout) catch _ { fail not_a_url }
 
-  // A write to a standard error that nobody reads would stop every task, so failed checks are
+  // A write to a standard error that nobody reads would stop the clerk, so failed checks are
   // reported as notices instead.
   with Http = client.new_pool(max_idle: options.checks, quiet: true) {
     (_, received) = sockets.until_signal([:int, :term, :hup], stop_grace, () => {

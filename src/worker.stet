@@ -174,7 +174,8 @@ fn read_bids() {
   })
 }
 
-// A check that fails goes to the back of the queue, so that it can't keep others from their turns.
+// A check that fails goes to the back of the queue, so that others still get their turns. It keeps
+// its checker during the pause, which limits the load on a service that's failing.
 fn check_bidders(service: Service) {
   while queue.pop(attempts) is :ok(attempt) {
     match service.ask(attempt.question.lot, attempt.question.bidder) {
