@@ -93,3 +93,32 @@ test "one bidder's unanswered bids don't change who wins another lot" {
   Peers.replies["cy"] = [silence]
   expect_fair_contest("", worker => worker.type_text(bid("B", "cy", 100).repeat(64)))
 }
+
+table Pace   | reply: Reply {
+  yes        | Reply { delay_ms: 50 }
+  slow_no    | Reply { delay_ms: 700, is_approved: false }
+  slow_yes   | Reply { delay_ms: 5000 }
+  error      | Reply { delay_ms: 0, status: 404 }
+  slow_error | Reply { delay_ms: 700, status: 503 }
+  silent     | silence
+}
+
+type Few = Int where 1 <= it <= 5
+type Many = Int where 1 <= it <= 40
+
+data Burst { bidder: Few, size: Many, pace: Pace }
+type Bursts = List<Burst> where it.size <= 6
+
+test "whatever fewer bidders than --checks send, it doesn't change who wins another lot" (
+  bursts: Bursts,
+) {
+  bidder_count = Set.of(bursts.map(burst => burst.bidder)).size
+  expect_fair_contest(
+    "--checks {bidder_count + 1}",
+    worker => for burst in bursts {
+      Peers.replies["p{burst.bidder}"] = [burst.pace.reply]
+      for i in 0..burst.size { worker.type_text(bid("B", "p{burst.bidder}", 100 + i)) }
+      wait(300ms)
+    },
+  )
+}
