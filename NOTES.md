@@ -18,6 +18,8 @@
 6. Every lot ends once, with a winner or no sale, and nothing changes it afterward.
 7. Whatever the worker has announced is in the log, and replaying the log gives the same result.
 8. The notices give away no more of a maximum or a reserve than bidding has to. A contest shows the loser's maximum, and the winner's only if it's less than an increment above that. A reserve shows only once the leader's maximum reaches it.
+9. A verdict settles only the bids of the bidder and lot that the service was asked about.
+10. Every bid that's waiting for a verdict has a check under way or still to come, also after a restart.
 
 ## Other rules
 - A bid's stamp is when the worker read its line. Stamps follow the system's clock, but never go backward. Bids with the same stamp keep their order in the input.
@@ -26,6 +28,8 @@
 - The first bid has to reach the opening price, and pays that. Any later rival has to reach `next_bid`, which is the price plus its increment, even if less would beat the leader's maximum.
 - A leader can raise their maximum by any amount, which leaves the price alone unless it now meets the reserve. They can't repeat or lower it (`too_low`).
 - A bid with several faults is `late` before it's `declined`, and `declined` before it's `too_low`.
+- Bids by one bidder on one lot that are waiting at the same time share one check, with one call at a time, also after a restart. Its verdict settles all of them that are waiting when it comes back, and a later bid gets a new check. Each bid keeps its own place in line, `received` and `answer`.
+- When a try fails, each bid that's waiting for it gets a `delayed`, unless it has had one in this run.
 - Ids needn't be unique, and a bid that's sent twice is two bids. Sending again one that wasn't `received` is safe, but it gets a new stamp.
 - The notices do show that a lot has a reserve that isn't met, and whether a leader's new bid raised their maximum.
 - An `invalid` notice doesn't say where in the line the mistake is, since that would show how many digits the maximum has.

@@ -40,7 +40,7 @@ Ann's approval comes back after Bo's, and after the listed close. She still wins
 ## What goes in and out
 Amounts are whole numbers of the currency's smallest unit, from 1 to 10^15. A bid's `id` is your own reference, which is repeated in its notices.
 
-For each bid, the worker POSTs `{"lot":"vase","bidder":"ann"}` to the approval URL. It asks again until it gets a 2xx with `{"approved":true}` or `{"approved":false}`.
+To check a bid, the worker POSTs `{"lot":"vase","bidder":"ann"}` to the approval URL. It asks again until it gets a 2xx with `{"approved":true}` or `{"approved":false}`. One bidder's bids on one lot share a check if they're waiting at the same time.
 
 It prints notices as lines of JSON, about ten times a second at most. Each has a `type`:
 

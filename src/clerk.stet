@@ -7,7 +7,7 @@ import ./sale { Amount, Name }
 
 // Time passes here only by ticks, which wait in the same queue as the bids. So a lot can't close
 // ahead of a bid that has been stamped, however far behind the worker is.
-pub type Input = line(Line) | tick(Moment) | verdict(Attempt, Bool) | no_verdict(Attempt, Text)
+pub type Input = line(Line) | tick(Moment) | verdict(Question, Bool) | no_verdict(Question, Text)
 
 // A line of standard input, and when it was read.
 pub data Line { number: Int, text: List<u8>, at: Moment }
@@ -19,14 +19,28 @@ pub data Work { events: List<Event> = [], notices: List<Notice> = [], attempts: 
 
 data Request is Json { id: Text, lot: Text, bidder: Name, max: Amount }
 
-pub fn Work.handle(edit self, edit sale: House, input: Input) {
+// The numbers of the bids that share a check. The first `delayed_count` have seen a try fail.
+data Check { numbers: List<Int> = [], delayed_count: Size = 0 }
+
+// Each check has one attempt out at a time, and stays here until that attempt's reply is handled.
+pub type Clerk { pub readonly sale: House, checks: Map<Question, Check> }
+
+// Takes over a sale, and starts the checks for the bids that are waiting in it.
+pub fn Work.take_over(edit self, take sale: House) -> Clerk {
+  var checks = Map<Question, Check>()
+  for (question, number) in sale.questions() { @join_check(edit checks, question, number) }
+  Clerk { sale, checks }
+}
+
+pub fn Work.handle(edit self, edit clerk: Clerk, input: Input) {
   // Events are only ever added, and each is what this input stands for.
-  claim (old @events).is_prefix_of(@events)
-    and every i in (old @events).size..@events.size { stands_for(input, @events[i], old sale) }
+  claim (old @events).is_prefix_of(@events) and every i in (old @events).size..@events.size {
+    stands_for(input, @events[i], old clerk.sale)
+  }
 
   // A bid for a lot in the sale is recorded once, just as it was sent, and no other line is.
   claim if input is :line(line) {
-    if request_in(line) is some(sent) and (old sale).has_lot(sent.lot) {
+    if request_in(line) is some(sent) and (old clerk.sale).has_lot(sent.lot) {
       @events.size == (old @events).size + 1
         and @events.last() is some(:arrived(Arrival { lot, bid }))
         and (bid.id, lot, bid.bidder, bid.max) == (sent.id, sent.lot, sent.bidder, sent.max)
@@ -36,40 +50,36 @@ pub fn Work.handle(edit self, edit sale: House, input: Input) {
   }
 
   // No verdict that a bid is waiting for is dropped, and nor is any closing that's due.
-  claim if input is :verdict(attempt, _) and (old sale).awaits(attempt.question) {
-    @events.size == (old @events).size + 1
+  claim if input is :verdict(question, _) {
+    every number: Int {
+      clerk.sale.waiting_bid(question.lot, number)?.bidder != question.bidder
+    }
   }
 
   claim if input is :tick(time) {
-    @events == old @events + (old sale).closings((old sale).time_at(time))
+    @events == old @events + (old clerk.sale).closings((old clerk.sale).time_at(time))
   }
 
   match input {
-    :line(line) => @receive(edit sale, line)
-    :tick(time) => for closing in sale.closings(sale.time_at(time)) { @record(edit sale, closing) }
-
-    // A bid that turned out to be late was answered without waiting for its check.
-    :verdict(attempt, _) | :no_verdict(attempt, _) if not sale.awaits(attempt.question) => {}
-    :verdict(Attempt { question, .. }, is_approved) => {
-      verdict = Verdict { lot: question.lot, number: question.number, is_approved }
-      @record(edit sale, :checked(verdict))
+    :line(line) => @receive(edit clerk, line)
+    :tick(time) => for closing in clerk.sale.closings(clerk.sale.time_at(time)) {
+      @record(edit clerk.sale, closing)
     }
-    :no_verdict(Attempt { question, is_first }, reason) => {
-      Question { id, lot, number, .. } = question
-      if is_first { @notices.push(:delayed(Delayed { id, lot, number, reason })) }
-      @attempts.push(Attempt { question, is_first: false })
-    }
+    :verdict(question, is_approved) => @end_check(edit clerk, question, is_approved)
+    :no_verdict(question, reason) => @retry_check(edit clerk, question, reason)
   }
 }
 
-// Only a tick closes a lot, and at its own time. A bid keeps the time that it was read, and a
-// failed check is never taken for a verdict.
+// Only a tick closes a lot, and at its own time. A bid keeps the time that it was read. A verdict
+// only reaches the bidder and the lot that were asked about, and a failed try is never taken for
+// one.
 spec fn stands_for(input: Input, event: Event, sale: House) -> Bool {
   match input {
     :line(line) => event is :arrived(arrival) and arrival.bid.at == sale.time_at(line.at)
     :tick(time) => event is :closed(closing) and closing.at == sale.time_at(time)
-    :verdict(Attempt { question, .. }, is_approved) =>
-      event == :checked(Verdict { lot: question.lot, number: question.number, is_approved })
+    :verdict(question, is_approved) => event is :checked(verdict)
+      and (verdict.lot, verdict.is_approved) == (question.lot, is_approved)
+      and sale.waiting_bid(verdict.lot, verdict.number)?.bidder == question.bidder
     :no_verdict(_, _) => false
   }
 }
@@ -78,16 +88,49 @@ spec fn request_in(line: Line) -> Request? {
   json.decode_strict<Request>(line.text) catch _ { none }
 }
 
-fn Work.receive(edit self, edit sale: House, line: Line) {
+fn Work.receive(edit self, edit clerk: Clerk, line: Line) {
   Request { id, lot, bidder, max } = json.decode_strict<Request>(line.text) catch e {
     if line.text.trim().is_empty() { return }
     return @refuse(line, reason_for(e, line.text))
   }
 
-  if not sale.has_lot(lot) { return @refuse(line, "there's no such lot") }
-  bid = Bid { id, bidder, max, at: sale.time_at(line.at) }
-  @record(edit sale, :arrived(Arrival { lot, bid }))
-  if sale.newest_question(lot) is some(question) { @attempts.push(Attempt { question }) }
+  if not clerk.sale.has_lot(lot) { return @refuse(line, "there's no such lot") }
+  bid = Bid { id, bidder, max, at: clerk.sale.time_at(line.at) }
+  @record(edit clerk.sale, :arrived(Arrival { lot, bid }))
+  if clerk.sale.newest_number(lot) is some(number) {
+    @join_check(edit clerk.checks, Question { lot, bidder }, number)
+  }
+}
+
+fn Work.join_check(edit self, edit checks: Map<Question, Check>, question: Question, number: Int) {
+  if not checks.has(question) { @attempts.push(Attempt { question }) }
+  checks.get_or_insert(question, Check {}).numbers.push(number)
+}
+
+// The log gets a verdict for each bid.
+fn Work.end_check(edit self, edit clerk: Clerk, question: Question, is_approved: Bool) {
+  check = clerk.checks.swap_remove(question) else return
+  for number in check.numbers {
+    // A bid that turned out to be late was answered without waiting for its check.
+    if clerk.sale.waiting_bid(question.lot, number) is none { continue }
+    @record(edit clerk.sale, :checked(Verdict { lot: question.lot, number, is_approved }))
+  }
+}
+
+fn Work.retry_check(edit self, edit clerk: Clerk, question: Question, reason: Str) {
+  lot = question.lot
+  edit check = clerk.checks.get(question) else return
+  for number in check.numbers[check.delayed_count..] {
+    bid = clerk.sale.waiting_bid(lot, number) else continue
+    @notices.push(:delayed(Delayed { id: bid.id, lot, number, reason }))
+  }
+
+  check.delayed_count = check.numbers.size
+  if check.numbers.any(number => clerk.sale.waiting_bid(lot, number) is not none) {
+    @attempts.push(Attempt { question, is_first: false })
+  } else {
+    clerk.checks.swap_remove(question)
+  }
 }
 
 fn Work.refuse(edit self, line: Line, reason: Str) {

@@ -12,17 +12,17 @@ fn one_lot() -> House {
 
 const anns_bid = `{"id":"b1","lot":"vase","bidder":"ann","max":777}`
 
-const anns_check = Attempt {
-  question: Question { lot: "vase", number: 1, id: "b1", bidder: "ann" },
-}
+const about_ann = Question { lot: "vase", bidder: "ann" }
+const anns_check = Attempt { question: about_ann }
 
 fn line(text: Str, second: Int) -> Input {
   :line(Line { number: 1, text: text.bytes, at: at(second) })
 }
 
 fn work_for(inputs: [Input]) -> Work {
-  var sale = one_lot(), work = Work {}
-  for input in inputs { work.handle(edit sale, input) }
+  var work = Work {}
+  var clerk = work.take_over(one_lot())
+  for input in inputs { work.handle(edit clerk, input) }
   work
 }
 
@@ -32,7 +32,7 @@ test "a timely bid is checked, and the first tick after its extension closes the
   inputs: List<Input> = [
     line(anns_bid, 59),
     :tick(at(70)),
-    :verdict(anns_check, true),
+    :verdict(about_ann, true),
     :tick(at(88)),
   ]
   work = work_for(inputs)
@@ -45,19 +45,38 @@ test "any bid is recorded and checked as it was sent" (id: Text, bidder: Name, m
   work = work_for([line("{text.finish()}", 1)])
   bid = Bid { id, bidder, max, at: at(1) }
   expect work.events == [:arrived(Arrival { lot: "vase", bid })]
-  expect work.attempts == [Attempt { question: Question { lot: "vase", number: 1, id, bidder } }]
+  expect work.attempts == [Attempt { question: Question { lot: "vase", bidder } }]
 }
 
 test "a late bid isn't checked, and a verdict that's no longer needed is dropped" {
-  work = work_for([line(anns_bid, 60), :verdict(anns_check, true), :no_verdict(anns_check, "down")])
+  work = work_for([line(anns_bid, 60), :verdict(about_ann, true), :no_verdict(about_ann, "down")])
   expect work.attempts == [] and work.events.size == 1
 }
 
 test "a check with no verdict is tried again, and reported once" {
   again = Attempt { ..anns_check, is_first: false }
-  work = work_for([line(anns_bid, 1), :no_verdict(anns_check, "down"), :no_verdict(again, "down")])
+  work =
+    work_for([line(anns_bid, 1), :no_verdict(about_ann, "down"), :no_verdict(about_ann, "down")])
   expect work.attempts == [anns_check, again, again]
   expect work.notices.count(notice => notice is :delayed(_)) == 1
+}
+
+test "a verdict skips a bid that it has just shown to be late" {
+  work = work_for([line(anns_bid, 59), line(anns_bid, 61), :verdict(about_ann, false)])
+  expect work.events is [:arrived(_), :arrived(_), :checked(Verdict { number: 1, .. })]
+  expect work.notices.last() is some(:answer(answer)) and answer.outcome is :late
+}
+
+test "a check isn't tried again once its bids have turned out to be late" {
+  about_bo = Question { lot: "vase", bidder: "bo" }
+  work = work_for([
+    line(anns_bid.replace("ann", "bo"), 59),
+    line(anns_bid, 61),
+    :verdict(about_bo, false),
+    :no_verdict(about_ann, "down"),
+  ])
+  expect work.attempts == [Attempt { question: about_bo }, anns_check]
+  expect not work.notices.any(notice => notice is :delayed(_))
 }
 
 test "stamps don't go backward when the clock does" {
@@ -114,7 +133,8 @@ type Step = bid(Item, Bidder, Max) | verdict(u8) | no_verdict(u8) | next_second
 fn what_leaves(secret: Amount, steps: [Step]) -> (List<Text>, List<Attempt>) {
   var terms = small_sale()
   terms.lots[Int(Item.desk)].reserve = 2 * secret
-  var sale = House(terms), work = Work {}, second = 0
+  var work = Work {}, second = 0
+  var clerk = work.take_over(House(terms))
   for number, step in steps {
     input: Input = match step {
       :bid(item, bidder, max) => {
@@ -123,14 +143,14 @@ fn what_leaves(secret: Amount, steps: [Step]) -> (List<Text>, List<Attempt>) {
         :line(Line { number, text: json.encode(request).bytes, at: model.at(second) })
       }
       :verdict(choice) | :no_verdict(choice) => {
-        questions = sale.questions()
+        questions = clerk.sale.questions()
         if questions.is_empty() { continue }
-        attempt = Attempt { question: questions[Int(choice) % questions.size] }
-        is_approved = attempt.question.bidder != "barred"
+        (question, _) = questions[Int(choice) % questions.size]
+        is_approved = question.bidder != "barred"
         if step is :verdict(_) {
-          :verdict(attempt, is_approved)
+          :verdict(question, is_approved)
         } else {
-          :no_verdict(attempt, "down")
+          :no_verdict(question, "down")
         }
       }
       :next_second => {
@@ -139,10 +159,10 @@ fn what_leaves(secret: Amount, steps: [Step]) -> (List<Text>, List<Attempt>) {
       }
     }
 
-    work.handle(edit sale, input)
+    work.handle(edit clerk, input)
   }
 
-  ((work.notices + sale.open_prices()).map(notice => notice.line()), work.attempts)
+  ((work.notices + clerk.sale.open_prices()).map(notice => notice.line()), work.attempts)
 }
 
 test "nothing that leaves depends on an unbeaten maximum or an unmet reserve" (steps: List<Step>) {

@@ -5,6 +5,7 @@ import server/scenarios {
   FakeResponse, HostProcess, PeerRequest, Peers, checkpoint, peer_address, run_command,
   start_command, wait,
 }
+import ./bidding { Outcome }
 import ./main
 import ./model { at, notices_in }
 import ./sale { Increment, Listing, Rules, Sale }
@@ -63,6 +64,70 @@ fn wait_to_see(worker: HostProcess, text: Str) {
   }
 }
 
+fn outcomes(worker: HostProcess) -> List<Outcome> {
+  notices_in(worker.stdout())
+    .filter_map(notice => if notice is :answer(it) { it.outcome } else { none })
+}
+
+fn delayed_ids(worker: HostProcess) -> List<Text> {
+  notices_in(worker.stdout())
+    .filter_map(notice => if notice is :delayed(it) { it.id } else { none })
+}
+
+fn winner(worker: HostProcess, lot: Str) -> Text? {
+  for notice in notices_in(worker.stdout()) {
+    if notice is :sold(it) and it.lot == lot { return "{it.winner} at {it.price}" }
+  }
+
+  none
+}
+
+// ## Bids that share a check
+
+test "one bidder's waiting bids on one lot share a call, and keep their places" {
+  for bidder in ["ann", "bo"] { Peers.replies[bidder] = [Reply { delay_ms: 1000 }] }
+  with_sale(at(10), () => {
+    worker = start_worker()
+    worker.type_text(
+      bid("A", "ann", 100) + bid("A", "bo", 150) + bid("A", "ann", 200) + bid("B", "ann", 80)
+    )
+    expect worker.wait_for_exit(1m) == 0 and Peers.calls.size == 3
+    expect outcomes(worker) == [:leading, :leading, :leading, :leading]
+    expect winner(worker, "A") == "ann at 155" and winner(worker, "B") == "ann at 50"
+  })
+}
+
+test "a bid that follows a verdict gets a new check" {
+  Peers.replies["ann"] = [Reply { delay_ms: 1000, is_approved: false }, Reply { delay_ms: 1000 }]
+  with_sale(at(10), () => {
+    worker = start_worker()
+    worker.type_text(bid("A", "ann", 100) + bid("A", "ann", 200))
+    wait_to_see(worker, "declined")
+    worker.type_text(bid("A", "ann", 90))
+    expect worker.wait_for_exit(1m) == 0 and Peers.calls.size == 2
+    expect outcomes(worker) == [:declined, :declined, :leading]
+    expect winner(worker, "A") == "ann at 50"
+  })
+}
+
+test "the bids that a restart finds waiting share a check, and are reported again" {
+  Peers.replies["ann"] = [Reply { delay_ms: 0, status: 503 }]
+  with_sale(at(10), () => {
+    first = start_worker()
+    first.type_text(bid("A", "ann", 100) + bid("A", "bo", 150) + bid("A", "ann", 200))
+    wait_to_see(first, "delayed")
+    wait(200ms)
+    first.signal(:kill)
+    expect first.wait_for_exit(1s) is not none
+
+    Peers.calls.clear()
+    Peers.replies["ann"] = [Reply { delay_ms: 0, status: 503 }, Reply { delay_ms: 0 }]
+    second = start_worker()
+    expect second.wait_for_exit(1m) == 0 and Peers.calls.map(call => call.bidder) == ["ann", "ann"]
+    expect delayed_ids(second) == ["ann 100", "ann 200"] and winner(second, "A") == "ann at 155"
+  })
+}
+
 // ## Trouble on another lot
 
 // Ann bids on A before the trouble, and Bo outbids her half a second before the close. She has to
@@ -80,11 +145,7 @@ fn expect_fair_contest(options: Str, make_trouble: fn(HostProcess)) {
     heard_at = scene_time()
     worker.type_text(bid("A", "ann", 300))
     wait_to_see(worker, `"type":"sold","lot":"A"`)
-    sales = notices_in(worker.stdout()).filter_map(notice => {
-      if notice is :sold(it) and it.lot == "A" { "{it.winner} at {it.price}" } else { none }
-    })
-
-    expect sales == ["ann at 205"]
+    expect winner(worker, "A") == "ann at 205"
     expect heard_at - outbid_at < 250ms
   })
 }

@@ -34,8 +34,8 @@ pub table Misfit | message: LogLine {
   other_ending   | "a lot's bids lead to another result than the one that was recorded"
 }
 
-// A bid that needs a verdict from the approval service.
-pub data Question { lot: Text, number: Int, id: Text, bidder: Text }
+// What the approval service is asked: whether this bidder may bid on this lot.
+pub data Question { lot: Text, bidder: Text }
 
 // `latest` is the time of the last arrival or closing.
 pub type House { lots: Map<Name, Lot>, open_count: Int, latest: Moment = Moment.epoch() }
@@ -79,26 +79,24 @@ pub fn House.time_at(self, clock_time: Moment) -> Moment {
   max(clock_time, @latest)
 }
 
-pub fn House.awaits(self, question: Question) -> Bool {
-  @lots.get(question.lot) is some(lot) and lot.awaits(question.number)
+// The bid with this number, if it's waiting for a verdict.
+pub fn House.waiting_bid(self, lot: Str, number: Int) -> read Bid? {
+  @lots.get(lot)?.waiting_bid(number)
 }
 
-// The question for the bid that has just arrived, or none if it was answered at once.
-pub fn House.newest_question(self, lot: Str) -> Question? {
-  (number, bid) = try @lots.get(lot)?.newest()
-  Question { lot, number, id: bid.id, bidder: bid.bidder }
-}
+// The number of the bid that has just arrived, or none if it was answered at once.
+pub fn House.newest_number(self, lot: Str) -> Int? { @lots.get(lot)?.newest_number() }
 
-// Every bid that's waiting for a verdict, oldest first.
-pub fn House.questions(self) -> List<Question> {
-  var found = List<(Moment, Question)>()
+// The question and the number of every bid that's waiting for a verdict, oldest first.
+pub fn House.questions(self) -> List<(Question, Int)> {
+  var found = List<(Moment, Question, Int)>()
   for id, lot in @lots {
     for (number, bid) in lot.unchecked() {
-      found.push((bid.at, Question { lot: id, number, id: bid.id, bidder: bid.bidder }))
+      found.push((bid.at, Question { lot: id, bidder: bid.bidder }, number))
     }
   }
 
-  found.sorted_by(((at, _)) => at).map(((_, question)) => question)
+  found.sorted_by(((at, _, _)) => at).map(((_, question, number)) => (question, number))
 }
 
 // The events that would close each lot that's due.

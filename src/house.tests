@@ -12,9 +12,10 @@ fn Run.record(edit self, event: Event) {
   @told.append(@house.apply(event))
 }
 
-fn Run.answer(edit self, question: Question) {
+fn Run.answer(edit self, waiting: (Question, Int)) {
+  (question, number) = waiting
   is_approved = question.bidder != "barred"
-  @record(:checked(Verdict { lot: question.lot, number: question.number, is_approved }))
+  @record(:checked(Verdict { lot: question.lot, number, is_approved }))
 }
 
 fn Run.tick(edit self, second: Int) {
@@ -63,8 +64,8 @@ test "whenever the verdicts come, the notices are the model's, and a replay's" (
     run.check_against_model(sent)
   }
 
-  while run.house.questions().last() is some(question) {
-    run.answer(question)
+  while run.house.questions().last() is some(waiting) {
+    run.answer(waiting)
     run.check_against_model(sent)
   }
 

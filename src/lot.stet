@@ -115,8 +115,14 @@ pub fn Lot.awaits(self, number: Int) -> Bool {
   number > @settled_count and @line.get(number - @settled_count - 1)?.check == :pending
 }
 
-// Returns the bid at the back of the line, with its number.
-pub fn Lot.newest(self) -> (Int, Bid)? { (@settled_count + @line.size, (try @line.last()).bid) }
+pub fn Lot.waiting_bid(self, number: Int) -> read Bid? {
+  if @awaits(number) { @line[number - @settled_count - 1].bid } else { none }
+}
+
+// Returns the number of the bid at the back of the line.
+pub fn Lot.newest_number(self) -> Int? {
+  if @line.is_empty() { none } else { @settled_count + @line.size }
+}
 
 // Returns the bids that have no verdict yet, with their numbers.
 pub fn Lot.unchecked(self) -> List<(Int, Bid)> {

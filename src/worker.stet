@@ -12,8 +12,7 @@ import queue
 import system
 import tasks
 import ./approval { Service }
-import ./clerk { Attempt, Input, Line, Work }
-import ./house { House }
+import ./clerk { Attempt, Clerk, Input, Line, Work }
 import ./journal { Journal }
 import ./notices { Notice, Outbox }
 
@@ -103,39 +102,41 @@ fn conduct_sale(service: Service, max_checks: Int) -> io.Error? {
     () => {
       _ = queue.wait_for_item(inbox)  // A long replay mustn't keep that core from starting.
       var log = Handover.take_log()
-      var sale = tasks.uncanceled(forever, () => resume(edit log))
-      while not sale.is_over() and queue.pop_many(inbox, max_batch) is :ok(inputs) {
-        process(edit sale, edit log, inputs)
+      var clerk = tasks.uncanceled(forever, () => resume(edit log))
+      while not clerk.sale.is_over() and queue.pop_many(inbox, max_batch) is :ok(inputs) {
+        process(edit clerk, edit log, inputs)
       }
 
       tasks.cancel_siblings()
-      (sale, log)
+      (clerk, log)
     },
     () => tasks.each_index(max_checks, _ => check_bidders(service)),
   )
 
   // Unless the log itself has failed, every bid that was read gets logged and acknowledged.
-  var (sale, log) = take stopped
-  for inputs in queue.drain(inbox).chunks(max_batch) { process(edit sale, edit log, inputs) }
+  var (clerk, log) = take stopped
+  for inputs in queue.drain(inbox).chunks(max_batch) { process(edit clerk, edit log, inputs) }
   input_failure
 }
 
 // Picks up where the log ends. Its notices are all repeated, since a worker that crashed may not
 // have printed them.
-fn resume(edit log: Journal) -> House {
+fn resume(edit log: Journal) -> Clerk {
   var replayed = log.recover()
   if replayed.has_torn_end { Log.line("auction: removed the log's unfinished last line") }
   Outgoing.post(replayed.outbox.take_all())
-  for question in replayed.house.questions() { request_check(Attempt { question }) }
-  replayed.house
+  var work = Work {}
+  clerk = work.take_over(take replayed.house)
+  for attempt in take work.attempts { request_check(attempt) }
+  clerk
 }
 
 // A cancel has to wait for this, or the sale in memory would be ahead of its log.
-fn process(edit sale: House, edit log: Journal, inputs: [Input]) {
+fn process(edit clerk: Clerk, edit log: Journal, inputs: [Input]) {
   tasks.uncanceled(forever, () => {
     var work = Work {}
     for input in inputs {
-      work.handle(edit sale, input)
+      work.handle(edit clerk, input)
       _ = tasks.yield_now()  // Checks and notices go on during a long batch.
     }
 
@@ -179,10 +180,10 @@ fn read_bids() {
 fn check_bidders(service: Service) {
   while queue.pop(attempts) is :ok(attempt) {
     match service.ask(attempt.question.lot, attempt.question.bidder) {
-      :verdict(is_approved) => submit(:verdict(attempt, is_approved))
+      :verdict(is_approved) => submit(:verdict(attempt.question, is_approved))
       :no_verdict(reason) => {
         if tasks.sleep(retry_pause) is not :woke { return }
-        submit(:no_verdict(attempt, reason))
+        submit(:no_verdict(attempt.question, reason))
       }
     }
   }
