@@ -14,6 +14,7 @@ with scenarios, Peers = FakeApproval {}
 
 data Reply { delay_ms: Int, status: Int = 200, is_approved: Bool = true }
 
+const not_found = Reply { delay_ms: 0, status: 404 }
 const silence = Reply { delay_ms: 3_600_000 }
 
 data Call { lot: Text, bidder: Text, at: Moment, reply: Reply }
@@ -155,11 +156,21 @@ test "one bidder's unanswered bids don't change who wins another lot" {
   expect_fair_contest("", worker => worker.type_text(bid("B", "cy", 100).repeat(64)))
 }
 
+test "many bidders' failing checks don't change who wins another lot" {
+  expect_fair_contest(
+    "",
+    worker => for i in 0..640 {
+      Peers.replies["p{i}"] = [not_found]
+      worker.type_text(bid("B", "p{i}", 100))
+    },
+  )
+}
+
 table Pace   | reply: Reply {
   yes        | Reply { delay_ms: 50 }
   slow_no    | Reply { delay_ms: 700, is_approved: false }
   slow_yes   | Reply { delay_ms: 5000 }
-  error      | Reply { delay_ms: 0, status: 404 }
+  error      | not_found
   slow_error | Reply { delay_ms: 700, status: 503 }
   silent     | silence
 }
