@@ -194,3 +194,26 @@ test "whatever fewer bidders than --checks send, it doesn't change who wins anot
     },
   )
 }
+
+type Checks = Int where 2 <= it <= 8
+
+// Each bidder's first try fails at once, and their retries go at these paces.
+data Crowd { size: Many, retries: List<Pace> } where retries.size <= 3
+type Crowds = List<Crowd> where it.size <= 3
+
+test "however many checks have failed, and however their retries go, another lot isn't held up" (
+  checks: Checks,
+  crowds: Crowds,
+) {
+  expect_fair_contest(
+    "--checks {checks}",
+    worker => for c, crowd in crowds {
+      for i in 0..crowd.size {
+        Peers.replies["p{c}.{i}"] = [not_found] + crowd.retries.map(pace => pace.reply)
+        worker.type_text(bid("B", "p{c}.{i}", 100))
+      }
+
+      wait(400ms)
+    },
+  )
+}
