@@ -4,7 +4,6 @@
 1. **What if the approval service never answers for a bid?** The spec wants every lot to end, but none while a timely bid is being checked. Giving up would let an outage pick the winner, so the worker keeps asking, and that lot stays open until it gets a yes or a no.
 2. **Should bidders get back the time that a slow check took?** An extension counts from the bid's arrival, so that the backlog can't change who wins. If a check takes longer than the extension, a rival may only hear of the bid when it's too late to answer it. So choose an extension that's well above the service's delay, including the wait for one of the `--checks`. The alternative is to extend from when the bid is announced, which lets the delay move the close.
 3. **Should the clock stop while the worker is down, or once its input has ended?** It doesn't. Lots close at their times, on the bids that had arrived. A front end that crashes looks like one that has finished. The alternative is to stop the worker unless the input ends with a line that says so.
-4. **Should a new bid's check go ahead of retries?** They share one queue, so checks that keep failing slow every lot's answers. With 640 bids that always got a 404, a bid for another lot waited 9 s, which matters as in question 2. Holding some checks back for new bids would help, but would slow the recovery from an outage.
 5. **What if the system's clock is changed during a sale?** The worker believes it. A jump forward closes lots at once and for good, and a jump back keeps them open longer. The alternative is to count from the worker's start, and so ignore corrections too.
 6. **Should a worker refuse a log whose last line is damaged?** That looks the same as a crash's unfinished write, so it drops the line and carries on, though a failing disk could lose an announced bid that way. Nor can it tell that whole lines are missing from the end. Refusing would need a person after some crashes.
 7. **Does the front end authenticate bidders, and show each only their own answers?** The worker assumes so. Anyone who can bid under the leader's name can probe their maximum, since a lower one is `too_low` and changes nothing.
@@ -20,6 +19,7 @@
 8. The notices give away no more of a maximum or a reserve than bidding has to. A contest shows the loser's maximum, and the winner's only if it's less than an increment above that. A reserve shows only once the leader's maximum reaches it.
 9. A verdict settles only the bids of the bidder and lot that the service was asked about.
 10. Every bid that's waiting for a verdict has a check under way or still to come, also after a restart.
+11. The service never has more than `--checks` calls from the worker at once.
 
 ## Other rules
 - A bid's stamp is when the worker read its line. Stamps follow the system's clock, but never go backward. Bids with the same stamp keep their order in the input.
@@ -30,6 +30,9 @@
 - A bid with several faults is `late` before it's `declined`, and `declined` before it's `too_low`.
 - Bids by one bidder on one lot that are waiting at the same time share one check, with one call at a time, also after a restart. Its verdict settles all of them that are waiting when it comes back, and a later bid gets a new check. Each bid keeps its own place in line, `received` and `answer`.
 - When a try fails, each bid that's waiting for it gets a `delayed`, unless it has had one in this run.
+- `--checks` limits the calls under way, and a check that's pausing doesn't count. Retries use at most half of it, rounded up. First tries may use all that's free, and don't wait while any is.
+- First tries start in order, and so do retries. When either could have a free call, they take turns, so neither is put off forever.
+- A check is retried no sooner than 1 s after it failed, and at most `--checks` retries start in any one second. A restart begins every check with a first try.
 - Ids needn't be unique, and a bid that's sent twice is two bids. Sending again one that wasn't `received` is safe, but it gets a new stamp.
 - The notices do show that a lot has a reserve that isn't met, and whether a leader's new bid raised their maximum.
 - An `invalid` notice doesn't say where in the line the mistake is, since that would show how many digits the maximum has.

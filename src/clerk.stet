@@ -4,6 +4,7 @@ import ./bidding { Bid }
 import ./house { Arrival, Event, House, Question, Verdict }
 import ./notices { Delayed, Invalid, Notice }
 import ./sale { Amount, Name }
+import ./schedule { Attempt }
 
 // Time passes here only by ticks, which wait in the same queue as the bids. So a lot can't close
 // ahead of a bid that has been stamped, however far behind the worker is.
@@ -11,8 +12,6 @@ pub type Input = line(Line) | tick(Moment) | verdict(Question, Bool) | no_verdic
 
 // A line of standard input, and when it was read.
 pub data Line { number: Int, text: List<u8>, at: Moment }
-
-pub data Attempt { question: Question, is_first: Bool = true }
 
 // What some inputs led to. The events have to be saved before any of the notices is printed.
 pub data Work { events: List<Event> = [], notices: List<Notice> = [], attempts: List<Attempt> = [] }

@@ -129,6 +129,49 @@ test "the bids that a restart finds waiting share a check, and are reported agai
   })
 }
 
+test "a bid joins a check that's pausing, and each is reported once" {
+  failure = Reply { delay_ms: 500, status: 503 }
+  Peers.replies["ann"] = [failure, failure, Reply { delay_ms: 500 }]
+  with_sale(at(10), () => {
+    worker = start_worker()
+    worker.type_text(bid("A", "ann", 100))
+    wait_to_see(worker, "delayed")
+    worker.type_text(bid("A", "ann", 200))
+    expect worker.wait_for_exit(1m) == 0 and Peers.calls.size == 3
+    expect delayed_ids(worker) == ["ann 100", "ann 200"]
+    expect outcomes(worker) == [:leading, :leading]
+  })
+}
+
+// ## First tries and retries
+
+test "retries that hang leave half of --checks for first tries" {
+  with_sale(at(10), () => {
+    worker = start_worker("--checks 4")
+    for i in 0..20 {
+      Peers.replies["p{i}"] = [not_found, silence]
+      worker.type_text(bid("B", "p{i}", 100))
+    }
+
+    wait(3s)
+    expect Peers.calls.size == 22 and Peers.calls.count(call => call.reply == silence) == 2
+    worker.type_text(bid("A", "bo", 100))
+    wait(20ms)
+    expect Peers.calls[22..] is [Call { lot: "A", bidder: "bo", .. }]
+  })
+}
+
+test "a call that's cut short by a signal isn't reported as a failure" {
+  Peers.replies["ann"] = [silence]
+  with_sale(at(10), () => {
+    worker = start_worker()
+    worker.type_text(bid("A", "ann", 100))
+    wait(1s)
+    worker.signal(:term)
+    expect worker.wait_for_exit(1s) == 143 and delayed_ids(worker) == []
+  })
+}
+
 // ## Trouble on another lot
 
 // Ann bids on A before the trouble, and Bo outbids her half a second before the close. She has to

@@ -2,7 +2,7 @@
 //
 //   reader ───┐             ┌─> Outgoing ─> announcer
 //   ticker ───┼─> Inbox ─> clerk ─> the log
-//   checkers ─┘             └─> Attempts ─> checkers
+//   checkers ─┘             └─> Calls ─> dispatcher ─> Attempts ─> checkers
 //
 // Anything that held up the reader would make a bid late because of the worker's own backlog. So
 // no queue has a limit, and the reader shares its core only with the ticker.
@@ -12,18 +12,19 @@ import queue
 import system
 import tasks
 import ./approval { Service }
-import ./clerk { Attempt, Clerk, Input, Line, Work }
+import ./clerk { Clerk, Input, Line, Work }
 import ./journal { Journal }
 import ./notices { Notice, Outbox }
+import ./schedule { Attempt, Schedule }
 
 const tick_interval = 100ms
 const notice_interval = 100ms
-const retry_pause = 1s
 
 // The most inputs that share one write to the log.
 pub const max_batch = 4096
 
 locked port Inbox = queue.Queue<Input> { handle }
+shared port Calls = Switchboard { request, start, finish, next_retry_at }
 shared port Attempts = queue.Queue<Attempt> { handle }
 shared port Outgoing = Mailroom { post, collect }
 shared port Handover = Tray { take_log }
@@ -54,9 +55,23 @@ fn submit_tick() uses Clock.now, Inbox {
   submit(:tick(Clock.now()))
 }
 
-fn request_check(take attempt: Attempt) {
-  if not queue.try_put(attempts, attempt) { panic("the queue has no limit, and is never closed") }
+const rescheduled = tasks.Notify.new()
+
+type Switchboard { schedule: Schedule }
+
+fn Switchboard.request(edit self, take wanted: List<Attempt>, now: MonotonicTime) {
+  for attempt in take wanted { @schedule.add(attempt, now) }
+  rescheduled.wake_all()
 }
+
+fn Switchboard.start(edit self, now: MonotonicTime) -> Attempt? { @schedule.start(now) }
+
+fn Switchboard.finish(edit self, attempt: Attempt) {
+  @schedule.finish(attempt)
+  rescheduled.wake_all()
+}
+
+fn Switchboard.next_retry_at(self) -> MonotonicTime? { @schedule.next_retry_at() }
 
 const posted = tasks.Notify.new()
 
@@ -79,6 +94,7 @@ fn Tray.take_log(edit self) -> Journal { @log.take() else panic("only the clerk 
 // Runs the sale until every lot has ended, or until it's canceled.
 pub fn run(take log: Journal, service: Service, max_checks: Int) {
   with Inbox = queue.Queue<Input>.new(system.no_limit),
+      Calls = Switchboard { schedule: Schedule(max_checks) },
       Attempts = queue.Queue<Attempt>.new(system.no_limit),
       Outgoing = Mailroom {},
       Handover = Tray { log } {
@@ -97,7 +113,7 @@ pub fn run(take log: Journal, service: Service, max_checks: Int) {
 
 // Returns the input's failure, if it had one, so that the last notices can be printed first.
 fn conduct_sale(service: Service, max_checks: Int) -> io.Error? {
-  (input_failure, stopped, _) = tasks.all(
+  (input_failure, stopped, _, _) = tasks.all(
     () => stamp_on_another_core(),
     () => {
       _ = queue.wait_for_item(inbox)  // A long replay mustn't keep that core from starting.
@@ -110,6 +126,7 @@ fn conduct_sale(service: Service, max_checks: Int) -> io.Error? {
       tasks.cancel_siblings()
       (clerk, log)
     },
+    () => dispatch(),
     () => tasks.each_index(max_checks, _ => check_bidders(service)),
   )
 
@@ -127,7 +144,7 @@ fn resume(edit log: Journal) -> Clerk {
   Outgoing.post(replayed.outbox.take_all())
   var work = Work {}
   clerk = work.take_over(take replayed.house)
-  for attempt in take work.attempts { request_check(attempt) }
+  Calls.request(take work.attempts, Clock.monotonic())
   clerk
 }
 
@@ -142,7 +159,7 @@ fn process(edit clerk: Clerk, edit log: Journal, inputs: [Input]) {
 
     if not work.events.is_empty() { log.save(take work.events) }
     Outgoing.post(take work.notices)
-    for attempt in take work.attempts { request_check(attempt) }
+    Calls.request(take work.attempts, Clock.monotonic())
   })
 }
 
@@ -175,16 +192,28 @@ fn read_bids() {
   })
 }
 
-// A check that fails goes to the back of the queue, so that others still get their turns. It keeps
-// its checker during the pause, which limits the load on a service that's failing.
+// There's a checker for each call that the schedule allows, so an attempt never waits for one.
+fn dispatch() {
+  while not tasks.is_canceled() {
+    now = Clock.monotonic()
+    while Calls.start(now) is some(attempt) {
+      if not queue.try_put(attempts, attempt) {
+        panic("the queue has no limit, and is never closed")
+      }
+    }
+
+    _ = rescheduled.wait(if Calls.next_retry_at() is some(time) { time - now } else { forever })
+  }
+}
+
 fn check_bidders(service: Service) {
   while queue.pop(attempts) is :ok(attempt) {
-    match service.ask(attempt.question.lot, attempt.question.bidder) {
+    reply = service.ask(attempt.question.lot, attempt.question.bidder)
+    Calls.finish(attempt)
+    match reply {
       :verdict(is_approved) => submit(:verdict(attempt.question, is_approved))
-      :no_verdict(reason) => {
-        if tasks.sleep(retry_pause) is not :woke { return }
-        submit(:no_verdict(attempt.question, reason))
-      }
+      :no_verdict(_) if tasks.is_canceled() => return  // A stop isn't the service's failure.
+      :no_verdict(reason) => submit(:no_verdict(attempt.question, reason))
     }
   }
 }
