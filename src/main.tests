@@ -62,3 +62,55 @@ test "replay says what's wrong with a log" {
       == CommandResult { exit_code: 3, stderr: "auction: \"log\": no such file or folder\n" }
   })
 }
+
+// ## A log from when each bid had its own check
+
+// Ann's two bids waited together, and got different verdicts.
+const old_log: List<Text> = [
+  `ada1cde5 {"rules":{"increments":[{"from":0,"step":5}],"extension_seconds":1},"lots":[{"id":"vase","opening":50,"closes_at":"2027-01-07T22:07:20.000Z"}]}`,
+  `29e1613f {"number":1,"events":[{"type":"arrived","lot":"vase","bid":{"id":"a1","bidder":"ann","max":100,"at":"2027-01-07T22:07:16.745155Z"}}]}`,
+  `c15b951d {"number":2,"events":[{"type":"arrived","lot":"vase","bid":{"id":"a2","bidder":"ann","max":300,"at":"2027-01-07T22:07:16.995424Z"}},{"type":"arrived","lot":"vase","bid":{"id":"b1","bidder":"bo","max":200,"at":"2027-01-07T22:07:16.995437Z"}}]}`,
+  `6d643628 {"number":3,"events":[{"type":"checked","lot":"vase","number":3,"is_approved":true}]}`,
+  `18f9b9d1 {"number":4,"events":[{"type":"checked","lot":"vase","number":1,"is_approved":true}]}`,
+  `40937da7 {"number":5,"events":[{"type":"checked","lot":"vase","number":2,"is_approved":false}]}`,
+  `8f2532a6 {"number":6,"events":[{"type":"closed","lot":"vase","at":"2027-01-07T22:07:20.054141Z","ending":{"sold":["bo",105]}}]}`,
+]
+
+const old_notices: List<Text> = [
+  `{"type":"received","id":"a1","lot":"vase","number":1,"at":"2027-01-07T22:07:16.745155Z"}`,
+  `{"type":"received","id":"a2","lot":"vase","number":2,"at":"2027-01-07T22:07:16.995424Z"}`,
+  `{"type":"received","id":"b1","lot":"vase","number":3,"at":"2027-01-07T22:07:16.995437Z"}`,
+  `{"type":"answer","id":"a1","lot":"vase","number":1,"bidder":"ann","outcome":"leading"}`,
+  `{"type":"answer","id":"a2","lot":"vase","number":2,"bidder":"ann","outcome":"declined"}`,
+  `{"type":"answer","id":"b1","lot":"vase","number":3,"bidder":"bo","outcome":"leading"}`,
+  `{"type":"sold","lot":"vase","winner":"bo","price":105,"closed_at":"2027-01-07T22:07:20.000Z"}`,
+]
+
+fn text_of(lines: [Text]) -> Text { "{lines.join("\n")}\n" }
+
+fn run_on_log(command: Str, lines: [Text]) -> CommandResult {
+  write_file("sale.log", text_of(lines))
+  run_command(command)
+}
+
+test "an old log keeps each bid's own verdict" {
+  command = each("replay sale.log", "run sale.log --approval http://127.0.0.1:9 --checks 1")
+  with_terms(() => {
+    expect run_on_log(command, old_log) == CommandResult { stdout: text_of(old_notices) }
+  })
+}
+
+test "a verdict in an old log doesn't settle its bidder's other bid" {
+  price: Text = `{"type":"price","lot":"vase","leader":"ann","price":50,"next_bid":55,"is_reserve_met":true,"closes_at":"2027-01-07T22:07:20.000Z"}`
+  with_terms(() => {
+    expect run_on_log("replay sale.log", old_log[..5])
+      == CommandResult { stdout: text_of(old_notices[..4] + [price]) }
+  })
+}
+
+test "--checks 0 is refused, even for a sale that's over" {
+  with_terms(() => {
+    result = run_on_log("run sale.log --approval http://127.0.0.1:9 --checks 0", old_log)
+    expect result.exit_code == 2 and result.stdout == "" and result.stderr.contains("--checks")
+  })
+}
