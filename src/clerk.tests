@@ -187,3 +187,72 @@ test "whatever field follows a maximum, it's blamed rightly and gives nothing aw
   is_known = name is "id" | "lot" | "bidder" | "max"
   expect reason.starts_with(if is_known { "\"{name}\": " } else { "may only have the fields" })
 }
+
+// ## Shared checks
+
+type Move = bid(Item, Bidder, Max) | reply(u8, verdict: Bool?) | next_second | restart
+
+// `out` has the attempts that have yet to get a reply, and `delayed` the bids reported in this run.
+type Trial { clerk: Clerk, second: Int, out: List<Question>, delayed: List<(Question, Int)> = [] }
+
+fn Trial.new(take sale: House, second: Int) -> Trial {
+  var work = Work {}
+  clerk = work.take_over(sale)
+  expect work.attempts.all(attempt => attempt.is_first)
+  Trial { clerk, second, out: work.attempts.map(attempt => attempt.question) }
+}
+
+fn Trial.handle(edit self, input: Input) -> Work {
+  var work = Work {}
+  work.handle(edit @clerk, input)
+  for attempt in work.attempts {
+    expect attempt.is_first == (input is :line(_))
+    @out.push(attempt.question)
+  }
+
+  work
+}
+
+fn Trial.waiting_for(self, question: Question) -> List<Int> {
+  @clerk.sale.questions().filter(bid => bid.0 == question).map(bid => bid.1)
+}
+
+fn Trial.reply(edit self, question: Question, verdict: Bool?) {
+  waiting = @waiting_for(question)
+  if verdict is some(is_approved) {
+    due = waiting.map(number => Event.checked(Verdict { lot: question.lot, number, is_approved }))
+    work = @handle(:verdict(question, is_approved))
+    expect due.starts_with(work.events) and @waiting_for(question) == []
+    return
+  }
+
+  unreported = waiting.filter(number => not @delayed.has((question, number)))
+  work = @handle(:no_verdict(question, "down"))
+  expect work.notices.filter_map(notice => if notice is :delayed(it) { it.number } else { none })
+    == unreported
+  expect work.attempts.is_empty() == waiting.is_empty()
+  for number in unreported { @delayed.push((question, number)) }
+}
+
+test "each waiting bid has one attempt out, whose reply reaches just its own bids" (
+  moves: List<Move>,
+) {
+  var trial = Trial(House(small_sale()), 0)
+  for move in moves {
+    match move {
+      :bid(item, bidder, max) => {
+        text = json.encode(Request { id: "b", lot: item.name, bidder: bidder.name, max })
+        _ = trial.handle(:line(Line { number: 1, text: text.bytes, at: model.at(trial.second) }))
+      }
+      :reply(choice, verdict) => if not trial.out.is_empty() {
+        question = trial.out.remove(Int(choice) % trial.out.size)
+        trial.reply(question, verdict)
+      }
+      :next_second => trial.second += 1
+      :restart => trial = Trial(trial.clerk.sale, trial.second)
+    }
+
+    expect Set.of(trial.out).size == trial.out.size
+    for (question, _) in trial.clerk.sale.questions() { expect trial.out.has(question) }
+  }
+}
