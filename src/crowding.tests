@@ -5,6 +5,7 @@ import server/scenarios {
   FakeResponse, HostProcess, PeerRequest, Peers, checkpoint, peer_address, run_command,
   start_command, wait,
 }
+import sim
 import ./bidding { Outcome }
 import ./main
 import ./model { at, notices_in }
@@ -259,4 +260,46 @@ test "however many checks have failed, and however their retries go, another lot
       wait(400ms)
     },
   )
+}
+
+// ## What the service sees
+
+const timeout = 2s
+
+// The simulated service sees a call up to this long after it starts, and can answer as much early.
+const jitter = 1010us
+
+fn Call.ends_at(self) -> Moment {
+  @at + min(Duration.from_ms(@reply.delay_ms), timeout) - jitter
+}
+
+test "the service sees the limits kept, and every check gets its turn" (crowds: Crowds) {
+  checks = each(1, 3, 8)
+  sim.set_max_delay(0ms)
+  with_sale(at(10), () => {
+    worker = start_worker("--checks {checks} --timeout {timeout}")
+    for c, crowd in crowds {
+      for i in 0..crowd.size {
+        paces = [Pace.error] + crowd.retries + [Pace.yes]
+        Peers.replies["p{c}.{i}"] = paces.map(pace => pace.reply)
+        worker.type_text(bid("B", "p{c}.{i}", 100))
+      }
+
+      wait(1500ms)
+    }
+
+    expect worker.wait_for_exit(1h) == 0
+    expect outcomes(worker).size == crowds.sum(crowd => crowd.size)
+  })
+
+  calls = Peers.calls
+  var retries = List<Call>()
+  for i, call in calls {
+    expect calls[..i].count(other => other.ends_at() > call.at) < checks
+    failed = calls[..i].last_where(other => other.bidder == call.bidder) else continue
+    expect call.at - failed.ends_at() >= 1s
+    expect 2 * retries.count(other => other.ends_at() > call.at) < checks
+    expect retries.count(other => call.at - other.at < 1s - jitter) < checks
+    retries.push(call)
+  }
 }
