@@ -23,11 +23,31 @@ data Check { numbers: List<Int> = [], delayed_count: Size = 0 }
 
 // Each check has one attempt out at a time, and stays here until that attempt's reply is handled.
 pub type Clerk { pub readonly sale: House, checks: Map<Question, Check> }
+  // Every bid that's waiting for a verdict is in the check of its own bidder and lot.
+  claim every question: Question, number: Int {
+    if @sale.awaits(question, number) {
+      @checks.get(question) is some(check) and check.numbers.has(number)
+    }
+  }
 
 // Takes over a sale, and starts the checks for the bids that are waiting in it.
 pub fn Work.take_over(edit self, take sale: House) -> Clerk {
+  claim identical(result.sale, old sale)
+  claim every question: Question {
+    @attempt_count(question) - (old self).attempt_count(question)
+      == if result.checks.has(question) { 1 } else { 0 }
+  }
+
   var checks = Map<Question, Check>()
-  for (question, number) in sale.questions() { @join_check(edit checks, question, number) }
+  waiting = sale.questions()
+  for i, (question, number) in waiting {
+    invariant every bid in waiting[..i] {
+      checks.get(bid.0) is some(check) and check.numbers.has(bid.1)
+    }
+
+    @join_check(edit checks, question, number)
+  }
+
   Clerk { sale, checks }
 }
 
@@ -50,13 +70,20 @@ pub fn Work.handle(edit self, edit clerk: Clerk, input: Input) {
 
   // No verdict that a bid is waiting for is dropped, and nor is any closing that's due.
   claim if input is :verdict(question, _) {
-    every number: Int {
-      clerk.sale.waiting_bid(question.lot, number)?.bidder != question.bidder
-    }
+    every number: Int { not clerk.sale.awaits(question, number) }
   }
 
   claim if input is :tick(time) {
     @events == old @events + (old clerk.sale).closings((old clerk.sale).time_at(time))
+  }
+
+  // A check only ends at a reply. It gets one attempt as it starts, and one for each reply that it
+  // outlasts, so it always has exactly one out.
+  claim every question: Question {
+    is_still_out = (old clerk.checks).has(question) and not input.replies_to(question)
+    (clerk.checks.has(question) or not is_still_out)
+      and @attempt_count(question) - (old self).attempt_count(question)
+        == if clerk.checks.has(question) and not is_still_out { 1 } else { 0 }
   }
 
   match input {
@@ -78,9 +105,17 @@ spec fn stands_for(input: Input, event: Event, sale: House) -> Bool {
     :tick(time) => event is :closed(closing) and closing.at == sale.time_at(time)
     :verdict(question, is_approved) => event is :checked(verdict)
       and (verdict.lot, verdict.is_approved) == (question.lot, is_approved)
-      and sale.waiting_bid(verdict.lot, verdict.number)?.bidder == question.bidder
+      and sale.awaits(question, verdict.number)
     :no_verdict(_, _) => false
   }
+}
+
+spec fn Input.replies_to(self, question: Question) -> Bool {
+  self is :verdict(asked, _) | :no_verdict(asked, _) and asked == question
+}
+
+spec fn Work.attempt_count(self, question: Question) -> Int {
+  @attempts.count(attempt => attempt.question == question)
 }
 
 spec fn request_in(line: Line) -> Request? {
@@ -109,23 +144,37 @@ fn Work.join_check(edit self, edit checks: Map<Question, Check>, question: Quest
 // The log gets a verdict for each bid.
 fn Work.end_check(edit self, edit clerk: Clerk, question: Question, is_approved: Bool) {
   check = clerk.checks.swap_remove(question) else return
-  for number in check.numbers {
+  for i, number in check.numbers {
+    invariant every other: Question, n: Int {
+      if clerk.sale.awaits(other, n) {
+        (old clerk.sale).awaits(other, n) and not (other == question and check.numbers[..i].has(n))
+      }
+    }
+
     // A bid that turned out to be late was answered without waiting for its check.
-    if clerk.sale.waiting_bid(question.lot, number) is none { continue }
+    if clerk.sale.waiting_bid(question, number) is none { continue }
     @record(edit clerk.sale, :checked(Verdict { lot: question.lot, number, is_approved }))
   }
 }
 
 fn Work.retry_check(edit self, edit clerk: Clerk, question: Question, reason: Str) {
-  lot = question.lot
+  claim @events == old @events
+  claim every other: Question {
+    other == question or clerk.checks.has(other) == (old clerk.checks).has(other)
+  }
+
+  claim @attempts
+    == old @attempts
+      + if clerk.checks.has(question) { [Attempt { question, is_first: false }] } else { [] }
+
   edit check = clerk.checks.get(question) else return
   for number in check.numbers[check.delayed_count..] {
-    bid = clerk.sale.waiting_bid(lot, number) else continue
-    @notices.push(:delayed(Delayed { id: bid.id, lot, number, reason }))
+    bid = clerk.sale.waiting_bid(question, number) else continue
+    @notices.push(:delayed(Delayed { id: bid.id, lot: question.lot, number, reason }))
   }
 
   check.delayed_count = check.numbers.size
-  if check.numbers.any(number => clerk.sale.waiting_bid(lot, number) is not none) {
+  if check.numbers.any(number => clerk.sale.waiting_bid(question, number) is not none) {
     @attempts.push(Attempt { question, is_first: false })
   } else {
     clerk.checks.swap_remove(question)
@@ -152,6 +201,8 @@ fn id_in(text: [u8]) -> Text? {
 }
 
 fn Work.record(edit self, edit sale: House, take event: Event) {
+  claim @events == old @events + [old event] and @attempts == old @attempts
+
   told = sale.apply(event) catch misfit {
     panic("the clerk made an event in which {misfit.message}")
   }

@@ -79,9 +79,12 @@ pub fn House.time_at(self, clock_time: Moment) -> Moment {
   max(clock_time, @latest)
 }
 
-// The bid with this number, if it's waiting for a verdict.
-pub fn House.waiting_bid(self, lot: Str, number: Int) -> read Bid? {
-  @lots.get(lot)?.waiting_bid(number)
+// The bid with this number, if it's waiting for the answer to this question.
+pub fn House.waiting_bid(self, question: Question, number: Int) -> read Bid? {
+  claim (result is not none) == @awaits(question, number)
+
+  bid = try @lots.get(question.lot)?.waiting_bid(number)
+  if bid.bidder == question.bidder { bid } else { none }
 }
 
 // The number of the bid that has just arrived, or none if it was answered at once.
@@ -89,8 +92,18 @@ pub fn House.newest_number(self, lot: Str) -> Int? { @lots.get(lot)?.newest_numb
 
 // The question and the number of every bid that's waiting for a verdict, oldest first.
 pub fn House.questions(self) -> List<(Question, Int)> {
+  claim every question: Question, number: Int {
+    if @awaits(question, number) { result.has((question, number)) }
+  }
+
   var found = List<(Moment, Question, Int)>()
   for id, lot in @lots {
+    invariant every question: Question, number: Int {
+      if @awaits(question, number) and not _rest.has(question.lot) {
+        any item in found { item.1 == question and item.2 == number }
+      }
+    }
+
     for (number, bid) in lot.unchecked() {
       found.push((bid.at, Question { lot: id, bidder: bid.bidder }, number))
     }
@@ -253,6 +266,15 @@ fn ending_notice(lot: Lot, ending: Ending) -> Notice {
 }
 
 // ## The terms of the claims
+
+// Whether the bid with this number on the question's lot is its bidder's, and has no verdict yet.
+pub spec fn House.awaits(self, question: Question, number: Int) -> Bool {
+  lot = @lots.get(question.lot) else return false
+  i = number - lot.settled_count - 1
+  0 <= i < lot.line.size
+    and lot.line[i].check is :pending
+    and lot.line[i].bid.bidder == question.bidder
+}
 
 // Whether this event can come next. A lot can only close once, at or after its time, with no bid
 // waiting, and with the result that its bids lead to.

@@ -126,6 +126,14 @@ pub fn Lot.newest_number(self) -> Int? {
 
 // Returns the bids that have no verdict yet, with their numbers.
 pub fn Lot.unchecked(self) -> List<(Int, Bid)> {
+  claim every i in 0..@line.size {
+    if @line[i].check is :pending {
+      any found in result {
+        found.0 == @settled_count + i + 1 and found.1 == @line[i].bid
+      }
+    }
+  }
+
   var bids = List<(Int, Bid)>()
   for i, entry in @line {
     if entry.check is :pending { bids.push((@settled_count + i + 1, entry.bid)) }

@@ -17,15 +17,43 @@ pub type Schedule {
   retries_under_way: Size = 0,
   retry_starts: Deque<MonotonicTime> = Deque(),  // of the latest `max_calls` retries
   was_last_a_retry: Bool = false,
+  all_retry_starts: ProofOnly<List<MonotonicTime>> = proof_only([]),
 }
+  claim @max_calls >= 1 and @first_tries_under_way + @retries_under_way <= @max_calls
+  claim 2 * @retries_under_way <= @max_calls + 1
+  claim every method { @max_calls == old @max_calls }
+  claim every method except [start, finish] {
+    (@first_tries_under_way, @retries_under_way) == old (@first_tries_under_way, @retries_under_way)
+  }
+
+  claim every method except [add, start] {
+    @first_tries == old @first_tries and @retries == old @retries
+  }
+
+  // No more than `max_calls` retries start in any one second.
+  claim every i in @max_calls..@all_retry_starts.size {
+    @all_retry_starts[i] >= @all_retry_starts[i - @max_calls] + 1s
+  }
+
+  claim @retry_starts.items() == @all_retry_starts[max(@all_retry_starts.size - @max_calls, 0)..]
 
 pub fn Schedule.new(max_calls: Int) -> Schedule {
   require max_calls >= 1
+
+  claim result.max_calls == max_calls
 
   Schedule { max_calls }
 }
 
 pub fn Schedule.add(edit self, take attempt: Attempt, now: MonotonicTime) {
+  // It joins the back of its own queue, and a retry is due a second later.
+  spec added = old attempt
+  claim @first_tries.items()
+    == (old @first_tries).items() + if added.is_first { [added.question] } else { [] }
+  claim @retries.items()
+    == (old @retries).items()
+      + if added.is_first { [] } else { [Retry { question: added.question, due: now + 1s }] }
+
   Attempt { question, is_first } = take attempt
   if is_first {
     @first_tries.push_back(question)
@@ -37,12 +65,38 @@ pub fn Schedule.add(edit self, take attempt: Attempt, now: MonotonicTime) {
 // Returns an attempt that may start now, which is then under way until `finish`. While both kinds
 // may start, they take turns.
 pub fn Schedule.start(edit self, now: MonotonicTime) -> Attempt? {
+  // The oldest of its kind leaves its queue and is counted. No other attempt is lost.
+  claim if result is some(attempt) and attempt.is_first {
+    (old @first_tries).items() == [attempt.question] + @first_tries.items()
+      and @first_tries_under_way == old @first_tries_under_way + 1
+  } else {
+    @first_tries.items() == (old @first_tries).items()
+      and @first_tries_under_way == old @first_tries_under_way
+  }
+
+  claim if result is some(attempt) and not attempt.is_first {
+    (old @retries).first() is some(retry)
+      and retry.question == attempt.question
+      and retry.due <= now
+      and @retries.items() == (old @retries).items()[1..]
+      and @retries_under_way == old @retries_under_way + 1
+      and @all_retry_starts == old @all_retry_starts + [now]
+  } else {
+    @retries.items() == (old @retries).items() and @retries_under_way == old @retries_under_way
+  }
+
+  // A first try never waits while a call is free, however many checks have failed.
+  claim if result is none {
+    @first_tries.size == 0 or @first_tries_under_way + @retries_under_way == @max_calls
+  }
+
   if @is_full() { return none }
 
   may_retry = @next_retry_at() is some(time) and time <= now
   if may_retry and (@first_tries.is_empty() or not @was_last_a_retry) {
     if @retry_starts.size == @max_calls { @retry_starts.remove(0) }
     @retry_starts.push_back(now)
+    @all_retry_starts = proof_only(@all_retry_starts + [now])
     @retries_under_way += 1
     @was_last_a_retry = true
     return Attempt { question: @retries.remove(0).question, is_first: false }
@@ -55,6 +109,11 @@ pub fn Schedule.start(edit self, now: MonotonicTime) -> Attempt? {
 }
 
 pub fn Schedule.finish(edit self, attempt: Attempt) {
+  claim (
+    old @first_tries_under_way - @first_tries_under_way,
+    old @retries_under_way - @retries_under_way,
+  ) == if attempt.is_first { (1, 0) } else { (0, 1) }
+
   if attempt.is_first { @first_tries_under_way -= 1 } else { @retries_under_way -= 1 }
 }
 
