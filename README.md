@@ -6,7 +6,7 @@ A worker that closes the lots of an auction. It stamps each maximum bid as it ar
     auction run LOG --approval URL   take bids from standard input until every lot has ended
     auction replay LOG               work out the notices again from the log alone
 
-`run` also takes `--checks N`, the number of checks at once (64), and `--timeout DURATION`, the time that each try gets (30s). After a crash or a signal, run it again and it carries on. The exit code is 0 for success, 1 for invalid terms or a damaged log, 2 for a wrong option, and 3 if a file or a stream can't be used.
+`run` also takes `--checks N`, the most calls to the service at once (64), and `--timeout DURATION`, the time that each try gets (30s). After a crash or a signal, run it again and it carries on. The exit code is 0 for success, 1 for invalid terms or a damaged log, 2 for a wrong option, and 3 if a file or a stream can't be used.
 
 ## Try it
 Build it with `stet build`, which writes tmp/main. This needs Python and GNU date.
@@ -54,7 +54,16 @@ It prints notices as lines of JSON, about ten times a second at most. Each has a
 | `delayed` | `id`, `lot`, `number`, `reason` | The bid's check failed, and is being tried again |
 | `invalid` | `id` if it has one, `line`, `reason` | That line isn't a bid for a lot in this sale |
 
+The front end must authenticate bidders, and show each only their own answers. The worker believes the name on a bid, so anyone who can bid under the leader's name can probe their maximum: a lower one is `too_low` and changes nothing. Other people's answers also show who was declined, and when a leader raised their maximum.
+
 NOTES.md has the detailed rules of bidding, and the questions that the spec leaves open.
+
+## When the service is slow or failing
+The worker never gives up on a check. It retries after at least 1 s. Retries use at most half of `--checks`, rounded up, and at most `--checks` of them start in a second, so the other half stays free for new checks.
+
+Many different checks that are slow on their first try can still fill `--checks`, each for up to `--timeout`, and then every lot's new bids wait. That takes as many pairs of a bidder and a lot as `--checks`, so one bidder on that many lots is enough. With `--checks 1`, a slow retry fills it too.
+
+An extension counts from a bid's stamp, so if its check waits longer than that, a rival hears of it too late to answer. Choose an extension that's well above the service's delay, and a `--checks` above the number of slow checks that you expect at once.
 
 ## What's proved
 These hold for a lot (src/lot.stet and src/bidding.stet), for any bids and any order of verdicts:
@@ -74,10 +83,17 @@ These hold for a whole sale (src/house.stet), for any series of events. An event
 
 The clerk (src/clerk.stet) makes a closing only from a tick, and a verdict only from a check that got one. It drops no closing that's due, and no verdict that a bid is waiting for. A line that the JSON library reads as a bid for a lot in the sale makes one arrival, with that id, lot, bidder and maximum, and no other line makes any. An arrival has the time that its line was read and a closing the time of its tick, unless that's before the last such event's.
 
+These hold for the checks (src/clerk.stet and src/schedule.stet):
+- A verdict goes only to waiting bids of the bidder and the lot that it's about, and leaves none of those waiting.
+- Every bid that's waiting for a verdict belongs to a check, also after a restart. For each check, the clerk has asked for exactly one try whose reply it hasn't yet handled.
+- The schedule loses no try. By its own count, at most `--checks` are under way, and at most half of that, rounded up, are retries. It never leaves a call free while a first try waits.
+- By the times that it's given, it holds each retry for at least 1 s, and starts at most `--checks` retries in any one second.
+
 The proofs stop at events and notices as values. They don't cover the JSON, the log, the queues or the tasks, and they say nothing of a panic.
 
 ## What's only tested
 - That no tick overtakes a stamped bid, that each bid is checked under its own bidder's name, that every lot does end, and that the printed prices are up to date once they're combined. Generated sales go through the real `main`, with a slow disk, slow or failing checks, long backlogs and restarts, and their notices are compared with a simple model's (src/generated_sales.tests). The compiler also refuses a wait in the two functions that read the clock and queue a line or a tick.
+- That the real calls follow the schedule, that a retry starts when it may, that neither kind is put off forever, and that each bid gets its one `delayed`. So it's also only tested that one lot's repeated bids or failed checks don't change who wins another (src/crowding.tests).
 - That a hung disk or a slow reader of the notices doesn't make a bid late. Bids are stamped on a thread of their own, where the compiler refuses any use of files, the network or the output.
 - That a maximum doesn't reach an `invalid` or `delayed` notice, or the approval service. Nothing checks what the timing of a notice gives away.
 - That the worker stops if its input, its output or its log fails.
@@ -86,4 +102,4 @@ The proofs stop at events and notices as values. They don't cover the JSON, the 
 ## What's checked at run time
 A replay or a restart checks each line's checksum and number, that each event can come next, and that the bids lead to each recorded result.
 
-test/burst.py runs the built program on 50,000 bids for 1,000 lots. In a run by hand with 100,000 lots and a million bids in about ten seconds, a bid was stamped within 1 ms of being sent, and the worker used 360 MB. The backlog is kept in memory with no limit, so feed it from a front end that you trust.
+test/burst.py runs the built program on 50,000 bids for 1,000 lots. In a run by hand with 100,000 lots and a million bids in about ten seconds, a bid was stamped within 1 ms of being sent. With a million bids sent at once, each with its own check, the worker used 525 MB. The backlog is kept in memory with no limit, so feed it from a front end that you trust.
