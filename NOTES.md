@@ -1,26 +1,26 @@
 # Notes
 
 ## Open questions
-1. **Should retries be shared out among lots?** They start oldest first. So a bid whose first try fails waits behind every other lot's retries, which is about 10 s for 640 that fail at once, and longer if they hang. A rival may then hear of it too late. The alternative is to take the lots in turn.
-2. **Is it a retry when a reused connection closes with no response?** The HTTP client takes that for an idle connection that the service had closed, and sends the call again at once. The worker counts both as one try, so a service that drops calls can see two within a second. Counting it as a failure would send a healthy check to the back of the retries.
+None.
 
 ## Rules that must always hold
-1. A lot never closes while a bid that came in time is still being checked, and never before its closing time.
-2. How long the checks take, and the order that they come back in, never change the winner, the price or the closing time.
+1. A lot never closes while a bid that came in time is still being checked. Only a withdrawal ends it before its closing time, and a bid behind that isn't in time.
+2. Given the same verdicts, how long the checks take, and the order that they come back in, never change the winner, the price, the closing time, or what a pause, a resume or a withdrawal does.
 3. The highest accepted maximum leads. Of equal ones, the one that arrived first leads.
 4. The price never falls, and nobody is asked for more than their maximum.
 5. A bidder who wasn't approved never changes a lot.
-6. Every lot ends once, with a winner or no sale, and nothing changes it afterward.
-7. Whatever the worker has announced is in the log, and replaying the log gives the same result.
+6. Every lot ends once, with a winner, no sale or a withdrawal, and nothing changes it afterward.
+7. Whatever the worker has announced is in the log, orders included, and a replay or a restart gives the same result.
 8. The notices give away no more of a maximum or a reserve than bidding has to. A contest shows the loser's maximum, and the winner's only if it's less than an increment above that. A reserve shows only once the leader's maximum reaches it.
-9. A verdict settles only the bids of the bidder and lot that the service was asked about.
+9. A verdict settles only the bids of the bidder and lot that the service was asked about, or that staff named. Once staff have decided a check, its answer or failure reaches no bid, not even a later one.
 10. Every bid that's waiting for a verdict has a check under way or still to come, also after a restart.
 11. The service never has more than `--checks` calls from the worker at once.
+12. A pause neither costs nor gains a lot any countdown. Winners and prices are those of the same sale with the paused time cut out.
 
 ## Other rules
 - A bid's stamp is when the worker read its line. Stamps follow the system's clock, but never go backward. Bids with the same stamp keep their order in the input.
 - The worker believes the system's clock. A jump forward closes lots at once and for good, and a jump back keeps them open longer.
-- The clock runs on while the worker is down, and after its input ends. Lots close at their times, on the bids that had arrived.
+- Unless the sale is paused, the countdown runs on while the worker is down, and after its input ends. Lots close at their times, on the bids that had arrived.
 - A bid is in time if its stamp is before the closing time, as extended by the bids ahead of it. One stamped exactly at the close is late.
 - Every accepted bid extends the close, even one that's outbid at once or only raises the leader's maximum. A refused bid doesn't, and there's no limit on extensions.
 - An extension counts from the bid's stamp, however long its check took.
@@ -31,15 +31,24 @@
 - The worker never gives up on a check by itself, so a lot stays open until each timely bid has a yes or a no. A check whose bids have all turned out to be late makes at most one more try.
 - When a try fails, each bid that's waiting for it gets a `delayed`, unless it has had one in this run.
 - `--checks` limits the calls under way, and a check that's pausing doesn't count. Retries use at most half of it, rounded up. First tries may use all that's free, and don't wait while any is.
-- First tries start in order, and so do retries. When either could have a free call, they take turns, so neither is put off forever.
+- First tries start in order, and retries start oldest first across all lots. When either could have a free call, they take turns, so neither is put off forever.
 - A check is retried no sooner than 1 s after it failed, and at most `--checks` retries start in any one second. A restart begins every check with a first try.
-- Ids needn't be unique, and a bid that's sent twice is two bids. Sending again one that wasn't `received` is safe, but it gets a new stamp.
+- If a reused connection closes with no response, the call is sent again at once, and both count as one try. So a service that drops calls can see two within a second.
+- Ids needn't be unique, and a bid or an order that's sent twice counts twice. Sending again one that wasn't `received` is safe, but it gets a new stamp.
 - The front end must authenticate bidders, and show each only their own answers.
 - The notices do show that a lot has a reserve that isn't met, and whether a leader's new bid raised their maximum.
 - An `invalid` notice doesn't say where in the line the mistake is, since that would show how many digits the maximum has.
 - `closed_at` is the lot's final closing time, even if a slow check made the notice come later.
 - A lot's ending replaces a price notice that hasn't been printed yet.
-- A worker that restarts prints the log's `received`, `answer`, `sold` and `no_sale` notices again, and the price of each open lot, as `replay` does. A reader can tell repeats by their type, lot and number.
-- The worker exits when the last lot ends, and doesn't read bids sent after that. It also stops if its input, its output or its log fails. After a signal or a failure of its input, it first logs and acknowledges the bids that it has read. A signal gives it 30 s for that.
+- A worker that restarts prints the log's `received`, `answer`, `order`, `sold`, `no_sale` and `withdrawn` notices again, and the price of each open lot, as `replay` does. A reader can tell repeats by their type, lot and number.
+- The worker exits when the last lot ends, and doesn't read bids or orders sent after that. It also stops if its input, its output or its log fails. After a signal or a failure of its input, it first logs the bids and orders that it has read, and prints their notices so far. A signal gives it 30 s for that.
+- A line with an `order` and no `max` is judged as an order, and any other as a bid. An `invalid` order gets no number.
+- Orders are numbered as they arrive. A withdrawal's notice waits for its turn, so it can follow those of later orders.
+- A `decide` drops its check's next try, even a first one. A call that's already under way runs to its end and counts toward `--checks`, and a later bid's check may start beside it.
+- A `decide` can't change a verdict that a bid already has, even if that bid hasn't been answered yet.
+- During a pause, `closes_at` leaves out that pause, so it may be in the past.
+- A paused worker whose input has ended keeps running. To resume the sale, stop it and start another.
+- `--paused-since` adds nothing to a finished sale. In one that's already paused, its order has `no_effect`, and the earlier pause stands.
+- For `--paused-since`, a closing's time is when the worker closed the lot, which may be after its `closed_at`. An order with `no_effect` counts too.
 - The log holds the maximums and the reserves, so only its owner can read it. `open` never replaces a file, and only one worker can use a log at a time.
 - A damaged line is taken for a crash's unfinished write, and is dropped with a warning, only if the start of no later line can be read. So a damaged last line is dropped whatever damaged it, and whole lines that are missing from the end go unnoticed. Any other damaged log is refused, and left as it is.
