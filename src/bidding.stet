@@ -2,7 +2,8 @@
 // can depend on how long a check took.
 import ./sale { Amount, Listing, Name, Rules }
 
-// `id` is the sender's own reference, and `at` is when the bid arrived.
+// `id` is the sender's own reference, and `at` is when the bid arrived. That's its stamp in the
+// log, and its time on the countdown once it has reached its lot.
 pub data Bid { id: Text, bidder: Name, max: Amount, at: Moment }
 
 pub type Outcome = leading | outbid | too_low | declined | late

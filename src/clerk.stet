@@ -1,8 +1,9 @@
 // Decides what to log, announce and ask for each thing that reaches the worker.
 import json { Json }
 import ./bidding { Bid }
-import ./house { Arrival, Event, House, Question, Verdict }
+import ./house { Arrival, Event, House, Instruction, Question, Verdict }
 import ./notices { Delayed, Invalid, Notice }
+import ./orders { Order }
 import ./sale { Amount, Name }
 import ./schedule { Attempt }
 
@@ -57,12 +58,17 @@ pub fn Work.handle(edit self, edit clerk: Clerk, input: Input) {
     stands_for(input, @events[i], old clerk.sale)
   }
 
-  // A bid for a lot in the sale is recorded once, just as it was sent, and no other line is.
+  // A bid for a lot in the sale is recorded once, just as it was sent. So is an order, and no other
+  // line is.
   claim if input is :line(line) {
     if request_in(line) is some(sent) and (old clerk.sale).has_lot(sent.lot) {
       @events.size == (old @events).size + 1
         and @events.last() is some(:arrived(Arrival { lot, bid }))
         and (bid.id, lot, bid.bidder, bid.max) == (sent.id, sent.lot, sent.bidder, sent.max)
+    } else if request_in(line) is none and order_in(line) is some(sent) {
+      @events.size == (old @events).size + 1
+        and @events.last() is some(:ordered(given))
+        and given.order == sent
     } else {
       @events == old @events
     }
@@ -96,12 +102,16 @@ pub fn Work.handle(edit self, edit clerk: Clerk, input: Input) {
   }
 }
 
-// Only a tick closes a lot, and at its own time. A bid keeps the time that it was read. A verdict
-// only reaches the bidder and the lot that were asked about, and a failed try is never taken for
-// one.
+// Only a tick closes a lot, and at its own time. A bid or an order keeps the time that it was read.
+// A verdict only reaches the bidder and the lot that were asked about, and a failed try is never
+// taken for one.
 spec fn stands_for(input: Input, event: Event, sale: House) -> Bool {
   match input {
-    :line(line) => event is :arrived(arrival) and arrival.bid.at == sale.time_at(line.at)
+    :line(line) => match event {
+      :arrived(arrival) => arrival.bid.at == sale.time_at(line.at)
+      :ordered(given) => given.at == sale.time_at(line.at)
+      :checked(_) | :closed(_) => false
+    }
     :tick(time) => event is :closed(closing) and closing.at == sale.time_at(time)
     :verdict(question, is_approved) => event is :checked(verdict)
       and (verdict.lot, verdict.is_approved) == (question.lot, is_approved)
@@ -122,10 +132,19 @@ spec fn request_in(line: Line) -> Request? {
   json.decode_strict<Request>(line.text) catch _ { none }
 }
 
+spec fn order_in(line: Line) -> Order? {
+  json.decode_strict<Order>(line.text) catch _ { none }
+}
+
 fn Work.receive(edit self, edit clerk: Clerk, line: Line) {
-  Request { id, lot, bidder, max } = json.decode_strict<Request>(line.text) catch e {
+  Request { id, lot, bidder, max } = json.decode_strict<Request>(line.text) catch not_a_bid {
     if line.text.trim().is_empty() { return }
-    return @refuse(line, reason_for(e, line.text))
+    order = json.decode_strict<Order>(line.text) catch not_an_order {
+      if is_meant_as_order(line.text) { return @refuse(line, order_reason_for(not_an_order)) }
+      return @refuse(line, reason_for(not_a_bid, line.text))
+    }
+
+    return @obey(edit clerk, order, line.at)
   }
 
   if not clerk.sale.has_lot(lot) { return @refuse(line, "there's no such lot") }
@@ -134,6 +153,10 @@ fn Work.receive(edit self, edit clerk: Clerk, line: Line) {
   if clerk.sale.newest_number(lot) is some(number) {
     @join_check(edit clerk.checks, Question { lot, bidder }, number)
   }
+}
+
+fn Work.obey(edit self, edit clerk: Clerk, order: Order, time: Moment) {
+  @record(edit clerk.sale, :ordered(Instruction { order, at: clerk.sale.time_at(time) }))
 }
 
 fn Work.join_check(edit self, edit checks: Map<Question, Check>, question: Question, number: Int) {
@@ -194,7 +217,17 @@ fn reason_for(mistake: json.Error, text: [u8]) -> Text {
   "may only have the fields id, lot, bidder and max"
 }
 
-// A line that isn't a valid bid may still say which one it was meant to be.
+fn is_meant_as_order(text: [u8]) -> Bool {
+  document = json.parse(text) catch _ { return false }
+  document.root().get("order") is not none and document.root().get("max") is none
+}
+
+fn order_reason_for(mistake: json.Error) -> Text {
+  if mistake.has_wrong_form() or mistake.has_own_message() { return mistake.public_message() }
+  "must have just the fields of its kind of order, each with a valid value"
+}
+
+// A line that isn't a valid bid or order may still say which one it was meant to be.
 fn id_in(text: [u8]) -> Text? {
   document = json.parse(text) catch _ { return none }
   copy document.at("id").as_text()

@@ -110,7 +110,24 @@ test refusal_of {
   `{"max":777,"bidder":""}` => `"bidder": can't be empty`
   `{"bidder":"ann\ud83d"}`  => `"bidder": has half of a surrogate pair`
   "null"                    => "must be an object"
+  `{"order":"pause"}`       => `"id": is needed`
+  `{"order":"pause","x":1}` => "must have just the fields of its kind of order, each with a valid value"
+  `{"max":777,"order":1}`   => "may only have the fields id, lot, bidder and max"
   `[777]`                   => "must be an object"
+}
+
+test "an invalid order is refused by its id, and takes no number" {
+  text = each(
+    `{"id":"o1","order":"stop"}`,
+    `{"id":"o1","order":null}`,
+    `{"id":"o1","order":"pause","lot":"vase"}`,
+    `{"id":"o1","order":"resume","lot":null}`,
+    `{"id":"o1","order":"pause","max":777}`,
+  )
+  work = work_for([line(text, 1), line(`{"order":"pause","id":"o2"}`, 1)])
+  expect work.events.size == 1 and work.notices[0] is :invalid(Invalid { id: some("o1"), .. })
+  expect work.notices[1].line().trim()
+    == `{"type":"order","number":1,"id":"o2","order":"pause","outcome":"done","at":"1970-01-01T00:00:01.000Z"}`
 }
 
 test "a blank line is skipped, and any other that isn't JSON is refused" {

@@ -47,11 +47,7 @@ pub fn Countdown.pause(edit self, at: Moment) -> Bool {
   proved require @is_current_at(at)
 
   claim result == (old @paused_at is none) and @is_current_at(at)
-  claim if result { @paused_at == at } else { self == old self }
-
-  // The countdown stands where it was, and no closing time moves.
-  claim every stamp: Moment { @time_at(stamp) == (old self).time_at(at) }
-  claim every time: Moment { @clock_time(time) == (old self).clock_time(time) }
+  claim if result { @is_paused_from(old self, at) } else { self == old self }
 
   if @paused_at is not none { return false }
   @paused_at = at
@@ -62,27 +58,34 @@ pub fn Countdown.pause(edit self, at: Moment) -> Bool {
 pub fn Countdown.resume(edit self, at: Moment) -> Bool {
   proved require @is_current_at(at)
 
-  claim result == (old @paused_at is not none) and @paused_at is none and @is_current_at(at)
-  claim result or self == old self
-
-  // The countdown runs on from where it stood, so no lot loses or gains any.
-  claim every stamp: Moment {
-    if stamp >= at { @time_at(stamp) - (old self).time_at(at) == stamp - at }
-  }
-
-  // A closing time that it had reached stays, and any other moves by the pause's length.
-  claim if old @paused_at is some(began) {
-    every time: Moment {
-      @clock_time(time)
-        == (old self).clock_time(time)
-          + if time <= (old self).time_at(at) { 0s } else { at - began }
-    }
-  }
+  claim result == (old @paused_at is not none) and @is_current_at(at)
+  claim if result { @is_resumed_from(old self, at) } else { self == old self }
 
   if @paused_at is none { return false }
   @pauses.push(Pause { stood_at: @time_at(at), resumed_at: at })
   @paused_at = none
   true
+}
+
+// The countdown stands where it was at this stamp, and no closing time has moved.
+pub spec fn Countdown.is_paused_from(self, was: Countdown, at: Moment) -> Bool {
+  @paused_at == at
+    and (every stamp: Moment { @time_at(stamp) == was.time_at(at) })
+    and every time: Moment { @clock_time(time) == was.clock_time(time) }
+}
+
+// The countdown runs on from where it stood, so no lot loses or gains any. A closing time that it
+// had reached stays, and any other has moved by the pause's length.
+pub spec fn Countdown.is_resumed_from(self, was: Countdown, at: Moment) -> Bool {
+  began = was.paused_at else return false
+  stood_at = was.time_at(began)
+  @paused_at is none
+    and (every stamp: Moment {
+      if stamp >= at { @time_at(stamp) - stood_at == stamp - at }
+    })
+    and every time: Moment {
+      @clock_time(time) == was.clock_time(time) + if time <= stood_at { 0s } else { at - began }
+    }
 }
 
 // Bidders can trust a closing time that they're shown. It has run out exactly when the clock has

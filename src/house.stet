@@ -2,26 +2,31 @@
 // always lead to the same notices, whether they're live or come from the log.
 import json { Json }
 import ./bidding { Bid, Outcome, Standing }
+import ./countdown { Countdown }
 import ./lot { Ending, Entry, Lot }
-import ./notices { Answered, NoSale, Notice, Price, Received, Sold }
+import ./notices { Answered, Effect, NoSale, Notice, OrderKind, Price, Received, Ruling, Sold }
+import ./orders { Order, SaleOrder }
 import ./sale { Amount, Listing, Name, Rules, Sale }
 
 part secrecy
 
-pub type Event = arrived(Arrival) | checked(Verdict) | closed(Closing)
+pub type Event = arrived(Arrival) | checked(Verdict) | closed(Closing) | ordered(Instruction)
 
 pub data Arrival { lot: Text, bid: Bid }
 pub data Verdict { lot: Text, number: Int, is_approved: Bool }
+pub data Instruction { order: Order, at: Moment }
 
 // It holds the ending so that a replay which reaches another one is noticed.
 pub data Closing { lot: Text, at: Moment, ending: Ending }
 
 pub Event is Json { tag = :member("type") }
 
-spec fn Event.lot(self) -> Text {
+// The lot that it may change.
+spec fn Event.lot(self) -> Text? {
   match self {
     :arrived(Arrival { lot, .. }) | :checked(Verdict { lot, .. }) | :closed(Closing { lot, .. }) =>
       lot
+    :ordered(_) => none
   }
 }
 
@@ -37,14 +42,21 @@ pub table Misfit | message: LogLine {
 // What the approval service is asked: whether this bidder may bid on this lot.
 pub data Question { lot: Text, bidder: Text }
 
-// `latest` is the time of the last arrival or closing.
-pub type House { lots: Map<Name, Lot>, open_count: Int, latest: Moment = Moment.epoch() }
+// `latest` is the time of the last arrival, order or closing.
+pub type House {
+  lots: Map<Name, Lot>,
+  open_count: Int,
+  order_count: Int = 0,
+  countdown: Countdown = Countdown(),
+  latest: Moment = Moment.epoch(),
+}
+  claim @countdown.is_current_at(@latest)
   claim every id, lot in @lots { lot.listing.id == id and lot.is_caught_up() }
   claim @open_count == @lots.values().count(lot => not lot.is_closed)
 
   // A bid that finds its lot closed can't have a stamp that was in time.
   claim every _, lot in @lots {
-    if lot.is_closed { lot.standing.closes_at <= @latest }
+    if lot.is_closed { lot.standing.closes_at <= @countdown.time_at(@latest) }
   }
 
 pub fn House.new(terms: Sale) -> House {
@@ -104,8 +116,8 @@ pub fn House.questions(self) -> List<(Question, Int)> {
       }
     }
 
-    for (number, bid) in lot.unchecked() {
-      found.push((bid.at, Question { lot: id, bidder: bid.bidder }, number))
+    for (number, entry) in lot.unchecked() {
+      found.push((entry.stamp, Question { lot: id, bidder: entry.bid.bidder }, number))
     }
   }
 
@@ -121,14 +133,17 @@ pub fn House.closings(self, now: Moment) -> List<Event> {
 
   // None is left open once its time has come and its bids are settled.
   claim every id, lot in @lots {
-    if not lot.is_closed and now >= lot.standing.closes_at and lot.line.size == 0 {
+    if not lot.is_closed
+        and @countdown.time_at(now) >= lot.standing.closes_at
+        and lot.line.size == 0 {
       any event in result { event.lot() == id }
     }
   }
 
+  time = @countdown.time_at(now)
   var events = List<Event>()
   for id, lot in @lots {
-    if lot.is_due(now) {
+    if lot.is_due(time) {
       events.push(:closed(Closing { lot: id, at: now, ending: lot.ending() }))
     }
   }
@@ -138,12 +153,20 @@ pub fn House.closings(self, now: Moment) -> List<Event> {
 
 pub fn House.open_prices(self) -> List<Notice> {
   claim every notice in result {
-    any _, lot in @lots { not lot.is_closed and notice == :price(due_price(lot)) }
+    any _, lot in @lots {
+      not lot.is_closed and notice == :price(due_price(lot, @countdown))
+    }
   }
 
-  claim every _, lot in @lots { lot.is_closed or result.has(:price(due_price(lot))) }
+  claim every _, lot in @lots {
+    lot.is_closed or result.has(:price(due_price(lot, @countdown)))
+  }
 
-  @lots.filter_map((_, lot) => if lot.is_closed { none } else { Notice.price(price_of(lot)) })
+  @lots.filter_map((_, lot) => if lot.is_closed {
+    none
+  } else {
+    Notice.price(price_of(lot, @countdown))
+  })
 }
 
 // Returns what there is to announce. An event that doesn't fit changes nothing.
@@ -160,11 +183,19 @@ pub fn House.apply(edit self, event: Event) -> List<Notice> {
     }
   }
 
-  claim if succeeds {
-    (old @lots).get(event.lot()) is some(was)
-      and @lots.get(event.lot()) is some(now)
-      and leads_to(was, event, now, result)
+  claim if succeeds and event.lot() is some(id) {
+    (old @lots).get(id) is some(was)
+      and @lots.get(id) is some(now)
+      and leads_to(was, event, @countdown, now, result)
+      and @countdown == old @countdown
   }
+
+  // Each order takes the next number, and nothing else takes one.
+  claim if succeeds {
+    @order_count == old @order_count + if event is :ordered(_) { 1 } else { 0 }
+  }
+
+  claim if succeeds and event is :ordered(given) { is_obeyed(old self, given, self, result) }
 
   // The sale's time never runs ahead of its events, which would make later bids late.
   claim if succeeds {
@@ -172,6 +203,7 @@ pub fn House.apply(edit self, event: Event) -> List<Notice> {
       :arrived(arrival) => arrival.bid.at
       :checked(_) => old @latest
       :closed(closing) => closing.at
+      :ordered(given) => given.at
     }
   }
 
@@ -181,10 +213,10 @@ pub fn House.apply(edit self, event: Event) -> List<Notice> {
       if bid.at < @latest { fail Misfit.out_of_order }
       @latest = bid.at
       spec was = lot
-      number = lot.receive(bid)
-      prove lot.line.items() == line_with(was, event)
-      told = settle(edit lot)
-      prove is_settlement(was, line_with(was, event), lot, told)
+      number = lot.receive(Bid { ..bid, at: @countdown.time_at(bid.at) }, bid.at)
+      prove lot.line.items() == line_with(was, event, @countdown)
+      told = settle(edit lot, @countdown)
+      prove is_settlement(was, line_with(was, event, @countdown), @countdown, lot, told)
       [Notice.received(Received { id: bid.id, lot: id, number, at: bid.at })] + told
     }
     :checked(Verdict { lot: id, number, is_approved }) => {
@@ -192,33 +224,67 @@ pub fn House.apply(edit self, event: Event) -> List<Notice> {
       if not lot.awaits(number) { fail Misfit.not_awaited }
       spec was = lot
       lot.record_verdict(number, is_approved)
-      prove lot.line.items() == line_with(was, event)
-      settle(edit lot)
+      prove lot.line.items() == line_with(was, event, @countdown)
+      settle(edit lot, @countdown)
     }
     :closed(Closing { lot: id, at, ending }) => {
       edit lot = @lots.get(id) else fail Misfit.unknown_lot
       if at < @latest { fail Misfit.out_of_order }
       if lot.ending() != ending { fail Misfit.other_ending }
-      reached = lot.close_if_due(at) else fail Misfit.not_due
+      reached = lot.close_if_due(@countdown.time_at(at)) else fail Misfit.not_due
       @latest = at
       @open_count -= 1
-      [ending_notice(lot, reached)]
+      [ending_notice(lot, reached, @countdown)]
+    }
+    :ordered(given) => @obey(given)
+  }
+}
+
+fn House.obey(edit self, given: Instruction) -> List<Notice> {
+  at = given.at
+  if at < @latest { fail Misfit.out_of_order }
+  @latest = at
+  @order_count += 1
+  number = @order_count
+  match given.order {
+    :pause(SaleOrder { id }) => [timed_ruling(number, id, :pause, at, @countdown.pause(at))]
+    :resume(SaleOrder { id }) => {
+      has_lasted = @countdown.paused_at is some(began) and began < at
+      ruling = timed_ruling(number, id, :resume, at, @countdown.resume(at))
+      if has_lasted { [ruling] + @prices_closing_after(@countdown.time_at(at)) } else { [ruling] }
     }
   }
 }
 
+fn timed_ruling(number: Int, id: Str, order: OrderKind, at: Moment, is_done: Bool) -> Notice {
+  :order(Ruling {
+    number,
+    id,
+    order,
+    outcome: Effect.of(is_done),
+    at: if is_done { at } else { none },
+  })
+}
+
+fn House.prices_closing_after(self, time: Moment) -> List<Notice> {
+  @lots.filter_map((_, lot) => {
+    if lot.is_closed or lot.standing.closes_at <= time { return none }
+    Notice.price(price_of(lot, @countdown))
+  })
+}
+
 // Settles every bid whose turn has come.
-fn settle(edit lot: Lot) -> List<Notice> {
+fn settle(edit lot: Lot, countdown: Countdown) -> List<Notice> {
   proved require if lot.is_closed {
     every entry in lot.line { entry.bid.at >= lot.standing.closes_at }
   }
 
-  claim is_settlement(old lot, (old lot).line.items(), lot, result)
+  claim is_settlement(old lot, (old lot).line.items(), countdown, lot, result)
 
   spec was = lot
   spec line = lot.line.items()
   var told = List<Notice>()
-  before = price_of(lot)
+  before = price_of(lot, countdown)
   while lot.settle_next() is some(answer) {
     invariant has_answered(was, line, lot, told)
     invariant if lot.is_closed { lot.standing == was.standing }
@@ -239,13 +305,13 @@ fn settle(edit lot: Lot) -> List<Notice> {
   }
 
   // A notice that showed no change would give away that the leader had raised their maximum.
-  after = price_of(lot)
+  after = price_of(lot, countdown)
   if after != before { told.push(:price(after)) }
   told
 }
 
-fn price_of(lot: Lot) -> Price {
-  claim result == due_price(lot)
+fn price_of(lot: Lot, countdown: Countdown) -> Price {
+  claim result == due_price(lot, countdown)
 
   Price {
     lot: lot.listing.id,
@@ -253,12 +319,12 @@ fn price_of(lot: Lot) -> Price {
     price: lot.standing.lead?.price,
     next_bid: lot.next_bid(),
     is_reserve_met: lot.is_reserve_met(),
-    closes_at: lot.standing.closes_at,
+    closes_at: countdown.clock_time(lot.standing.closes_at),
   }
 }
 
-fn ending_notice(lot: Lot, ending: Ending) -> Notice {
-  closed_at = lot.standing.closes_at
+fn ending_notice(lot: Lot, ending: Ending, countdown: Countdown) -> Notice {
+  closed_at = countdown.clock_time(lot.standing.closes_at)
   match ending {
     :sold(winner, price) => :sold(Sold { lot: lot.listing.id, winner, price, closed_at })
     :no_sale => :no_sale(NoSale { lot: lot.listing.id, closed_at })
@@ -279,15 +345,59 @@ pub spec fn House.awaits(self, question: Question, number: Int) -> Bool {
 // Whether this event can come next. A lot can only close once, at or after its time, with no bid
 // waiting, and with the result that its bids lead to.
 spec fn House.fits(self, event: Event) -> Bool {
-  lot = @lots.get(event.lot()) else return false
   match event {
-    :arrived(arrival) => arrival.bid.at >= @latest
-    :checked(verdict) => lot.awaits(verdict.number)
-    :closed(closing) => not lot.is_closed
-      and closing.at >= max(@latest, lot.standing.closes_at)
+    :arrived(arrival) => @lots.has(arrival.lot) and arrival.bid.at >= @latest
+    :checked(verdict) => @lots.get(verdict.lot) is some(lot) and lot.awaits(verdict.number)
+    :closed(closing) => @lots.get(closing.lot) is some(lot)
+      and not lot.is_closed
+      and closing.at >= @latest
+      and @countdown.time_at(closing.at) >= lot.standing.closes_at
       and lot.line.size == 0
       and closing.ending == due_ending(lot)
+    :ordered(given) => given.at >= @latest
   }
+}
+
+// What an order does to the sale as a whole, and all that's said about that.
+spec fn is_obeyed(was: House, given: Instruction, now: House, told: [Notice]) -> Bool {
+  (number, at) = (now.order_count, given.at)
+  match given.order {
+    :pause(SaleOrder { id }) => if was.countdown.paused_at is none {
+      told == [Notice.order(Ruling { number, id, order: :pause, outcome: :done, at })]
+        and now.countdown.is_paused_from(was.countdown, at)
+    } else {
+      told == [Notice.order(Ruling { number, id, order: :pause, outcome: :no_effect })]
+        and now.countdown == was.countdown
+    }
+    :resume(SaleOrder { id }) => if was.countdown.paused_at is none {
+      told == [Notice.order(Ruling { number, id, order: :resume, outcome: :no_effect })]
+        and now.countdown == was.countdown
+    } else {
+      told.first() == Notice.order(Ruling { number, id, order: :resume, outcome: :done, at })
+        and now.countdown.is_resumed_from(was.countdown, at)
+        and if was.countdown.paused_at == at {
+          told.size == 1
+        } else {
+          now.are_prices_closing_after(was.countdown.time_at(at), told[1..])
+        }
+    }
+  }
+}
+
+// These are the prices of just the open lots that close after this time on the countdown.
+spec fn House.are_prices_closing_after(self, time: Moment, told: [Notice]) -> Bool {
+  (every notice in told {
+    any _, lot in @lots {
+      closes_after(lot, time) and notice == :price(due_price(lot, @countdown))
+    }
+  })
+    and every _, lot in @lots {
+      if closes_after(lot, time) { told.has(:price(due_price(lot, @countdown))) }
+    }
+}
+
+spec fn closes_after(lot: Lot, time: Moment) -> Bool {
+  not lot.is_closed and lot.standing.closes_at > time
 }
 
 spec fn meets_reserve(listing: Listing, standing: Standing) -> Bool {
@@ -305,8 +415,8 @@ spec fn due_ending(lot: Lot) -> Ending {
 }
 
 // The lot has closed as it stood, and its ending is the only notice.
-spec fn is_closing(was: Lot, now: Lot, told: [Notice]) -> Bool {
-  (lot, closed_at) = (was.listing.id, was.standing.closes_at)
+spec fn is_closing(was: Lot, countdown: Countdown, now: Lot, told: [Notice]) -> Bool {
+  (lot, closed_at) = (was.listing.id, countdown.clock_time(was.standing.closes_at))
   notice: Notice = match due_ending(was) {
     :sold(winner, price) => :sold(Sold { lot, winner, price, closed_at })
     :no_sale => :no_sale(NoSale { lot, closed_at })
@@ -320,43 +430,54 @@ spec fn is_closing(was: Lot, now: Lot, told: [Notice]) -> Bool {
 }
 
 // What an event does to its lot, and all that's said about it.
-spec fn leads_to(was: Lot, event: Event, now: Lot, told: [Notice]) -> Bool {
+spec fn leads_to(was: Lot, event: Event, countdown: Countdown, now: Lot, told: [Notice]) -> Bool {
+  line = line_with(was, event, countdown)
   match event {
     :arrived(Arrival { lot, bid }) => told.first() is some(:received(receipt))
       and (receipt.id, receipt.lot, receipt.at) == (bid.id, lot, bid.at)
       and receipt.number == was.settled_count + was.line.size + 1
-      and is_settlement(was, line_with(was, event), now, told[1..])
-    :checked(_) => is_settlement(was, line_with(was, event), now, told)
-    :closed(_) => is_closing(was, now, told)
+      and is_settlement(was, line, countdown, now, told[1..])
+    :checked(_) => is_settlement(was, line, countdown, now, told)
+    :closed(_) => is_closing(was, countdown, now, told)
+    :ordered(_) => false
   }
 }
 
 // The lot's line once it has the event's bid or verdict.
-spec fn line_with(lot: Lot, event: Event) -> [Entry] {
+spec fn line_with(lot: Lot, event: Event, countdown: Countdown) -> [Entry] {
   line = lot.line.items()
   match event {
-    :arrived(arrival) => line + [Entry { bid: arrival.bid, check: :pending }]
+    :arrived(Arrival { bid, .. }) => {
+      counted = Bid { ..bid, at: countdown.time_at(bid.at) }
+      line + [Entry { bid: counted, stamp: bid.at, check: :pending }]
+    }
     :checked(verdict) => {
       i = verdict.number - lot.settled_count - 1
       if i < 0 or i >= line.size { return line }
       line.with_item_at(i, Entry {
-        bid: line[i].bid,
+        ..line[i],
         check: if verdict.is_approved { :approved } else { :declined },
       })
     }
-    :closed(_) => line
+    :closed(_) | :ordered(_) => line
   }
 }
 
 // The line has been settled as far as it can be. The answers are followed by the lot's price, if
 // that has changed, and by nothing else.
-spec fn is_settlement(was: Lot, line: [Entry], now: Lot, told: [Notice]) -> Bool {
+spec fn is_settlement(
+  was: Lot,
+  line: [Entry],
+  countdown: Countdown,
+  now: Lot,
+  told: [Notice],
+) -> Bool {
   count = now.settled_count - was.settled_count
+  price = due_price(now, countdown)
   0 <= count <= told.size
     and has_answered(was, line, now, told[..count])
     and now.is_caught_up()
-    and told[count..]
-      == if due_price(now) == due_price(was) { [] } else { [Notice.price(due_price(now))] }
+    and told[count..] == if price == due_price(was, countdown) { [] } else { [Notice.price(price)] }
 }
 
 // One bid has left the front of the line for each of these answers, and nothing else has happened.
@@ -373,7 +494,7 @@ spec fn has_answered(was: Lot, line: [Entry], now: Lot, answers: [Notice]) -> Bo
 
 // The bid has its verdict or is late, and the notice has its outcome against this standing.
 spec fn is_answer(notice: Notice, lot: Lot, standing: Standing, entry: Entry, number: Int) -> Bool {
-  Entry { bid, check } = entry
+  Entry { bid, check, .. } = entry
   (check is not :pending or bid.at >= standing.closes_at)
     and notice is :answer(answer)
     and (answer.id, answer.lot, answer.bidder) == (bid.id, lot.listing.id, bid.bidder)
@@ -381,7 +502,7 @@ spec fn is_answer(notice: Notice, lot: Lot, standing: Standing, entry: Entry, nu
     and answer.outcome == standing.place(lot.rules, lot.listing, bid, check is :approved).1
 }
 
-spec fn due_price(lot: Lot) -> Price {
+spec fn due_price(lot: Lot, countdown: Countdown) -> Price {
   lead = lot.standing.lead
   Price {
     lot: lot.listing.id,
@@ -389,6 +510,6 @@ spec fn due_price(lot: Lot) -> Price {
     price: lead?.price,
     next_bid: lot.standing.next_bid(lot.rules, lot.listing),
     is_reserve_met: meets_reserve(lot.listing, lot.standing),
-    closes_at: lot.standing.closes_at,
+    closes_at: countdown.clock_time(lot.standing.closes_at),
   }
 }

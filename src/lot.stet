@@ -1,10 +1,13 @@
 // One lot, and the line of bids that are waiting for their checks. Verdicts come back in any order,
-// but a bid only leaves the line from the front.
+// but a bid only leaves the line from the front. Its times are the countdown's, and not the
+// clock's.
 import ./bidding { Bid, Outcome, Standing }
 import ./sale { Amount, Listing, Name, Rules }
 
 pub type Check = pending | approved | declined
-pub data Entry { bid: Bid, check: Check }
+
+// `stamp` is by the clock, so it shows which of the bids in a pause has waited longest.
+pub data Entry { bid: Bid, stamp: Moment, check: Check }
 
 // `number` is the bid's place among its lot's arrivals, counting from 1.
 pub data Answer { number: Int, bid: Bid, outcome: Outcome }
@@ -96,13 +99,13 @@ pub fn Lot.next_bid(self) -> Int { @standing.next_bid(@rules, @listing) }
 
 // Puts a bid at the back of the line, and returns its number. Even one that looks late has to wait
 // its turn, since a bid ahead of it may extend the close.
-pub fn Lot.receive(edit self, take bid: Bid) -> Int {
+pub fn Lot.receive(edit self, take bid: Bid, stamp: Moment) -> Int {
   claim @line.size == (old @line).size + 1 and result == @settled_count + @line.size
-  claim @line[@line.size - 1] == Entry { bid: old bid, check: :pending }
+  claim @line[@line.size - 1] == Entry { bid: old bid, stamp, check: :pending }
   claim every i in 0..(old @line).size { @line[i] == (old @line)[i] }
   claim @settled == old @settled and @settled_count == old @settled_count
 
-  @line.push_back(Entry { bid, check: :pending })
+  @line.push_back(Entry { bid, stamp, check: :pending })
   @settled_count + @line.size
 }
 
@@ -125,18 +128,16 @@ pub fn Lot.newest_number(self) -> Int? {
 }
 
 // Returns the bids that have no verdict yet, with their numbers.
-pub fn Lot.unchecked(self) -> List<(Int, Bid)> {
+pub fn Lot.unchecked(self) -> List<(Int, Entry)> {
   claim every i in 0..@line.size {
     if @line[i].check is :pending {
-      any found in result {
-        found.0 == @settled_count + i + 1 and found.1 == @line[i].bid
-      }
+      any found in result { found.0 == @settled_count + i + 1 and found.1 == @line[i] }
     }
   }
 
-  var bids = List<(Int, Bid)>()
+  var bids = List<(Int, Entry)>()
   for i, entry in @line {
-    if entry.check is :pending { bids.push((@settled_count + i + 1, entry.bid)) }
+    if entry.check is :pending { bids.push((@settled_count + i + 1, entry)) }
   }
 
   bids
@@ -147,7 +148,7 @@ pub fn Lot.record_verdict(edit self, number: Int, is_approved: Bool) {
 
   // The verdict goes to that bid alone, and no bid moves.
   claim @line.size == (old @line).size and every i in 0..@line.size {
-    @line[i].bid == (old @line)[i].bid
+    @line[i] == Entry { ..(old @line)[i], check: @line[i].check }
       and @line[i].check
         == if @settled_count + i + 1 == number {
           if is_approved { Check.approved } else { Check.declined }

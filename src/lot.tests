@@ -9,7 +9,7 @@ fn new_lot(reserve: Amount? = none) -> Lot {
 }
 
 fn Lot.bid(edit self, bidder: Name, max: Amount, second: Int) -> Int {
-  @receive(Bid { id: "", bidder, max, at: at(second) })
+  @receive(Bid { id: "", bidder, max, at: at(second) }, at(second))
 }
 
 fn Lot.settle(edit self) -> List<Outcome> {

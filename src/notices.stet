@@ -5,6 +5,7 @@ import ./bidding { Outcome }
 pub type Notice =
   | received(Received)
   | answer(Answered)
+  | order(Ruling)
   | price(Price)
   | sold(Sold)
   | no_sale(NoSale)
@@ -13,6 +14,16 @@ pub type Notice =
 
 pub data Received { id: Text, lot: Text, number: Int, at: Moment }
 pub data Answered { id: Text, lot: Text, number: Int, bidder: Text, outcome: Outcome }
+
+pub type OrderKind = pause | resume
+pub type Effect = done | no_effect
+
+pub fn Effect.of(is_done: Bool) -> Effect {
+  if is_done { :done } else { :no_effect }
+}
+
+// What became of an order. Only a pause or a resume that's done has `at`.
+pub data Ruling { number: Int, id: Text, order: OrderKind, outcome: Effect, at: Moment? = none }
 
 // A lot with no accepted bid has no leader and no price.
 pub data Price {
@@ -48,7 +59,7 @@ pub fn Outbox.add(edit self, take notice: Notice) {
       return
     }
     :sold(Sold { lot, .. }) | :no_sale(NoSale { lot, .. }) => @prices.swap_remove(lot)
-    :received(_) | :answer(_) | :invalid(_) | :delayed(_) => {}
+    :received(_) | :answer(_) | :order(_) | :invalid(_) | :delayed(_) => {}
   }
 
   @others.push(notice)

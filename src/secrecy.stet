@@ -80,9 +80,9 @@ spec fn events_match(a: Event, b: Event) -> Bool {
 // ## The proof
 
 // What one event did to a lot.
-spec data Turn { was: Lot, event: Event, now: Lot, told: List<Notice> }
+spec data Turn { was: Lot, event: Event, countdown: Countdown, now: Lot, told: List<Notice> }
 
-spec fn Turn.line(self) -> [Entry] { line_with(@was, @event) }
+spec fn Turn.line(self) -> [Entry] { line_with(@was, @event, @countdown) }
 spec fn Turn.answer_count(self) -> Int { @now.settled_count - @was.settled_count }
 
 // What settling the bid at this place in the line gives away.
@@ -94,8 +94,9 @@ spec fn Turn.disclosure_at(self, i: Int) -> Disclosure {
 // Both are what `House.apply` claims to do. Their lots and their events differ only in secrets, and
 // the bids that they settle give away the same.
 spec fn turns_match(a: Turn, b: Turn) -> Bool {
-  leads_to(a.was, a.event, a.now, a.told)
-    and leads_to(b.was, b.event, b.now, b.told)
+  leads_to(a.was, a.event, a.countdown, a.now, a.told)
+    and leads_to(b.was, b.event, b.countdown, b.now, b.told)
+    and a.countdown == b.countdown
     and lots_match(a.was, b.was)
     and events_match(a.event, b.event)
     and every i in 0..a.answer_count() { a.disclosure_at(i) == b.disclosure_at(i) }
@@ -116,8 +117,8 @@ pub proof fn notices_keep_secrets(a: Turn, b: Turn) {
 }
 
 proof fn settlements_match(a: Turn, told_a: [Notice], b: Turn, told_b: [Notice]) {
-  require is_settlement(a.was, a.line(), a.now, told_a)
-  require is_settlement(b.was, b.line(), b.now, told_b)
+  require is_settlement(a.was, a.line(), a.countdown, a.now, told_a)
+  require is_settlement(b.was, b.line(), a.countdown, b.now, told_b)
   require lots_match(a.was, b.was), lines_match(a.line(), b.line())
   require every i in 0..a.answer_count() { a.disclosure_at(i) == b.disclosure_at(i) }
 
@@ -152,7 +153,7 @@ proof fn prefixes_match(a: Turn, b: Turn, count: Int) {
 }
 
 spec fn Turn.outcome_at(self, i: Int) -> Outcome? {
-  Entry { bid, check } = @line().get(i) else return none
+  Entry { bid, check, .. } = @line().get(i) else return none
   @was.standing_after(@line()[..i]).place(@was.rules, @was.listing, bid, check is :approved).1
 }
 

@@ -1,0 +1,180 @@
+// Orders from staff. These tests run the real main on a simulated clock.
+import server/scenarios {
+  FakeResponse, HostProcess, PeerRequest, Peers, checkpoint, peer_address, power_loss, run_command,
+  start_command, wait,
+}
+import ./main
+import ./model { at, notices_in }
+import ./notices { Notice }
+import ./sale { Increment, Listing, Rules, Sale }
+
+with scenarios, Peers = FakeApproval {}
+
+data Reply { delay: Duration = 0s, status: Int = 200, is_approved: Bool = true }
+
+// It approves a bidder at once, unless it has another reply for them.
+shared type FakeApproval { replies: Map<Text, Reply> = Map(), asked: List<Text> = [] }
+
+FakeApproval is Peers {
+  fn respond(edit self, request: PeerRequest) -> FakeResponse {
+    bidder = request.text_at("bidder")
+    @asked.push(bidder)
+    reply = @replies.get(bidder) else Reply {}
+    body = json.object().put("approved", reply.is_approved).finish()
+    FakeResponse { status: reply.status, body, delay_ms: reply.delay.ms() }
+  }
+}
+
+// Lots A and B close 2 s after the start.
+fn with_sale(scene: fn()) {
+  terms = json.encode(Sale {
+    rules: Rules { increments: [Increment { from: 0, step: 5 }], extension: 3s },
+    lots: ["A", "B"].map(id => Listing { id, opening: 50, closes_at: at(2) }),
+  })
+
+  scenarios.run(main.main, autostart: false, files: [("sale.json", terms)], () => {
+    expect run_command("open sale.json log").exit_code == 0
+    scene()
+  })
+}
+
+fn start_worker(options: Str = "") -> HostProcess {
+  start_command("run log --approval {peer_address("approval")} {options}")
+}
+
+fn wait_until(second: Int) { wait(at(second) - Moment.from_ms(checkpoint().at)) }
+
+fn bid(lot: Str, bidder: Str, max: Int) -> Text {
+  fields = json.object().put("id", "b").put("lot", lot).put("bidder", bidder)
+  "{fields.put("max", max).finish()}\n"
+}
+
+const pause: Text = `{"id":"p","order":"pause"}` + "\n"
+const resume: Text = `{"id":"r","order":"resume"}` + "\n"
+
+fn nearest_second(time: Moment) -> Int { (time + 500ms - at(0)) / 1s }
+
+// The answers, orders and endings in this output.
+fn story(output: Str) -> List<Text> {
+  notices_in(output).filter_map(notice => match notice {
+    :answer(it) => "{it.bidder} {it.outcome.name}"
+    :order(it) => "{it.number}. {it.order.name} {it.outcome.name}"
+    :sold(it) => "{it.lot} to {it.winner} for {it.price} at {nearest_second(it.closed_at)}"
+    :no_sale(it) => "{it.lot} unsold at {nearest_second(it.closed_at)}"
+    :received(_) | :price(_) | :invalid(_) | :delayed(_) => none
+  })
+}
+
+fn closing_times_shown(worker: HostProcess, lot: Str) -> List<Int> {
+  notices_in(worker.stdout()).filter_map(notice => {
+    if notice is :price(it) and it.lot == lot { nearest_second(it.closes_at) } else { none }
+  })
+}
+
+fn lasting(output: Str) -> List<Notice> {
+  notices_in(output).filter(notice => notice is not :price(_) | :invalid(_) | :delayed(_))
+}
+
+// Waits for the sale to end, and returns its story once the replay has agreed with the worker.
+fn finish(worker: HostProcess) -> List<Text> {
+  expect worker.wait_for_exit(1m) == 0 and worker.stderr() == ""
+  expect notices_in(run_command("replay log").stdout) == lasting(worker.stdout())
+  story(worker.stdout())
+}
+
+// ## Pause and resume
+
+test "a pause stops the countdown and not the bidding, however long a check takes" {
+  delay = each(0s, 5s, 20s)
+  does_bo_bid = each(true, false)
+  Peers.replies["ann"] = Reply { delay }
+  with_sale(() => {
+    worker = start_worker()
+    wait_until(1)
+    worker.type_text(bid("A", "ann", 100))
+    wait_until(3)
+    worker.type_text(pause)
+    wait_until(8)
+    if does_bo_bid { worker.type_text(bid("A", "bo", 200)) }
+    wait(300ms)
+    expect story(worker.stdout()).has("1. pause done")
+    expect story(worker.stdout()).has("bo leading") == (does_bo_bid and delay < 20s)
+    wait_until(10)
+    worker.type_text(resume)
+    wait(300ms)
+    expect story(worker.stdout()).last() == "2. resume done"
+    wait(if does_bo_bid { 2600ms } else { 600ms })
+    expect worker.exit_code() is none
+    wait(400ms)
+    expect (worker.exit_code() is none) == (delay == 20s)
+
+    told = finish(worker)
+    expect told.has("B unsold at 2")
+    expect told.last()
+      == if does_bo_bid { "A to bo for 105 at 13" } else { "A to ann for 50 at 11" }
+    stamps = notices_in(worker.stdout())
+      .filter_map(notice => if notice is :received(it) { nearest_second(it.at) } else { none })
+    expect stamps == if does_bo_bid { [1, 8] } else { [1] }
+  })
+}
+
+test "a lot that turns out to have been due at the pause ends as usual, and isn't moved" {
+  delay = each(5s, 20s)
+  Peers.replies["mal"] = Reply { delay, is_approved: false }
+  with_sale(() => {
+    worker = start_worker()
+    wait_until(1)
+    worker.type_text(bid("A", "ann", 100) + bid("B", "mal", 100))
+    wait_until(3)
+    worker.type_text(pause + bid("B", "bo", 200))
+    wait_until(10)
+    expect story(worker.stdout()).has("B unsold at 2") == (delay == 5s)
+    worker.type_text(resume)
+    told = finish(worker)
+    expect told.has("bo late") and told.has("B unsold at 2")
+    expect closing_times_shown(worker, "A") == [2, 4, 11]
+      and closing_times_shown(worker, "B") == [2]
+  })
+}
+
+test "a pause outlasts the end of the input and a restart, and a second one has no effect" {
+  with_sale(() => {
+    first = start_worker()
+    wait_until(1)
+    first.type_text(resume + pause)
+    first.close_input()
+    wait_until(30)
+    expect first.exit_code() is none
+    power_loss()
+
+    second = start_worker()
+    second.type_text(pause)
+    wait_until(60)
+    second.type_text(resume)
+    expect finish(second) == [
+      "1. resume no_effect",
+      "2. pause done",
+      "3. pause no_effect",
+      "4. resume done",
+      "A unsold at 61",
+      "B unsold at 61",
+    ]
+  })
+}
+
+test "a restart checks the bids of a pause in the order that they came" {
+  for bidder in ["ann", "bo"] { Peers.replies[bidder] = Reply { delay: 5s } }
+  with_sale(() => {
+    first = start_worker()
+    for line in [pause, bid("B", "ann", 100), bid("A", "bo", 100)] {
+      first.type_text(line)
+      wait(1s)
+    }
+
+    power_loss()
+    Peers.asked.clear()
+    _second = start_worker("--checks 1")
+    wait(8s)
+    expect Peers.asked == ["ann", "bo"]
+  })
+}
