@@ -13,11 +13,11 @@ pub fn Outcome.is_accepted(self) -> Bool { self is :leading | :outbid }
 pub type Lead { pub readonly bid: Bid, pub readonly price: Amount }
   claim @price <= @bid.max
 
-pub data Standing { lead: Lead? = none, closes_at: Moment }
+pub data Standing { lead: Lead? = none, closes_at: Moment, is_withdrawn: Bool = false }
 
 pub Lead is Equal
 
-pub fn Standing.is_late(self, bid: Bid) -> Bool { bid.at >= @closes_at }
+pub fn Standing.is_late(self, time: Moment) -> Bool { time >= @closes_at or @is_withdrawn }
 
 // The least that anyone but the leader can bid.
 pub fn Standing.next_bid(self, rules: Rules, listing: Listing) -> Int {
@@ -36,9 +36,11 @@ pub fn Standing.place(
   bid: Bid,
   is_approved: Bool,
 ) -> (Standing, Outcome) {
+  spec is_in_time = bid.at < @closes_at and not @is_withdrawn
+
   // A bid counts exactly when it's in time, approved and high enough. Any other changes nothing.
   claim result.1.is_accepted()
-    == (bid.at < @closes_at
+    == (is_in_time
       and is_approved
       and if @lead is some(lead) and lead.bid.bidder == bid.bidder {
         bid.max > lead.bid.max
@@ -47,12 +49,12 @@ pub fn Standing.place(
       })
 
   claim if not result.1.is_accepted() { result.0 == self }
+  claim result.0.is_withdrawn == @is_withdrawn
 
   // A bid with several faults is late before it's declined, and declined before it's too low.
-  claim (result.1 is :late) == (bid.at >= @closes_at)
-  claim (result.1 is :declined) == (bid.at < @closes_at and not is_approved)
-  claim (result.1 is :too_low)
-    == (bid.at < @closes_at and is_approved and not result.1.is_accepted())
+  claim (result.1 is :late) == not is_in_time
+  claim (result.1 is :declined) == (is_in_time and not is_approved)
+  claim (result.1 is :too_low) == (is_in_time and is_approved and not result.1.is_accepted())
 
   // It leaves others the whole extension from its arrival, and no more.
   claim if result.1.is_accepted() {
@@ -83,7 +85,7 @@ pub fn Standing.place(
   // The price never falls.
   claim if @lead is some(was) { result.0.lead is some(now) and now.price >= was.price }
 
-  if @is_late(bid) { return (self, :late) }
+  if @is_late(bid.at) { return (self, :late) }
   if not is_approved { return (self, :declined) }
 
   closes_at = max(@closes_at, bid.at + rules.extension)

@@ -3,7 +3,7 @@ import json { Json }
 import ./bidding { Bid }
 import ./house { Arrival, Event, House, Instruction, Question, Verdict }
 import ./notices { Delayed, Invalid, Notice }
-import ./orders { Order }
+import ./orders { LotOrder, Order }
 import ./sale { Amount, Name }
 import ./schedule { Attempt }
 
@@ -18,6 +18,8 @@ pub data Line { number: Int, text: List<u8>, at: Moment }
 pub data Work { events: List<Event> = [], notices: List<Notice> = [], attempts: List<Attempt> = [] }
 
 data Request is Json { id: Text, lot: Text, bidder: Name, max: Amount }
+
+const no_such_lot = "there's no such lot"
 
 // The numbers of the bids that share a check. The first `delayed_count` have seen a try fail.
 data Check { numbers: List<Int> = [], delayed_count: Size = 0 }
@@ -65,7 +67,9 @@ pub fn Work.handle(edit self, edit clerk: Clerk, input: Input) {
       @events.size == (old @events).size + 1
         and @events.last() is some(:arrived(Arrival { lot, bid }))
         and (bid.id, lot, bid.bidder, bid.max) == (sent.id, sent.lot, sent.bidder, sent.max)
-    } else if request_in(line) is none and order_in(line) is some(sent) {
+    } else if request_in(line) is none
+        and order_in(line) is some(sent)
+        and is_for(old clerk.sale, sent) {
       @events.size == (old @events).size + 1
         and @events.last() is some(:ordered(given))
         and given.order == sent
@@ -136,6 +140,10 @@ spec fn order_in(line: Line) -> Order? {
   json.decode_strict<Order>(line.text) catch _ { none }
 }
 
+spec fn is_for(sale: House, order: Order) -> Bool {
+  if order is :withdraw(LotOrder { lot, .. }) { sale.has_lot(lot) }
+}
+
 fn Work.receive(edit self, edit clerk: Clerk, line: Line) {
   Request { id, lot, bidder, max } = json.decode_strict<Request>(line.text) catch not_a_bid {
     if line.text.trim().is_empty() { return }
@@ -144,10 +152,14 @@ fn Work.receive(edit self, edit clerk: Clerk, line: Line) {
       return @refuse(line, reason_for(not_a_bid, line.text))
     }
 
+    if order.lot() is some(named) and not clerk.sale.has_lot(named) {
+      return @refuse(line, no_such_lot)
+    }
+
     return @obey(edit clerk, order, line.at)
   }
 
-  if not clerk.sale.has_lot(lot) { return @refuse(line, "there's no such lot") }
+  if not clerk.sale.has_lot(lot) { return @refuse(line, no_such_lot) }
   bid = Bid { id, bidder, max, at: clerk.sale.time_at(line.at) }
   @record(edit clerk.sale, :arrived(Arrival { lot, bid }))
   if clerk.sale.newest_number(lot) is some(number) {

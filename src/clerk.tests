@@ -123,6 +123,9 @@ test "an invalid order is refused by its id, and takes no number" {
     `{"id":"o1","order":"pause","lot":"vase"}`,
     `{"id":"o1","order":"resume","lot":null}`,
     `{"id":"o1","order":"pause","max":777}`,
+    `{"id":"o1","order":"withdraw"}`,
+    `{"id":"o1","order":"withdraw","lot":"sofa"}`,
+    `{"id":"o1","order":"withdraw","lot":"vase","bidder":"ann"}`,
   )
   work = work_for([line(text, 1), line(`{"order":"pause","id":"o2"}`, 1)])
   expect work.events.size == 1 and work.notices[0] is :invalid(Invalid { id: some("o1"), .. })

@@ -3,9 +3,14 @@
 import json { Json }
 import ./bidding { Bid, Outcome, Standing }
 import ./countdown { Countdown }
-import ./lot { Ending, Entry, Lot }
-import ./notices { Answered, Effect, NoSale, Notice, OrderKind, Price, Received, Ruling, Sold }
-import ./orders { Order, SaleOrder }
+import ./lot {
+  Ending, Entry, Lot, SettledWithdrawal, Withdrawal, after_withdrawals, due_withdrawals,
+  with_withdrawal,
+}
+import ./notices {
+  Answered, Effect, NoSale, Notice, OrderKind, Price, Received, Ruling, Sold, Withdrawn,
+}
+import ./orders { LotOrder, Order, SaleOrder }
 import ./sale { Amount, Listing, Name, Rules, Sale }
 
 part secrecy
@@ -26,7 +31,7 @@ spec fn Event.lot(self) -> Text? {
   match self {
     :arrived(Arrival { lot, .. }) | :checked(Verdict { lot, .. }) | :closed(Closing { lot, .. }) =>
       lot
-    :ordered(_) => none
+    :ordered(given) => given.order.lot()
   }
 }
 
@@ -54,9 +59,9 @@ pub type House {
   claim every id, lot in @lots { lot.listing.id == id and lot.is_caught_up() }
   claim @open_count == @lots.values().count(lot => not lot.is_closed)
 
-  // A bid that finds its lot closed can't have a stamp that was in time.
+  // A bid that finds its lot closed is behind a withdrawal, or has a stamp that isn't in time.
   claim every _, lot in @lots {
-    if lot.is_closed { lot.standing.closes_at <= @countdown.time_at(@latest) }
+    if lot.is_closed { lot.standing.is_late(@countdown.time_at(@latest)) }
   }
 
 pub fn House.new(terms: Sale) -> House {
@@ -186,7 +191,7 @@ pub fn House.apply(edit self, event: Event) -> List<Notice> {
   claim if succeeds and event.lot() is some(id) {
     (old @lots).get(id) is some(was)
       and @lots.get(id) is some(now)
-      and leads_to(was, event, @countdown, now, result)
+      and leads_to(was, event, @order_count, @countdown, now, result)
       and @countdown == old @countdown
   }
 
@@ -225,7 +230,9 @@ pub fn House.apply(edit self, event: Event) -> List<Notice> {
       spec was = lot
       lot.record_verdict(number, is_approved)
       prove lot.line.items() == line_with(was, event, @countdown)
-      settle(edit lot, @countdown)
+      told = settle(edit lot, @countdown)
+      if lot.is_closed { @open_count -= 1 }  // A withdrawal was waiting for this verdict.
+      told
     }
     :closed(Closing { lot: id, at, ending }) => {
       edit lot = @lots.get(id) else fail Misfit.unknown_lot
@@ -242,6 +249,7 @@ pub fn House.apply(edit self, event: Event) -> List<Notice> {
 
 fn House.obey(edit self, given: Instruction) -> List<Notice> {
   at = given.at
+  if given.order.lot() is some(id) and not @lots.has(id) { fail Misfit.unknown_lot }
   if at < @latest { fail Misfit.out_of_order }
   @latest = at
   @order_count += 1
@@ -252,6 +260,13 @@ fn House.obey(edit self, given: Instruction) -> List<Notice> {
       has_lasted = @countdown.paused_at is some(began) and began < at
       ruling = timed_ruling(number, id, :resume, at, @countdown.resume(at))
       if has_lasted { [ruling] + @prices_closing_after(@countdown.time_at(at)) } else { [ruling] }
+    }
+    :withdraw(order) => {
+      edit lot = @lots.get(order.lot) else panic("it was found above")
+      was_open = not lot.is_closed
+      settled = lot.withdraw(Withdrawal { number, id: order.id, at: @countdown.time_at(at) })
+      if was_open and lot.is_closed { @open_count -= 1 }
+      withdrawal_notices(order.lot, settled)
     }
   }
 }
@@ -266,6 +281,19 @@ fn timed_ruling(number: Int, id: Str, order: OrderKind, at: Moment, is_done: Boo
   })
 }
 
+fn withdrawal_notices(lot: Str, settled: [SettledWithdrawal]) -> List<Notice> {
+  claim result == due_rulings(lot, settled)
+
+  var told = List<Notice>()
+  for SettledWithdrawal { withdrawal, is_done } in settled {
+    Withdrawal { number, id, .. } = withdrawal
+    told.push(:order(Ruling { number, id, order: :withdraw, lot, outcome: Effect.of(is_done) }))
+    if is_done { told.push(:withdrawn(Withdrawn { lot })) }
+  }
+
+  told
+}
+
 fn House.prices_closing_after(self, time: Moment) -> List<Notice> {
   @lots.filter_map((_, lot) => {
     if lot.is_closed or lot.standing.closes_at <= time { return none }
@@ -273,10 +301,12 @@ fn House.prices_closing_after(self, time: Moment) -> List<Notice> {
   })
 }
 
-// Settles every bid whose turn has come.
+// Settles every bid and withdrawal whose turn has come.
 fn settle(edit lot: Lot, countdown: Countdown) -> List<Notice> {
   proved require if lot.is_closed {
-    every entry in lot.line { entry.bid.at >= lot.standing.closes_at }
+    every entry in lot.line {
+      lot.standing.is_late(entry.bid.at) and entry.withdrawals.size == 0
+    }
   }
 
   claim is_settlement(old lot, (old lot).line.items(), countdown, lot, result)
@@ -287,14 +317,7 @@ fn settle(edit lot: Lot, countdown: Countdown) -> List<Notice> {
   before = price_of(lot, countdown)
   while lot.settle_next() is some(answer) {
     invariant has_answered(was, line, lot, told)
-    invariant if lot.is_closed { lot.standing == was.standing }
 
-    spec entry = line[told.size]
-    spec placed = was.standing_after(line[..told.size])
-      .place(was.rules, was.listing, entry.bid, entry.check is :approved)
-    prove answer.bid == entry.bid
-    prove (lot.standing, answer.outcome) == placed
-    prove was.standing_after(line[..told.size + 1]) == placed.0
     told.push(:answer(Answered {
       id: answer.bid.id,
       lot: lot.listing.id,
@@ -302,11 +325,13 @@ fn settle(edit lot: Lot, countdown: Countdown) -> List<Notice> {
       bidder: answer.bid.bidder,
       outcome: answer.outcome,
     }))
+
+    told.append(withdrawal_notices(lot.listing.id, answer.withdrawals))
   }
 
   // A notice that showed no change would give away that the leader had raised their maximum.
   after = price_of(lot, countdown)
-  if after != before { told.push(:price(after)) }
+  if after != before and not lot.is_closed { told.push(:price(after)) }
   told
 }
 
@@ -355,6 +380,7 @@ spec fn House.fits(self, event: Event) -> Bool {
       and lot.line.size == 0
       and closing.ending == due_ending(lot)
     :ordered(given) => given.at >= @latest
+      and if given.order is :withdraw(order) { @lots.has(order.lot) }
   }
 }
 
@@ -381,6 +407,7 @@ spec fn is_obeyed(was: House, given: Instruction, now: House, told: [Notice]) ->
           now.are_prices_closing_after(was.countdown.time_at(at), told[1..])
         }
     }
+    :withdraw(_) => now.countdown == was.countdown
   }
 }
 
@@ -429,8 +456,16 @@ spec fn is_closing(was: Lot, countdown: Countdown, now: Lot, told: [Notice]) -> 
     and told == [notice]
 }
 
-// What an event does to its lot, and all that's said about it.
-spec fn leads_to(was: Lot, event: Event, countdown: Countdown, now: Lot, told: [Notice]) -> Bool {
+// What an event does to its lot, and all that's said about it. `number` is the sale's latest
+// order's.
+spec fn leads_to(
+  was: Lot,
+  event: Event,
+  number: Int,
+  countdown: Countdown,
+  now: Lot,
+  told: [Notice],
+) -> Bool {
   line = line_with(was, event, countdown)
   match event {
     :arrived(Arrival { lot, bid }) => told.first() is some(:received(receipt))
@@ -439,8 +474,33 @@ spec fn leads_to(was: Lot, event: Event, countdown: Countdown, now: Lot, told: [
       and is_settlement(was, line, countdown, now, told[1..])
     :checked(_) => is_settlement(was, line, countdown, now, told)
     :closed(_) => is_closing(was, countdown, now, told)
+    :ordered(Instruction { order: :withdraw(LotOrder { id, .. }), at }) =>
+      is_withdrawal(was, Withdrawal { number, id, at: countdown.time_at(at) }, now, told)
     :ordered(_) => false
   }
+}
+
+// It waits in silence behind any bid, and is otherwise settled at once.
+spec fn is_withdrawal(was: Lot, withdrawal: Withdrawal, now: Lot, told: [Notice]) -> Bool {
+  due: [Withdrawal] = if was.line.size == 0 { [withdrawal] } else { [] }
+  (now.rules, now.listing, now.settled_count) == (was.rules, was.listing, was.settled_count)
+    and now.line.items() == with_withdrawal(was.line.items(), withdrawal)
+    and now.standing == after_withdrawals(was.standing, due)
+    and now.is_closed == (was.is_closed or now.standing.is_withdrawn)
+    and told == due_rulings(was.listing.id, due_withdrawals(was.standing, due))
+}
+
+// Each withdrawal gets one notice, which the lot's ending follows if it's done.
+spec fn due_rulings(lot: Str, settled: [SettledWithdrawal]) -> [Notice] {
+  last = settled.last() else return []
+  Withdrawal { number, id, .. } = last.withdrawal
+  ruling = Ruling { number, id, order: :withdraw, lot, outcome: :no_effect }
+  due_rulings(lot, settled[..settled.size - 1])
+    + if last.is_done {
+      [Notice.order(Ruling { ..ruling, outcome: :done }), Notice.withdrawn(Withdrawn { lot })]
+    } else {
+      [Notice.order(ruling)]
+    }
 }
 
 // The lot's line once it has the event's bid or verdict.
@@ -463,8 +523,8 @@ spec fn line_with(lot: Lot, event: Event, countdown: Countdown) -> [Entry] {
   }
 }
 
-// The line has been settled as far as it can be. The answers are followed by the lot's price, if
-// that has changed, and by nothing else.
+// The line has been settled as far as it can be. Its notices are followed by the lot's price, if
+// that has changed and the lot is still open, and by nothing else.
 spec fn is_settlement(
   was: Lot,
   line: [Entry],
@@ -472,30 +532,48 @@ spec fn is_settlement(
   now: Lot,
   told: [Notice],
 ) -> Bool {
-  count = now.settled_count - was.settled_count
   price = due_price(now, countdown)
-  0 <= count <= told.size
-    and has_answered(was, line, now, told[..count])
-    and now.is_caught_up()
-    and told[count..] == if price == due_price(was, countdown) { [] } else { [Notice.price(price)] }
+  now.is_caught_up()
+    and if now.is_closed or price == due_price(was, countdown) {
+      has_answered(was, line, now, told)
+    } else {
+      told.last() == Notice.price(price) and has_answered(was, line, now, told[..told.size - 1])
+    }
 }
 
-// One bid has left the front of the line for each of these answers, and nothing else has happened.
-spec fn has_answered(was: Lot, line: [Entry], now: Lot, answers: [Notice]) -> Bool {
-  answers.size <= line.size
-    and (now.rules, now.listing, now.is_closed) == (was.rules, was.listing, was.is_closed)
-    and now.settled_count == was.settled_count + answers.size
-    and now.line.items() == line[answers.size..]
-    and now.standing == was.standing_after(line[..answers.size])
-    and every i in 0..answers.size {
-      is_answer(answers[i], was, was.standing_after(line[..i]), line[i], was.settled_count + i + 1)
-    }
+// Some bids have left the front of the line, with these notices, and nothing else has happened.
+spec fn has_answered(was: Lot, line: [Entry], now: Lot, told: [Notice]) -> Bool {
+  count = now.settled_count - was.settled_count
+  0 <= count <= line.size
+    and (now.rules, now.listing) == (was.rules, was.listing)
+    and now.line.items() == line[count..]
+    and now.standing == was.standing_after(line[..count])
+    and now.is_closed == (was.is_closed or now.standing.is_withdrawn)
+    and are_answers(told, was, line[..count])
+}
+
+// Each bid gets its answer, and then the withdrawals right behind it get their notices.
+spec fn are_answers(told: [Notice], lot: Lot, entries: [Entry]) -> Bool {
+  last = entries.last() else return told.size == 0
+  ahead = entries[..entries.size - 1]
+  standing = lot.standing_after(ahead)
+  rulings = rulings_behind(last, lot, standing)
+  at = told.size - rulings.size - 1
+  at >= 0
+    and are_answers(told[..at], lot, ahead)
+    and is_answer(told[at], lot, standing, last, lot.settled_count + entries.size)
+    and told[at + 1..] == rulings
+}
+
+spec fn rulings_behind(entry: Entry, lot: Lot, standing: Standing) -> [Notice] {
+  placed = standing.place(lot.rules, lot.listing, entry.bid, entry.check is :approved).0
+  due_rulings(lot.listing.id, due_withdrawals(placed, entry.withdrawals))
 }
 
 // The bid has its verdict or is late, and the notice has its outcome against this standing.
 spec fn is_answer(notice: Notice, lot: Lot, standing: Standing, entry: Entry, number: Int) -> Bool {
   Entry { bid, check, .. } = entry
-  (check is not :pending or bid.at >= standing.closes_at)
+  (check is not :pending or bid.at >= standing.closes_at or standing.is_withdrawn)
     and notice is :answer(answer)
     and (answer.id, answer.lot, answer.bidder) == (bid.id, lot.listing.id, bid.bidder)
     and answer.number == number

@@ -7,10 +7,15 @@ import ./sale { Amount, Listing, Name, Rules }
 pub type Check = pending | approved | declined
 
 // `stamp` is by the clock, so it shows which of the bids in a pause has waited longest.
-pub data Entry { bid: Bid, stamp: Moment, check: Check }
+// `withdrawals` are those that came after this bid and before the next.
+pub data Entry { bid: Bid, stamp: Moment, check: Check, withdrawals: List<Withdrawal> = [] }
+
+// `number` is its place among the sale's orders.
+pub data Withdrawal { number: Int, id: Text, at: Moment }
+pub data SettledWithdrawal { withdrawal: Withdrawal, is_done: Bool }
 
 // `number` is the bid's place among its lot's arrivals, counting from 1.
-pub data Answer { number: Int, bid: Bid, outcome: Outcome }
+pub data Answer { number: Int, bid: Bid, outcome: Outcome, withdrawals: List<SettledWithdrawal> }
 
 pub type Ending = sold(winner: Name, price: Amount) | no_sale
 
@@ -26,8 +31,19 @@ pub type Lot {
   accepted: ProofOnly<List<Bid>> = proof_only([]),
 }
   // The lot stands as it would if each bid had been checked the moment that it arrived.
-  claim @standing
-    == one_at_a_time(@rules, @listing, Standing { closes_at: @listing.closes_at }, @settled)
+  claim @standing == Standing {
+    ..one_at_a_time(@rules, @listing, Standing { closes_at: @listing.closes_at }, @settled),
+    is_withdrawn: @standing.is_withdrawn,
+  }
+
+  claim @is_closed
+    or not one_at_a_time(
+      @rules,
+      @listing,
+      Standing { closes_at: @listing.closes_at },
+      @settled,
+    ).is_withdrawn
+  claim if @standing.is_withdrawn { @is_closed }
 
   // The leader is the first of the accepted bids with the highest maximum.
   claim if @standing.lead is some(lead) {
@@ -54,13 +70,16 @@ pub type Lot {
       }
   }
 
-  // It never closes with a bid in the line.
-  claim every method {
+  // It never closes with a bid in the line, unless that's behind a withdrawal.
+  claim every method except [settle_next] {
     if @is_closed and not old @is_closed { (old @line).size == 0 }
   }
 
   // There's no other way to close it, and its terms never change.
-  claim every method except [close_if_due] { @is_closed == old @is_closed }
+  claim every method except [close_if_due] {
+    @is_closed == (old @is_closed or @standing.is_withdrawn)
+  }
+  claim every method except [settle_next, withdraw] { @standing == old @standing }
   claim every method { @rules == old @rules and @listing == old @listing }
 
   // A closed lot stays as it is.
@@ -76,10 +95,26 @@ spec fn one_at_a_time(
 ) -> Standing {
   last = entries.last() else return start
   before = one_at_a_time(rules, listing, start, entries[..entries.size - 1])
-  before.place(rules, listing, last.bid, last.check is :approved).0
+  placed = before.place(rules, listing, last.bid, last.check is :approved).0
+  after_withdrawals(placed, last.withdrawals)
 }
 
-// How the lot would stand if these bids were settled next.
+// Any withdrawal that's before the close ends the lot.
+pub spec fn after_withdrawals(standing: Standing, withdrawals: [Withdrawal]) -> Standing {
+  is_any_in_time = withdrawals.any(withdrawal => withdrawal.at < standing.closes_at)
+  Standing { ..standing, is_withdrawn: standing.is_withdrawn or is_any_in_time }
+}
+
+// Each is done unless a bid in its place would be late.
+pub spec fn due_withdrawals(standing: Standing, withdrawals: [Withdrawal]) -> [SettledWithdrawal] {
+  withdrawal = withdrawals.last() else return []
+  ahead = withdrawals[..withdrawals.size - 1]
+  is_done =
+    withdrawal.at < standing.closes_at and not after_withdrawals(standing, ahead).is_withdrawn
+  due_withdrawals(standing, ahead) + [SettledWithdrawal { withdrawal, is_done }]
+}
+
+// How the lot would stand if these bids, and the withdrawals behind them, were settled next.
 pub spec fn Lot.standing_after(self, entries: [Entry]) -> Standing {
   one_at_a_time(@rules, @listing, @standing, entries)
 }
@@ -107,6 +142,66 @@ pub fn Lot.receive(edit self, take bid: Bid, stamp: Moment) -> Int {
 
   @line.push_back(Entry { bid, stamp, check: :pending })
   @settled_count + @line.size
+}
+
+// Settles a withdrawal at once if no bid is ahead of it. Otherwise it joins the back of the line.
+pub fn Lot.withdraw(edit self, withdrawal: Withdrawal) -> List<SettledWithdrawal> {
+  claim @line.items() == with_withdrawal((old @line).items(), withdrawal)
+  claim @settled == old @settled and @settled_count == old @settled_count
+  claim if @line.size > 0 {
+    @standing == old @standing and result.size == 0
+  } else {
+    are_settled(old @standing, old @is_closed, [withdrawal], @standing, result)
+  }
+
+  if not @line.is_empty() {
+    @line[@line.size - 1].withdrawals.push(withdrawal)
+    return []
+  }
+
+  settle_withdrawals(edit @standing, edit @is_closed, [withdrawal])
+}
+
+pub spec fn with_withdrawal(line: [Entry], withdrawal: Withdrawal) -> [Entry] {
+  last = line.last() else return []
+  line.with_item_at(line.size - 1, Entry { ..last, withdrawals: last.withdrawals + [withdrawal] })
+}
+
+fn settle_withdrawals(
+  edit standing: Standing,
+  edit is_closed: Bool,
+  withdrawals: [Withdrawal],
+) -> List<SettledWithdrawal> {
+  claim are_settled(old standing, old is_closed, withdrawals, standing, result)
+  claim is_closed == (old is_closed or standing != old standing)
+
+  var settled = List<SettledWithdrawal>()
+  for withdrawal in withdrawals {
+    is_done = not is_closed and not standing.is_late(withdrawal.at)
+    if is_done {
+      standing.is_withdrawn = true
+      is_closed = true
+    }
+
+    settled.push(SettledWithdrawal { withdrawal, is_done })
+  }
+
+  settled
+}
+
+// A lot that has closed stays as it is, and turns withdrawals away as a withdrawn one does.
+spec fn are_settled(
+  was: Standing,
+  was_closed: Bool,
+  withdrawals: [Withdrawal],
+  now: Standing,
+  settled: [SettledWithdrawal],
+) -> Bool {
+  if was_closed {
+    now == was and settled == due_withdrawals(Standing { ..was, is_withdrawn: true }, withdrawals)
+  } else {
+    now == after_withdrawals(was, withdrawals) and settled == due_withdrawals(was, withdrawals)
+  }
 }
 
 // Whether the bid with this number is in the line, and has no verdict yet.
@@ -162,8 +257,8 @@ pub fn Lot.record_verdict(edit self, number: Int, is_approved: Bool) {
   @line[number - @settled_count - 1].check = if is_approved { :approved } else { :declined }
 }
 
-// Settles the bid at the front of the line, unless it's still being checked. A late bid needs no
-// verdict, so it can't hold the lot open.
+// Settles the bid at the front of the line, unless it's still being checked, and then the
+// withdrawals right behind it. A late bid needs no verdict, so it can't hold the lot open.
 pub fn Lot.settle_next(edit self) -> Answer? {
   claim (result is not none)
     == ((old @line).first() is some(front)
@@ -181,12 +276,20 @@ pub fn Lot.settle_next(edit self) -> Answer? {
 
   // What becomes of the bid is what the rules of bidding say, given that bid's own verdict.
   claim if result is some(answer) {
-    (@standing, answer.outcome)
-      == if old @is_closed {
-        (old @standing, Outcome.late)
-      } else {
-        (old @standing).place(@rules, @listing, answer.bid, (old @line)[0].check is :approved)
-      }
+    (placed, outcome) = if old @is_closed {
+      (old @standing, Outcome.late)
+    } else {
+      (old @standing).place(@rules, @listing, answer.bid, (old @line)[0].check is :approved)
+    }
+
+    answer.outcome == outcome
+      and are_settled(
+        placed,
+        old @is_closed,
+        (old @line)[0].withdrawals,
+        @standing,
+        answer.withdrawals,
+      )
   }
 
   // Nobody is told that they were declined unless the service said so.
@@ -201,23 +304,27 @@ pub fn Lot.settle_next(edit self) -> Answer? {
         == if answer.outcome.is_accepted() { old @accepted + [answer.bid] } else { old @accepted }
   }
 
-  // Only an approved bid changes anything.
-  claim @standing == old @standing or (old @line)[0].check is :approved
+  // Only an approved bid, or a withdrawal, changes anything.
+  claim @standing == old @standing
+    or (old @line)[0].check is :approved
+    or @standing == after_withdrawals(old @standing, (old @line)[0].withdrawals)
 
   front = try @line.first()
-  if front.check is :pending and not @is_closed and not @standing.is_late(front.bid) { return none }
+  if front.check is :pending and not @is_closed and not @standing.is_late(front.bid.at) {
+    return none
+  }
 
   entry = @line.remove(0)
   @settled_count += 1
-  if @is_closed {
-    return Answer { number: @settled_count, bid: entry.bid, outcome: :late }
+  var outcome = Outcome.late
+  if not @is_closed {
+    (@standing, outcome) = @standing.place(@rules, @listing, entry.bid, entry.check is :approved)
+    @settled = proof_only(@settled + [entry])
+    if outcome.is_accepted() { @accepted = proof_only(@accepted + [entry.bid]) }
   }
 
-  (standing, outcome) = @standing.place(@rules, @listing, entry.bid, entry.check is :approved)
-  @standing = standing
-  @settled = proof_only(@settled + [entry])
-  if outcome.is_accepted() { @accepted = proof_only(@accepted + [entry.bid]) }
-  Answer { number: @settled_count, bid: entry.bid, outcome }
+  withdrawals = settle_withdrawals(edit @standing, edit @is_closed, entry.withdrawals)
+  Answer { number: @settled_count, bid: entry.bid, outcome, withdrawals }
 }
 
 // Closes the lot if it's due, and returns how it ended.

@@ -9,13 +9,14 @@ pub type Notice =
   | price(Price)
   | sold(Sold)
   | no_sale(NoSale)
+  | withdrawn(Withdrawn)
   | invalid(Invalid)
   | delayed(Delayed)
 
 pub data Received { id: Text, lot: Text, number: Int, at: Moment }
 pub data Answered { id: Text, lot: Text, number: Int, bidder: Text, outcome: Outcome }
 
-pub type OrderKind = pause | resume
+pub type OrderKind = pause | resume | withdraw
 pub type Effect = done | no_effect
 
 pub fn Effect.of(is_done: Bool) -> Effect {
@@ -23,7 +24,14 @@ pub fn Effect.of(is_done: Bool) -> Effect {
 }
 
 // What became of an order. Only a pause or a resume that's done has `at`.
-pub data Ruling { number: Int, id: Text, order: OrderKind, outcome: Effect, at: Moment? = none }
+pub data Ruling {
+  number: Int,
+  id: Text,
+  order: OrderKind,
+  lot: Text? = none,
+  outcome: Effect,
+  at: Moment? = none,
+}
 
 // A lot with no accepted bid has no leader and no price.
 pub data Price {
@@ -37,6 +45,7 @@ pub data Price {
 
 pub data Sold { lot: Text, winner: Text, price: Int, closed_at: Moment }
 pub data NoSale { lot: Text, closed_at: Moment }
+pub data Withdrawn { lot: Text }
 
 // These two change nothing in the sale, so they aren't logged or replayed.
 pub data Invalid { id: Text?, line: Int, reason: Text }
@@ -58,7 +67,8 @@ pub fn Outbox.add(edit self, take notice: Notice) {
       @prices[price.lot] = price
       return
     }
-    :sold(Sold { lot, .. }) | :no_sale(NoSale { lot, .. }) => @prices.swap_remove(lot)
+    :sold(Sold { lot, .. }) | :no_sale(NoSale { lot, .. }) | :withdrawn(Withdrawn { lot }) =>
+      @prices.swap_remove(lot)
     :received(_) | :answer(_) | :order(_) | :invalid(_) | :delayed(_) => {}
   }
 

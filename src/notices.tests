@@ -27,6 +27,7 @@ test "no price follows a lot's ending" {
   ending = each(
     Notice.sold(Sold { lot: "vase", winner: "ann", price: 50, closed_at: Moment.epoch() }),
     Notice.no_sale(NoSale { lot: "vase", closed_at: Moment.epoch() }),
+    Notice.withdrawn(Withdrawn { lot: "vase" }),
   )
   var outbox = Outbox()
   for notice in [price("vase", 50), price("desk", 20), ending] { outbox.add(notice) }

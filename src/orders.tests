@@ -52,6 +52,10 @@ fn bid(lot: Str, bidder: Str, max: Int) -> Text {
 const pause: Text = `{"id":"p","order":"pause"}` + "\n"
 const resume: Text = `{"id":"r","order":"resume"}` + "\n"
 
+fn withdraw(lot: Str) -> Text {
+  "{json.object().put("id", "w").put("order", "withdraw").put("lot", lot).finish()}\n"
+}
+
 fn nearest_second(time: Moment) -> Int { (time + 500ms - at(0)) / 1s }
 
 // The answers, orders and endings in this output.
@@ -61,6 +65,7 @@ fn story(output: Str) -> List<Text> {
     :order(it) => "{it.number}. {it.order.name} {it.outcome.name}"
     :sold(it) => "{it.lot} to {it.winner} for {it.price} at {nearest_second(it.closed_at)}"
     :no_sale(it) => "{it.lot} unsold at {nearest_second(it.closed_at)}"
+    :withdrawn(it) => "{it.lot} withdrawn"
     :received(_) | :price(_) | :invalid(_) | :delayed(_) => none
   })
 }
@@ -176,5 +181,72 @@ test "a restart checks the bids of a pause in the order that they came" {
     _second = start_worker("--checks 1")
     wait(8s)
     expect Peers.asked == ["ann", "bo"]
+  })
+}
+
+// ## Withdraw
+
+test "a withdrawal waits for the bids ahead, whose verdicts say whether it's in time" {
+  Peers.replies["ann"] = Reply { delay: 5s }
+  Peers.replies["mal"] = Reply { delay: 5010ms, is_approved: false }
+  with_sale(() => {
+    worker = start_worker()
+    wait_until(1)
+    worker.type_text(bid("A", "ann", 100) + bid("B", "mal", 100))
+    wait_until(3)
+    worker.type_text(withdraw("A") + withdraw("B"))
+    wait(2900ms)
+    expect story(worker.stdout()) == []
+    expect worker.wait_for_exit(400ms) == 0
+    expect finish(worker) == [
+      "ann leading",
+      "1. withdraw done",
+      "A withdrawn",
+      "mal declined",
+      "2. withdraw no_effect",
+      "B unsold at 2",
+    ]
+  })
+}
+
+test "what's behind a withdrawal is late, even after a restart, and bids keep their numbers" {
+  Peers.replies["ann"] = Reply { delay: 5s }
+  Peers.replies["ghost"] = Reply { status: 404 }
+  with_sale(() => {
+    first = start_worker()
+    first.type_text(bid("A", "ann", 100) + withdraw("A") + withdraw("A"))
+    first.type_text(bid("A", "ghost", 200) + withdraw("A") + bid("A", "bo", 300))
+    wait_until(3)
+    power_loss()
+
+    second = start_worker()
+    expect finish(second) == [
+      "B unsold at 2",
+      "ann leading",
+      "1. withdraw done",
+      "A withdrawn",
+      "2. withdraw no_effect",
+      "ghost late",
+      "3. withdraw no_effect",
+      "bo late",
+    ]
+    expect lasting(second.stdout()).last() is some(:answer(answer)) and answer.number == 3
+    expect closing_times_shown(second, "A") == [2]
+  })
+}
+
+test "a withdrawal in a pause counts from when that began, and ends the lot at once" {
+  with_sale(() => {
+    worker = start_worker()
+    wait_until(1)
+    worker.type_text(pause)
+    wait_until(5)
+    worker.type_text(withdraw("A") + bid("A", "ann", 100))
+    wait_until(6)
+    expect story(worker.stdout())
+      == ["1. pause done", "2. withdraw done", "A withdrawn", "ann late"]
+    worker.type_text(resume)
+    expect finish(worker)[4..] == ["3. resume done", "B unsold at 7"]
+    expect closing_times_shown(worker, "A") == [2] and Peers.asked == []
   })
 }

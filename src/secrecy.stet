@@ -11,7 +11,7 @@ spec data Contest { is_overtaken: Bool, losing_max: Int, narrow_winning_max: Int
 
 spec fn disclosure(rules: Rules, listing: Listing, standing: Standing, entry: Entry) -> Disclosure {
   bid = entry.bid
-  if bid.at >= standing.closes_at or entry.check is not :approved { return :nothing }
+  if standing.is_late(bid.at) or entry.check is not :approved { return :nothing }
 
   top = max(bid.max, standing.lead?.bid.max else 0)
   met_reserve = if listing.reserve is some(reserve) and reserve <= top {
@@ -49,16 +49,17 @@ spec fn disclosure(rules: Rules, listing: Listing, standing: Standing, entry: En
 spec fn bids_match(a: Bid, b: Bid) -> Bool { Bid { ..a, max: b.max } == b }
 
 spec fn lines_match(a: [Entry], b: [Entry]) -> Bool {
-  a.size == b.size
-    and every i in 0..a.size { bids_match(a[i].bid, b[i].bid) and a[i].check == b[i].check }
+  a.size == b.size and every i in 0..a.size {
+    bids_match(a[i].bid, b[i].bid) and Entry { ..a[i], bid: b[i].bid } == b[i]
+  }
 }
 
 spec fn listings_match(a: Listing, b: Listing) -> Bool { Listing { ..a, reserve: b.reserve } == b }
 
 // Whether the reserve is met is no secret.
 spec fn standings_match(listing_a: Listing, a: Standing, listing_b: Listing, b: Standing) -> Bool {
-  (a.lead?.bid.bidder, a.lead?.price, a.closes_at)
-      == (b.lead?.bid.bidder, b.lead?.price, b.closes_at)
+  (a.lead?.bid.bidder, a.lead?.price, a.closes_at, a.is_withdrawn)
+      == (b.lead?.bid.bidder, b.lead?.price, b.closes_at, b.is_withdrawn)
     and meets_reserve(listing_a, a) == meets_reserve(listing_b, b)
 }
 
@@ -80,7 +81,14 @@ spec fn events_match(a: Event, b: Event) -> Bool {
 // ## The proof
 
 // What one event did to a lot.
-spec data Turn { was: Lot, event: Event, countdown: Countdown, now: Lot, told: List<Notice> }
+spec data Turn {
+  was: Lot,
+  event: Event,
+  order_count: Int,
+  countdown: Countdown,
+  now: Lot,
+  told: List<Notice>,
+}
 
 spec fn Turn.line(self) -> [Entry] { line_with(@was, @event, @countdown) }
 spec fn Turn.answer_count(self) -> Int { @now.settled_count - @was.settled_count }
@@ -94,9 +102,9 @@ spec fn Turn.disclosure_at(self, i: Int) -> Disclosure {
 // Both are what `House.apply` claims to do. Their lots and their events differ only in secrets, and
 // the bids that they settle give away the same.
 spec fn turns_match(a: Turn, b: Turn) -> Bool {
-  leads_to(a.was, a.event, a.countdown, a.now, a.told)
-    and leads_to(b.was, b.event, b.countdown, b.now, b.told)
-    and a.countdown == b.countdown
+  leads_to(a.was, a.event, a.order_count, a.countdown, a.now, a.told)
+    and leads_to(b.was, b.event, b.order_count, b.countdown, b.now, b.told)
+    and (a.order_count, a.countdown) == (b.order_count, b.countdown)
     and lots_match(a.was, b.was)
     and events_match(a.event, b.event)
     and every i in 0..a.answer_count() { a.disclosure_at(i) == b.disclosure_at(i) }
