@@ -3,13 +3,18 @@ import json { Json }
 import ./bidding { Bid }
 import ./house { Arrival, Event, House, Instruction, Question, Verdict }
 import ./notices { Delayed, Invalid, Notice }
-import ./orders { LotOrder, Order }
+import ./orders { LotOrder, Order, SaleOrder }
 import ./sale { Amount, Name }
 import ./schedule { Attempt }
 
 // Time passes here only by ticks, which wait in the same queue as the bids. So a lot can't close
 // ahead of a bid that has been stamped, however far behind the worker is.
-pub type Input = line(Line) | tick(Moment) | verdict(Question, Bool) | no_verdict(Question, Text)
+pub type Input =
+  | line(Line)
+  | tick(Moment)
+  | verdict(Question, Bool)
+  | no_verdict(Question, Text)
+  | paused_since(Moment)
 
 // A line of standard input, and when it was read.
 pub data Line { number: Int, text: List<u8>, at: Moment }
@@ -87,6 +92,11 @@ pub fn Work.handle(edit self, edit clerk: Clerk, input: Input) {
     @events == old @events + (old clerk.sale).closings((old clerk.sale).time_at(time))
   }
 
+  // Only an unfinished sale begins with a pause.
+  claim if input is :paused_since(_) {
+    @events.size == (old @events).size + if (old clerk.sale).is_over() { 0 } else { 1 }
+  }
+
   // A check only ends at a reply. It gets one attempt as it starts, and one for each reply that it
   // outlasts, so it always has exactly one out.
   claim every question: Question {
@@ -103,6 +113,9 @@ pub fn Work.handle(edit self, edit clerk: Clerk, input: Input) {
     }
     :verdict(question, is_approved) => @end_check(edit clerk, question, is_approved)
     :no_verdict(question, reason) => @retry_check(edit clerk, question, reason)
+    :paused_since(time) => if not clerk.sale.is_over() {
+      @obey(edit clerk, :pause(SaleOrder { id: "start" }), time)
+    }
   }
 }
 
@@ -121,6 +134,8 @@ spec fn stands_for(input: Input, event: Event, sale: House) -> Bool {
       and (verdict.lot, verdict.is_approved) == (question.lot, is_approved)
       and sale.awaits(question, verdict.number)
     :no_verdict(_, _) => false
+    :paused_since(time) => event is :ordered(Instruction { order: :pause(order), at })
+      and (order.id, at) == ("start", sale.time_at(time))
   }
 }
 

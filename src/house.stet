@@ -47,13 +47,15 @@ pub table Misfit | message: LogLine {
 // What the approval service is asked: whether this bidder may bid on this lot.
 pub data Question { lot: Text, bidder: Text }
 
+const before_any_stamp = Moment.epoch() - forever
+
 // `latest` is the time of the last arrival, order or closing.
 pub type House {
   lots: Map<Name, Lot>,
   open_count: Int,
   order_count: Int = 0,
   countdown: Countdown = Countdown(),
-  latest: Moment = Moment.epoch(),
+  latest: Moment = before_any_stamp,
 }
   claim @countdown.is_current_at(@latest)
   claim every id, lot in @lots { lot.listing.id == id and lot.is_caught_up() }

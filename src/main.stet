@@ -1,5 +1,5 @@
 // auction open SALE LOG
-// auction run LOG --approval URL [--checks N] [--timeout DURATION]
+// auction run LOG --approval URL [--checks N] [--timeout DURATION] [--paused-since TIME]
 // auction replay LOG
 import cli
 import client
@@ -8,6 +8,7 @@ import json
 import settings
 import sockets
 import system
+import time
 import ./approval { Service }
 import ./journal { Damage, Journal }
 import ./sale { Sale }
@@ -18,13 +19,14 @@ data Options { command: Command }
 
 type Command =
   | open(sale: cli.File, log: cli.File)  // start a sale's log from its terms
-  | run(log: cli.File, RunOptions)       // take bids from standard input until every lot has ended
+  | run(log: cli.File, RunOptions)       // take bids and orders from standard input until the end
   | replay(log: cli.File)                // print the notices that a log leads to
 
 data RunOptions {
-  approval: cli.Setting,   // where to ask whether a bidder is approved
-  checks: Checks = 64,     // how many calls to the service at once
-  timeout: Timeout = 30s,  // how long to wait for a verdict before asking again
+  approval: cli.Setting,          // where to ask whether a bidder is approved
+  checks: Checks = 64,            // how many calls to the service at once
+  timeout: Timeout = 30s,         // how long to wait for a verdict before asking again
+  paused_since: time.Timestamp?,  // begin with a pause from this time, as after an outage
 }
 
 // Each call has a connection, and a process is often allowed only 1,024 open files.
@@ -34,7 +36,9 @@ type Timeout = Duration where it > 0s, "must be more than 0s"
 Options is cli.Cli { command as "COMMAND" }
 
 RunOptions is cli.Cli {
-  approval as "--approval URL", timeout as "--timeout DURATION"
+  approval as "--approval URL",
+  timeout as "--timeout DURATION",
+  paused_since as "--paused-since TIME"
 }
 
 // How long a worker has after a signal to log the bids that it has read.
@@ -50,13 +54,17 @@ fn run_sale(path: Path, options: RunOptions) {
   not_a_url = cli.invalid("auction", "--approval must be an http or https URL")
   url = settings.parse_url(options.approval.setting()) else fail not_a_url
   service = Service(url, options.timeout) catch _ { fail not_a_url }
+  paused_since = options.paused_since?.moment()
+  if paused_since is some(since) and since > Clock.now() {
+    fail cli.invalid("auction", "--paused-since can't be in the future")
+  }
 
   // A write to a standard error that nobody reads would stop the clerk, so failed checks are
   // reported as notices instead.
   with Http = client.new_pool(max_idle: options.checks, quiet: true) {
     (_, received) = sockets.until_signal([:int, :term, :hup], stop_grace, () => {
       log = Journal.lock(path) catch io.Error { reason: :busy, .. } { fail LogInUse {} }
-      worker.run(log, service, options.checks)
+      worker.run(log, service, options.checks, paused_since)
     })
 
     if received is some(signal) { Signals.exit_with_signal(signal) }

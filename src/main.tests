@@ -88,9 +88,9 @@ const old_notices: List<Text> = [
 
 fn text_of(lines: [Text]) -> Text { "{lines.join("\n")}\n" }
 
-fn run_on_log(command: Str, lines: [Text]) -> CommandResult {
+fn run_on_log(command: Str, lines: [Text], input: Str = "") -> CommandResult {
   write_file("sale.log", text_of(lines))
-  run_command(command)
+  run_command(command, input: input)
 }
 
 test "an old log keeps each bid's own verdict" {
@@ -112,5 +112,75 @@ test "--checks 0 is refused, even for a sale that's over" {
   with_terms(() => {
     result = run_on_log("run sale.log --approval http://127.0.0.1:9 --checks 0", old_log)
     expect result.exit_code == 2 and result.stdout == "" and result.stderr.contains("--checks")
+  })
+}
+
+// ## Orders, to the letter
+
+const run_alone = "run sale.log --approval http://127.0.0.1:9"
+
+// Ann's bid at 11:50 was approved, and the vase was due at 12:00, months ago.
+const overdue_log: List<Text> = [
+  `261dab73 {"rules":{"increments":[{"from":0,"step":5}],"extension_seconds":60},"lots":[{"id":"vase","opening":50,"closes_at":"2026-06-01T12:00:00.000Z"}]}`,
+  `13c1a37a {"number":1,"events":[{"type":"arrived","lot":"vase","bid":{"id":"a1","bidder":"ann","max":100,"at":"2026-06-01T11:50:00.000Z"}}]}`,
+  `7cac225c {"number":2,"events":[{"type":"checked","lot":"vase","number":1,"is_approved":true}]}`,
+]
+
+const anns_notices: List<Text> = [
+  `{"type":"received","id":"a1","lot":"vase","number":1,"at":"2026-06-01T11:50:00.000Z"}`,
+  `{"type":"answer","id":"a1","lot":"vase","number":1,"bidder":"ann","outcome":"leading"}`,
+]
+
+// A worker's prices may come later, or be replaced by the lot's ending.
+fn lasting_lines(result: CommandResult) -> List<Text> {
+  expect result.exit_code == 0 and result.stderr == ""
+  result.stdout.lines()
+    .filter(line => not line.starts_with(`{"type":"price"`))
+    .map(line => copy line)
+}
+
+test "--paused-since is moved up to the latest bid, and comes before any lot can close" {
+  orders: List<Text> = [
+    `{"id":"o1","order":"pause"}`,
+    `{"id":"o2","order":"withdraw","lot":"vase"}`,
+  ]
+  told: List<Text> = [
+    `{"type":"order","number":1,"id":"start","order":"pause","outcome":"done","at":"2026-06-01T11:50:00.000Z"}`,
+    `{"type":"order","number":2,"id":"o1","order":"pause","outcome":"no_effect"}`,
+    `{"type":"order","number":3,"id":"o2","order":"withdraw","lot":"vase","outcome":"done"}`,
+    `{"type":"withdrawn","lot":"vase"}`,
+  ]
+  with_terms(() => {
+    command = "{run_alone} --paused-since 2026-06-01T11:00:00Z"
+    expect lasting_lines(run_on_log(command, overdue_log, text_of(orders))) == anns_notices + told
+  })
+}
+
+test "a lot that's due exactly as the pause begins ends as usual" {
+  told: List<Text> = [
+    `{"type":"order","number":1,"id":"start","order":"pause","outcome":"done","at":"2026-06-01T12:00:00.000Z"}`,
+    `{"type":"sold","lot":"vase","winner":"ann","price":50,"closed_at":"2026-06-01T12:00:00.000Z"}`,
+  ]
+  with_terms(() => {
+    command = "{run_alone} --paused-since 2026-06-01T12:00:00Z"
+    expect lasting_lines(run_on_log(command, overdue_log)) == anns_notices + told
+  })
+}
+
+test "a malformed or future --paused-since leaves the log alone, even its torn end" {
+  since = each("2099-01-01T00:00:00Z", "2027-03-01T09:00:01Z", "2026-06-01T11:00:00", "noon")
+  with_terms(() => {
+    log = overdue_log + ["torn"]
+    result = run_on_log("{run_alone} --paused-since {since}", log)
+    expect result.exit_code == 2 and result.stdout == ""
+    expect result.stderr.contains("--paused-since") and read_file("sale.log") == text_of(log)
+  })
+}
+
+test "--paused-since adds nothing to a sale that's over" {
+  with_terms(() => {
+    result = run_on_log("{run_alone} --paused-since 2027-01-01T00:00:00Z", old_log)
+    expect result == CommandResult { stdout: text_of(old_notices) }
+    expect read_file("sale.log") == text_of(old_log)
   })
 }

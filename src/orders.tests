@@ -250,3 +250,57 @@ test "a withdrawal in a pause counts from when that began, and ends the lot at o
     expect closing_times_shown(worker, "A") == [2] and Peers.asked == []
   })
 }
+
+// ## After an outage
+
+test "--paused-since gives back the time that an outage took" {
+  with_sale(() => {
+    first = start_worker()
+    first.type_text(bid("A", "ann", 100))
+    wait_until(1)
+    power_loss()
+    wait_until(600)
+
+    second = start_worker("--paused-since {at(1)}")
+    second.type_text(bid("A", "bo", 900))
+    wait_until(610)
+    second.type_text(resume)
+    expect finish(second) == [
+      "ann leading",
+      "1. pause done",
+      "bo leading",
+      "2. resume done",
+      "B unsold at 611",
+      "A to bo for 105 at 613",
+    ]
+  })
+}
+
+test "--paused-since can't go back before a closing or an order, or move a pause" {
+  with_sale(() => {
+    first = start_worker()
+    wait_until(1)
+    first.type_text(bid("A", "ann", 100))
+    wait_until(3)
+    (order, closes) = each(("", 22), (resume, 21), (pause, 21))
+    first.type_text(order)
+    wait(200ms)
+    power_loss()
+    wait_until(20)
+
+    second = start_worker("--paused-since {at(if order == pause { 10 } else { 0 })}")
+    second.type_text(resume)
+    told = finish(second)
+    expect told.has("B unsold at 2") and told.last() == "A to ann for 50 at {closes}"
+    expect told.has("2. pause no_effect") == (order == pause)
+  })
+}
+
+test "with nothing in the log, --paused-since may be any past time" {
+  with_sale(() => {
+    worker = start_worker("--paused-since 1969-07-20T22:17:00+02:00")
+    wait_until(5)
+    expect lasting(worker.stdout()) is [:order(_)]
+    expect worker.stdout().contains(`"outcome":"done","at":"1969-07-20T20:17:00.000Z"`)
+  })
+}

@@ -92,7 +92,7 @@ type Tray { log: Journal? }
 fn Tray.take_log(edit self) -> Journal { @log.take() else panic("only the clerk takes the log") }
 
 // Runs the sale until every lot has ended, or until it's canceled.
-pub fn run(take log: Journal, service: Service, max_checks: Int) {
+pub fn run(take log: Journal, service: Service, max_checks: Int, paused_since: Moment?) {
   with Inbox = queue.Queue<Input>.new(system.no_limit),
       Calls = Switchboard { schedule: Schedule(max_checks) },
       Attempts = queue.Queue<Attempt>.new(system.no_limit),
@@ -100,7 +100,7 @@ pub fn run(take log: Journal, service: Service, max_checks: Int) {
       Handover = Tray { log } {
     (input_failure, _) = tasks.all(
       () => {
-        failure = conduct_sale(service, max_checks)
+        failure = conduct_sale(service, max_checks, paused_since)
         tasks.cancel_siblings()
         failure
       },
@@ -112,13 +112,16 @@ pub fn run(take log: Journal, service: Service, max_checks: Int) {
 }
 
 // Returns the input's failure, if it had one, so that the last notices can be printed first.
-fn conduct_sale(service: Service, max_checks: Int) -> io.Error? {
+fn conduct_sale(service: Service, max_checks: Int, paused_since: Moment?) -> io.Error? {
   (input_failure, stopped, _, _) = tasks.all(
     () => stamp_on_another_core(),
     () => {
       _ = queue.wait_for_item(inbox)  // A long replay mustn't keep that core from starting.
       var log = Handover.take_log()
-      var clerk = tasks.uncanceled(forever, () => resume(edit log))
+      var clerk = tasks.uncanceled(forever, () => recover(edit log))
+
+      // This goes ahead of the inbox, whose first tick would close every lot that's overdue.
+      if paused_since is some(time) { process(edit clerk, edit log, [:paused_since(time)]) }
       while not clerk.sale.is_over() and queue.pop_many(inbox, max_batch) is :ok(inputs) {
         process(edit clerk, edit log, inputs)
       }
@@ -130,7 +133,7 @@ fn conduct_sale(service: Service, max_checks: Int) -> io.Error? {
     () => tasks.each_index(max_checks, _ => check_bidders(service)),
   )
 
-  // Unless the log itself has failed, every bid that was read gets logged and acknowledged.
+  // Unless the log itself has failed, every bid and order that was read gets logged.
   var (clerk, log) = take stopped
   for inputs in queue.drain(inbox).chunks(max_batch) { process(edit clerk, edit log, inputs) }
   input_failure
@@ -138,7 +141,7 @@ fn conduct_sale(service: Service, max_checks: Int) -> io.Error? {
 
 // Picks up where the log ends. Its notices are all repeated, since a worker that crashed may not
 // have printed them.
-fn resume(edit log: Journal) -> Clerk {
+fn recover(edit log: Journal) -> Clerk {
   var replayed = log.recover()
   if replayed.has_torn_end { Log.line("auction: removed the log's unfinished last line") }
   Outgoing.post(replayed.outbox.take_all())
