@@ -5,15 +5,15 @@ import ./house { Arrival, Event, House, Instruction, Question, Verdict }
 import ./notices { Delayed, Invalid, Notice }
 import ./orders { LotOrder, Order, SaleOrder }
 import ./sale { Amount, Name }
-import ./schedule { Attempt }
+import ./schedule { Attempt, CheckId }
 
 // Time passes here only by ticks, which wait in the same queue as the bids. So a lot can't close
 // ahead of a bid that has been stamped, however far behind the worker is.
 pub type Input =
   | line(Line)
   | tick(Moment)
-  | verdict(Question, Bool)
-  | no_verdict(Question, Text)
+  | verdict(CheckId, Bool)
+  | no_verdict(CheckId, Text)
   | paused_since(Moment)
 
 // A line of standard input, and when it was read.
@@ -27,30 +27,36 @@ data Request is Json { id: Text, lot: Text, bidder: Name, max: Amount }
 const no_such_lot = "there's no such lot"
 
 // The numbers of the bids that share a check. The first `delayed_count` have seen a try fail.
-data Check { numbers: List<Int> = [], delayed_count: Size = 0 }
+data Check { serial: Int, numbers: List<Int> = [], delayed_count: Size = 0 }
 
-// Each check has one attempt out at a time, and stays here until that attempt's reply is handled.
-pub type Clerk { pub readonly sale: House, checks: Map<Question, Check> }
+// Each check has one attempt out at a time, and stays open until that attempt's reply is handled.
+type Checks { open: Map<Question, Check> = Map(), started_count: Int = 0 }
+
+fn Checks.is_open(self, id: CheckId) -> Bool { @open.get(id.question)?.serial == id.serial }
+
+pub type Clerk { pub readonly sale: House, checks: Checks }
+  claim every _, check in @checks.open { check.serial <= @checks.started_count }
+
   // Every bid that's waiting for a verdict is in the check of its own bidder and lot.
   claim every question: Question, number: Int {
     if @sale.awaits(question, number) {
-      @checks.get(question) is some(check) and check.numbers.has(number)
+      @checks.open.get(question) is some(check) and check.numbers.has(number)
     }
   }
 
 // Takes over a sale, and starts the checks for the bids that are waiting in it.
 pub fn Work.take_over(edit self, take sale: House) -> Clerk {
   claim identical(result.sale, old sale)
-  claim every question: Question {
-    @attempt_count(question) - (old self).attempt_count(question)
-      == if result.checks.has(question) { 1 } else { 0 }
+  claim every id: CheckId {
+    @attempt_count(id) - (old self).attempt_count(id)
+      == if result.checks.is_open(id) { 1 } else { 0 }
   }
 
-  var checks = Map<Question, Check>()
+  var checks = Checks {}
   waiting = sale.questions()
   for i, (question, number) in waiting {
     invariant every bid in waiting[..i] {
-      checks.get(bid.0) is some(check) and check.numbers.has(bid.1)
+      checks.open.get(bid.0) is some(check) and check.numbers.has(bid.1)
     }
 
     @join_check(edit checks, question, number)
@@ -84,8 +90,8 @@ pub fn Work.handle(edit self, edit clerk: Clerk, input: Input) {
   }
 
   // No verdict that a bid is waiting for is dropped, and nor is any closing that's due.
-  claim if input is :verdict(question, _) {
-    every number: Int { not clerk.sale.awaits(question, number) }
+  claim if input is :verdict(id, _) and (old clerk.checks).is_open(id) {
+    every number: Int { not clerk.sale.awaits(id.question, number) }
   }
 
   claim if input is :tick(time) {
@@ -99,11 +105,20 @@ pub fn Work.handle(edit self, edit clerk: Clerk, input: Input) {
 
   // A check only ends at a reply. It gets one attempt as it starts, and one for each reply that it
   // outlasts, so it always has exactly one out.
-  claim every question: Question {
-    is_still_out = (old clerk.checks).has(question) and not input.replies_to(question)
-    (clerk.checks.has(question) or not is_still_out)
-      and @attempt_count(question) - (old self).attempt_count(question)
-        == if clerk.checks.has(question) and not is_still_out { 1 } else { 0 }
+  claim every id: CheckId {
+    is_still_out = (old clerk.checks).is_open(id) and not input.replies_to(id)
+    (clerk.checks.is_open(id) or not is_still_out)
+      and @attempt_count(id) - (old self).attempt_count(id)
+        == if clerk.checks.is_open(id) and not is_still_out { 1 } else { 0 }
+  }
+
+  // A check that has ended never opens again, and a reply to it changes nothing.
+  claim clerk.checks.started_count >= old clerk.checks.started_count
+  claim every id: CheckId {
+    if not (old clerk.checks).is_open(id) {
+      (id.serial > old clerk.checks.started_count or not clerk.checks.is_open(id))
+        and if input.replies_to(id) { identical(clerk, old clerk) and self == old self }
+    }
   }
 
   match input {
@@ -111,8 +126,10 @@ pub fn Work.handle(edit self, edit clerk: Clerk, input: Input) {
     :tick(time) => for closing in clerk.sale.closings(clerk.sale.time_at(time)) {
       @record(edit clerk.sale, closing)
     }
-    :verdict(question, is_approved) => @end_check(edit clerk, question, is_approved)
-    :no_verdict(question, reason) => @retry_check(edit clerk, question, reason)
+    :verdict(id, is_approved) => if clerk.checks.is_open(id) {
+      @end_check(edit clerk, id.question, is_approved)
+    }
+    :no_verdict(id, reason) => if clerk.checks.is_open(id) { @retry_check(edit clerk, id, reason) }
     :paused_since(time) => if not clerk.sale.is_over() {
       @obey(edit clerk, :pause(SaleOrder { id: "start" }), time)
     }
@@ -130,7 +147,7 @@ spec fn stands_for(input: Input, event: Event, sale: House) -> Bool {
       :checked(_) | :closed(_) => false
     }
     :tick(time) => event is :closed(closing) and closing.at == sale.time_at(time)
-    :verdict(question, is_approved) => event is :checked(verdict)
+    :verdict(CheckId { question, .. }, is_approved) => event is :checked(verdict)
       and (verdict.lot, verdict.is_approved) == (question.lot, is_approved)
       and sale.awaits(question, verdict.number)
     :no_verdict(_, _) => false
@@ -139,12 +156,12 @@ spec fn stands_for(input: Input, event: Event, sale: House) -> Bool {
   }
 }
 
-spec fn Input.replies_to(self, question: Question) -> Bool {
-  self is :verdict(asked, _) | :no_verdict(asked, _) and asked == question
+spec fn Input.replies_to(self, id: CheckId) -> Bool {
+  self is :verdict(asked, _) | :no_verdict(asked, _) and asked == id
 }
 
-spec fn Work.attempt_count(self, question: Question) -> Int {
-  @attempts.count(attempt => attempt.question == question)
+spec fn Work.attempt_count(self, id: CheckId) -> Int {
+  @attempts.count(attempt => attempt.check == id)
 }
 
 spec fn request_in(line: Line) -> Request? {
@@ -186,14 +203,18 @@ fn Work.obey(edit self, edit clerk: Clerk, order: Order, time: Moment) {
   @record(edit clerk.sale, :ordered(Instruction { order, at: clerk.sale.time_at(time) }))
 }
 
-fn Work.join_check(edit self, edit checks: Map<Question, Check>, question: Question, number: Int) {
-  if not checks.has(question) { @attempts.push(Attempt { question }) }
-  checks.get_or_insert(question, Check {}).numbers.push(number)
+fn Work.join_check(edit self, edit checks: Checks, question: Question, number: Int) {
+  if edit checks.open.get(question) is some(check) { return check.numbers.push(number) }
+
+  checks.started_count += 1
+  serial = checks.started_count
+  checks.open[question] = Check { serial, numbers: [number] }
+  @attempts.push(Attempt { check: CheckId { question, serial } })
 }
 
 // The log gets a verdict for each bid.
 fn Work.end_check(edit self, edit clerk: Clerk, question: Question, is_approved: Bool) {
-  check = clerk.checks.swap_remove(question) else return
+  check = clerk.checks.open.swap_remove(question) else return
   for i, number in check.numbers {
     invariant every other: Question, n: Int {
       if clerk.sale.awaits(other, n) {
@@ -207,17 +228,20 @@ fn Work.end_check(edit self, edit clerk: Clerk, question: Question, is_approved:
   }
 }
 
-fn Work.retry_check(edit self, edit clerk: Clerk, question: Question, reason: Str) {
-  claim @events == old @events
-  claim every other: Question {
-    other == question or clerk.checks.has(other) == (old clerk.checks).has(other)
+fn Work.retry_check(edit self, edit clerk: Clerk, id: CheckId, reason: Str) {
+  require clerk.checks.is_open(id)
+
+  claim @events == old @events and clerk.checks.started_count == old clerk.checks.started_count
+  claim every other: CheckId {
+    other == id or clerk.checks.is_open(other) == (old clerk.checks).is_open(other)
   }
 
   claim @attempts
     == old @attempts
-      + if clerk.checks.has(question) { [Attempt { question, is_first: false }] } else { [] }
+      + if clerk.checks.is_open(id) { [Attempt { check: id, is_first: false }] } else { [] }
 
-  edit check = clerk.checks.get(question) else return
+  question = id.question
+  edit check = clerk.checks.open.get(question) else panic("the check is open")
   for number in check.numbers[check.delayed_count..] {
     bid = clerk.sale.waiting_bid(question, number) else continue
     @notices.push(:delayed(Delayed { id: bid.id, lot: question.lot, number, reason }))
@@ -225,9 +249,9 @@ fn Work.retry_check(edit self, edit clerk: Clerk, question: Question, reason: St
 
   check.delayed_count = check.numbers.size
   if check.numbers.any(number => clerk.sale.waiting_bid(question, number) is not none) {
-    @attempts.push(Attempt { question, is_first: false })
+    @attempts.push(Attempt { check: id, is_first: false })
   } else {
-    clerk.checks.swap_remove(question)
+    clerk.checks.open.swap_remove(question)
   }
 }
 

@@ -12,8 +12,12 @@ fn one_lot() -> House {
 
 const anns_bid = `{"id":"b1","lot":"vase","bidder":"ann","max":777}`
 
-const about_ann = Question { lot: "vase", bidder: "ann" }
-const anns_check = Attempt { question: about_ann }
+fn about(bidder: Text, serial: Int) -> CheckId {
+  CheckId { question: Question { lot: "vase", bidder }, serial }
+}
+
+const about_ann = about("ann", 1)
+const anns_check = Attempt { check: about_ann }
 
 fn line(text: Str, second: Int) -> Input {
   :line(Line { number: 1, text: text.bytes, at: at(second) })
@@ -45,7 +49,7 @@ test "any bid is recorded and checked as it was sent" (id: Text, bidder: Name, m
   work = work_for([line("{text.finish()}", 1)])
   bid = Bid { id, bidder, max, at: at(1) }
   expect work.events == [:arrived(Arrival { lot: "vase", bid })]
-  expect work.attempts == [Attempt { question: Question { lot: "vase", bidder } }]
+  expect work.attempts == [Attempt { check: about(bidder, 1) }]
 }
 
 test "a late bid isn't checked, and a verdict that's no longer needed is dropped" {
@@ -68,15 +72,21 @@ test "a verdict skips a bid that it has just shown to be late" {
 }
 
 test "a check isn't tried again once its bids have turned out to be late" {
-  about_bo = Question { lot: "vase", bidder: "bo" }
+  about_bo = about("bo", 1)
   work = work_for([
     line(anns_bid.replace("ann", "bo"), 59),
     line(anns_bid, 61),
     :verdict(about_bo, false),
-    :no_verdict(about_ann, "down"),
+    :no_verdict(about("ann", 2), "down"),
   ])
-  expect work.attempts == [Attempt { question: about_bo }, anns_check]
+  expect work.attempts == [Attempt { check: about_bo }, Attempt { check: about("ann", 2) }]
   expect not work.notices.any(notice => notice is :delayed(_))
+}
+
+test "a reply to an earlier check doesn't reach the same bidder's next bid" {
+  inputs: List<Input> = [line(anns_bid, 1), :verdict(about_ann, false), line(anns_bid, 2)]
+  stale = each(Input.verdict(about_ann, true), :no_verdict(about_ann, "down"))
+  expect work_for(inputs + [stale]) == work_for(inputs)
 }
 
 test "stamps don't go backward when the clock does" {
@@ -146,6 +156,11 @@ test "any bytes get a notice that can be printed" (text: List<u8>) {
 
 // ## Secrets
 
+fn Work.latest_check(self, question: Question) -> CheckId {
+  (@attempts.last_where(attempt => attempt.check.question == question)
+    else panic("it was asked")).check
+}
+
 type Step = bid(Item, Bidder, Max) | verdict(u8) | no_verdict(u8) | next_second
 
 // Plays a sale in which Ann adds this much to each of her bids, and the desk's reserve is twice as
@@ -168,9 +183,9 @@ fn what_leaves(secret: Amount, steps: [Step]) -> (List<Text>, List<Attempt>) {
         (question, _) = questions[Int(choice) % questions.size]
         is_approved = question.bidder != "barred"
         if step is :verdict(_) {
-          :verdict(question, is_approved)
+          :verdict(work.latest_check(question), is_approved)
         } else {
-          :no_verdict(question, "down")
+          :no_verdict(work.latest_check(question), "down")
         }
       }
       :next_second => {
@@ -213,13 +228,13 @@ test "whatever field follows a maximum, it's blamed rightly and gives nothing aw
 type Move = bid(Item, Bidder, Max) | reply(u8, verdict: Bool?) | next_second | restart
 
 // `out` has the attempts that have yet to get a reply, and `delayed` the bids reported in this run.
-type Trial { clerk: Clerk, second: Int, out: List<Question>, delayed: List<(Question, Int)> = [] }
+type Trial { clerk: Clerk, second: Int, out: List<CheckId>, delayed: List<(Question, Int)> = [] }
 
 fn Trial.new(take sale: House, second: Int) -> Trial {
   var work = Work {}
   clerk = work.take_over(sale)
   expect work.attempts.all(attempt => attempt.is_first)
-  Trial { clerk, second, out: work.attempts.map(attempt => attempt.question) }
+  Trial { clerk, second, out: work.attempts.map(attempt => attempt.check) }
 }
 
 fn Trial.handle(edit self, input: Input) -> Work {
@@ -227,7 +242,7 @@ fn Trial.handle(edit self, input: Input) -> Work {
   work.handle(edit @clerk, input)
   for attempt in work.attempts {
     expect attempt.is_first == (input is :line(_))
-    @out.push(attempt.question)
+    @out.push(attempt.check)
   }
 
   work
@@ -237,17 +252,18 @@ fn Trial.waiting_for(self, question: Question) -> List<Int> {
   @clerk.sale.questions().filter(bid => bid.0 == question).map(bid => bid.1)
 }
 
-fn Trial.reply(edit self, question: Question, verdict: Bool?) {
+fn Trial.reply(edit self, check: CheckId, verdict: Bool?) {
+  question = check.question
   waiting = @waiting_for(question)
   if verdict is some(is_approved) {
     due = waiting.map(number => Event.checked(Verdict { lot: question.lot, number, is_approved }))
-    work = @handle(:verdict(question, is_approved))
+    work = @handle(:verdict(check, is_approved))
     expect due.starts_with(work.events) and @waiting_for(question) == []
     return
   }
 
   unreported = waiting.filter(number => not @delayed.has((question, number)))
-  work = @handle(:no_verdict(question, "down"))
+  work = @handle(:no_verdict(check, "down"))
   expect work.notices.filter_map(notice => if notice is :delayed(it) { it.number } else { none })
     == unreported
   expect work.attempts.is_empty() == waiting.is_empty()
@@ -265,14 +281,15 @@ test "each waiting bid has one attempt out, whose reply reaches just its own bid
         _ = trial.handle(:line(Line { number: 1, text: text.bytes, at: model.at(trial.second) }))
       }
       :reply(choice, verdict) => if not trial.out.is_empty() {
-        question = trial.out.remove(Int(choice) % trial.out.size)
-        trial.reply(question, verdict)
+        check = trial.out.remove(Int(choice) % trial.out.size)
+        trial.reply(check, verdict)
       }
       :next_second => trial.second += 1
       :restart => trial = Trial(trial.clerk.sale, trial.second)
     }
 
-    expect Set.of(trial.out).size == trial.out.size
-    for (question, _) in trial.clerk.sale.questions() { expect trial.out.has(question) }
+    asked = Set.of(trial.out.map(check => check.question))
+    expect asked.size == trial.out.size
+    for (question, _) in trial.clerk.sale.questions() { expect asked.has(question) }
   }
 }

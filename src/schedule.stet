@@ -5,13 +5,15 @@ import ./house { Question }
 const retry_pause = 1s
 const rate_period = 1s
 
-pub data Attempt { question: Question, is_first: Bool = true }
+// A question can be asked again, so `serial` tells its checks apart within a run.
+pub data CheckId { question: Question, serial: Int }
+pub data Attempt { check: CheckId, is_first: Bool = true }
 
-data Retry { question: Question, due: MonotonicTime }
+data Retry { check: CheckId, due: MonotonicTime }
 
 pub type Schedule {
   max_calls: Int,
-  first_tries: Deque<Question> = Deque(),
+  first_tries: Deque<CheckId> = Deque(),
   retries: Deque<Retry> = Deque(),
   first_tries_under_way: Size = 0,
   retries_under_way: Size = 0,
@@ -49,16 +51,16 @@ pub fn Schedule.add(edit self, take attempt: Attempt, now: MonotonicTime) {
   // It joins the back of its own queue, and a retry is due a second later.
   spec added = old attempt
   claim @first_tries.items()
-    == (old @first_tries).items() + if added.is_first { [added.question] } else { [] }
+    == (old @first_tries).items() + if added.is_first { [added.check] } else { [] }
   claim @retries.items()
     == (old @retries).items()
-      + if added.is_first { [] } else { [Retry { question: added.question, due: now + 1s }] }
+      + if added.is_first { [] } else { [Retry { check: added.check, due: now + 1s }] }
 
-  Attempt { question, is_first } = take attempt
+  Attempt { check, is_first } = take attempt
   if is_first {
-    @first_tries.push_back(question)
+    @first_tries.push_back(check)
   } else {
-    @retries.push_back(Retry { question, due: now + retry_pause })
+    @retries.push_back(Retry { check, due: now + retry_pause })
   }
 }
 
@@ -67,7 +69,7 @@ pub fn Schedule.add(edit self, take attempt: Attempt, now: MonotonicTime) {
 pub fn Schedule.start(edit self, now: MonotonicTime) -> Attempt? {
   // The oldest of its kind leaves its queue and is counted. No other attempt is lost.
   claim if result is some(attempt) and attempt.is_first {
-    (old @first_tries).items() == [attempt.question] + @first_tries.items()
+    (old @first_tries).items() == [attempt.check] + @first_tries.items()
       and @first_tries_under_way == old @first_tries_under_way + 1
   } else {
     @first_tries.items() == (old @first_tries).items()
@@ -76,7 +78,7 @@ pub fn Schedule.start(edit self, now: MonotonicTime) -> Attempt? {
 
   claim if result is some(attempt) and not attempt.is_first {
     (old @retries).first() is some(retry)
-      and retry.question == attempt.question
+      and retry.check == attempt.check
       and retry.due <= now
       and @retries.items() == (old @retries).items()[1..]
       and @retries_under_way == old @retries_under_way + 1
@@ -99,13 +101,13 @@ pub fn Schedule.start(edit self, now: MonotonicTime) -> Attempt? {
     @all_retry_starts = proof_only(@all_retry_starts + [now])
     @retries_under_way += 1
     @was_last_a_retry = true
-    return Attempt { question: @retries.remove(0).question, is_first: false }
+    return Attempt { check: @retries.remove(0).check, is_first: false }
   }
 
-  question = try @first_tries.pop_front()
+  check = try @first_tries.pop_front()
   @first_tries_under_way += 1
   @was_last_a_retry = false
-  Attempt { question }
+  Attempt { check }
 }
 
 pub fn Schedule.finish(edit self, attempt: Attempt) {

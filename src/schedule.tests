@@ -61,7 +61,8 @@ fn Trial.take_step(edit self, step: Step) {
   match step {
     :new_check => {
       @check_count += 1
-      @add(Attempt { question: Question { lot: "vase", bidder: "p{@check_count}" } })
+      question = Question { lot: "vase", bidder: "p{@check_count}" }
+      @add(Attempt { check: CheckId { question, serial: @check_count } })
     }
     :answer(choice) | :error(choice) => if not @under_way.is_empty() {
       attempt = @under_way.remove(Int(choice) % @under_way.size)

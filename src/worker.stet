@@ -211,12 +211,13 @@ fn dispatch() {
 
 fn check_bidders(service: Service) {
   while queue.pop(attempts) is :ok(attempt) {
-    reply = service.ask(attempt.question.lot, attempt.question.bidder)
+    question = attempt.check.question
+    reply = service.ask(question.lot, question.bidder)
     Calls.finish(attempt)
     match reply {
-      :verdict(is_approved) => submit(:verdict(attempt.question, is_approved))
+      :verdict(is_approved) => submit(:verdict(attempt.check, is_approved))
       :no_verdict(_) if tasks.is_canceled() => return  // A stop isn't the service's failure.
-      :no_verdict(reason) => submit(:no_verdict(attempt.question, reason))
+      :no_verdict(reason) => submit(:no_verdict(attempt.check, reason))
     }
   }
 }
