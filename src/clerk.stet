@@ -3,7 +3,7 @@ import json { Json }
 import ./bidding { Bid }
 import ./house { Arrival, Event, House, Instruction, Question, Verdict }
 import ./notices { Delayed, Invalid, Notice }
-import ./orders { LotOrder, Order, SaleOrder }
+import ./orders { Decision, LotOrder, Order, SaleOrder }
 import ./sale { Amount, Name }
 import ./schedule { Attempt, CheckId }
 
@@ -20,7 +20,13 @@ pub type Input =
 pub data Line { number: Int, text: List<u8>, at: Moment }
 
 // What some inputs led to. The events have to be saved before any of the notices is printed.
-pub data Work { events: List<Event> = [], notices: List<Notice> = [], attempts: List<Attempt> = [] }
+// `decided` has the checks that staff have ended, whose attempts are no longer wanted.
+pub data Work {
+  events: List<Event> = [],
+  notices: List<Notice> = [],
+  attempts: List<Attempt> = [],
+  decided: Set<CheckId> = Set(),
+}
 
 data Request is Json { id: Text, lot: Text, bidder: Name, max: Amount }
 
@@ -29,7 +35,8 @@ const no_such_lot = "there's no such lot"
 // The numbers of the bids that share a check. The first `delayed_count` have seen a try fail.
 data Check { serial: Int, numbers: List<Int> = [], delayed_count: Size = 0 }
 
-// Each check has one attempt out at a time, and stays open until that attempt's reply is handled.
+// Each check has one attempt out at a time, and stays open until that attempt's reply is handled,
+// or staff decide it.
 type Checks { open: Map<Question, Check> = Map(), started_count: Int = 0 }
 
 fn Checks.is_open(self, id: CheckId) -> Bool { @open.get(id.question)?.serial == id.serial }
@@ -81,9 +88,7 @@ pub fn Work.handle(edit self, edit clerk: Clerk, input: Input) {
     } else if request_in(line) is none
         and order_in(line) is some(sent)
         and is_for(old clerk.sale, sent) {
-      @events.size == (old @events).size + 1
-        and @events.last() is some(:ordered(given))
-        and given.order == sent
+      @has_obeyed(old self, sent, old clerk, clerk)
     } else {
       @events == old @events
     }
@@ -103,13 +108,19 @@ pub fn Work.handle(edit self, edit clerk: Clerk, input: Input) {
     @events.size == (old @events).size + if (old clerk.sale).is_over() { 0 } else { 1 }
   }
 
-  // A check only ends at a reply. It gets one attempt as it starts, and one for each reply that it
-  // outlasts, so it always has exactly one out.
+  // A check only ends at a reply or a decision. It gets one attempt as it starts, and one for each
+  // reply that it outlasts, so it always has exactly one out.
   claim every id: CheckId {
     is_still_out = (old clerk.checks).is_open(id) and not input.replies_to(id)
-    (clerk.checks.is_open(id) or not is_still_out)
+    (clerk.checks.is_open(id) or not is_still_out or input.decides(id.question))
       and @attempt_count(id) - (old self).attempt_count(id)
         == if clerk.checks.is_open(id) and not is_still_out { 1 } else { 0 }
+  }
+
+  // An attempt is dropped exactly when staff have ended its check.
+  claim every id: CheckId {
+    has_ended = (old clerk.checks).is_open(id) and not clerk.checks.is_open(id)
+    @decided.has(id) == ((old @decided).has(id) or (has_ended and input.decides(id.question)))
   }
 
   // A check that has ended never opens again, and a reply to it changes nothing.
@@ -137,27 +148,52 @@ pub fn Work.handle(edit self, edit clerk: Clerk, input: Input) {
 }
 
 // Only a tick closes a lot, and at its own time. A bid or an order keeps the time that it was read.
-// A verdict only reaches the bidder and the lot that were asked about, and a failed try is never
-// taken for one.
+// A verdict only reaches the bidder and the lot that were asked about or decided, and a failed try
+// is never taken for one.
 spec fn stands_for(input: Input, event: Event, sale: House) -> Bool {
   match input {
     :line(line) => match event {
       :arrived(arrival) => arrival.bid.at == sale.time_at(line.at)
       :ordered(given) => given.at == sale.time_at(line.at)
-      :checked(_) | :closed(_) => false
+      :checked(verdict) => order_in(line) is some(:decide(decision))
+        and (verdict.lot, verdict.is_approved) == (decision.lot, decision.approved)
+        and sale.awaits(Question { lot: decision.lot, bidder: decision.bidder }, verdict.number)
+      :closed(_) => false
     }
     :tick(time) => event is :closed(closing) and closing.at == sale.time_at(time)
     :verdict(CheckId { question, .. }, is_approved) => event is :checked(verdict)
       and (verdict.lot, verdict.is_approved) == (question.lot, is_approved)
       and sale.awaits(question, verdict.number)
     :no_verdict(_, _) => false
-    :paused_since(time) => event is :ordered(Instruction { order: :pause(order), at })
+    :paused_since(time) => event is :ordered(Instruction { order: :pause(order), at, .. })
       and (order.id, at) == ("start", sale.time_at(time))
   }
 }
 
 spec fn Input.replies_to(self, id: CheckId) -> Bool {
   self is :verdict(asked, _) | :no_verdict(asked, _) and asked == id
+}
+
+spec fn Input.decides(self, question: Question) -> Bool {
+  self is :line(line)
+    and order_in(line) is some(:decide(decision))
+    and (decision.lot, decision.bidder) == (question.lot, question.bidder)
+}
+
+// The order is recorded first. Only a `decide` that's awaited adds more, and leaves no bid of its
+// own waiting.
+spec fn Work.has_obeyed(self, earlier: Work, order: Order, was: Clerk, now: Clerk) -> Bool {
+  some(:ordered(given)) = @events.get(earlier.events.size) else return false
+  rest = @events[earlier.events.size + 1..]
+  given.order == order
+    and if order is :decide(Decision { lot, bidder, .. }) {
+      question = Question { lot, bidder }
+      given.is_awaited == (any number: Int { was.sale.awaits(question, number) })
+        and (every event in rest { event is :checked(_) })
+        and every number: Int { not now.sale.awaits(question, number) }
+    } else {
+      rest.size == 0
+    }
 }
 
 spec fn Work.attempt_count(self, id: CheckId) -> Int {
@@ -173,7 +209,7 @@ spec fn order_in(line: Line) -> Order? {
 }
 
 spec fn is_for(sale: House, order: Order) -> Bool {
-  if order is :withdraw(LotOrder { lot, .. }) { sale.has_lot(lot) }
+  if order is :decide(Decision { lot, .. }) | :withdraw(LotOrder { lot, .. }) { sale.has_lot(lot) }
 }
 
 fn Work.receive(edit self, edit clerk: Clerk, line: Line) {
@@ -200,7 +236,22 @@ fn Work.receive(edit self, edit clerk: Clerk, line: Line) {
 }
 
 fn Work.obey(edit self, edit clerk: Clerk, order: Order, time: Moment) {
-  @record(edit clerk.sale, :ordered(Instruction { order, at: clerk.sale.time_at(time) }))
+  given = Instruction { order, at: clerk.sale.time_at(time) }
+  :decide(decision) = order else return @record(edit clerk.sale, :ordered(given))
+
+  awaited = clerk.awaited_check(Question { lot: decision.lot, bidder: decision.bidder })
+  @record(edit clerk.sale, :ordered(Instruction { ..given, is_awaited: awaited is not none }))
+  if awaited is some(id) {
+    @end_check(edit clerk, id.question, decision.approved)
+    @decided.add(id)
+  }
+}
+
+// This question's check, if any bid is still waiting for it.
+fn Clerk.awaited_check(self, question: Question) -> CheckId? {
+  check = try @checks.open.get(question)
+  is_awaited = check.numbers.any(number => @sale.waiting_bid(question, number) is not none)
+  if is_awaited { CheckId { question, serial: check.serial } } else { none }
 }
 
 fn Work.join_check(edit self, edit checks: Checks, question: Question, number: Int) {
@@ -248,7 +299,7 @@ fn Work.retry_check(edit self, edit clerk: Clerk, id: CheckId, reason: Str) {
   }
 
   check.delayed_count = check.numbers.size
-  if check.numbers.any(number => clerk.sale.waiting_bid(question, number) is not none) {
+  if clerk.awaited_check(question) is not none {
     @attempts.push(Attempt { check: id, is_first: false })
   } else {
     clerk.checks.open.swap_remove(question)

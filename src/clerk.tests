@@ -133,6 +133,10 @@ test "an invalid order is refused by its id, and takes no number" {
     `{"id":"o1","order":"pause","lot":"vase"}`,
     `{"id":"o1","order":"resume","lot":null}`,
     `{"id":"o1","order":"pause","max":777}`,
+    `{"id":"o1","order":"decide","lot":"vase","bidder":"ann"}`,
+    `{"id":"o1","order":"decide","lot":"vase","bidder":"ann","approved":"true"}`,
+    `{"id":"o1","order":"decide","lot":"vase","bidder":"","approved":true}`,
+    `{"id":"o1","order":"decide","lot":"sofa","bidder":"ann","approved":true}`,
     `{"id":"o1","order":"withdraw"}`,
     `{"id":"o1","order":"withdraw","lot":"sofa"}`,
     `{"id":"o1","order":"withdraw","lot":"vase","bidder":"ann"}`,

@@ -10,7 +10,7 @@ import ./lot {
 import ./notices {
   Answered, Effect, NoSale, Notice, OrderKind, Price, Received, Ruling, Sold, Withdrawn,
 }
-import ./orders { LotOrder, Order, SaleOrder }
+import ./orders { Decision, LotOrder, Order, SaleOrder }
 import ./sale { Amount, Listing, Name, Rules, Sale }
 
 part secrecy
@@ -19,19 +19,23 @@ pub type Event = arrived(Arrival) | checked(Verdict) | closed(Closing) | ordered
 
 pub data Arrival { lot: Text, bid: Bid }
 pub data Verdict { lot: Text, number: Int, is_approved: Bool }
-pub data Instruction { order: Order, at: Moment }
+
+// `is_awaited` says whether a `decide` found any bid waiting, which the clerk knows without
+// searching the lot's line. Those bids' verdicts follow it, as events of their own.
+pub data Instruction { order: Order, at: Moment, is_awaited: Bool = false }
 
 // It holds the ending so that a replay which reaches another one is noticed.
 pub data Closing { lot: Text, at: Moment, ending: Ending }
 
 pub Event is Json { tag = :member("type") }
+pub Instruction is Json { omits_defaults = true }
 
 // The lot that it may change.
 spec fn Event.lot(self) -> Text? {
   match self {
     :arrived(Arrival { lot, .. }) | :checked(Verdict { lot, .. }) | :closed(Closing { lot, .. }) =>
       lot
-    :ordered(given) => given.order.lot()
+    :ordered(given) => if given.order is :withdraw(order) { order.lot } else { none }
   }
 }
 
@@ -257,6 +261,10 @@ fn House.obey(edit self, given: Instruction) -> List<Notice> {
   @order_count += 1
   number = @order_count
   match given.order {
+    :decide(Decision { id, lot, bidder, approved }) => {
+      outcome = Effect.of(given.is_awaited)
+      [:order(Ruling { number, id, order: :decide, lot, bidder, approved, outcome })]
+    }
     :pause(SaleOrder { id }) => [timed_ruling(number, id, :pause, at, @countdown.pause(at))]
     :resume(SaleOrder { id }) => {
       has_lasted = @countdown.paused_at is some(began) and began < at
@@ -382,7 +390,9 @@ spec fn House.fits(self, event: Event) -> Bool {
       and lot.line.size == 0
       and closing.ending == due_ending(lot)
     :ordered(given) => given.at >= @latest
-      and if given.order is :withdraw(order) { @lots.has(order.lot) }
+      and if given.order is :decide(Decision { lot, .. }) | :withdraw(LotOrder { lot, .. }) {
+        @lots.has(lot)
+      }
   }
 }
 
@@ -390,6 +400,11 @@ spec fn House.fits(self, event: Event) -> Bool {
 spec fn is_obeyed(was: House, given: Instruction, now: House, told: [Notice]) -> Bool {
   (number, at) = (now.order_count, given.at)
   match given.order {
+    :decide(Decision { id, lot, bidder, approved }) => {
+      outcome: Effect = if given.is_awaited { :done } else { :no_effect }
+      told == [Notice.order(Ruling { number, id, order: :decide, lot, bidder, approved, outcome })]
+        and now.countdown == was.countdown
+    }
     :pause(SaleOrder { id }) => if was.countdown.paused_at is none {
       told == [Notice.order(Ruling { number, id, order: :pause, outcome: :done, at })]
         and now.countdown.is_paused_from(was.countdown, at)
@@ -476,7 +491,7 @@ spec fn leads_to(
       and is_settlement(was, line, countdown, now, told[1..])
     :checked(_) => is_settlement(was, line, countdown, now, told)
     :closed(_) => is_closing(was, countdown, now, told)
-    :ordered(Instruction { order: :withdraw(LotOrder { id, .. }), at }) =>
+    :ordered(Instruction { order: :withdraw(LotOrder { id, .. }), at, .. }) =>
       is_withdrawal(was, Withdrawal { number, id, at: countdown.time_at(at) }, now, told)
     :ordered(_) => false
   }

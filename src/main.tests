@@ -139,6 +139,27 @@ fn lasting_lines(result: CommandResult) -> List<Text> {
     .map(line => copy line)
 }
 
+test "each order gets a notice that repeats its fields, also in a replay and a restart" {
+  terms_due_later: Text = `63380428 {"rules":{"increments":[{"from":0,"step":5}],"extension_seconds":60},"lots":[{"id":"vase","opening":50,"closes_at":"2099-06-01T12:00:00.000Z"}]}`
+  orders: List<Text> = [
+    `{"id":"o1","order":"decide","lot":"vase","bidder":"ann","approved":false}`,
+    `{"id":"o2","order":"resume"}`,
+    `{"id":"o3","order":"withdraw","lot":"vase"}`,
+  ]
+  told: List<Text> = [
+    `{"type":"order","number":1,"id":"o1","order":"decide","lot":"vase","bidder":"ann","approved":false,"outcome":"no_effect"}`,
+    `{"type":"order","number":2,"id":"o2","order":"resume","outcome":"no_effect"}`,
+    `{"type":"order","number":3,"id":"o3","order":"withdraw","lot":"vase","outcome":"done"}`,
+    `{"type":"withdrawn","lot":"vase"}`,
+  ]
+  with_terms(() => {
+    result = run_on_log(run_alone, [terms_due_later] + overdue_log[1..], text_of(orders))
+    expect lasting_lines(result) == anns_notices + told
+    expect run_command(each("replay sale.log", run_alone))
+      == CommandResult { stdout: text_of(anns_notices + told) }
+  })
+}
+
 test "--paused-since is moved up to the latest bid, and comes before any lot can close" {
   orders: List<Text> = [
     `{"id":"o1","order":"pause"}`,

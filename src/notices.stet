@@ -16,7 +16,7 @@ pub type Notice =
 pub data Received { id: Text, lot: Text, number: Int, at: Moment }
 pub data Answered { id: Text, lot: Text, number: Int, bidder: Text, outcome: Outcome }
 
-pub type OrderKind = pause | resume | withdraw
+pub type OrderKind = decide | pause | resume | withdraw
 pub type Effect = done | no_effect
 
 pub fn Effect.of(is_done: Bool) -> Effect {
@@ -29,6 +29,8 @@ pub data Ruling {
   id: Text,
   order: OrderKind,
   lot: Text? = none,
+  bidder: Text? = none,
+  approved: Bool? = none,
   outcome: Effect,
   at: Moment? = none,
 }

@@ -56,6 +56,11 @@ fn withdraw(lot: Str) -> Text {
   "{json.object().put("id", "w").put("order", "withdraw").put("lot", lot).finish()}\n"
 }
 
+fn decide(lot: Str, bidder: Str, is_approved: Bool) -> Text {
+  fields = json.object().put("id", "d").put("order", "decide").put("lot", lot).put("bidder", bidder)
+  "{fields.put("approved", is_approved).finish()}\n"
+}
+
 fn nearest_second(time: Moment) -> Int { (time + 500ms - at(0)) / 1s }
 
 // The answers, orders and endings in this output.
@@ -302,5 +307,69 @@ test "with nothing in the log, --paused-since may be any past time" {
     wait_until(5)
     expect lasting(worker.stdout()) is [:order(_)]
     expect worker.stdout().contains(`"outcome":"done","at":"1969-07-20T20:17:00.000Z"`)
+  })
+}
+
+// ## Decide
+
+test "staff can decline a bidder whom the service doesn't know, and the lot then ends" {
+  Peers.replies["ghost"] = Reply { status: 404 }
+  with_sale(() => {
+    worker = start_worker()
+    worker.type_text(bid("A", "ann", 100) + bid("A", "ghost", 1) + bid("A", "bo", 200))
+    wait_until(5)
+    expect story(worker.stdout()) == ["ann leading", "B unsold at 2"]
+    worker.type_text(decide("A", "ghost", false))
+    expect finish(worker)[2..]
+      == ["1. decide done", "ghost declined", "bo leading", "A to bo for 105 at 3"]
+    told = lasting(worker.stdout())
+    expect told[2] is :received(bo)
+      and told.last() is some(:sold(sold))
+      and sold.closed_at == bo.at + 3s
+  })
+}
+
+test "a decided check isn't tried again, and its reply doesn't reach a later bid" {
+  Peers.replies["ann"] = each(
+    Reply { delay: 1s, is_approved: false },
+    Reply { delay: 1s, status: 503 },
+    Reply { status: 503 },
+  )
+  with_sale(() => {
+    worker = start_worker("--checks {each(1, 64)}")
+    worker.type_text(bid("A", "ann", 100))
+    wait(500ms)
+    Peers.replies["ann"] = Reply { delay: 5s }
+    worker.type_text(decide("A", "ann", true) + bid("A", "ann", 200))
+    expect finish(worker)
+      == ["1. decide done", "ann leading", "B unsold at 2", "ann leading", "A to ann for 50 at 4"]
+    expect Peers.asked == ["ann", "ann"]
+    expect not notices_in(worker.stdout()).any(notice => notice is :delayed(it) and it.number == 2)
+  })
+}
+
+test "a decided check's call keeps its place in --checks, and one that hasn't begun is dropped" {
+  Peers.replies["ann"] = Reply { delay: 5s }
+  with_sale(() => {
+    worker = start_worker("--checks 1")
+    worker.type_text(bid("A", "ann", 100) + bid("A", "bo", 200) + bid("B", "bo", 200))
+    wait_until(1)
+    worker.type_text(decide("A", "bo", false) + decide("A", "bo", true) + decide("A", "ann", true))
+    worker.type_text(bid("A", "cy", 300) + decide("A", "cy", false))
+    wait_until(4)
+    expect Peers.asked == ["ann"]
+    expect finish(worker) == [
+      "1. decide done",
+      "2. decide no_effect",
+      "3. decide done",
+      "ann leading",
+      "bo declined",
+      "4. decide done",
+      "cy declined",
+      "A to ann for 50 at 3",
+      "bo leading",
+      "B to bo for 50 at 3",
+    ]
+    expect Peers.asked == ["ann", "bo"]
   })
 }

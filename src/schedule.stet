@@ -28,7 +28,7 @@ pub type Schedule {
     (@first_tries_under_way, @retries_under_way) == old (@first_tries_under_way, @retries_under_way)
   }
 
-  claim every method except [add, start] {
+  claim every method except [add, remove, start] {
     @first_tries == old @first_tries and @retries == old @retries
   }
 
@@ -62,6 +62,15 @@ pub fn Schedule.add(edit self, take attempt: Attempt, now: MonotonicTime) {
   } else {
     @retries.push_back(Retry { check, due: now + retry_pause })
   }
+}
+
+// Removes these checks' attempts, unless they're already under way.
+pub fn Schedule.remove(edit self, unwanted: Set<CheckId>) {
+  claim @first_tries.items() == (old @first_tries).items().filter(check => not unwanted.has(check))
+  claim @retries.items() == (old @retries).items().filter(retry => not unwanted.has(retry.check))
+
+  @first_tries.retain(check => not unwanted.has(check))
+  @retries.retain(retry => not unwanted.has(retry.check))
 }
 
 // Returns an attempt that may start now, which is then under way until `finish`. While both kinds

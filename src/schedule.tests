@@ -1,7 +1,7 @@
 // The schedule against the rules in NOTES.md, which are judged from a history of its calls.
 type Limit = Int where 1 <= it <= 5
 type Tenths = Int where 1 <= it <= 12
-type Step = new_check | answer(u8) | error(u8) | pause(Tenths)
+type Step = new_check | answer(u8) | error(u8) | decide(u8) | pause(Tenths)
 
 data Timed { attempt: Attempt, at: MonotonicTime }
 
@@ -68,6 +68,14 @@ fn Trial.take_step(edit self, step: Step) {
       attempt = @under_way.remove(Int(choice) % @under_way.size)
       @schedule.finish(attempt)
       if step is :error(_) { @add(Attempt { ..attempt, is_first: false }) }
+    }
+    :decide(choice) => {
+      checks = (@waiting.map(added => added.attempt) + @under_way).map(attempt => attempt.check)
+      if not checks.is_empty() {
+        check = checks[Int(choice) % checks.size]
+        @schedule.remove(Set.of([check]))
+        @waiting.retain(added => added.attempt.check != check)
+      }
     }
     :pause(tenths) => @now += 100ms * tenths
   }

@@ -15,7 +15,7 @@ import ./approval { Service }
 import ./clerk { Clerk, Input, Line, Work }
 import ./journal { Journal }
 import ./notices { Notice, Outbox }
-import ./schedule { Attempt, Schedule }
+import ./schedule { Attempt, CheckId, Schedule }
 
 const tick_interval = 100ms
 const notice_interval = 100ms
@@ -59,8 +59,14 @@ const rescheduled = tasks.Notify.new()
 
 type Switchboard { schedule: Schedule }
 
-fn Switchboard.request(edit self, take wanted: List<Attempt>, now: MonotonicTime) {
+fn Switchboard.request(
+  edit self,
+  take wanted: List<Attempt>,
+  decided: Set<CheckId>,
+  now: MonotonicTime,
+) {
   for attempt in take wanted { @schedule.add(attempt, now) }
+  if not decided.is_empty() { @schedule.remove(decided) }  // It goes through the whole backlog.
   rescheduled.wake_all()
 }
 
@@ -147,7 +153,7 @@ fn recover(edit log: Journal) -> Clerk {
   Outgoing.post(replayed.outbox.take_all())
   var work = Work {}
   clerk = work.take_over(take replayed.house)
-  Calls.request(take work.attempts, Clock.monotonic())
+  Calls.request(take work.attempts, work.decided, Clock.monotonic())
   clerk
 }
 
@@ -162,7 +168,7 @@ fn process(edit clerk: Clerk, edit log: Journal, inputs: [Input]) {
 
     if not work.events.is_empty() { log.save(take work.events) }
     Outgoing.post(take work.notices)
-    Calls.request(take work.attempts, Clock.monotonic())
+    Calls.request(take work.attempts, work.decided, Clock.monotonic())
   })
 }
 
