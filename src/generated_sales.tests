@@ -2,14 +2,15 @@
 // queues or restarts, so a lot that closed ahead of a stamped bid would disagree with it.
 import json
 import server/scenarios {
-  FakeResponse, HostProcess, PeerRequest, Peers, checkpoint, peer_address, power_loss, run_command,
-  set_disk_fault, start_command, wait,
+  FakeResponse, HostProcess, PeerRequest, Peers, checkpoint, peer_address, power_loss, read_file,
+  run_command, set_disk_fault, start_command, wait,
 }
 import ./main
 import ./model {
-  Bidder, Item, Max, Sent, answers_in, endings_in, expected_for, notices_in, prices_in, small_sale,
+  Act, Bidder, Command, Given, Item, Max, Sent, answers_in, endings_in, expected_for, notices_in,
+  prices_in, rulings_in, small_sale,
 }
-import ./notices { Notice }
+import ./notices { Notice, Price }
 import ./worker { max_batch }
 
 with scenarios, Peers = FakeApproval {}
@@ -43,13 +44,13 @@ type Trouble = approval(Pace) | disk(SyncSeconds) | hang | flood | restart(Stop,
 data Step { trouble: Trouble?, pause: Tenths, item: Item, bidder: Bidder, max: Max }
 type Steps = List<Step> where it.size <= 16
 
-// `sent` has each bid with the time that it was sent, and `at_risk` the ids of those sent to a
-// worker that then crashed. `outputs` has what each of the earlier workers printed.
+// `sent` has each bid and order with the time that it was sent, and `at_risk` the ids of those sent
+// to a worker that then crashed. `outputs` has what each of the earlier workers printed.
 type Trial {
   checks: Checks,
   sync_seconds: SyncSeconds,
   worker: HostProcess,
-  sent: List<Sent> = [],
+  sent: List<Act> = [],
   sent_before_start: Size = 0,
   at_risk: Set<Text> = Set(),
   outputs: List<List<Notice>> = [],
@@ -71,7 +72,19 @@ fn set_sync_time(seconds: SyncSeconds) {
 
 fn Trial.end_hang(self) { set_sync_time(@sync_seconds) }
 
-fn Trial.take_step(edit self, step: Step) {
+fn id_and_time(act: Act) -> (Text, Moment) {
+  match act {
+    :bid(Sent { id, at, .. }) | :order(Given { id, at, .. }) => (id, at)
+  }
+}
+
+fn Trial.give(edit self, command: Command) {
+  given = Given { id: "o{@sent.size}", command, at: scene_time() }
+  @sent.push(:order(given))
+  @worker.type_text(given.line())
+}
+
+fn Trial.take_step(edit self, step: Step, order: Command?) {
   match step.trouble {
     none => {}
     some(:approval(pace)) => Peers.pace = pace
@@ -88,9 +101,10 @@ fn Trial.take_step(edit self, step: Step) {
   }
 
   wait(100ms * step.pause)
+  if order is some(command) { @give(command) }
   Step { item, bidder, max, .. } = step
   id = "b{@sent.size}"
-  @sent.push(Sent { id, item, bidder, max, at: scene_time() })
+  @sent.push(:bid(Sent { id, item, bidder, max, at: scene_time() }))
   bid = json.object().put("id", id).put("lot", item.name).put("bidder", bidder.name).put("max", max)
   @worker.type_text("{bid.finish()}\n")
 
@@ -108,7 +122,7 @@ fn Trial.restart(edit self, stop: Stop, downtime: Tenths) {
 
   expect @worker.wait_for_exit(1m) is not none
   if stop is not :signal {
-    @at_risk.extend(@sent[@sent_before_start..].map(bid => bid.id))
+    @at_risk.extend(@sent[@sent_before_start..].map(act => id_and_time(act).0))
   }
 
   @outputs.push(notices_in(@worker.stdout()))
@@ -117,32 +131,65 @@ fn Trial.restart(edit self, stop: Stop, downtime: Tenths) {
   @sent_before_start = @sent.size
 }
 
-// Returns the bids that reached the log, with their stamps. Each was stamped as it was sent.
-fn Trial.stamped_bids(self, told: [Notice]) -> List<Sent> {
-  receipts = told.filter_map(notice => if notice is :received(it) { it } else { none })
-  var stamped = List<Sent>()
-  for bid in @sent {
-    receipt = receipts.first_where(it => it.id == bid.id) else continue
-    expect bid.at <= receipt.at < bid.at + 20ms
-    stamped.push(Sent { ..bid, at: receipt.at })
+// Most orders' stamps are only in the log.
+fn logged_order_stamps() -> Map<Text, Moment> {
+  var stamps = Map<Text, Moment>()
+  log = read_file("log") else panic("the sale is open")
+  for line in log.lines()[1..] {
+    batch = json.parse(line[9..])
+    for event in batch.at("events").items() {
+      if event.at("type").text() != "ordered" { continue }
+      stamps[event.at("order").at("id").text()] = event.at("at").decode<Moment>()
+    }
   }
 
-  expect receipts.map(it => it.id) == stamped.map(it => it.id)
+  stamps
+}
+
+// Returns the bids and orders that reached the log, with their stamps. Each was stamped as it was
+// sent, and has one notice that says so.
+fn Trial.stamped_acts(self, told: [Notice]) -> List<Act> {
+  receipts = told.filter_map(notice => if notice is :received(it) { it } else { none })
+  rulings = told.filter_map(notice => if notice is :order(it) { it } else { none })
+  var stamps = logged_order_stamps()
+  for receipt in receipts { stamps[receipt.id] = receipt.at }
+
+  var stamped = List<Act>()
+  for act in @sent {
+    (id, sent_at) = id_and_time(act)
+    at = stamps.get(id) else continue
+    expect sent_at <= at < sent_at + 20ms
+    stamped.push(match act {
+      :bid(bid) => :bid(Sent { ..bid, at })
+      :order(given) => :order(Given { ..given, at })
+    })
+  }
+
+  expect receipts.map(it => it.id)
+    == stamped.filter(act => act is :bid(_)).map(act => id_and_time(act).0)
+  expect rulings.sorted_by(it => it.number).map(it => it.id)
+    == stamped.filter(act => act is :order(_)).map(act => id_and_time(act).0)
   stamped
 }
 
-// Each price is how the lot stood after the answers ahead of it, and an open lot's last is current.
-fn check_prices(told: [Notice], item: Item, stamped: [Sent]) {
-  prices = expected_for(item, stamped).prices
+// How the lot stands after the answers and the orders in these notices.
+fn price_after(told: [Notice], item: Item, stamped: [Act]) -> Price {
+  obeyed = rulings_in(told, item).map(ruling => ruling.id)
+  acts = stamped.filter(act => act is :bid(_) or obeyed.has(id_and_time(act).0))
+  expected_for(item, acts, answers_in(told, item).size).price
+}
+
+// Each price is how the lot stood after the notices ahead of it, and an open lot's last is current.
+fn check_prices(told: [Notice], item: Item, stamped: [Act]) {
   for i, notice in told {
     if notice is :price(price) and price.lot == item.name {
-      expect price == prices[answers_in(told[..i], item).size]
+      expect price == price_after(told[..i], item, stamped)
       expect endings_in(told[..i], item) == []
     }
   }
 
   if not told.is_empty() and endings_in(told, item).is_empty() {
-    expect prices_in(told, item).last() == prices[answers_in(told, item).size]
+    expect prices_in(told, item).last() == price_after(told, item, stamped)
   }
 }
 
@@ -151,16 +198,18 @@ fn Trial.finish(self) {
   @end_hang()
   expect @worker.wait_for_exit(5m) == 0
   told = notices_in(@worker.stdout())
-  stamped = @stamped_bids(told)
+  stamped = @stamped_acts(told)
   for item in Item.all {
     expected = expected_for(item, stamped)
     expect answers_in(told, item) == expected.answers
+    expect rulings_in(told, item) == expected.rulings
     expect endings_in(told, item) == [expected.ending]
 
-    // Only a crash can lose a bid that's sent while any lot is open.
-    closed_at = expected.prices[expected.answers.size].closes_at
-    for bid in @sent.filter(bid => bid.at + 1ms <= closed_at and not @at_risk.has(bid.id)) {
-      expect stamped.any(it => it.id == bid.id)
+    // Only a crash can lose a bid or an order that's sent while any lot is open.
+    for (id, sent_at) in @sent.map(id_and_time) {
+      if sent_at + 1ms <= expected.ended_at and not @at_risk.has(id) {
+        expect stamped.any(act => id_and_time(act).0 == id)
+      }
     }
   }
 
@@ -171,13 +220,17 @@ fn Trial.finish(self) {
   }
 }
 
-fn play(checks: Checks, sync_seconds: SyncSeconds, steps: [Step]) {
+fn play(checks: Checks, sync_seconds: SyncSeconds, steps: [Step], orders: [Command?] = []) {
   terms = json.encode(small_sale())
   scenarios.run(main.main, autostart: false, files: [("sale.json", terms)], () => {
     expect run_command("open sale.json log").exit_code == 0
     set_sync_time(sync_seconds)
     var trial = Trial { checks, sync_seconds, worker: start_worker(checks) }
-    for step in steps { trial.take_step(step) }
+    for i, step in steps {
+      trial.take_step(step, if i < orders.size { orders[i] } else { none })
+    }
+
+    if not orders.is_empty() { trial.give(:resume) }
     trial.finish()
   })
 }
@@ -189,4 +242,17 @@ test "backlogs, outages and restarts don't change a sale's notices" (
 ) {
   set_time_limit(120s)
   play(checks, sync_seconds, steps)
+}
+
+// Each order goes just ahead of its step's bid.
+type Orders = List<Command?> where it.size <= 16
+
+test "backlogs, outages and restarts don't change what orders do" (
+  checks: Checks,
+  sync_seconds: SyncSeconds,
+  steps: Steps,
+  orders: Orders,
+) {
+  set_time_limit(120s)
+  play(checks, sync_seconds, steps, orders)
 }

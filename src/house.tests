@@ -1,5 +1,6 @@
 import ./model {
-  Bidder, Item, Max, Sent, answers_in, at, endings_in, expected_for, prices_in, small_sale,
+  Act, Bidder, Command, Given, Item, Max, Sent, answers_in, at, endings_in, expected_for, prices_in,
+  rulings_in, small_sale,
 }
 
 fn two_lots() -> House { House(small_sale()) }
@@ -23,15 +24,16 @@ fn Run.tick(edit self, second: Int) {
 }
 
 // Whatever has been said so far is the model's, and each lot's latest price is up to date.
-fn Run.check_against_model(self, sent: [Sent]) {
+fn Run.check_against_model(self, sent: [Act]) {
   for item in Item.all {
     expected = expected_for(item, sent)
     answers = answers_in(@told, item)
     expect expected.answers.starts_with(answers)
+    expect rulings_in(@told, item).all(ruling => expected.rulings.has(ruling))
 
-    price = expected.prices[answers.size]
-    shown = [expected.prices[0]] + prices_in(@told, item)
-    expect shown.last() == price
+    price = expected_for(item, sent, answers.size).price
+    shown = [expected_for(item, []).price] + prices_in(@told, item)
+    expect shown.last() == price or endings_in(@told, item) is [:withdrawn(_)]
     for i in 1..shown.size { expect shown[i] != shown[i - 1] }
 
     // This is the price that a restart would print.
@@ -40,20 +42,26 @@ fn Run.check_against_model(self, sent: [Sent]) {
   }
 }
 
-type Step = bid(Item, Bidder, Max) | verdict(u8) | next_second
+type Step = bid(Item, Bidder, Max) | verdict(u8) | next_second | order(Command)
 
-test "whenever the verdicts come, the notices are the model's, and a replay's" (steps: List<Step>) {
-  var run = Run {}, sent = List<Sent>(), second = 0
+// Plays a sale to its end, and checks its notices against the model's and a replay's.
+fn play(steps: [Step]) -> List<Notice> {
+  var run = Run {}, sent = List<Act>(), second = 0
   for step in steps {
     match step {
       :bid(item, bidder, max) => {
         bid = Bid { id: "b{sent.size}", bidder: bidder.name, max, at: at(second) }
-        sent.push(Sent { id: bid.id, item, bidder, max, at: bid.at })
+        sent.push(:bid(Sent { id: bid.id, item, bidder, max, at: bid.at }))
         run.record(:arrived(Arrival { lot: item.name, bid }))
       }
       :verdict(choice) => {
         questions = run.house.questions()
         if not questions.is_empty() { run.answer(questions[Int(choice) % questions.size]) }
+      }
+      :order(command) => {
+        given = Given { id: "o{sent.size}", command, at: at(second) }
+        sent.push(:order(given))
+        run.record(instruction(given.line(), second))
       }
       :next_second => {
         second += 1
@@ -70,10 +78,12 @@ test "whenever the verdicts come, the notices are the model's, and a replay's" (
   }
 
   run.tick(second + 10)
-  expect run.house.is_over() and run.told.count(told => told is :sold(_) | :no_sale(_)) == 2
+  expect run.house.is_over()
+    and run.told.count(told => told is :sold(_) | :no_sale(_) | :withdrawn(_)) == 2
   for item in Item.all {
     expected = expected_for(item, sent)
     expect answers_in(run.told, item) == expected.answers
+    expect rulings_in(run.told, item) == expected.rulings
     expect endings_in(run.told, item) == [expected.ending]
   }
 
@@ -83,6 +93,57 @@ test "whenever the verdicts come, the notices are the model's, and a replay's" (
   }
 
   expect retold == run.told
+  retold
+}
+
+test "whenever the verdicts come, the notices are the model's, and a replay's" (steps: List<Step>) {
+  _ = play(steps.filter(step => step is not :order(_)))
+  _ = play(steps + [Step.order(:resume)])
+}
+
+fn without_pauses(steps: [Step]) -> List<Step> {
+  var kept = List<Step>(), is_paused = false
+  for step in steps {
+    match step {
+      :order(:pause) => is_paused = true
+      :order(:resume) => is_paused = false
+      :next_second if is_paused => {}
+      else => kept.push(step)
+    }
+  }
+
+  kept
+}
+
+fn results(told: [Notice], item: Item) -> (List<Outcome>, List<Text>) {
+  endings: List<Text> = endings_in(told, item).map(ending => match ending {
+    :sold(sold) => "{sold.winner} at {sold.price}"
+    :withdrawn(_) => "withdrawn"
+    else => "no sale"
+  })
+
+  (answers_in(told, item).map(answer => answer.outcome), endings)
+}
+
+// Drawn steps seldom put a pause near a close, so each of these has one or ends one.
+type Seconds = Int where 0 <= it <= 4
+data Spell { is_paused: Bool, seconds: Seconds, steps: List<Step> } where steps.size <= 5
+type Spells = List<Spell> where it.size <= 8
+
+test "a sale has the same results with its paused time cut out" (spells: Spells) {
+  var steps = List<Step>()
+  for spell in spells {
+    steps.push(:order(if spell.is_paused { :pause } else { :resume }))
+    steps.grow_by(spell.seconds, :next_second)
+    steps.extend(spell.steps)
+  }
+
+  (paused, cut) = (play(steps + [Step.order(:resume)]), play(without_pauses(steps)))
+  for item in Item.all { expect results(paused, item) == results(cut, item) }
+}
+
+fn instruction(line: Str, second: Int) -> Event {
+  :ordered(Instruction { order: json.decode_strict<Order>(line), at: at(second) })
 }
 
 fn arrival(lot: Text, max: Max, moment: Moment) -> Event {
@@ -105,6 +166,8 @@ test "an event that can't have happened is refused" {
   expect house.apply(no_sale("sofa", 100)) fails :unknown_lot
   expect house.apply(no_sale("desk", 0)) fails :out_of_order
   expect house.apply(no_sale("desk", 8)) fails :not_due
+  expect house.apply(instruction(`{"id":"","order":"pause"}`, 0)) fails :out_of_order
+  expect house.apply(instruction(`{"id":"","order":"withdraw","lot":"sofa"}`, 1)) fails :unknown_lot
 
   _ = house.apply(approval(1))
   expect house.apply(approval(1)) fails :not_awaited
