@@ -1,4 +1,4 @@
-import ./model { Bidder, Item, Max, small_sale }
+import ./model { Bidder, Command, Given, Item, Max, small_sale }
 import ./sale { Increment, Listing, Rules, Sale }
 
 fn at(seconds: Int) -> Moment { Moment.from_seconds(seconds) }
@@ -165,7 +165,7 @@ fn Work.latest_check(self, question: Question) -> CheckId {
     else panic("it was asked")).check
 }
 
-type Step = bid(Item, Bidder, Max) | verdict(u8) | no_verdict(u8) | next_second
+type Step = bid(Item, Bidder, Max) | verdict(u8) | no_verdict(u8) | next_second | order(Command)
 
 // Plays a sale in which Ann adds this much to each of her bids, and the desk's reserve is twice as
 // much. Returns all that's printed, and all that's asked of the approval service.
@@ -180,6 +180,10 @@ fn what_leaves(secret: Amount, steps: [Step]) -> (List<Text>, List<Attempt>) {
         most = if bidder is :ann { secret + max } else { max }
         request = Request { id: "b{number}", lot: item.name, bidder: bidder.name, max: most }
         :line(Line { number, text: json.encode(request).bytes, at: model.at(second) })
+      }
+      :order(command) => {
+        given = Given { id: "o{number}", command, at: model.at(second) }
+        :line(Line { number, text: given.line().bytes, at: given.at })
       }
       :verdict(choice) | :no_verdict(choice) => {
         questions = clerk.sale.questions()
@@ -229,10 +233,22 @@ test "whatever field follows a maximum, it's blamed rightly and gives nothing aw
 
 // ## Shared checks
 
-type Move = bid(Item, Bidder, Max) | reply(u8, verdict: Bool?) | next_second | restart
+type Move =
+  | bid(Item, Bidder, Max)
+  | reply(u8, verdict: Bool?)
+  | next_second
+  | restart
+  | decide(Item, Bidder, is_approved: Bool)
 
 // `out` has the attempts that have yet to get a reply, and `delayed` the bids reported in this run.
-type Trial { clerk: Clerk, second: Int, out: List<CheckId>, delayed: List<(Question, Int)> = [] }
+// `decided` has the checks that staff have ended, whose replies may still come.
+type Trial {
+  clerk: Clerk,
+  second: Int,
+  out: List<CheckId>,
+  delayed: List<(Question, Int)> = [],
+  decided: Set<CheckId> = Set(),
+}
 
 fn Trial.new(take sale: House, second: Int) -> Trial {
   var work = Work {}
@@ -249,6 +265,7 @@ fn Trial.handle(edit self, input: Input) -> Work {
     @out.push(attempt.check)
   }
 
+  @decided.add_all(work.decided)
   work
 }
 
@@ -256,7 +273,28 @@ fn Trial.waiting_for(self, question: Question) -> List<Int> {
   @clerk.sale.questions().filter(bid => bid.0 == question).map(bid => bid.1)
 }
 
+fn Trial.decide(edit self, lot: Text, bidder: Name, is_approved: Bool) {
+  question = Question { lot, bidder }
+  due = @waiting_for(question).map(number => Event.checked(Verdict { lot, number, is_approved }))
+  text = json.encode(Order.decide(Decision { id: "o", lot, bidder, approved: is_approved }))
+  work = @handle(:line(Line { number: 1, text: text.bytes, at: model.at(@second) }))
+  expect work.notices[0] is :order(ruling) and (ruling.outcome is :no_effect) == due.is_empty()
+  expect due.starts_with(work.events[1..]) and @waiting_for(question) == []
+  expect work.decided.map(check => check.question) == if due.is_empty() { [] } else { [question] }
+}
+
 fn Trial.reply(edit self, check: CheckId, verdict: Bool?) {
+  if @decided.has(check) {
+    input: Input = if verdict is some(it) {
+      :verdict(check, it)
+    } else {
+      :no_verdict(check, "down")
+    }
+
+    expect @handle(input) == Work {}
+    return
+  }
+
   question = check.question
   waiting = @waiting_for(question)
   if verdict is some(is_approved) {
@@ -289,11 +327,13 @@ test "each waiting bid has one attempt out, whose reply reaches just its own bid
         trial.reply(check, verdict)
       }
       :next_second => trial.second += 1
+      :decide(item, bidder, is_approved) => trial.decide(item.name, bidder.name, is_approved)
       :restart => trial = Trial(trial.clerk.sale, trial.second)
     }
 
-    asked = Set.of(trial.out.map(check => check.question))
-    expect asked.size == trial.out.size
+    wanted = trial.out.filter(check => not trial.decided.has(check))
+    asked = Set.of(wanted.map(check => check.question))
+    expect asked.size == wanted.size
     for (question, _) in trial.clerk.sale.questions() { expect asked.has(question) }
   }
 }
