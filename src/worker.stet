@@ -160,14 +160,17 @@ fn recover(edit log: Journal) -> Clerk {
 // A cancel has to wait for this, or the sale in memory would be ahead of its log.
 fn process(edit clerk: Clerk, edit log: Journal, inputs: [Input]) {
   tasks.uncanceled(forever, () => {
-    var work = Work {}
+    var work = Work {}, told = Outbox()
     for input in inputs {
       work.handle(edit clerk, input)
+
+      // Each resume gives every lot a new price, so those are combined as they come.
+      for notice in replace(edit work.notices, []) { told.add(notice) }
       _ = tasks.yield_now()  // Checks and notices go on during a long batch.
     }
 
     if not work.events.is_empty() { log.save(take work.events) }
-    Outgoing.post(take work.notices)
+    Outgoing.post(told.take_all())
     Calls.request(take work.attempts, work.decided, Clock.monotonic())
   })
 }
