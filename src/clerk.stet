@@ -152,13 +152,10 @@ pub fn Work.handle(edit self, edit clerk: Clerk, input: Input) {
 // is never taken for one.
 spec fn stands_for(input: Input, event: Event, sale: House) -> Bool {
   match input {
-    :line(line) => match event {
-      :arrived(arrival) => arrival.bid.at == sale.time_at(line.at)
-      :ordered(given) => given.at == sale.time_at(line.at)
-      :checked(verdict) => order_in(line) is some(:decide(decision))
-        and (verdict.lot, verdict.is_approved) == (decision.lot, decision.approved)
-        and sale.awaits(Question { lot: decision.lot, bidder: decision.bidder }, verdict.number)
-      :closed(_) => false
+    :line(line) => if event is :arrived(arrival) {
+      arrival.bid.at == sale.time_at(line.at)
+    } else {
+      order_in(line) is some(order) and carries_out(order, line.at, event, sale)
     }
     :tick(time) => event is :closed(closing) and closing.at == sale.time_at(time)
     :verdict(CheckId { question, .. }, is_approved) => event is :checked(verdict)
@@ -167,6 +164,23 @@ spec fn stands_for(input: Input, event: Event, sale: House) -> Bool {
     :no_verdict(_, _) => false
     :paused_since(time) => event is :ordered(Instruction { order: :pause(order), at, .. })
       and (order.id, at) == ("start", sale.time_at(time))
+  }
+}
+
+spec fn carries_out(order: Order, time: Moment, event: Event, sale: House) -> Bool {
+  match event {
+    :ordered(given) => given.order == order and given.at == sale.time_at(time)
+    :checked(verdict) => order is :decide(Decision { lot, bidder, approved, .. })
+      and (verdict.lot, verdict.is_approved) == (lot, approved)
+      and sale.awaits(Question { lot, bidder }, verdict.number)
+    :arrived(_) | :closed(_) => false
+  }
+}
+
+// None has started, and only this question's has ended.
+spec fn Checks.are_all_but(self, earlier: Checks, question: Question) -> Bool {
+  @started_count == earlier.started_count and every id: CheckId {
+    @is_open(id) == (earlier.is_open(id) and id.question != question)
   }
 }
 
@@ -214,8 +228,8 @@ spec fn is_for(sale: House, order: Order) -> Bool {
 
 fn Work.receive(edit self, edit clerk: Clerk, line: Line) {
   Request { id, lot, bidder, max } = json.decode_strict<Request>(line.text) catch not_a_bid {
-    if line.text.trim().is_empty() { return }
     order = json.decode_strict<Order>(line.text) catch not_an_order {
+      if line.text.trim().is_empty() { return }
       if is_meant_as_order(line.text) { return @refuse(line, order_reason_for(not_an_order)) }
       return @refuse(line, reason_for(not_a_bid, line.text))
     }
@@ -236,6 +250,20 @@ fn Work.receive(edit self, edit clerk: Clerk, line: Line) {
 }
 
 fn Work.obey(edit self, edit clerk: Clerk, order: Order, time: Moment) {
+  claim @has_obeyed(old self, order, old clerk, clerk)
+  claim (old @events).is_prefix_of(@events) and every i in (old @events).size..@events.size {
+    carries_out(order, time, @events[i], old clerk.sale)
+  }
+
+  claim @attempts == old @attempts
+  claim if order is :decide(Decision { lot, bidder, .. })
+      and (old clerk).awaited_check(Question { lot, bidder }) is some(ended) {
+    clerk.checks.are_all_but(old clerk.checks, ended.question)
+      and every id: CheckId { @decided.has(id) == ((old @decided).has(id) or id == ended) }
+  } else {
+    identical(clerk.checks, old clerk.checks) and identical(@decided, old @decided)
+  }
+
   given = Instruction { order, at: clerk.sale.time_at(time) }
   :decide(decision) = order else return @record(edit clerk.sale, :ordered(given))
 
@@ -249,6 +277,9 @@ fn Work.obey(edit self, edit clerk: Clerk, order: Order, time: Moment) {
 
 // This question's check, if any bid is still waiting for it.
 fn Clerk.awaited_check(self, question: Question) -> CheckId? {
+  claim if result is some(id) { id.question == question and @checks.is_open(id) }
+  claim (result is not none) == any number: Int { @sale.awaits(question, number) }
+
   check = try @checks.open.get(question)
   is_awaited = check.numbers.any(number => @sale.waiting_bid(question, number) is not none)
   if is_awaited { CheckId { question, serial: check.serial } } else { none }
@@ -265,6 +296,15 @@ fn Work.join_check(edit self, edit checks: Checks, question: Question, number: I
 
 // The log gets a verdict for each bid.
 fn Work.end_check(edit self, edit clerk: Clerk, question: Question, is_approved: Bool) {
+  claim @attempts == old @attempts and identical(@decided, old @decided)
+  claim clerk.checks.are_all_but(old clerk.checks, question)
+  claim every number: Int { not clerk.sale.awaits(question, number) }
+  claim (old @events).is_prefix_of(@events) and every i in (old @events).size..@events.size {
+    @events[i] is :checked(verdict)
+      and (verdict.lot, verdict.is_approved) == (question.lot, is_approved)
+      and (old clerk.sale).awaits(question, verdict.number)
+  }
+
   check = clerk.checks.open.swap_remove(question) else return
   for i, number in check.numbers {
     invariant every other: Question, n: Int {
@@ -283,6 +323,7 @@ fn Work.retry_check(edit self, edit clerk: Clerk, id: CheckId, reason: Str) {
   require clerk.checks.is_open(id)
 
   claim @events == old @events and clerk.checks.started_count == old clerk.checks.started_count
+  claim identical(@decided, old @decided)
   claim every other: CheckId {
     other == id or clerk.checks.is_open(other) == (old clerk.checks).is_open(other)
   }
@@ -337,6 +378,7 @@ fn id_in(text: [u8]) -> Text? {
 
 fn Work.record(edit self, edit sale: House, take event: Event) {
   claim @events == old @events + [old event] and @attempts == old @attempts
+  claim identical(@decided, old @decided)
 
   told = sale.apply(event) catch misfit {
     panic("the clerk made an event in which {misfit.message}")

@@ -82,6 +82,9 @@ pub fn House.new(terms: Sale) -> House {
       and lot.standing == Standing { closes_at: listing.closes_at }
   }
 
+  // It has had no orders, and its countdown is the clock.
+  claim result.order_count == 0 and result.countdown == Countdown()
+
   rules = Frozen.of(terms.rules)
   lots = Map.of(terms.lots, listing => (listing.id, Lot(rules, listing)))
   House { lots, open_count: lots.size }
@@ -208,6 +211,13 @@ pub fn House.apply(edit self, event: Event) -> List<Notice> {
 
   claim if succeeds and event is :ordered(given) { is_obeyed(old self, given, self, result) }
 
+  // An order's own event leaves the same bids waiting.
+  claim if event is :ordered(_) {
+    every question: Question, number: Int {
+      @awaits(question, number) == (old self).awaits(question, number)
+    }
+  }
+
   // The sale's time never runs ahead of its events, which would make later bids late.
   claim if succeeds {
     @latest == match event {
@@ -305,6 +315,8 @@ fn withdrawal_notices(lot: Str, settled: [SettledWithdrawal]) -> List<Notice> {
 }
 
 fn House.prices_closing_after(self, time: Moment) -> List<Notice> {
+  claim @are_prices_closing_after(time, result)
+
   @lots.filter_map((_, lot) => {
     if lot.is_closed or lot.standing.closes_at <= time { return none }
     Notice.price(price_of(lot, @countdown))
@@ -321,13 +333,34 @@ fn settle(edit lot: Lot, countdown: Countdown) -> List<Notice> {
 
   claim is_settlement(old lot, (old lot).line.items(), countdown, lot, result)
 
+  // It only ends the lot if the line can move, and holds a withdrawal.
+  claim if (old lot).is_caught_up()
+      or every entry in (old lot).line { entry.withdrawals.size == 0 } {
+    lot.is_closed == (old lot).is_closed
+  }
+
   spec was = lot
   spec line = lot.line.items()
   var told = List<Notice>()
   before = price_of(lot, countdown)
   while lot.settle_next() is some(answer) {
     invariant has_answered(was, line, lot, told)
+    invariant if was.is_closed { lot.standing == was.standing }
+    invariant if was.is_caught_up() { identical(lot, was) }
+    invariant if every entry in line { entry.withdrawals.size == 0 } {
+      lot.is_closed == was.is_closed
+    }
 
+    spec count = lot.settled_count - was.settled_count
+    spec entry = line[count - 1]
+    spec standing = was.standing_after(line[..count - 1])
+    spec placed = standing.place(was.rules, was.listing, entry.bid, entry.check is :approved)
+    spec earlier = told
+    prove answer.bid == entry.bid
+    prove answer.outcome == placed.1
+    prove lot.standing == after_withdrawals(placed.0, entry.withdrawals)
+    prove answer.withdrawals == due_withdrawals(placed.0, entry.withdrawals)
+    prove was.standing_after(line[..count]) == lot.standing
     told.push(:answer(Answered {
       id: answer.bid.id,
       lot: lot.listing.id,
@@ -337,6 +370,10 @@ fn settle(edit lot: Lot, countdown: Countdown) -> List<Notice> {
     }))
 
     told.append(withdrawal_notices(lot.listing.id, answer.withdrawals))
+    prove told[..earlier.size] == earlier
+    prove is_answer(told[earlier.size], was, standing, entry, was.settled_count + count)
+    prove told[earlier.size + 1..] == rulings_behind(entry, was, standing)
+    prove are_answers(told, was, line[..count])
   }
 
   // A notice that showed no change would give away that the leader had raised their maximum.

@@ -118,7 +118,15 @@ pub proof fn notices_keep_secrets(a: Turn, b: Turn) {
   claim a.told == b.told
   claim lots_match(a.now, b.now)
 
-  if a.event is not :closed(_) {
+  if a.event is :ordered(Instruction { order: :withdraw(order), at, .. }) {
+    spec withdrawal = Withdrawal {
+      number: a.order_count,
+      id: order.id,
+      at: a.countdown.time_at(at),
+    }
+
+    withdrawals_match(a.was.standing, b.was.standing, [withdrawal])
+  } else if a.event is not :closed(_) {
     spec first = if a.event is :arrived(_) { 1 } else { 0 }
     settlements_match(a, a.told[first..], b, b.told[first..])
   }
@@ -126,7 +134,7 @@ pub proof fn notices_keep_secrets(a: Turn, b: Turn) {
 
 proof fn settlements_match(a: Turn, told_a: [Notice], b: Turn, told_b: [Notice]) {
   require is_settlement(a.was, a.line(), a.countdown, a.now, told_a)
-  require is_settlement(b.was, b.line(), a.countdown, b.now, told_b)
+  require is_settlement(b.was, b.line(), b.countdown, b.now, told_b), a.countdown == b.countdown
   require lots_match(a.was, b.was), lines_match(a.line(), b.line())
   require every i in 0..a.answer_count() { a.disclosure_at(i) == b.disclosure_at(i) }
 
@@ -134,8 +142,54 @@ proof fn settlements_match(a: Turn, told_a: [Notice], b: Turn, told_b: [Notice])
   claim lots_match(a.now, b.now)
 
   prefixes_match(a, b, min(a.answer_count(), b.answer_count()))
+  spec answers_a = a.without_price(told_a)
+  spec answers_b = b.without_price(told_b)
+  if a.answer_count() < b.answer_count() {
+    was_ready(answers_b, b.was, b.line(), b.answer_count(), a.answer_count())
+  } else if b.answer_count() < a.answer_count() {
+    was_ready(answers_a, a.was, a.line(), a.answer_count(), b.answer_count())
+  }
+
   prove a.answer_count() == b.answer_count()
-  prove every i in 0..a.answer_count() { told_a[i] == told_b[i] } by { prefixes_match(a, b, i) }
+  prove lots_match(a.now, b.now)
+  prove due_price(a.was, a.countdown) == due_price(b.was, a.countdown)
+  prove due_price(a.now, a.countdown) == due_price(b.now, a.countdown)
+  answers_match(a, answers_a, b, answers_b, a.answer_count())
+}
+
+spec fn Turn.without_price(self, told: [Notice]) -> [Notice] {
+  has_price = not @now.is_closed and due_price(@now, @countdown) != due_price(@was, @countdown)
+  if has_price and told.size > 0 { told[..told.size - 1] } else { told }
+}
+
+// A bid that was answered had its verdict, or was late.
+proof fn was_ready(told: [Notice], lot: Lot, line: [Entry], count: Int, i: Int) {
+  require 0 <= i < count <= line.size, are_answers(told, lot, line[..count])
+
+  claim line[i].check is not :pending or lot.standing_after(line[..i]).is_late(line[i].bid.at)
+
+  if i < count - 1 {
+    spec rulings = rulings_behind(line[count - 1], lot, lot.standing_after(line[..count - 1]))
+    was_ready(told[..told.size - rulings.size - 1], lot, line, count - 1, i)
+  }
+}
+
+proof fn answers_match(a: Turn, told_a: [Notice], b: Turn, told_b: [Notice], count: Int) {
+  require lots_match(a.was, b.was), lines_match(a.line(), b.line()), 0 <= count <= a.line().size
+  require every i in 0..count { a.disclosure_at(i) == b.disclosure_at(i) }
+  require are_answers(told_a, a.was, a.line()[..count]),
+    are_answers(told_b, b.was, b.line()[..count])
+
+  claim told_a == told_b
+
+  if count > 0 {
+    spec i = count - 1
+    prefixes_match(a, b, i)
+    next_bids_match(a, b, i)
+    spec size = a.rulings_at(i).size + 1
+    answers_match(a, told_a[..told_a.size - size], b, told_b[..told_b.size - size], i)
+    prove told_a[told_a.size - size] == told_b[told_b.size - size]
+  }
 }
 
 spec fn match_after(a: Turn, b: Turn, count: Int) -> Bool {
@@ -165,11 +219,17 @@ spec fn Turn.outcome_at(self, i: Int) -> Outcome? {
   @was.standing_after(@line()[..i]).place(@was.rules, @was.listing, bid, check is :approved).1
 }
 
+spec fn Turn.rulings_at(self, i: Int) -> [Notice] {
+  entry = @line().get(i) else return []
+  rulings_behind(entry, @was, @was.standing_after(@line()[..i]))
+}
+
 proof fn next_bids_match(a: Turn, b: Turn, i: Int) {
   require lots_match(a.was, b.was), lines_match(a.line(), b.line()), 0 <= i < a.line().size
   require match_after(a, b, i), a.disclosure_at(i) == b.disclosure_at(i)
 
   claim a.outcome_at(i) == b.outcome_at(i)
+  claim a.rulings_at(i) == b.rulings_at(i)
   claim match_after(a, b, i + 1)
 
   placings_match(
@@ -193,11 +253,23 @@ proof fn placings_match(
   entry_b: Entry,
 ) {
   require listings_match(listing_a, listing_b), standings_match(listing_a, a, listing_b, b)
-  require bids_match(entry_a.bid, entry_b.bid), entry_a.check == entry_b.check
+  require bids_match(entry_a.bid, entry_b.bid), Entry { ..entry_a, bid: entry_b.bid } == entry_b
   require disclosure(rules, listing_a, a, entry_a) == disclosure(rules, listing_b, b, entry_b)
 
   spec placed_a = a.place(rules, listing_a, entry_a.bid, entry_a.check is :approved)
   spec placed_b = b.place(rules, listing_b, entry_b.bid, entry_b.check is :approved)
   claim placed_a.1 == placed_b.1
   claim standings_match(listing_a, placed_a.0, listing_b, placed_b.0)
+  claim due_withdrawals(placed_a.0, entry_a.withdrawals)
+    == due_withdrawals(placed_b.0, entry_b.withdrawals)
+
+  withdrawals_match(placed_a.0, placed_b.0, entry_a.withdrawals)
+}
+
+proof fn withdrawals_match(a: Standing, b: Standing, withdrawals: [Withdrawal]) {
+  require (a.closes_at, a.is_withdrawn) == (b.closes_at, b.is_withdrawn)
+
+  claim due_withdrawals(a, withdrawals) == due_withdrawals(b, withdrawals)
+
+  if withdrawals.size > 0 { withdrawals_match(a, b, withdrawals[..withdrawals.size - 1]) }
 }
