@@ -356,8 +356,6 @@ fn settle(edit lot: Lot, countdown: Countdown) -> List<Notice> {
     spec standing = was.standing_after(line[..count - 1])
     spec placed = standing.place(was.rules, was.listing, entry.bid, entry.check is :approved)
     spec earlier = told
-    prove answer.bid == entry.bid
-    prove answer.outcome == placed.1
     prove lot.standing == after_withdrawals(placed.0, entry.withdrawals)
     prove answer.withdrawals == due_withdrawals(placed.0, entry.withdrawals)
     prove was.standing_after(line[..count]) == lot.standing
@@ -370,9 +368,7 @@ fn settle(edit lot: Lot, countdown: Countdown) -> List<Notice> {
     }))
 
     told.append(withdrawal_notices(lot.listing.id, answer.withdrawals))
-    prove told[..earlier.size] == earlier
     prove is_answer(told[earlier.size], was, standing, entry, was.settled_count + count)
-    prove told[earlier.size + 1..] == rulings_behind(entry, was, standing)
     prove are_answers(told, was, line[..count])
   }
 

@@ -151,9 +151,6 @@ proof fn settlements_match(a: Turn, told_a: [Notice], b: Turn, told_b: [Notice])
   }
 
   prove a.answer_count() == b.answer_count()
-  prove lots_match(a.now, b.now)
-  prove due_price(a.was, a.countdown) == due_price(b.was, a.countdown)
-  prove due_price(a.now, a.countdown) == due_price(b.now, a.countdown)
   answers_match(a, answers_a, b, answers_b, a.answer_count())
 }
 
@@ -188,7 +185,6 @@ proof fn answers_match(a: Turn, told_a: [Notice], b: Turn, told_b: [Notice], cou
     next_bids_match(a, b, i)
     spec size = a.rulings_at(i).size + 1
     answers_match(a, told_a[..told_a.size - size], b, told_b[..told_b.size - size], i)
-    prove told_a[told_a.size - size] == told_b[told_b.size - size]
   }
 }
 
