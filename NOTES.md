@@ -1,7 +1,7 @@
 # Notes
 
 ## Open questions
-None.
+1. **Which time of a closing limits `--paused-since`?** It's the one in the log, when the worker closed the lot. A slow check makes that later than `closed_at`, so for a TIME between the two, the check's length decides when the pause begins, though not what a pause with that stamp does (rule 2). It only arises if TIME is from when the worker was still running. The alternative is `closed_at`.
 
 ## Rules that must always hold
 1. A lot never closes while a bid that came in time is still being checked. Only a withdrawal ends it before its closing time, and a bid behind that isn't in time.
@@ -49,6 +49,6 @@ None.
 - During a pause, `closes_at` leaves out that pause, so it may be in the past.
 - A paused worker whose input has ended keeps running. To resume the sale, stop it and start another.
 - `--paused-since` adds nothing to a finished sale. In one that's already paused, its order has `no_effect`, and the earlier pause stands.
-- For `--paused-since`, a closing's time is when the worker closed the lot, which may be after its `closed_at`. An order with `no_effect` counts too.
+- `--paused-since` can't go back before any logged order, even one that had `no_effect`.
 - The log holds the maximums and the reserves, so only its owner can read it. `open` never replaces a file, and only one worker can use a log at a time.
 - A damaged line is taken for a crash's unfinished write, and is dropped with a warning, only if the start of no later line can be read. So a damaged last line is dropped whatever damaged it, and whole lines that are missing from the end go unnoticed. Any other damaged log is refused, and left as it is.

@@ -1,12 +1,12 @@
 # auction
 
-A worker that closes the lots of an auction. It stamps each maximum bid as it arrives, checks many bidders at once with a slow approval service, and applies each lot's bids in arrival order. Only the stamps and the verdicts decide who wins, however long the checks take.
+A worker that closes the lots of an auction. It stamps each maximum bid as it arrives, checks many bidders at once with a slow approval service, and applies each lot's bids in arrival order. Only the stamps, the verdicts and the staff's orders decide who wins, however long the checks take.
 
     auction open SALE LOG            start a sale's log from its terms
-    auction run LOG --approval URL   take bids from standard input until every lot has ended
+    auction run LOG --approval URL   take bids and orders from standard input until every lot has ended
     auction replay LOG               work out the notices again from the log alone
 
-`run` also takes `--checks N`, the most calls to the service at once (64), and `--timeout DURATION`, the time that each try gets (30s). After a crash or a signal, run it again and it carries on. The exit code is 0 for success, 1 for invalid terms or a damaged log, 2 for a wrong option, and 3 if a file or a stream can't be used.
+`run` also takes `--checks N`, the most calls to the service at once (64), and `--timeout DURATION`, the time that each try gets (30s). After a crash or a signal, run it again and it carries on, but see "After an outage" first. The exit code is 0 for success, 1 for invalid terms or a damaged log, 2 for a wrong option, and 3 if a file or a stream can't be used.
 
 ## Try it
 Build it with `stet build`, which writes tmp/main. This needs Python and GNU date.
@@ -48,18 +48,47 @@ It prints notices as lines of JSON, about ten times a second at most. Each has a
 |-|-|-|
 | `received` | `id`, `lot`, `number`, `at` | The bid is safely in the log. `number` is its place among the lot's arrivals |
 | `answer` | `id`, `lot`, `number`, `bidder`, `outcome` | The bid was `leading`, `outbid`, `too_low`, `declined` or `late` |
+| `order` | `number`, the order's fields, `outcome`, `at` | The order is in the log, and was `done` or had `no_effect`. `number` is its place among the sale's orders. Only a `pause` or `resume` that's done has `at` |
 | `price` | `lot`, `leader`, `price`, `next_bid`, `is_reserve_met`, `closes_at` | How the lot stands. Changes since the last notice are combined. There's no leader or price until a bid is accepted |
 | `sold` | `lot`, `winner`, `price`, `closed_at` | The lot has a winner |
 | `no_sale` | `lot`, `closed_at` | It had no accepted bid, or its reserve wasn't met |
+| `withdrawn` | `lot` | Staff withdrew it, so it's unsold |
 | `delayed` | `id`, `lot`, `number`, `reason` | The bid's check failed, and is being tried again |
-| `invalid` | `id` if it has one, `line`, `reason` | That line isn't a bid for a lot in this sale |
+| `invalid` | `id` if it has one, `line`, `reason` | That line isn't a bid or an order for this sale |
 
 The front end must authenticate bidders, and show each only their own answers. The worker believes the name on a bid, so anyone who can bid under the leader's name can probe their maximum: a lower one is `too_low` and changes nothing. Other people's answers also show who was declined, and when a leader raised their maximum.
 
 NOTES.md has the detailed rules of bidding, and the questions that the spec leaves open.
 
+## Orders from staff
+Orders go among the bids on standard input. **The front end must pass on orders from staff alone,** since the worker obeys any that it reads. A `decide`'s notice shows whether a bidder was approved, so keep that for staff too.
+
+    {"id":"o1","order":"decide","lot":"vase","bidder":"ann","approved":false}
+    {"id":"o2","order":"pause"}
+    {"id":"o3","order":"resume"}
+    {"id":"o4","order":"withdraw","lot":"vase"}
+
+- `decide` gives this verdict to that bidder's bids on that lot that are waiting for one, if any are. Their check isn't tried again, and its answer is ignored. A later bid gets a new check.
+- `pause` stops the countdown, but not the bidding or the checks. Bids and withdrawals count as if they were stamped when it began. A lot whose time had already run out ends as usual. A pause outlasts a restart and the end of the input.
+- `resume` moves the other lots' closing times later by the pause's length.
+- `withdraw` waits for the bids ahead of it, so one that's stuck needs a `decide`. It has no effect if a bid in its place would be `late`. Otherwise the lot ends unsold, even in a pause, and the bids behind it are `late`.
+
+## After an outage
+The countdown runs on while the worker is down, so a plain restart closes every overdue lot, at once and for good. To give that time back:
+
+1. Make the first restart with the time that bidders were cut off, written like `closes_at`. The sale begins paused, as from then or from the log's latest bid, order or closing if that's later.
+
+       auction run LOG --approval URL --paused-since 2026-06-01T11:58:00Z
+
+2. Send again any bid that had no `received`, and any order that has no notice. A `withdraw` may only be waiting for its turn, but a second one does no harm.
+3. Once bidders are back, send `{"id":"back","order":"resume"}`.
+
+Leave the option out of later restarts, or they'll pause the sale again.
+
 ## When the service is slow or failing
-The worker never gives up on a check. It retries after at least 1 s. Retries use at most half of `--checks`, rounded up, and at most `--checks` of them start in a second, so the other half stays free for new checks.
+The worker never gives up on a check by itself. It retries after at least 1 s. Retries use at most half of `--checks`, rounded up, and at most `--checks` of them start in a second, so the other half stays free for new checks.
+
+Retries start oldest first across all lots. So a bid whose first try fails waits behind every other lot's retries, which is about 10 s for 640 that fail at once, and longer if they hang. Staff can `decide` a check that can't wait.
 
 Many different checks that are slow on their first try can still fill `--checks`, each for up to `--timeout`, and then every lot's new bids wait. That takes as many pairs of a bidder and a lot as `--checks`, so one bidder on that many lots is enough. With `--checks 1`, a slow retry fills it too.
 
@@ -67,32 +96,42 @@ An extension counts from a bid's stamp, so if its check waits longer than that, 
 
 ## What's proved
 These hold for a lot (src/lot.stet and src/bidding.stet), for any bids and any order of verdicts:
-- It doesn't close before its closing time, or while a bid that it has received is unsettled. It closes once, and its leader and price then stay as they are.
+- Unless it's withdrawn, it doesn't close before its closing time, or while a bid that it has received is unsettled. It ends once, and its leader and price then stay as they are.
+- A withdrawal is settled right after the bids ahead of it. It ends the lot exactly when a bid in its place would be in time, and every bid behind it is then `late`.
 - It settles bids in the order that it received them. Its leader, price and closing time are what they'd be if each bid had been checked at once.
 - A bid counts exactly when it's in time, approved and high enough. It then moves the close to one extension after its stamp, if that's later. Any other is `late`, `declined` or `too_low`, by the first of those tests that it fails.
 - The leader has the highest accepted maximum, and of equal ones the earliest.
 - The price never falls or exceeds the leader's maximum. A contest sets it one increment above the lower maximum, or at the higher one if that's less, and it's raised to a reserve that the leader can meet.
 - It's sold to the leader at that price if their maximum reaches any reserve, and otherwise it's no sale.
 
-These hold for a whole sale (src/house.stet), for any series of events. An event is a bid's arrival, a verdict or a closing.
-- An event changes only its own lot. It's refused exactly when it can't come next, and then changes nothing.
-- Each arrival gets a `received` notice. It gets one `answer`, with the outcome above, as soon as it's at the front of its line and either has a verdict or is late. A bid is only `late` if its stamp is.
-- A `price` notice follows the answers exactly when what it shows has changed. It has the lot's leader, price, next bid and extended close, and says whether the leader's maximum reaches the reserve. So do the prices that are worked out for a restart.
-- Every lot that's due is given a closing, whose one notice has the ending above. The sale is over exactly when every lot has closed.
+These hold for pauses (src/countdown.stet and src/house.stet):
+- Lots judge bids, withdrawals and closings by the countdown. That stands still during a pause, and runs on from the same time at the resume. Neither order changes any lot.
+- A resume moves just the closing times that the countdown hadn't reached, each by the pause's length.
+- A closing time that's shown has run out exactly when the clock has reached it, or had when the pause began.
+
+These hold for a whole sale (src/house.stet), for any series of events. An event is a bid's arrival, a verdict, an order or a closing.
+- An event changes no lot but its own. It's refused exactly when it can't come next, and then changes nothing.
+- Each arrival gets a `received` notice. It gets one `answer`, with the outcome above, as soon as it's at the front of its line and either has a verdict or is late. A bid is only `late` if its time on the countdown is, or it's behind a withdrawal that was done.
+- Each order takes the next number, and gets one notice with its fields, ahead of those that it causes. Only a withdrawal's waits for a check.
+- A `price` notice follows the answers exactly when what it shows has changed and the lot is still open, and follows a resume for each open lot that it moves. It has the lot's leader, price, next bid and extended close, and says whether the leader's maximum reaches the reserve. So do the prices that are worked out for a restart.
+- Every lot that's due is given a closing, whose one notice has the ending above. The sale is over exactly when every lot has closed or been withdrawn.
 - The notices for a lot's events depend on the maximums and the reserve only as far as bidding gives those away (src/secrecy.stet). That's whether a bid was high enough, who won a contest, the loser's maximum, a winner's that's less than an increment above it, whether the reserve is met, and its amount once it is.
 
-The clerk (src/clerk.stet) makes a closing only from a tick, and a verdict only from a check that got one. It drops no closing that's due, and no verdict that a bid is waiting for. A line that the JSON library reads as a bid for a lot in the sale makes one arrival, with that id, lot, bidder and maximum, and no other line makes any. An arrival has the time that its line was read and a closing the time of its tick, unless that's before the last such event's.
+The clerk (src/clerk.stet) makes a closing only from a tick, and a verdict only from a check that got one or from a `decide`. It drops no closing that's due, and no verdict that a bid is waiting for. A line that the JSON library reads as a bid for a lot in the sale makes one arrival, with that id, lot, bidder and maximum, and one that it reads as an order for this sale records that order. No other line makes an event. An arrival or an order has the time that its line was read and a closing the time of its tick, unless that's before the last such event's. The pause for `--paused-since` has its TIME on the same terms, and is only made in an unfinished sale.
 
 These hold for the checks (src/clerk.stet and src/schedule.stet):
 - A verdict goes only to waiting bids of the bidder and the lot that it's about, and leaves none of those waiting.
-- Every bid that's waiting for a verdict belongs to a check, also after a restart. For each check, the clerk has asked for exactly one try whose reply it hasn't yet handled.
-- The schedule loses no try. By its own count, at most `--checks` are under way, and at most half of that, rounded up, are retries. It never leaves a call free while a first try waits.
+- A `decide` is `done` exactly when such a bid is waiting. A check that has ended never opens again, and a reply to it changes nothing.
+- Every bid that's waiting for a verdict belongs to a check, also after a restart. For each open check, the clerk has asked for exactly one try whose reply it hasn't yet handled.
+- The schedule loses no try, and removes just those that it's told to. By its own count, at most `--checks` are under way, and at most half of that, rounded up, are retries. It never leaves a call free while a first try waits.
 - By the times that it's given, it holds each retry for at least 1 s, and starts at most `--checks` retries in any one second.
 
 The proofs stop at events and notices as values. They don't cover the JSON, the log, the queues or the tasks, and they say nothing of a panic.
 
 ## What's only tested
-- That no tick overtakes a stamped bid, that each bid is checked under its own bidder's name, that every lot does end, and that the printed prices are up to date once they're combined. Generated sales go through the real `main`, with a slow disk, slow or failing checks, long backlogs and restarts, and their notices are compared with a simple model's (src/generated_sales.tests). The compiler also refuses a wait in the two functions that read the clock and queue a line or a tick.
+- That no tick overtakes a stamped bid, that each bid is checked under its own bidder's name, that every lot does end, and that the printed prices are up to date once they're combined. Generated sales go through the real `main`, with a slow disk, slow or failing checks, long backlogs, orders and restarts, and their notices are compared with a simple model's (src/generated_sales.tests). The compiler also refuses a wait in the two functions that read the clock and queue a line or a tick.
+- That a whole sale has the same answers, winners and prices with its paused time cut out (src/house.tests).
+- That `--paused-since` comes before any closing, and that the service isn't asked again about a decided check (src/orders.tests).
 - That the real calls follow the schedule, that a retry starts when it may, that neither kind is put off forever, and that each bid gets its one `delayed`. So it's also only tested that one lot's repeated bids or failed checks don't change who wins another (src/crowding.tests).
 - That a hung disk or a slow reader of the notices doesn't make a bid late. Bids are stamped on a thread of their own, where the compiler refuses any use of files, the network or the output.
 - That a maximum doesn't reach an `invalid` or `delayed` notice, or the approval service. Nothing checks what the timing of a notice gives away.
@@ -100,6 +139,6 @@ The proofs stop at events and notices as values. They don't cover the JSON, the 
 - That a replay gives the same result, and that nothing announced is lost in a kill, a power cut or a disk failure.
 
 ## What's checked at run time
-A replay or a restart checks each line's checksum and number, that each event can come next, and that the bids lead to each recorded result.
+A replay or a restart checks each line's checksum and number, that each event can come next, and that the bids lead to each recorded result. It takes a `decide`'s outcome from the log.
 
-test/burst.py runs the built program on 50,000 bids for 1,000 lots. In a run by hand with 100,000 lots and a million bids in about ten seconds, a bid was stamped within 1 ms of being sent. With a million bids sent at once, each with its own check, the worker used 525 MB. The backlog is kept in memory with no limit, so feed it from a front end that you trust.
+test/burst.py runs the built program on 50,000 bids for 1,000 lots, and test/orders.py on as many orders. In a run by hand with 100,000 lots and a million bids in about ten seconds, a bid was stamped within 1 ms of being sent. A restart with a million bids in its log, each with its own check, used 770 MB. A million bids and as many orders took 22 s and 850 MB. Each `resume` goes through every lot. The backlog is kept in memory with no limit, so feed it from a front end that you trust.
