@@ -1,11 +1,11 @@
 # Notes
 
 ## Open questions
-1. **Which time of a closing limits `--paused-since`?** It's the one in the log, when the worker closed the lot. A slow check makes that later than `closed_at`, so for a TIME between the two, the check's length decides when the pause begins, though not what a pause with that stamp does (rule 2). It only arises if TIME is from when the worker was still running. The alternative is `closed_at`.
+1. **May a `lower_reserve` notice show a reserve that isn't met?** The ticket has every one that's `done` add the new reserve, but rule 8 keeps a reserve secret until the leader's maximum reaches it. The ticket doesn't name that rule, so it stands, and such a notice has no `reserve`. Showing it would tell bidders the least that the seller will take, and that the leader's maximum is below that. The alternative is to relax rule 8, and have the front end keep these notices for staff.
 
 ## Rules that must always hold
 1. A lot never closes while a bid that came in time is still being checked. Only a withdrawal ends it before its closing time, and a bid behind that isn't in time.
-2. Given the same verdicts, how long the checks take, and the order that they come back in, never change the winner, the price, the closing time, or what a pause, a resume or a withdrawal does.
+2. Given the same verdicts, how long the checks take, and the order that they come back in, never change the winner, the price, the closing time, or what a pause, a resume, a withdrawal or a `lower_reserve` does.
 3. The highest accepted maximum leads. Of equal ones, the one that arrived first leads.
 4. The price never falls, and nobody is asked for more than their maximum.
 5. A bidder who wasn't approved never changes a lot.
@@ -16,6 +16,8 @@
 10. Every bid that's waiting for a verdict has a check under way or still to come, also after a restart.
 11. The service never has more than `--checks` calls from the worker at once.
 12. A pause neither costs nor gains a lot any countdown. Winners and prices are those of the same sale with the paused time cut out.
+13. A lot never sells for less than the last reserve that was set for it.
+14. Lowering a reserve never changes the answer to a bid that arrived before it.
 
 ## Other rules
 - A bid's stamp is when the worker read its line. Stamps follow the system's clock, but never go backward. Bids with the same stamp keep their order in the input.
@@ -37,18 +39,21 @@
 - Ids needn't be unique, and a bid or an order that's sent twice counts twice. Sending again one that wasn't `received` is safe, but it gets a new stamp.
 - The front end must authenticate bidders, and show each only their own answers.
 - The notices do show that a lot has a reserve that isn't met, and whether a leader's new bid raised their maximum.
-- An `invalid` notice doesn't say where in the line the mistake is, since that would show how many digits the maximum has.
+- An `invalid` notice doesn't say where in the line the mistake is, since that would show how many digits a maximum or a reserve has.
 - `closed_at` is the lot's final closing time, even if a slow check made the notice come later.
 - A lot's ending replaces a price notice that hasn't been printed yet.
 - A worker that restarts prints the log's `received`, `answer`, `order`, `sold`, `no_sale` and `withdrawn` notices again, and the price of each open lot, as `replay` does. A reader can tell repeats by their type, lot and number.
 - The worker exits when the last lot ends, and doesn't read bids or orders sent after that. It also stops if its input, its output or its log fails. After a signal or a failure of its input, it first logs the bids and orders that it has read, and prints their notices so far. A signal gives it 30 s for that.
 - A line with an `order` and no `max` is judged as an order, and any other as a bid. An `invalid` order gets no number.
-- Orders are numbered as they arrive. A withdrawal's notice waits for its turn, so it can follow those of later orders.
+- Orders are numbered as they arrive. The notice of a withdrawal or a `lower_reserve` waits for its turn, so it can follow those of later orders.
+- A `lower_reserve` that's `done` shows the new reserve only if the leader's maximum reaches it at the order's turn (rule 8). Otherwise it causes no `price` notice either.
+- A reserve can be lowered again until it's met, even to below the opening price. The first bid still has to reach the opening price, and pays at least that.
 - A `decide` drops its check's next try, even a first one. A call that's already under way runs to its end and counts toward `--checks`, and a later bid's check may start beside it.
 - A `decide` can't change a verdict that a bid already has, even if that bid hasn't been answered yet.
 - During a pause, `closes_at` leaves out that pause, so it may be in the past.
 - A paused worker whose input has ended keeps running. To resume the sale, stop it and start another.
 - `--paused-since` adds nothing to a finished sale. In one that's already paused, its order has `no_effect`, and the earlier pause stands.
 - `--paused-since` can't go back before any logged order, even one that had `no_effect`.
+- `--paused-since` is limited by when the worker closed a lot, which a slow check makes later than its `closed_at`.
 - The log holds the maximums and the reserves, so only its owner can read it. `open` never replaces a file, and only one worker can use a log at a time.
 - A damaged line is taken for a crash's unfinished write, and is dropped with a warning, only if the start of no later line can be read. So a damaged last line is dropped whatever damaged it, and whole lines that are missing from the end go unnoticed. Any other damaged log is refused, and left as it is.
