@@ -13,11 +13,29 @@ pub fn Outcome.is_accepted(self) -> Bool { self is :leading | :outbid }
 pub type Lead { pub readonly bid: Bid, pub readonly price: Amount }
   claim @price <= @bid.max
 
-pub data Standing { lead: Lead? = none, closes_at: Moment, is_withdrawn: Bool = false }
+// `reserve` is the one in force. The listing's is only what it starts as.
+pub data Standing {
+  lead: Lead? = none,
+  reserve: Amount?,
+  closes_at: Moment,
+  is_withdrawn: Bool = false,
+}
 
 pub Lead is Equal
 
+pub fn Standing.new(listing: Listing) -> Standing {
+  Standing { reserve: listing.reserve, closes_at: listing.closes_at }
+}
+
 pub fn Standing.is_late(self, time: Moment) -> Bool { time >= @closes_at or @is_withdrawn }
+
+pub fn Standing.is_reserve_met(self) -> Bool {
+  // A seller never loses a sale to a leader who had offered enough, or sells to one who hadn't.
+  claim result == ((@lead?.bid.max else 0) >= (@reserve else 0))
+
+  reserve = @reserve else return true
+  @lead is some(lead) and lead.bid.max >= reserve
+}
 
 // The least that anyone but the leader can bid.
 pub fn Standing.next_bid(self, rules: Rules, listing: Listing) -> Int {
@@ -49,7 +67,7 @@ pub fn Standing.place(
       })
 
   claim if not result.1.is_accepted() { result.0 == self }
-  claim result.0.is_withdrawn == @is_withdrawn
+  claim result.0.is_withdrawn == @is_withdrawn and result.0.reserve == @reserve
 
   // A bid with several faults is late before it's declined, and declined before it's too low.
   claim (result.1 is :late) == not is_in_time
@@ -75,7 +93,7 @@ pub fn Standing.place(
   // leader can meet it.
   claim if result.1.is_accepted() and result.0.lead is some(now) {
     now.price
-      == if listing.reserve is some(reserve) and reserve <= now.bid.max {
+      == if @reserve is some(reserve) and reserve <= now.bid.max {
         max(reserve, contested_price(@lead, bid, rules, listing))
       } else {
         contested_price(@lead, bid, rules, listing)
@@ -92,13 +110,13 @@ pub fn Standing.place(
   match @lead {
     some(was) if was.bid.bidder == bid.bidder => {
       if bid.max <= was.bid.max { return (self, :too_low) }
-      (Standing { lead: lead_at(was.price, bid, listing), closes_at }, :leading)
+      (Standing { ..self, lead: @lead_at(was.price, bid), closes_at }, :leading)
     }
     _ if bid.max < @next_bid(rules, listing) => (self, :too_low)
-    none => (Standing { lead: lead_at(listing.opening, bid, listing), closes_at }, :leading)
+    none => (Standing { ..self, lead: @lead_at(listing.opening, bid), closes_at }, :leading)
     some(was) if bid.max > was.bid.max =>
-      (Standing { lead: lead_over(was.bid, bid, rules, listing), closes_at }, :leading)
-    some(was) => (Standing { lead: lead_over(bid, was.bid, rules, listing), closes_at }, :outbid)
+      (Standing { ..self, lead: @lead_over(was.bid, bid, rules), closes_at }, :leading)
+    some(was) => (Standing { ..self, lead: @lead_over(bid, was.bid, rules), closes_at }, :outbid)
   }
 }
 
@@ -110,15 +128,15 @@ spec fn contested_price(lead: Lead?, bid: Bid, rules: Rules, listing: Listing) -
 }
 
 // The leader pays one increment more than the runner-up's maximum, or all that they can.
-fn lead_over(runner_up: Bid, leader: Bid, rules: Rules, listing: Listing) -> Lead {
-  lead_at(min(runner_up.max + rules.step_at(runner_up.max), leader.max), leader, listing)
+fn Standing.lead_over(self, runner_up: Bid, leader: Bid, rules: Rules) -> Lead {
+  @lead_at(min(runner_up.max + rules.step_at(runner_up.max), leader.max), leader)
 }
 
 // A leader who can meet the reserve pays at least that.
-fn lead_at(price: Amount, bid: Bid, listing: Listing) -> Lead {
+fn Standing.lead_at(self, price: Amount, bid: Bid) -> Lead {
   require price <= bid.max
 
-  if listing.reserve is some(reserve) and price < reserve <= bid.max {
+  if @reserve is some(reserve) and price < reserve <= bid.max {
     return Lead { bid, price: reserve }
   }
 

@@ -8,7 +8,12 @@ const rules = Rules {
 fn at(seconds: Int) -> Moment { Moment.from_seconds(seconds) }
 
 // A lot that opens at 50 and closes after a minute.
-type Trial { reserve: Amount? = none, standing: Standing = Standing { closes_at: at(60) } }
+type Trial { listing: Listing, standing: Standing }
+
+fn Trial.new(reserve: Amount? = none) -> Trial {
+  listing = Listing { id: "vase", opening: 50, reserve, closes_at: at(60) }
+  Trial { listing, standing: Standing(listing) }
+}
 
 fn Trial.bid(
   edit self,
@@ -17,9 +22,8 @@ fn Trial.bid(
   second: Int = 0,
   is_approved: Bool = true,
 ) -> Outcome {
-  listing = Listing { id: "vase", opening: 50, reserve: @reserve, closes_at: at(60) }
   bid = Bid { id: "", bidder, max, at: at(second) }
-  (standing, outcome) = @standing.place(rules, listing, bid, is_approved)
+  (standing, outcome) = @standing.place(rules, @listing, bid, is_approved)
   @standing = standing
   outcome
 }
@@ -30,13 +34,13 @@ fn Trial.shown(self) -> Text {
 }
 
 test "the first bid has to reach the opening price, and pays only that" {
-  var lot = Trial {}
+  var lot = Trial()
   expect lot.bid("ann", 49) == :too_low and lot.shown() == "no bids"
   expect lot.bid("ann", 200) == :leading and lot.shown() == "ann at 50"
 }
 
 test "the price beats the runner-up by the increment at the runner-up's maximum" {
-  var lot = Trial {}
+  var lot = Trial()
   _ = lot.bid("ann", 200)
   expect lot.bid("bo", 54) == :too_low and lot.shown() == "ann at 50"
   expect lot.bid("bo", 55) == :outbid and lot.shown() == "ann at 60"
@@ -45,19 +49,19 @@ test "the price beats the runner-up by the increment at the runner-up's maximum"
 }
 
 test "the price stops at the leader's maximum" {
-  var lot = Trial {}
+  var lot = Trial()
   _ = lot.bid("ann", 200)
   expect lot.bid("bo", 203) == :leading and lot.shown() == "bo at 203"
 }
 
 test "a tie stays with the earlier bid" {
-  var lot = Trial {}
+  var lot = Trial()
   _ = lot.bid("ann", 200)
   expect lot.bid("bo", 200) == :outbid and lot.shown() == "ann at 200"
 }
 
 test "a leader can raise their maximum without bidding against themselves, but can't lower it" {
-  var lot = Trial {}
+  var lot = Trial()
   _ = lot.bid("ann", 200)
   expect lot.bid("ann", 200) == :too_low and lot.bid("ann", 100) == :too_low
   expect lot.bid("ann", 201) == :leading and lot.shown() == "ann at 50"
@@ -65,13 +69,13 @@ test "a leader can raise their maximum without bidding against themselves, but c
 }
 
 test "the price goes to the reserve once the leader's maximum reaches it" {
-  var lot = Trial { reserve: 300 }
+  var lot = Trial(reserve: 300)
   expect lot.bid("ann", 299) == :leading and lot.shown() == "ann at 50"
   expect lot.bid("ann", 300) == :leading and lot.shown() == "ann at 300"
 }
 
 test "only an accepted bid near the close extends it" {
-  var lot = Trial {}
+  var lot = Trial()
   expect lot.bid("ann", 200, 29) == :leading and lot.standing.closes_at == at(60)
   expect lot.bid("bo", 51, 59) == :too_low and lot.standing.closes_at == at(60)
   expect lot.bid("cy", 900, 59, false) == :declined and lot.standing.closes_at == at(60)
@@ -80,7 +84,7 @@ test "only an accepted bid near the close extends it" {
 }
 
 test "the largest amounts don't overflow" {
-  var lot = Trial {}
+  var lot = Trial()
   most = 1_000_000_000_000_000
   _ = lot.bid("ann", most)
   expect lot.bid("bo", most) == :outbid and lot.shown() == "ann at {most}"

@@ -79,7 +79,7 @@ pub fn House.new(terms: Sale) -> House {
       and lot.settled_count == 0
       and lot.line.size == 0
       and not lot.is_closed
-      and lot.standing == Standing { closes_at: listing.closes_at }
+      and lot.standing == Standing { reserve: listing.reserve, closes_at: listing.closes_at }
   }
 
   // It has had no orders, and its countdown is the clock.
@@ -386,7 +386,7 @@ fn price_of(lot: Lot, countdown: Countdown) -> Price {
     leader: lot.standing.lead?.bid.bidder,
     price: lot.standing.lead?.price,
     next_bid: lot.next_bid(),
-    is_reserve_met: lot.is_reserve_met(),
+    is_reserve_met: lot.standing.is_reserve_met(),
     closes_at: countdown.clock_time(lot.standing.closes_at),
   }
 }
@@ -477,18 +477,14 @@ spec fn closes_after(lot: Lot, time: Moment) -> Bool {
   not lot.is_closed and lot.standing.closes_at > time
 }
 
-spec fn meets_reserve(listing: Listing, standing: Standing) -> Bool {
-  (standing.lead?.bid.max else 0) >= (listing.reserve else 0)
+spec fn meets_reserve(standing: Standing) -> Bool {
+  (standing.lead?.bid.max else 0) >= (standing.reserve else 0)
 }
 
 // A lot goes to its leader, at the visible price, if their maximum reaches any reserve.
 spec fn due_ending(lot: Lot) -> Ending {
   lead = lot.standing.lead else return :no_sale
-  if meets_reserve(lot.listing, lot.standing) {
-    :sold(lead.bid.bidder, lead.price)
-  } else {
-    :no_sale
-  }
+  if meets_reserve(lot.standing) { :sold(lead.bid.bidder, lead.price) } else { :no_sale }
 }
 
 // The lot has closed as it stood, and its ending is the only notice.
@@ -637,7 +633,7 @@ spec fn due_price(lot: Lot, countdown: Countdown) -> Price {
     leader: lead?.bid.bidder,
     price: lead?.price,
     next_bid: lot.standing.next_bid(lot.rules, lot.listing),
-    is_reserve_met: meets_reserve(lot.listing, lot.standing),
+    is_reserve_met: meets_reserve(lot.standing),
     closes_at: countdown.clock_time(lot.standing.closes_at),
   }
 }

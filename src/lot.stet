@@ -32,17 +32,11 @@ pub type Lot {
 }
   // The lot stands as it would if each bid had been checked the moment that it arrived.
   claim @standing == Standing {
-    ..one_at_a_time(@rules, @listing, Standing { closes_at: @listing.closes_at }, @settled),
+    ..one_at_a_time(@rules, @listing, Standing(@listing), @settled),
     is_withdrawn: @standing.is_withdrawn,
   }
 
-  claim @is_closed
-    or not one_at_a_time(
-      @rules,
-      @listing,
-      Standing { closes_at: @listing.closes_at },
-      @settled,
-    ).is_withdrawn
+  claim @is_closed or not one_at_a_time(@rules, @listing, Standing(@listing), @settled).is_withdrawn
   claim if @standing.is_withdrawn { @is_closed }
 
   // The leader is the first of the accepted bids with the highest maximum.
@@ -59,7 +53,9 @@ pub type Lot {
   // The price has reached the opening price, and any reserve that the leader can meet.
   claim if @standing.lead is some(lead) {
     lead.price >= @listing.opening
-      and if @listing.reserve is some(reserve) and reserve <= lead.bid.max { lead.price >= reserve }
+      and if @standing.reserve is some(reserve) and reserve <= lead.bid.max {
+        lead.price >= reserve
+      }
   }
 
   // Neither the price nor the closing time ever goes back.
@@ -126,7 +122,7 @@ pub spec fn Lot.is_caught_up(self) -> Bool {
 }
 
 pub fn Lot.new(take rules: Frozen<Rules>, take listing: Listing) -> Lot {
-  standing = Standing { closes_at: listing.closes_at }
+  standing = Standing(listing)
   Lot { rules, listing, standing }
 }
 
@@ -335,7 +331,7 @@ pub fn Lot.close_if_due(edit self, now: Moment) -> Ending? {
 
   // It's sold to the leader at the visible price, unless that's under the reserve.
   claim if result is some(ending) {
-    if @standing.lead is some(lead) and lead.price >= (@listing.reserve else 1) {
+    if @standing.lead is some(lead) and lead.price >= (@standing.reserve else 1) {
       ending == :sold(lead.bid.bidder, lead.price)
     } else {
       ending is :no_sale
@@ -354,13 +350,5 @@ pub fn Lot.is_due(self, now: Moment) -> Bool {
 // How the lot would end if it closed as it stands.
 pub fn Lot.ending(self) -> Ending {
   lead = @standing.lead else return :no_sale
-  if @is_reserve_met() { :sold(lead.bid.bidder, lead.price) } else { :no_sale }
-}
-
-pub fn Lot.is_reserve_met(self) -> Bool {
-  // A seller never loses a sale to a leader who had offered enough, or sells to one who hadn't.
-  claim result == ((@standing.lead?.bid.max else 0) >= (@listing.reserve else 0))
-
-  reserve = @listing.reserve else return true
-  @standing.lead is some(lead) and lead.price >= reserve
+  if @standing.is_reserve_met() { :sold(lead.bid.bidder, lead.price) } else { :no_sale }
 }

@@ -14,8 +14,8 @@ spec fn disclosure(rules: Rules, listing: Listing, standing: Standing, entry: En
   if standing.is_late(bid.at) or entry.check is not :approved { return :nothing }
 
   top = max(bid.max, standing.lead?.bid.max else 0)
-  met_reserve = if listing.reserve is some(reserve) and reserve <= top {
-    listing.reserve
+  met_reserve = if standing.reserve is some(reserve) and reserve <= top {
+    standing.reserve
   } else {
     none
   }
@@ -57,16 +57,16 @@ spec fn lines_match(a: [Entry], b: [Entry]) -> Bool {
 spec fn listings_match(a: Listing, b: Listing) -> Bool { Listing { ..a, reserve: b.reserve } == b }
 
 // Whether the reserve is met is no secret.
-spec fn standings_match(listing_a: Listing, a: Standing, listing_b: Listing, b: Standing) -> Bool {
+spec fn standings_match(a: Standing, b: Standing) -> Bool {
   (a.lead?.bid.bidder, a.lead?.price, a.closes_at, a.is_withdrawn)
       == (b.lead?.bid.bidder, b.lead?.price, b.closes_at, b.is_withdrawn)
-    and meets_reserve(listing_a, a) == meets_reserve(listing_b, b)
+    and meets_reserve(a) == meets_reserve(b)
 }
 
 spec fn lots_match(a: Lot, b: Lot) -> Bool {
   (a.rules, a.is_closed, a.settled_count) == (b.rules, b.is_closed, b.settled_count)
     and listings_match(a.listing, b.listing)
-    and standings_match(a.listing, a.standing, b.listing, b.standing)
+    and standings_match(a.standing, b.standing)
     and lines_match(a.line.items(), b.line.items())
 }
 
@@ -191,9 +191,7 @@ proof fn answers_match(a: Turn, told_a: [Notice], b: Turn, told_b: [Notice], cou
 spec fn match_after(a: Turn, b: Turn, count: Int) -> Bool {
   0 <= count <= min(a.line().size, b.line().size)
     and standings_match(
-      a.was.listing,
       a.was.standing_after(a.line()[..count]),
-      b.was.listing,
       b.was.standing_after(b.line()[..count]),
     )
 }
@@ -248,14 +246,14 @@ proof fn placings_match(
   b: Standing,
   entry_b: Entry,
 ) {
-  require listings_match(listing_a, listing_b), standings_match(listing_a, a, listing_b, b)
+  require listings_match(listing_a, listing_b), standings_match(a, b)
   require bids_match(entry_a.bid, entry_b.bid), Entry { ..entry_a, bid: entry_b.bid } == entry_b
   require disclosure(rules, listing_a, a, entry_a) == disclosure(rules, listing_b, b, entry_b)
 
   spec placed_a = a.place(rules, listing_a, entry_a.bid, entry_a.check is :approved)
   spec placed_b = b.place(rules, listing_b, entry_b.bid, entry_b.check is :approved)
   claim placed_a.1 == placed_b.1
-  claim standings_match(listing_a, placed_a.0, listing_b, placed_b.0)
+  claim standings_match(placed_a.0, placed_b.0)
   claim due_withdrawals(placed_a.0, entry_a.withdrawals)
     == due_withdrawals(placed_b.0, entry_b.withdrawals)
 
