@@ -1,5 +1,5 @@
-// What one bid does to one lot. The only time that it knows is the bid's arrival, so nothing here
-// can depend on how long a check took.
+// What one bid, or a lower reserve, does to one lot. The only time that it knows is their arrival,
+// so nothing here can depend on how long a check took.
 import ./sale { Amount, Listing, Name, Rules }
 
 // `id` is the sender's own reference, and `at` is when the bid arrived. That's its stamp in the
@@ -125,6 +125,32 @@ spec fn contested_price(lead: Lead?, bid: Bid, rules: Rules, listing: Listing) -
   if was.bid.bidder == bid.bidder { return was.price }
   lower = if bid.max < was.bid.max { bid.max } else { was.bid.max }
   min(lower + rules.step_at(lower), max(bid.max, was.bid.max))
+}
+
+// Returns how the lot stands with this reserve, or none if the order has no effect.
+pub fn Standing.with_lower_reserve(self, amount: Amount, at: Moment) -> Standing? {
+  // It's done exactly when it's in time, and the amount is below a reserve that isn't met.
+  claim (result is not none)
+    == (at < @closes_at
+      and not @is_withdrawn
+      and @reserve is some(reserve)
+      and (@lead?.bid.max else 0) < reserve
+      and amount < reserve)
+
+  // It never changes the leader or the closing time.
+  claim if result is some(now) {
+    now == Standing { ..self, lead: now.lead, reserve: amount } and now.lead?.bid == @lead?.bid
+  }
+
+  // The price only moves up to the new reserve, and only if the leader can meet that.
+  claim if result is some(now) and @lead is some(was) {
+    now.lead?.price == if was.price < amount <= was.bid.max { amount } else { was.price }
+  }
+
+  reserve = try @reserve
+  if @is_late(at) or @is_reserve_met() or amount >= reserve { return none }
+  lowered = Standing { ..self, reserve: amount }
+  Standing { ..lowered, lead: @lead.map(lead => lowered.lead_at(lead.price, lead.bid)) }
 }
 
 // The leader pays one increment more than the runner-up's maximum, or all that they can.

@@ -90,3 +90,48 @@ test "the largest amounts don't overflow" {
   expect lot.bid("bo", most) == :outbid and lot.shown() == "ann at {most}"
   expect lot.bid("cy", most) == :too_low
 }
+
+// ## Lowering the reserve
+
+fn Trial.lower(edit self, amount: Amount, second: Int = 0) -> Bool {
+  @standing = @standing.with_lower_reserve(amount, at(second)) else return false
+  true
+}
+
+test "the price rises to a lower reserve that the leader can meet, and the close stays" {
+  amount = each(51, 100)
+  var lot = Trial(reserve: 200)
+  _ = lot.bid("ann", 100)
+  expect lot.lower(amount, 59) and lot.shown() == "ann at {amount}"
+  expect lot.standing.is_reserve_met() and lot.standing.closes_at == at(60)
+}
+
+test "a price that's above the lower reserve stays" {
+  var lot = Trial(reserve: 200)
+  _ = lot.bid("ann", 100)
+  _ = lot.bid("bo", 150)
+  expect lot.lower(80) and lot.shown() == "bo at 110" and lot.standing.is_reserve_met()
+}
+
+test "a lower reserve that isn't met yet is the one that later bids have to reach" {
+  var lot = Trial(reserve: 200)
+  _ = lot.bid("ann", 100)
+  expect lot.lower(150) and lot.lower(101) and lot.shown() == "ann at 50"
+  expect not lot.standing.is_reserve_met()
+  expect lot.bid("ann", 120) == :leading and lot.shown() == "ann at 101"
+}
+
+test "a reserve below the opening price doesn't lower that" {
+  var lot = Trial(reserve: 200)
+  expect lot.lower(1) and not lot.standing.is_reserve_met()
+  expect lot.bid("ann", 49) == :too_low
+  expect lot.bid("ann", 100) == :leading and lot.shown() == "ann at 50"
+}
+
+test "only an unmet reserve can be lowered, in time, and to less than it is" {
+  var without = Trial(), lot = Trial(reserve: 200)
+  expect not without.lower(80)
+  expect not lot.lower(200) and not lot.lower(201) and not lot.lower(80, 60)
+  _ = lot.bid("ann", 200)
+  expect not lot.lower(80)
+}
