@@ -3,10 +3,7 @@
 import json { Json }
 import ./bidding { Bid, Outcome, Standing }
 import ./countdown { Countdown }
-import ./lot {
-  Ending, Entry, Lot, SettledWithdrawal, Withdrawal, after_withdrawals, due_withdrawals,
-  with_withdrawal,
-}
+import ./lot { Ending, Entry, Lot, SettledOrder, LineOrder, after_orders, due_orders, with_order }
 import ./notices {
   Answered, Effect, NoSale, Notice, OrderKind, Price, Received, Ruling, Sold, Withdrawn,
 }
@@ -284,9 +281,9 @@ fn House.obey(edit self, given: Instruction) -> List<Notice> {
     :withdraw(order) => {
       edit lot = @lots.get(order.lot) else panic("it was found above")
       was_open = not lot.is_closed
-      settled = lot.withdraw(Withdrawal { number, id: order.id, at: @countdown.time_at(at) })
+      settled = lot.receive_order(LineOrder { number, id: order.id, at: @countdown.time_at(at) })
       if was_open and lot.is_closed { @open_count -= 1 }
-      withdrawal_notices(order.lot, settled)
+      order_notices(order.lot, settled)
     }
   }
 }
@@ -301,12 +298,12 @@ fn timed_ruling(number: Int, id: Str, order: OrderKind, at: Moment, is_done: Boo
   })
 }
 
-fn withdrawal_notices(lot: Str, settled: [SettledWithdrawal]) -> List<Notice> {
+fn order_notices(lot: Str, settled: [SettledOrder]) -> List<Notice> {
   claim result == due_rulings(lot, settled)
 
   var told = List<Notice>()
-  for SettledWithdrawal { withdrawal, is_done } in settled {
-    Withdrawal { number, id, .. } = withdrawal
+  for SettledOrder { order, is_done } in settled {
+    LineOrder { number, id, .. } = order
     told.push(:order(Ruling { number, id, order: :withdraw, lot, outcome: Effect.of(is_done) }))
     if is_done { told.push(:withdrawn(Withdrawn { lot })) }
   }
@@ -323,19 +320,18 @@ fn House.prices_closing_after(self, time: Moment) -> List<Notice> {
   })
 }
 
-// Settles every bid and withdrawal whose turn has come.
+// Settles every bid and order whose turn has come.
 fn settle(edit lot: Lot, countdown: Countdown) -> List<Notice> {
   proved require if lot.is_closed {
     every entry in lot.line {
-      lot.standing.is_late(entry.bid.at) and entry.withdrawals.size == 0
+      lot.standing.is_late(entry.bid.at) and entry.orders.size == 0
     }
   }
 
   claim is_settlement(old lot, (old lot).line.items(), countdown, lot, result)
 
   // It only ends the lot if the line can move, and holds a withdrawal.
-  claim if (old lot).is_caught_up()
-      or every entry in (old lot).line { entry.withdrawals.size == 0 } {
+  claim if (old lot).is_caught_up() or every entry in (old lot).line { entry.orders.size == 0 } {
     lot.is_closed == (old lot).is_closed
   }
 
@@ -347,17 +343,15 @@ fn settle(edit lot: Lot, countdown: Countdown) -> List<Notice> {
     invariant has_answered(was, line, lot, told)
     invariant if was.is_closed { lot.standing == was.standing }
     invariant if was.is_caught_up() { identical(lot, was) }
-    invariant if every entry in line { entry.withdrawals.size == 0 } {
-      lot.is_closed == was.is_closed
-    }
+    invariant if every entry in line { entry.orders.size == 0 } { lot.is_closed == was.is_closed }
 
     spec count = lot.settled_count - was.settled_count
     spec entry = line[count - 1]
     spec standing = was.standing_after(line[..count - 1])
     spec placed = standing.place(was.rules, was.listing, entry.bid, entry.check is :approved)
     spec earlier = told
-    prove lot.standing == after_withdrawals(placed.0, entry.withdrawals)
-    prove answer.withdrawals == due_withdrawals(placed.0, entry.withdrawals)
+    prove lot.standing == after_orders(placed.0, entry.orders)
+    prove answer.orders == due_orders(placed.0, entry.orders)
     prove was.standing_after(line[..count]) == lot.standing
     told.push(:answer(Answered {
       id: answer.bid.id,
@@ -367,7 +361,7 @@ fn settle(edit lot: Lot, countdown: Countdown) -> List<Notice> {
       outcome: answer.outcome,
     }))
 
-    told.append(withdrawal_notices(lot.listing.id, answer.withdrawals))
+    told.append(order_notices(lot.listing.id, answer.orders))
     prove is_answer(told[earlier.size], was, standing, entry, was.settled_count + count)
     prove are_answers(told, was, line[..count])
   }
@@ -521,25 +515,25 @@ spec fn leads_to(
     :checked(_) => is_settlement(was, line, countdown, now, told)
     :closed(_) => is_closing(was, countdown, now, told)
     :ordered(Instruction { order: :withdraw(LotOrder { id, .. }), at, .. }) =>
-      is_withdrawal(was, Withdrawal { number, id, at: countdown.time_at(at) }, now, told)
+      is_line_order(was, LineOrder { number, id, at: countdown.time_at(at) }, now, told)
     :ordered(_) => false
   }
 }
 
 // It waits in silence behind any bid, and is otherwise settled at once.
-spec fn is_withdrawal(was: Lot, withdrawal: Withdrawal, now: Lot, told: [Notice]) -> Bool {
-  due: [Withdrawal] = if was.line.size == 0 { [withdrawal] } else { [] }
+spec fn is_line_order(was: Lot, order: LineOrder, now: Lot, told: [Notice]) -> Bool {
+  due: [LineOrder] = if was.line.size == 0 { [order] } else { [] }
   (now.rules, now.listing, now.settled_count) == (was.rules, was.listing, was.settled_count)
-    and now.line.items() == with_withdrawal(was.line.items(), withdrawal)
-    and now.standing == after_withdrawals(was.standing, due)
+    and now.line.items() == with_order(was.line.items(), order)
+    and now.standing == after_orders(was.standing, due)
     and now.is_closed == (was.is_closed or now.standing.is_withdrawn)
-    and told == due_rulings(was.listing.id, due_withdrawals(was.standing, due))
+    and told == due_rulings(was.listing.id, due_orders(was.standing, due))
 }
 
 // Each withdrawal gets one notice, which the lot's ending follows if it's done.
-spec fn due_rulings(lot: Str, settled: [SettledWithdrawal]) -> [Notice] {
+spec fn due_rulings(lot: Str, settled: [SettledOrder]) -> [Notice] {
   last = settled.last() else return []
-  Withdrawal { number, id, .. } = last.withdrawal
+  LineOrder { number, id, .. } = last.order
   ruling = Ruling { number, id, order: :withdraw, lot, outcome: :no_effect }
   due_rulings(lot, settled[..settled.size - 1])
     + if last.is_done {
@@ -598,7 +592,7 @@ spec fn has_answered(was: Lot, line: [Entry], now: Lot, told: [Notice]) -> Bool 
     and are_answers(told, was, line[..count])
 }
 
-// Each bid gets its answer, and then the withdrawals right behind it get their notices.
+// Each bid gets its answer, and then the orders right behind it get their notices.
 spec fn are_answers(told: [Notice], lot: Lot, entries: [Entry]) -> Bool {
   last = entries.last() else return told.size == 0
   ahead = entries[..entries.size - 1]
@@ -613,7 +607,7 @@ spec fn are_answers(told: [Notice], lot: Lot, entries: [Entry]) -> Bool {
 
 spec fn rulings_behind(entry: Entry, lot: Lot, standing: Standing) -> [Notice] {
   placed = standing.place(lot.rules, lot.listing, entry.bid, entry.check is :approved).0
-  due_rulings(lot.listing.id, due_withdrawals(placed, entry.withdrawals))
+  due_rulings(lot.listing.id, due_orders(placed, entry.orders))
 }
 
 // The bid has its verdict or is late, and the notice has its outcome against this standing.

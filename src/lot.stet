@@ -7,15 +7,15 @@ import ./sale { Amount, Listing, Name, Rules }
 pub type Check = pending | approved | declined
 
 // `stamp` is by the clock, so it shows which of the bids in a pause has waited longest.
-// `withdrawals` are those that came after this bid and before the next.
-pub data Entry { bid: Bid, stamp: Moment, check: Check, withdrawals: List<Withdrawal> = [] }
+// `orders` are those that came after this bid and before the next.
+pub data Entry { bid: Bid, stamp: Moment, check: Check, orders: List<LineOrder> = [] }
 
-// `number` is its place among the sale's orders.
-pub data Withdrawal { number: Int, id: Text, at: Moment }
-pub data SettledWithdrawal { withdrawal: Withdrawal, is_done: Bool }
+// An order that takes its place in a lot's line. `number` is its place among the sale's orders.
+pub data LineOrder { number: Int, id: Text, at: Moment }
+pub data SettledOrder { order: LineOrder, is_done: Bool }
 
 // `number` is the bid's place among its lot's arrivals, counting from 1.
-pub data Answer { number: Int, bid: Bid, outcome: Outcome, withdrawals: List<SettledWithdrawal> }
+pub data Answer { number: Int, bid: Bid, outcome: Outcome, orders: List<SettledOrder> }
 
 pub type Ending = sold(winner: Name, price: Amount) | no_sale
 
@@ -75,7 +75,7 @@ pub type Lot {
   claim every method except [close_if_due] {
     @is_closed == (old @is_closed or @standing.is_withdrawn)
   }
-  claim every method except [settle_next, withdraw] { @standing == old @standing }
+  claim every method except [settle_next, receive_order] { @standing == old @standing }
   claim every method { @rules == old @rules and @listing == old @listing }
 
   // A closed lot stays as it is.
@@ -92,25 +92,24 @@ spec fn one_at_a_time(
   last = entries.last() else return start
   before = one_at_a_time(rules, listing, start, entries[..entries.size - 1])
   placed = before.place(rules, listing, last.bid, last.check is :approved).0
-  after_withdrawals(placed, last.withdrawals)
+  after_orders(placed, last.orders)
 }
 
 // Any withdrawal that's before the close ends the lot.
-pub spec fn after_withdrawals(standing: Standing, withdrawals: [Withdrawal]) -> Standing {
-  is_any_in_time = withdrawals.any(withdrawal => withdrawal.at < standing.closes_at)
+pub spec fn after_orders(standing: Standing, orders: [LineOrder]) -> Standing {
+  is_any_in_time = orders.any(order => order.at < standing.closes_at)
   Standing { ..standing, is_withdrawn: standing.is_withdrawn or is_any_in_time }
 }
 
 // Each is done unless a bid in its place would be late.
-pub spec fn due_withdrawals(standing: Standing, withdrawals: [Withdrawal]) -> [SettledWithdrawal] {
-  withdrawal = withdrawals.last() else return []
-  ahead = withdrawals[..withdrawals.size - 1]
-  is_done =
-    withdrawal.at < standing.closes_at and not after_withdrawals(standing, ahead).is_withdrawn
-  due_withdrawals(standing, ahead) + [SettledWithdrawal { withdrawal, is_done }]
+pub spec fn due_orders(standing: Standing, orders: [LineOrder]) -> [SettledOrder] {
+  order = orders.last() else return []
+  ahead = orders[..orders.size - 1]
+  is_done = order.at < standing.closes_at and not after_orders(standing, ahead).is_withdrawn
+  due_orders(standing, ahead) + [SettledOrder { order, is_done }]
 }
 
-// How the lot would stand if these bids, and the withdrawals behind them, were settled next.
+// How the lot would stand if these bids, and the orders behind them, were settled next.
 pub spec fn Lot.standing_after(self, entries: [Entry]) -> Standing {
   one_at_a_time(@rules, @listing, @standing, entries)
 }
@@ -140,63 +139,63 @@ pub fn Lot.receive(edit self, take bid: Bid, stamp: Moment) -> Int {
   @settled_count + @line.size
 }
 
-// Settles a withdrawal at once if no bid is ahead of it. Otherwise it joins the back of the line.
-pub fn Lot.withdraw(edit self, withdrawal: Withdrawal) -> List<SettledWithdrawal> {
-  claim @line.items() == with_withdrawal((old @line).items(), withdrawal)
+// Settles an order at once if no bid is ahead of it. Otherwise it joins the back of the line.
+pub fn Lot.receive_order(edit self, order: LineOrder) -> List<SettledOrder> {
+  claim @line.items() == with_order((old @line).items(), order)
   claim @settled == old @settled and @settled_count == old @settled_count
   claim if @line.size > 0 {
     @standing == old @standing and result.size == 0
   } else {
-    are_settled(old @standing, old @is_closed, [withdrawal], @standing, result)
+    are_settled(old @standing, old @is_closed, [order], @standing, result)
   }
 
   if not @line.is_empty() {
-    @line[@line.size - 1].withdrawals.push(withdrawal)
+    @line[@line.size - 1].orders.push(order)
     return []
   }
 
-  settle_withdrawals(edit @standing, edit @is_closed, [withdrawal])
+  settle_orders(edit @standing, edit @is_closed, [order])
 }
 
-pub spec fn with_withdrawal(line: [Entry], withdrawal: Withdrawal) -> [Entry] {
+pub spec fn with_order(line: [Entry], order: LineOrder) -> [Entry] {
   last = line.last() else return []
-  line.with_item_at(line.size - 1, Entry { ..last, withdrawals: last.withdrawals + [withdrawal] })
+  line.with_item_at(line.size - 1, Entry { ..last, orders: last.orders + [order] })
 }
 
-fn settle_withdrawals(
+fn settle_orders(
   edit standing: Standing,
   edit is_closed: Bool,
-  withdrawals: [Withdrawal],
-) -> List<SettledWithdrawal> {
-  claim are_settled(old standing, old is_closed, withdrawals, standing, result)
+  orders: [LineOrder],
+) -> List<SettledOrder> {
+  claim are_settled(old standing, old is_closed, orders, standing, result)
   claim is_closed == (old is_closed or standing != old standing)
 
-  var settled = List<SettledWithdrawal>()
-  for withdrawal in withdrawals {
-    is_done = not is_closed and not standing.is_late(withdrawal.at)
+  var settled = List<SettledOrder>()
+  for order in orders {
+    is_done = not is_closed and not standing.is_late(order.at)
     if is_done {
       standing.is_withdrawn = true
       is_closed = true
     }
 
-    settled.push(SettledWithdrawal { withdrawal, is_done })
+    settled.push(SettledOrder { order, is_done })
   }
 
   settled
 }
 
-// A lot that has closed stays as it is, and turns withdrawals away as a withdrawn one does.
+// A lot that has closed stays as it is, and turns orders away as a withdrawn one does.
 spec fn are_settled(
   was: Standing,
   was_closed: Bool,
-  withdrawals: [Withdrawal],
+  orders: [LineOrder],
   now: Standing,
-  settled: [SettledWithdrawal],
+  settled: [SettledOrder],
 ) -> Bool {
   if was_closed {
-    now == was and settled == due_withdrawals(Standing { ..was, is_withdrawn: true }, withdrawals)
+    now == was and settled == due_orders(Standing { ..was, is_withdrawn: true }, orders)
   } else {
-    now == after_withdrawals(was, withdrawals) and settled == due_withdrawals(was, withdrawals)
+    now == after_orders(was, orders) and settled == due_orders(was, orders)
   }
 }
 
@@ -254,7 +253,7 @@ pub fn Lot.record_verdict(edit self, number: Int, is_approved: Bool) {
 }
 
 // Settles the bid at the front of the line, unless it's still being checked, and then the
-// withdrawals right behind it. A late bid needs no verdict, so it can't hold the lot open.
+// orders right behind it. A late bid needs no verdict, so it can't hold the lot open.
 pub fn Lot.settle_next(edit self) -> Answer? {
   claim (result is not none)
     == ((old @line).first() is some(front)
@@ -279,13 +278,7 @@ pub fn Lot.settle_next(edit self) -> Answer? {
     }
 
     answer.outcome == outcome
-      and are_settled(
-        placed,
-        old @is_closed,
-        (old @line)[0].withdrawals,
-        @standing,
-        answer.withdrawals,
-      )
+      and are_settled(placed, old @is_closed, (old @line)[0].orders, @standing, answer.orders)
   }
 
   // Nobody is told that they were declined unless the service said so.
@@ -300,10 +293,10 @@ pub fn Lot.settle_next(edit self) -> Answer? {
         == if answer.outcome.is_accepted() { old @accepted + [answer.bid] } else { old @accepted }
   }
 
-  // Only an approved bid, or a withdrawal, changes anything.
+  // Only an approved bid, or an order, changes anything.
   claim @standing == old @standing
     or (old @line)[0].check is :approved
-    or @standing == after_withdrawals(old @standing, (old @line)[0].withdrawals)
+    or @standing == after_orders(old @standing, (old @line)[0].orders)
 
   front = try @line.first()
   if front.check is :pending and not @is_closed and not @standing.is_late(front.bid.at) {
@@ -319,8 +312,8 @@ pub fn Lot.settle_next(edit self) -> Answer? {
     if outcome.is_accepted() { @accepted = proof_only(@accepted + [entry.bid]) }
   }
 
-  withdrawals = settle_withdrawals(edit @standing, edit @is_closed, entry.withdrawals)
-  Answer { number: @settled_count, bid: entry.bid, outcome, withdrawals }
+  orders = settle_orders(edit @standing, edit @is_closed, entry.orders)
+  Answer { number: @settled_count, bid: entry.bid, outcome, orders }
 }
 
 // Closes the lot if it's due, and returns how it ended.

@@ -118,14 +118,10 @@ pub proof fn notices_keep_secrets(a: Turn, b: Turn) {
   claim a.told == b.told
   claim lots_match(a.now, b.now)
 
-  if a.event is :ordered(Instruction { order: :withdraw(order), at, .. }) {
-    spec withdrawal = Withdrawal {
-      number: a.order_count,
-      id: order.id,
-      at: a.countdown.time_at(at),
-    }
+  if a.event is :ordered(Instruction { order: :withdraw(sent), at, .. }) {
+    spec order = LineOrder { number: a.order_count, id: sent.id, at: a.countdown.time_at(at) }
 
-    withdrawals_match(a.was.standing, b.was.standing, [withdrawal])
+    orders_match(a.was.standing, b.was.standing, [order])
   } else if a.event is not :closed(_) {
     spec first = if a.event is :arrived(_) { 1 } else { 0 }
     settlements_match(a, a.told[first..], b, b.told[first..])
@@ -254,16 +250,15 @@ proof fn placings_match(
   spec placed_b = b.place(rules, listing_b, entry_b.bid, entry_b.check is :approved)
   claim placed_a.1 == placed_b.1
   claim standings_match(placed_a.0, placed_b.0)
-  claim due_withdrawals(placed_a.0, entry_a.withdrawals)
-    == due_withdrawals(placed_b.0, entry_b.withdrawals)
+  claim due_orders(placed_a.0, entry_a.orders) == due_orders(placed_b.0, entry_b.orders)
 
-  withdrawals_match(placed_a.0, placed_b.0, entry_a.withdrawals)
+  orders_match(placed_a.0, placed_b.0, entry_a.orders)
 }
 
-proof fn withdrawals_match(a: Standing, b: Standing, withdrawals: [Withdrawal]) {
+proof fn orders_match(a: Standing, b: Standing, orders: [LineOrder]) {
   require (a.closes_at, a.is_withdrawn) == (b.closes_at, b.is_withdrawn)
 
-  claim due_withdrawals(a, withdrawals) == due_withdrawals(b, withdrawals)
+  claim due_orders(a, orders) == due_orders(b, orders)
 
-  if withdrawals.size > 0 { withdrawals_match(a, b, withdrawals[..withdrawals.size - 1]) }
+  if orders.size > 0 { orders_match(a, b, orders[..orders.size - 1]) }
 }
