@@ -3,7 +3,7 @@ import json { Json }
 import ./bidding { Bid }
 import ./house { Arrival, Event, House, Instruction, Question, Verdict }
 import ./notices { Delayed, Invalid, Notice }
-import ./orders { Decision, LotOrder, Order, SaleOrder }
+import ./orders { Decision, LotOrder, Lowering, Order, SaleOrder }
 import ./sale { Amount, Name }
 import ./schedule { Attempt, CheckId }
 
@@ -223,7 +223,11 @@ spec fn order_in(line: Line) -> Order? {
 }
 
 spec fn is_for(sale: House, order: Order) -> Bool {
-  if order is :decide(Decision { lot, .. }) | :withdraw(LotOrder { lot, .. }) { sale.has_lot(lot) }
+  if order is :decide(Decision { lot, .. })
+      | :withdraw(LotOrder { lot, .. })
+      | :lower_reserve(Lowering { lot, .. }) {
+    sale.has_lot(lot)
+  }
 }
 
 fn Work.receive(edit self, edit clerk: Clerk, line: Line) {

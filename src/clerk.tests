@@ -140,6 +140,15 @@ test "an invalid order is refused by its id, and takes no number" {
     `{"id":"o1","order":"withdraw"}`,
     `{"id":"o1","order":"withdraw","lot":"sofa"}`,
     `{"id":"o1","order":"withdraw","lot":"vase","bidder":"ann"}`,
+    `{"id":"o1","order":"withdraw","lot":"vase","reserve":80}`,
+    `{"id":"o1","order":"lower_reserve","lot":"vase"}`,
+    `{"id":"o1","order":"lower_reserve","reserve":80}`,
+    `{"id":"o1","order":"lower_reserve","lot":"sofa","reserve":80}`,
+    `{"id":"o1","order":"lower_reserve","lot":"vase","reserve":0}`,
+    `{"id":"o1","order":"lower_reserve","lot":"vase","reserve":80.5}`,
+    `{"id":"o1","order":"lower_reserve","lot":"vase","reserve":"80"}`,
+    `{"id":"o1","order":"lower_reserve","lot":"vase","reserve":null}`,
+    `{"id":"o1","order":"lower_reserve","lot":"vase","reserve":1000000000000001}`,
   )
   work = work_for([line(text, 1), line(`{"order":"pause","id":"o2"}`, 1)])
   expect work.events.size == 1 and work.notices[0] is :invalid(Invalid { id: some("o1"), .. })
@@ -212,8 +221,12 @@ test "nothing that leaves depends on an unbeaten maximum or an unmet reserve" (s
   expect what_leaves(100, steps) == what_leaves(7_654_321, steps)
 }
 
-test "however a line is damaged, its notice doesn't depend on its maximum" {
-  template = `{"id":"b1","max":#,"lot":"vase","bidder":"ann"}`
+test "however a line is damaged, its notice doesn't depend on its maximum or reserve" {
+  template = each(
+    `{"id":"b1","max":#,"lot":"vase","bidder":"ann"}`,
+    `{"id":"o1","reserve":#,"order":"lower_reserve","lot":"vase"}`,
+    `{"order":"lower_reserve","reserve":#,"id":"o1","lot":"vase"}`,
+  )
   place = each(0..template.size)
   damaged =
     template[..place] + each("", "x", ",", `"`, "-", "[", `,"note":1,`) + template[place + 1..]

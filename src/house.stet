@@ -3,11 +3,13 @@
 import json { Json }
 import ./bidding { Bid, Outcome, Standing }
 import ./countdown { Countdown }
-import ./lot { Ending, Entry, Lot, SettledOrder, LineOrder, after_orders, due_orders, with_order }
+import ./lot {
+  Action, Ending, Entry, Lot, SettledOrder, LineOrder, after_orders, due_orders, with_order,
+}
 import ./notices {
   Answered, Effect, NoSale, Notice, OrderKind, Price, Received, Ruling, Sold, Withdrawn,
 }
-import ./orders { Decision, LotOrder, Order, SaleOrder }
+import ./orders { Decision, LotOrder, Lowering, Order, SaleOrder }
 import ./sale { Amount, Listing, Name, Rules, Sale }
 
 part secrecy
@@ -32,7 +34,12 @@ spec fn Event.lot(self) -> Text? {
   match self {
     :arrived(Arrival { lot, .. }) | :checked(Verdict { lot, .. }) | :closed(Closing { lot, .. }) =>
       lot
-    :ordered(given) => if given.order is :withdraw(order) { order.lot } else { none }
+    :ordered(given) => if given.order is :withdraw(LotOrder { lot, .. })
+        | :lower_reserve(Lowering { lot, .. }) {
+      lot
+    } else {
+      none
+    }
   }
 }
 
@@ -278,14 +285,20 @@ fn House.obey(edit self, given: Instruction) -> List<Notice> {
       ruling = timed_ruling(number, id, :resume, at, @countdown.resume(at))
       if has_lasted { [ruling] + @prices_closing_after(@countdown.time_at(at)) } else { [ruling] }
     }
-    :withdraw(order) => {
-      edit lot = @lots.get(order.lot) else panic("it was found above")
-      was_open = not lot.is_closed
-      settled = lot.receive_order(LineOrder { number, id: order.id, at: @countdown.time_at(at) })
-      if was_open and lot.is_closed { @open_count -= 1 }
-      order_notices(order.lot, settled)
-    }
+    :withdraw(LotOrder { id, lot }) => @put_in_line(lot, id, :withdraw)
+    :lower_reserve(Lowering { id, lot, reserve }) => @put_in_line(lot, id, :lower_reserve(reserve))
   }
+}
+
+// Gives the sale's latest order to its lot.
+fn House.put_in_line(edit self, lot_id: Str, id: Str, action: Action) -> List<Notice> {
+  order = LineOrder { number: @order_count, id, at: @countdown.time_at(@latest), action }
+  edit lot = @lots.get(lot_id) else panic("an order for an unknown lot is refused")
+  (was_open, before) = (not lot.is_closed, price_of(lot, @countdown))
+  var told = order_notices(lot_id, lot.receive_order(order))
+  add_changed_price(edit told, before, lot, @countdown)
+  if was_open and lot.is_closed { @open_count -= 1 }
+  told
 }
 
 fn timed_ruling(number: Int, id: Str, order: OrderKind, at: Moment, is_done: Bool) -> Notice {
@@ -302,10 +315,16 @@ fn order_notices(lot: Str, settled: [SettledOrder]) -> List<Notice> {
   claim result == due_rulings(lot, settled)
 
   var told = List<Notice>()
-  for SettledOrder { order, is_done } in settled {
-    LineOrder { number, id, .. } = order
-    told.push(:order(Ruling { number, id, order: :withdraw, lot, outcome: Effect.of(is_done) }))
-    if is_done { told.push(:withdrawn(Withdrawn { lot })) }
+  for SettledOrder { order, is_done, met_reserve } in settled {
+    LineOrder { number, id, action, .. } = order
+    kind: OrderKind = match action {
+      :withdraw => :withdraw
+      :lower_reserve(_) => :lower_reserve
+    }
+
+    outcome = Effect.of(is_done)
+    told.push(:order(Ruling { number, id, order: kind, lot, outcome, reserve: met_reserve }))
+    if is_done and action is :withdraw { told.push(:withdrawn(Withdrawn { lot })) }
   }
 
   told
@@ -366,10 +385,14 @@ fn settle(edit lot: Lot, countdown: Countdown) -> List<Notice> {
     prove are_answers(told, was, line[..count])
   }
 
-  // A notice that showed no change would give away that the leader had raised their maximum.
+  add_changed_price(edit told, before, lot, countdown)
+  told
+}
+
+// A notice that showed no change would give away that the leader had raised their maximum.
+fn add_changed_price(edit told: List<Notice>, before: Price, lot: Lot, countdown: Countdown) {
   after = price_of(lot, countdown)
   if after != before and not lot.is_closed { told.push(:price(after)) }
-  told
 }
 
 fn price_of(lot: Lot, countdown: Countdown) -> Price {
@@ -417,9 +440,11 @@ spec fn House.fits(self, event: Event) -> Bool {
       and lot.line.size == 0
       and closing.ending == due_ending(lot)
     :ordered(given) => given.at >= @latest
-      and if given.order is :decide(Decision { lot, .. }) | :withdraw(LotOrder { lot, .. }) {
-        @lots.has(lot)
-      }
+      and if given.order is :decide(Decision { lot, .. })
+          | :withdraw(LotOrder { lot, .. })
+          | :lower_reserve(Lowering { lot, .. }) {
+            @lots.has(lot)
+          }
   }
 }
 
@@ -451,7 +476,7 @@ spec fn is_obeyed(was: House, given: Instruction, now: House, told: [Notice]) ->
           now.are_prices_closing_after(was.countdown.time_at(at), told[1..])
         }
     }
-    :withdraw(_) => now.countdown == was.countdown
+    :withdraw(_) | :lower_reserve(_) => now.countdown == was.countdown
   }
 }
 
@@ -514,33 +539,64 @@ spec fn leads_to(
       and is_settlement(was, line, countdown, now, told[1..])
     :checked(_) => is_settlement(was, line, countdown, now, told)
     :closed(_) => is_closing(was, countdown, now, told)
-    :ordered(Instruction { order: :withdraw(LotOrder { id, .. }), at, .. }) =>
-      is_line_order(was, LineOrder { number, id, at: countdown.time_at(at) }, now, told)
-    :ordered(_) => false
+    :ordered(given) => line_order(given, number, countdown) is some(order)
+      and is_line_order(was, order, countdown, now, told)
   }
 }
 
-// It waits in silence behind any bid, and is otherwise settled at once.
-spec fn is_line_order(was: Lot, order: LineOrder, now: Lot, told: [Notice]) -> Bool {
+// The order as its lot sees it, if it's one that takes a place in the line.
+spec fn line_order(given: Instruction, number: Int, countdown: Countdown) -> LineOrder? {
+  at = countdown.time_at(given.at)
+  match given.order {
+    :withdraw(LotOrder { id, .. }) => LineOrder { number, id, at, action: :withdraw }
+    :lower_reserve(Lowering { id, reserve, .. }) => LineOrder {
+      number,
+      id,
+      at,
+      action: :lower_reserve(reserve),
+    }
+    :decide(_) | :pause(_) | :resume(_) => none
+  }
+}
+
+// It waits in silence behind any bid, and is otherwise settled at once. The lot's price follows, if
+// that has changed and the lot is still open.
+spec fn is_line_order(
+  was: Lot,
+  order: LineOrder,
+  countdown: Countdown,
+  now: Lot,
+  told: [Notice],
+) -> Bool {
   due: [LineOrder] = if was.line.size == 0 { [order] } else { [] }
+  rulings = due_rulings(was.listing.id, due_orders(was.standing, due))
+  price = due_price(now, countdown)
   (now.rules, now.listing, now.settled_count) == (was.rules, was.listing, was.settled_count)
     and now.line.items() == with_order(was.line.items(), order)
     and now.standing == after_orders(was.standing, due)
     and now.is_closed == (was.is_closed or now.standing.is_withdrawn)
-    and told == due_rulings(was.listing.id, due_orders(was.standing, due))
+    and if now.is_closed or price == due_price(was, countdown) {
+      told == rulings
+    } else {
+      told == rulings + [Notice.price(price)]
+    }
 }
 
-// Each withdrawal gets one notice, which the lot's ending follows if it's done.
 spec fn due_rulings(lot: Str, settled: [SettledOrder]) -> [Notice] {
   last = settled.last() else return []
-  LineOrder { number, id, .. } = last.order
-  ruling = Ruling { number, id, order: :withdraw, lot, outcome: :no_effect }
-  due_rulings(lot, settled[..settled.size - 1])
-    + if last.is_done {
-      [Notice.order(Ruling { ..ruling, outcome: :done }), Notice.withdrawn(Withdrawn { lot })]
-    } else {
-      [Notice.order(ruling)]
-    }
+  due_rulings(lot, settled[..settled.size - 1]) + due_ruling(lot, last)
+}
+
+// Each order gets one notice, which the lot's ending follows if it's a withdrawal that's done.
+spec fn due_ruling(lot: Str, settled: SettledOrder) -> [Notice] {
+  LineOrder { number, id, action, .. } = settled.order
+  outcome: Effect = if settled.is_done { :done } else { :no_effect }
+  ruling = Ruling { number, id, order: :withdraw, lot, outcome, reserve: settled.met_reserve }
+  match action {
+    :withdraw if settled.is_done => [Notice.order(ruling), Notice.withdrawn(Withdrawn { lot })]
+    :withdraw => [Notice.order(ruling)]
+    :lower_reserve(_) => [Notice.order(Ruling { ..ruling, order: :lower_reserve })]
+  }
 }
 
 // The lot's line once it has the event's bid or verdict.

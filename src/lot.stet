@@ -11,15 +11,21 @@ pub type Check = pending | approved | declined
 pub data Entry { bid: Bid, stamp: Moment, check: Check, orders: List<LineOrder> = [] }
 
 // An order that takes its place in a lot's line. `number` is its place among the sale's orders.
-pub data LineOrder { number: Int, id: Text, at: Moment }
-pub data SettledOrder { order: LineOrder, is_done: Bool }
+pub data LineOrder { number: Int, id: Text, at: Moment, action: Action }
+pub type Action = withdraw | lower_reserve(Amount)
+
+// `met_reserve` is the reserve that the order set, if the leader can meet it. Any other is secret.
+pub data SettledOrder { order: LineOrder, is_done: Bool, met_reserve: Amount? = none }
 
 // `number` is the bid's place among its lot's arrivals, counting from 1.
 pub data Answer { number: Int, bid: Bid, outcome: Outcome, orders: List<SettledOrder> }
 
 pub type Ending = sold(winner: Name, price: Amount) | no_sale
 
-// `settled` has the bids that have left the line, and `accepted` those of them that counted.
+// A bid with the orders right behind it, or an order that found the line empty.
+type Move = bid(Entry) | order(LineOrder)
+
+// `settled` has all that was settled before the close, and `accepted` the bids that counted.
 pub type Lot {
   pub readonly rules: Frozen<Rules>,
   pub readonly listing: Listing,
@@ -27,16 +33,11 @@ pub type Lot {
   pub readonly is_closed: Bool = false,
   pub readonly line: Deque<Entry> = Deque(),
   pub readonly settled_count: Int = 0,
-  settled: ProofOnly<List<Entry>> = proof_only([]),
+  settled: ProofOnly<List<Move>> = proof_only([]),
   accepted: ProofOnly<List<Bid>> = proof_only([]),
 }
   // The lot stands as it would if each bid had been checked the moment that it arrived.
-  claim @standing == Standing {
-    ..one_at_a_time(@rules, @listing, Standing(@listing), @settled),
-    is_withdrawn: @standing.is_withdrawn,
-  }
-
-  claim @is_closed or not one_at_a_time(@rules, @listing, Standing(@listing), @settled).is_withdrawn
+  claim @standing == after_moves(@rules, @listing, @settled)
   claim if @standing.is_withdrawn { @is_closed }
 
   // The leader is the first of the accepted bids with the highest maximum.
@@ -91,22 +92,56 @@ spec fn one_at_a_time(
 ) -> Standing {
   last = entries.last() else return start
   before = one_at_a_time(rules, listing, start, entries[..entries.size - 1])
-  placed = before.place(rules, listing, last.bid, last.check is :approved).0
-  after_orders(placed, last.orders)
+  after_entry(rules, listing, before, last)
 }
 
-// Any withdrawal that's before the close ends the lot.
+spec fn after_moves(rules: Rules, listing: Listing, moves: [Move]) -> Standing {
+  last = moves.last() else return Standing(listing)
+  before = after_moves(rules, listing, moves[..moves.size - 1])
+  match last {
+    :bid(entry) => after_entry(rules, listing, before, entry)
+    :order(order) => after_order(before, order)
+  }
+}
+
+spec fn after_entry(rules: Rules, listing: Listing, standing: Standing, entry: Entry) -> Standing {
+  after_orders(standing.place(rules, listing, entry.bid, entry.check is :approved).0, entry.orders)
+}
+
 pub spec fn after_orders(standing: Standing, orders: [LineOrder]) -> Standing {
-  is_any_in_time = orders.any(order => order.at < standing.closes_at)
-  Standing { ..standing, is_withdrawn: standing.is_withdrawn or is_any_in_time }
+  last = orders.last() else return standing
+  after_order(after_orders(standing, orders[..orders.size - 1]), last)
 }
 
-// Each is done unless a bid in its place would be late.
+pub spec fn after_order(standing: Standing, order: LineOrder) -> Standing {
+  match order.action {
+    :withdraw => Standing {
+      ..standing,
+      is_withdrawn: standing.is_withdrawn or order.at < standing.closes_at,
+    }
+    :lower_reserve(amount) => standing.with_lower_reserve(amount, order.at) else standing
+  }
+}
+
 pub spec fn due_orders(standing: Standing, orders: [LineOrder]) -> [SettledOrder] {
-  order = orders.last() else return []
+  last = orders.last() else return []
   ahead = orders[..orders.size - 1]
-  is_done = order.at < standing.closes_at and not after_orders(standing, ahead).is_withdrawn
-  due_orders(standing, ahead) + [SettledOrder { order, is_done }]
+  due_orders(standing, ahead) + [due_order(after_orders(standing, ahead), last)]
+}
+
+// A withdrawal is done unless a bid in its place would be late.
+pub spec fn due_order(standing: Standing, order: LineOrder) -> SettledOrder {
+  match order.action {
+    :withdraw => SettledOrder {
+      order,
+      is_done: order.at < standing.closes_at and not standing.is_withdrawn,
+    }
+    :lower_reserve(amount) => {
+      is_done = standing.with_lower_reserve(amount, order.at) is not none
+      is_met = is_done and amount <= (standing.lead?.bid.max else 0)
+      SettledOrder { order, is_done, met_reserve: if is_met { amount } else { none } }
+    }
+  }
 }
 
 // How the lot would stand if these bids, and the orders behind them, were settled next.
@@ -142,7 +177,14 @@ pub fn Lot.receive(edit self, take bid: Bid, stamp: Moment) -> Int {
 // Settles an order at once if no bid is ahead of it. Otherwise it joins the back of the line.
 pub fn Lot.receive_order(edit self, order: LineOrder) -> List<SettledOrder> {
   claim @line.items() == with_order((old @line).items(), order)
-  claim @settled == old @settled and @settled_count == old @settled_count
+  claim @settled_count == old @settled_count
+  claim @settled
+    == if @line.size > 0 or old @is_closed {
+      old @settled
+    } else {
+      old @settled + [Move.order(order)]
+    }
+
   claim if @line.size > 0 {
     @standing == old @standing and result.size == 0
   } else {
@@ -154,6 +196,7 @@ pub fn Lot.receive_order(edit self, order: LineOrder) -> List<SettledOrder> {
     return []
   }
 
+  if not @is_closed { @settled = proof_only(@settled + [Move.order(order)]) }
   settle_orders(edit @standing, edit @is_closed, [order])
 }
 
@@ -167,21 +210,40 @@ fn settle_orders(
   edit is_closed: Bool,
   orders: [LineOrder],
 ) -> List<SettledOrder> {
+  proved require if standing.is_withdrawn { is_closed }
+
   claim are_settled(old standing, old is_closed, orders, standing, result)
-  claim is_closed == (old is_closed or standing != old standing)
+  claim is_closed == (old is_closed or standing.is_withdrawn)
 
   var settled = List<SettledOrder>()
   for order in orders {
-    is_done = not is_closed and not standing.is_late(order.at)
-    if is_done {
-      standing.is_withdrawn = true
-      is_closed = true
+    if is_closed {
+      settled.push(SettledOrder { order, is_done: false })
+    } else {
+      settled.push(settle_order(edit standing, order))
+      is_closed = standing.is_withdrawn
     }
-
-    settled.push(SettledOrder { order, is_done })
   }
 
   settled
+}
+
+fn settle_order(edit standing: Standing, order: LineOrder) -> SettledOrder {
+  claim standing == after_order(old standing, order) and result == due_order(old standing, order)
+
+  match order.action {
+    :withdraw => {
+      is_done = not standing.is_late(order.at)
+      if is_done { standing.is_withdrawn = true }
+      SettledOrder { order, is_done }
+    }
+    :lower_reserve(amount) => {
+      standing = standing.with_lower_reserve(amount, order.at)
+        else return SettledOrder { order, is_done: false }
+      met_reserve: Amount? = if standing.is_reserve_met() { amount } else { none }
+      SettledOrder { order, is_done: true, met_reserve }
+    }
+  }
 }
 
 // A lot that has closed stays as it is, and turns orders away as a withdrawn one does.
@@ -288,7 +350,7 @@ pub fn Lot.settle_next(edit self) -> Answer? {
 
   // Until the close, every bid joins the history in its turn, with its own verdict.
   claim if result is some(answer) and not old @is_closed {
-    @settled == old @settled + [(old @line)[0]]
+    @settled == old @settled + [Move.bid((old @line)[0])]
       and @accepted
         == if answer.outcome.is_accepted() { old @accepted + [answer.bid] } else { old @accepted }
   }
@@ -308,7 +370,7 @@ pub fn Lot.settle_next(edit self) -> Answer? {
   var outcome = Outcome.late
   if not @is_closed {
     (@standing, outcome) = @standing.place(@rules, @listing, entry.bid, entry.check is :approved)
-    @settled = proof_only(@settled + [entry])
+    @settled = proof_only(@settled + [Move.bid(entry)])
     if outcome.is_accepted() { @accepted = proof_only(@accepted + [entry.bid]) }
   }
 

@@ -205,3 +205,88 @@ test "--paused-since adds nothing to a sale that's over" {
     expect read_file("sale.log") == text_of(old_log)
   })
 }
+
+// The vase has a reserve of 200, and closes years from now.
+const reserved_vase: Text = `6cfa6673 {"rules":{"increments":[{"from":0,"step":5}],"extension_seconds":60},"lots":[{"id":"vase","opening":50,"reserve":200,"closes_at":"2099-06-01T12:00:00.000Z"}]}`
+
+test "a reserve is lowered only to less than it is, and only until it's met" {
+  orders: List<Text> = [
+    `{"id":"o1","order":"lower_reserve","lot":"vase","reserve":250}`,
+    `{"id":"o2","order":"lower_reserve","lot":"vase","reserve":200}`,
+    `{"id":"o3","order":"lower_reserve","lot":"vase","reserve":100}`,
+    `{"id":"o4","order":"lower_reserve","lot":"vase","reserve":80}`,
+    `{"id":"o5","order":"withdraw","lot":"vase"}`,
+  ]
+  told: List<Text> = [
+    `{"type":"order","number":1,"id":"o1","order":"lower_reserve","lot":"vase","outcome":"no_effect"}`,
+    `{"type":"order","number":2,"id":"o2","order":"lower_reserve","lot":"vase","outcome":"no_effect"}`,
+    `{"type":"order","number":3,"id":"o3","order":"lower_reserve","lot":"vase","outcome":"done","reserve":100}`,
+    `{"type":"order","number":4,"id":"o4","order":"lower_reserve","lot":"vase","outcome":"no_effect"}`,
+    `{"type":"order","number":5,"id":"o5","order":"withdraw","lot":"vase","outcome":"done"}`,
+    `{"type":"withdrawn","lot":"vase"}`,
+  ]
+  with_terms(() => {
+    result = run_on_log(run_alone, [reserved_vase] + overdue_log[1..], text_of(orders))
+    expect lasting_lines(result) == anns_notices + told
+    expect run_command(each("replay sale.log", run_alone))
+      == CommandResult { stdout: text_of(anns_notices + told) }
+  })
+}
+
+test "no reserve is lowered on a lot that has ended, is unknown or has none" {
+  header: Text = `d7c0348e {"rules":{"increments":[{"from":0,"step":5}],"extension_seconds":60},"lots":[{"id":"vase","opening":50,"reserve":200,"closes_at":"2026-06-01T12:00:00.000Z"},{"id":"desk","opening":50,"closes_at":"2099-06-01T12:00:00.000Z"}]}`
+  closing: Text = `73681d02 {"number":3,"events":[{"type":"closed","lot":"vase","at":"2026-06-01T12:00:00.000Z","ending":"no_sale"}]}`
+  orders: List<Text> = [
+    `{"id":"o1","order":"lower_reserve","lot":"vase","reserve":80}`,
+    `{"id":"o2","order":"lower_reserve","lot":"lamp","reserve":80}`,
+    `{"id":"o3","order":"lower_reserve","lot":"desk","reserve":80}`,
+    `{"id":"o4","order":"withdraw","lot":"desk"}`,
+  ]
+  told: List<Text> = [
+    `{"type":"no_sale","lot":"vase","closed_at":"2026-06-01T12:00:00.000Z"}`,
+    `{"type":"order","number":1,"id":"o1","order":"lower_reserve","lot":"vase","outcome":"no_effect"}`,
+    `{"type":"invalid","id":"o2","line":2,"reason":"there's no such lot"}`,
+    `{"type":"order","number":2,"id":"o3","order":"lower_reserve","lot":"desk","outcome":"no_effect"}`,
+    `{"type":"order","number":3,"id":"o4","order":"withdraw","lot":"desk","outcome":"done"}`,
+    `{"type":"withdrawn","lot":"desk"}`,
+  ]
+  with_terms(() => {
+    result = run_on_log(run_alone, [header] + overdue_log[1..] + [closing], text_of(orders))
+    expect lasting_lines(result) == anns_notices + told
+  })
+}
+
+test "a reserve that's lowered in a pause counts from when that began" {
+  header: Text = `29dfc928 {"rules":{"increments":[{"from":0,"step":5}],"extension_seconds":60},"lots":[{"id":"vase","opening":50,"reserve":200,"closes_at":"2026-06-01T12:00:00.000Z"}]}`
+  orders: List<Text> = [
+    `{"id":"o1","order":"lower_reserve","lot":"vase","reserve":80}`,
+    `{"id":"o2","order":"withdraw","lot":"vase"}`,
+  ]
+  told: List<Text> = [
+    `{"type":"order","number":1,"id":"start","order":"pause","outcome":"done","at":"2026-06-01T11:59:00.000Z"}`,
+    `{"type":"order","number":2,"id":"o1","order":"lower_reserve","lot":"vase","outcome":"done","reserve":80}`,
+    `{"type":"order","number":3,"id":"o2","order":"withdraw","lot":"vase","outcome":"done"}`,
+    `{"type":"withdrawn","lot":"vase"}`,
+  ]
+  with_terms(() => {
+    command = "{run_alone} --paused-since 2026-06-01T11:59:00Z"
+    result = run_on_log(command, [header] + overdue_log[1..], text_of(orders))
+    expect lasting_lines(result) == anns_notices + told
+  })
+}
+
+test "a lowered reserve that the leader can't meet is in no notice" {
+  order: Text = `{"id":"o1","order":"lower_reserve","lot":"vase","reserve":101}`
+  told: List<Text> = [
+    `{"type":"order","number":1,"id":"o1","order":"lower_reserve","lot":"vase","outcome":"done"}`,
+    `{"type":"order","number":2,"id":"o1","order":"lower_reserve","lot":"vase","outcome":"no_effect"}`,
+    `{"type":"order","number":3,"id":"o2","order":"withdraw","lot":"vase","outcome":"done"}`,
+    `{"type":"withdrawn","lot":"vase"}`,
+  ]
+  with_terms(() => {
+    input = text_of([order, order, `{"id":"o2","order":"withdraw","lot":"vase"}`])
+    result = run_on_log(run_alone, [reserved_vase] + overdue_log[1..], input)
+    expect lasting_lines(result) == anns_notices + told and not result.stdout.contains("101")
+    expect run_command("replay sale.log") == CommandResult { stdout: text_of(anns_notices + told) }
+  })
+}

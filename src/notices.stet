@@ -1,6 +1,8 @@
-// What the worker tells the auction house. No notice has a field for a maximum or a reserve.
+// What the worker tells the auction house. No notice has a field for a maximum, or for a reserve
+// that isn't met.
 import json { Json }
 import ./bidding { Outcome }
+import ./sale { Amount }
 
 pub type Notice =
   | received(Received)
@@ -16,14 +18,15 @@ pub type Notice =
 pub data Received { id: Text, lot: Text, number: Int, at: Moment }
 pub data Answered { id: Text, lot: Text, number: Int, bidder: Text, outcome: Outcome }
 
-pub type OrderKind = decide | pause | resume | withdraw
+pub type OrderKind = decide | pause | resume | withdraw | lower_reserve
 pub type Effect = done | no_effect
 
 pub fn Effect.of(is_done: Bool) -> Effect {
   if is_done { :done } else { :no_effect }
 }
 
-// What became of an order. Only a pause or a resume that's done has `at`.
+// What became of an order. Only a pause or a resume that's done has `at`, and only a
+// `lower_reserve` that's done, and that the leader can meet, has `reserve`.
 pub data Ruling {
   number: Int,
   id: Text,
@@ -33,6 +36,7 @@ pub data Ruling {
   approved: Bool? = none,
   outcome: Effect,
   at: Moment? = none,
+  reserve: Amount? = none,
 }
 
 // A lot with no accepted bid has no leader and no price.

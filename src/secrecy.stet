@@ -118,9 +118,7 @@ pub proof fn notices_keep_secrets(a: Turn, b: Turn) {
   claim a.told == b.told
   claim lots_match(a.now, b.now)
 
-  if a.event is :ordered(Instruction { order: :withdraw(sent), at, .. }) {
-    spec order = LineOrder { number: a.order_count, id: sent.id, at: a.countdown.time_at(at) }
-
+  if a.event is :ordered(given) and line_order(given, a.order_count, a.countdown) is some(order) {
     orders_match(a.was.standing, b.was.standing, [order])
   } else if a.event is not :closed(_) {
     spec first = if a.event is :arrived(_) { 1 } else { 0 }
