@@ -5,7 +5,7 @@ import server/scenarios {
 }
 import ./main
 import ./model { at, notices_in }
-import ./notices { Notice }
+import ./notices { Notice, Price }
 import ./sale { Increment, Listing, Rules, Sale }
 
 with scenarios, Peers = FakeApproval {}
@@ -25,17 +25,21 @@ FakeApproval is Peers {
   }
 }
 
-// Lots A and B close 2 s after the start.
-fn with_sale(scene: fn()) {
+fn with_lots(lots: [Listing], scene: fn()) {
   terms = json.encode(Sale {
     rules: Rules { increments: [Increment { from: 0, step: 5 }], extension: 3s },
-    lots: ["A", "B"].map(id => Listing { id, opening: 50, closes_at: at(2) }),
+    lots: copy lots,
   })
 
   scenarios.run(main.main, autostart: false, files: [("sale.json", terms)], () => {
     expect run_command("open sale.json log").exit_code == 0
     scene()
   })
+}
+
+// Lots A and B close 2 s after the start.
+fn with_sale(scene: fn()) {
+  with_lots(["A", "B"].map(id => Listing { id, opening: 50, closes_at: at(2) }), scene)
 }
 
 fn start_worker(options: Str = "") -> HostProcess {
@@ -253,6 +257,109 @@ test "a withdrawal in a pause counts from when that began, and ends the lot at o
     worker.type_text(resume)
     expect finish(worker)[4..] == ["3. resume done", "B unsold at 7"]
     expect closing_times_shown(worker, "A") == [2] and Peers.asked == []
+  })
+}
+
+// ## Lower the reserve
+
+fn with_reserved_lot(scene: fn()) {
+  with_lots([Listing { id: "A", opening: 50, reserve: 200, closes_at: at(4) }], scene)
+}
+
+fn lower_reserve(reserve: Int) -> Text {
+  fields = json.object().put("id", "l").put("order", "lower_reserve").put("lot", "A")
+  "{fields.put("reserve", reserve).finish()}\n"
+}
+
+fn last_price(worker: HostProcess) -> Price? {
+  notices_in(worker.stdout())
+    .filter_map(notice => if notice is :price(it) { it } else { none })
+    .last()
+}
+
+fn met_price(leader: Text, price: Int) -> Price {
+  Price { lot: "A", leader, price, next_bid: price + 5, is_reserve_met: true, closes_at: at(4) }
+}
+
+test "the price rises to a lowered reserve, and the lot sells on time, even after a kill" {
+  is_killed = each(false, true)
+  with_reserved_lot(() => {
+    var worker = start_worker()
+    worker.type_text(bid("A", "ann", 100))
+    wait_until(3)
+    worker.type_text(lower_reserve(80))
+    wait(300ms)
+    expect story(worker.stdout()) == ["ann leading", "1. lower_reserve done"]
+    expect last_price(worker) == met_price("ann", 80)
+    if is_killed {
+      worker.signal(:kill)
+      expect worker.wait_for_exit(1s) is not none
+      worker = start_worker()
+    }
+
+    expect finish(worker) == ["ann leading", "1. lower_reserve done", "A to ann for 80 at 4"]
+    expect last_price(worker) == met_price("ann", 80)
+  })
+}
+
+test "a price that's above the lowered reserve stays, and a notice shows that it's met" {
+  with_reserved_lot(() => {
+    worker = start_worker()
+    worker.type_text(bid("A", "ann", 100) + bid("A", "bo", 150))
+    wait_until(1)
+    expect last_price(worker) == Price { ..met_price("bo", 105), is_reserve_met: false }
+    worker.type_text(lower_reserve(80))
+    expect finish(worker)[2..] == ["1. lower_reserve done", "A to bo for 105 at 4"]
+    expect last_price(worker) == met_price("bo", 105)
+  })
+}
+
+test "a reserve is lowered after the bids ahead and before those behind, however slow a check is" {
+  (delay, is_restarted) = each((0s, false), (6s, false), (6s, true))
+  Peers.replies["ann"] = Reply { delay }
+  with_reserved_lot(() => {
+    var worker = start_worker()
+    worker.type_text(bid("A", "ann", 100) + lower_reserve(80) + bid("A", "bo", 70))
+    wait(5900ms)
+    expect story(worker.stdout()).is_empty() == (delay == 6s)
+    if is_restarted {
+      power_loss()
+      worker = start_worker()
+    }
+
+    expect finish(worker)
+      == ["ann leading", "1. lower_reserve done", "bo too_low", "A to ann for 80 at 4"]
+  })
+}
+
+test "the verdicts ahead of a lowering say whether it's in time" {
+  is_approved = each(true, false)
+  Peers.replies["bo"] = Reply { delay: 5s, is_approved }
+  with_reserved_lot(() => {
+    worker = start_worker()
+    worker.type_text(bid("A", "ann", 100))
+    wait_until(3)
+    worker.type_text(bid("A", "bo", 60))
+    wait_until(5)
+    worker.type_text(lower_reserve(80))
+    expect finish(worker)[1..]
+      == if is_approved {
+        ["bo outbid", "1. lower_reserve done", "A to ann for 80 at 6"]
+      } else {
+        ["bo declined", "1. lower_reserve no_effect", "A unsold at 4"]
+      }
+  })
+}
+
+test "a lowered reserve stays secret until a later bid meets it, and the lot needs that to sell" {
+  max = each(136, 137)
+  Peers.replies["ann"] = Reply { delay: each(0s, 2s) }
+  with_reserved_lot(() => {
+    worker = start_worker()
+    worker.type_text(bid("A", "ann", 100) + lower_reserve(137) + bid("A", "bo", max))
+    expect finish(worker).last()
+      == if max == 137 { "A to bo for 137 at 4" } else { "A unsold at 4" }
+    expect worker.stdout().contains(`"order":"lower_reserve","lot":"A","outcome":"done"}`)
   })
 }
 
