@@ -177,7 +177,8 @@ fn Work.latest_check(self, question: Question) -> CheckId {
 type Step = bid(Item, Bidder, Max) | verdict(u8) | no_verdict(u8) | next_second | order(Command)
 
 // Plays a sale in which Ann adds this much to each of her bids, and the desk's reserve is twice as
-// much. Returns all that's printed, and all that's asked of the approval service.
+// much, less whatever staff take off. Returns all that's printed, and all that's asked of the
+// approval service.
 fn what_leaves(secret: Amount, steps: [Step]) -> (List<Text>, List<Attempt>) {
   var terms = small_sale()
   terms.lots[Int(Item.desk)].reserve = 2 * secret
@@ -189,6 +190,15 @@ fn what_leaves(secret: Amount, steps: [Step]) -> (List<Text>, List<Attempt>) {
         most = if bidder is :ann { secret + max } else { max }
         request = Request { id: "b{number}", lot: item.name, bidder: bidder.name, max: most }
         :line(Line { number, text: json.encode(request).bytes, at: model.at(second) })
+      }
+      :order(:lower_reserve(item, cut)) => {
+        order = Order.lower_reserve(Lowering {
+          id: "o{number}",
+          lot: item.name,
+          reserve: 2 * secret - cut,
+        })
+
+        :line(Line { number, text: json.encode(order).bytes, at: model.at(second) })
       }
       :order(command) => {
         given = Given { id: "o{number}", command, at: model.at(second) }

@@ -142,6 +142,35 @@ test "a sale has the same results with its paused time cut out" (spells: Spells)
   for item in Item.all { expect results(paused, item) == results(cut, item) }
 }
 
+// Drawn steps seldom lower a reserve that isn't met, so these are all about the desk's.
+type Low = Int where 1 <= it <= 16
+type Haggle = bid(Bidder, Low) | lower_reserve(Low) | verdict(u8) | next_second
+type Haggles = List<Haggle> where it.size <= 16
+
+fn steps_of(haggles: [Haggle]) -> List<Step> {
+  haggles.map(haggle => match haggle {
+    :bid(bidder, max) => Step.bid(:desk, bidder, max)
+    :lower_reserve(amount) => Step.order(:lower_reserve(:desk, amount))
+    :verdict(choice) => Step.verdict(choice)
+    :next_second => Step.next_second
+  })
+}
+
+test "a lowering changes no earlier bid's answer, and the lot sells for no less than its reserve" (
+  earlier: Haggles,
+  amount: Low,
+  later: Haggles,
+) {
+  haggles = earlier + [Haggle.lower_reserve(amount)] + later
+  told = play(steps_of(haggles))
+  expect answers_in(told, :desk).starts_with(answers_in(play(steps_of(earlier)), :desk))
+
+  amounts = haggles.filter_map(haggle => if haggle is :lower_reserve(it) { it } else { none })
+  last_done = rulings_in(told, :desk).last_where(ruling => ruling.outcome is :done)
+  reserve = if last_done is some(ruling) { amounts[ruling.number - 1] } else { 15 }
+  if endings_in(told, :desk) is [:sold(sold)] { expect sold.price >= reserve }
+}
+
 fn instruction(line: Str, second: Int) -> Event {
   :ordered(Instruction { order: json.decode_strict<Order>(line), at: at(second) })
 }

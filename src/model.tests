@@ -31,7 +31,7 @@ pub type Max = Int where 1 <= it <= 30
 pub data Sent { id: Text, item: Item, bidder: Bidder, max: Max, at: Moment }
 
 // Staff decide as the service would, so that every verdict is still known from the start.
-pub type Command = pause | resume | withdraw(Item) | decide(Item, Bidder)
+pub type Command = pause | resume | withdraw(Item) | decide(Item, Bidder) | lower_reserve(Item, Max)
 pub data Given { id: Text, command: Command, at: Moment }
 pub type Act = bid(Sent) | order(Given)
 
@@ -46,12 +46,14 @@ pub fn Given.line(self) -> Text {
       .put("lot", item.name)
       .put("bidder", bidder.name)
       .put("approved", bidder is not :barred)
+    :lower_reserve(item, reserve) =>
+      fields.put("order", "lower_reserve").put("lot", item.name).put("reserve", reserve)
   }
 
   "{whole.finish()}\n"
 }
 
-// `rulings` are those of the pauses, the resumes and the lot's own withdrawals.
+// `rulings` are those of the pauses, the resumes and the lot's own withdrawals and lowerings.
 pub data Expected {
   answers: List<Answered>,
   rulings: List<Ruling>,
@@ -63,6 +65,7 @@ pub data Expected {
 type ModelLot {
   item: Item,
   price: Int,
+  reserve: Int?,
   closes_at: Moment,
   accepted: List<Sent> = [],
   paused_at: Moment? = none,
@@ -78,7 +81,7 @@ fn ModelLot.leader(self) -> Sent? {
   copy @accepted.first_where(bid => @accepted.all(other => other.max <= bid.max))
 }
 
-fn ModelLot.is_reserve_met(self) -> Bool { (@leader()?.max else 0) >= (@item.reserve else 0) }
+fn ModelLot.is_reserve_met(self) -> Bool { (@leader()?.max else 0) >= (@reserve else 0) }
 
 fn ModelLot.is_too_late(self, stamp: Moment) -> Bool {
   @withdrawn_at is not none or (@paused_at else stamp) >= @closes_at
@@ -100,7 +103,7 @@ fn ModelLot.place(edit self, bid: Sent) -> Outcome {
   leader = @leader() else panic("there's a bid")
   rival = @accepted.filter(other => other.bidder != leader.bidder).map(other => other.max).max()
   if rival is some(most) and not is_raise { @price = min(one_step_above(most), leader.max) }
-  if @item.reserve is some(reserve) and leader.max >= reserve { @price = max(@price, reserve) }
+  if @reserve is some(reserve) and leader.max >= reserve { @price = max(@price, reserve) }
   @closes_at = max(@closes_at, (@paused_at else bid.at) + 3s)
   if leader.bidder == bid.bidder { :leading } else { :outbid }
 }
@@ -128,7 +131,15 @@ fn ModelLot.obey(edit self, number: Int, given: Given) -> Ruling? {
       @withdrawn_at = stamp
       Ruling { ..ruling, outcome: :done }
     }
-    :withdraw(_) | :decide(_, _) => none
+    :lower_reserve(item, amount) if item == @item => {
+      ruling = Ruling { number, id, order: :lower_reserve, lot: item.name, outcome: :no_effect }
+      if @is_too_late(stamp) or @is_reserve_met() or amount >= (@reserve else 0) { return ruling }
+      @reserve = amount
+      if not @is_reserve_met() { return Ruling { ..ruling, outcome: :done } }
+      @price = max(@price, amount)
+      Ruling { ..ruling, outcome: :done, reserve: amount }
+    }
+    :withdraw(_) | :decide(_, _) | :lower_reserve(_, _) => none
   }
 }
 
@@ -161,16 +172,25 @@ fn ModelLot.ending(self) -> Notice {
 // What should be said of this item, if these are all of the sale's bids and orders. With
 // `bid_count`, it's how the lot stands while only that many of its bids have been answered.
 pub fn expected_for(item: Item, acts: [Act], bid_count: Int? = none) -> Expected {
-  var lot = ModelLot { item, price: item.opening, closes_at: at(item.closes) }
+  var lot = ModelLot {
+    item,
+    price: item.opening,
+    reserve: item.reserve,
+    closes_at: at(item.closes),
+  }
+
   var answers = List<Answered>(), rulings = List<Ruling>(), order_count = 0
+  var is_held_up = false
   for act in acts {
     match act {
-      :bid(bid) => if bid.item == item and bid_count != answers.size {
+      :bid(bid) if bid.item == item and bid_count == answers.size => is_held_up = true
+      :bid(bid) => if bid.item == item {
         (number, bidder, outcome) = (answers.size + 1, bid.bidder.name, lot.place(bid))
         answers.push(Answered { id: bid.id, lot: item.name, number, bidder, outcome })
       }
       :order(given) => {
         order_count += 1
+        if is_held_up and given.command is :lower_reserve(_, _) { continue }
         if lot.obey(order_count, given) is some(ruling) { rulings.push(ruling) }
       }
     }
