@@ -52,12 +52,8 @@ pub type Lot {
   }
 
   // The price has reached the opening price, and any reserve that the leader can meet.
-  claim if @standing.lead is some(lead) {
-    lead.price >= @listing.opening
-      and if @standing.reserve is some(reserve) and reserve <= lead.bid.max {
-        lead.price >= reserve
-      }
-  }
+  claim if @standing.lead is some(lead) { lead.price >= @listing.opening }
+  claim is_priced_to_reserve(@standing)
 
   // Neither the price nor the closing time ever goes back.
   claim every method {
@@ -84,6 +80,12 @@ pub type Lot {
     if old @is_closed { @is_closed and @standing == old @standing }
   }
 
+spec fn is_priced_to_reserve(standing: Standing) -> Bool {
+  if standing.lead is some(lead) and standing.reserve is some(reserve) and reserve <= lead.bid.max {
+    lead.price >= reserve
+  }
+}
+
 spec fn one_at_a_time(
   rules: Rules,
   listing: Listing,
@@ -109,6 +111,12 @@ spec fn after_entry(rules: Rules, listing: Listing, standing: Standing, entry: E
 }
 
 pub spec fn after_orders(standing: Standing, orders: [LineOrder]) -> Standing {
+  // Orders never change the leader or the closing time, or lower the price.
+  claim result.lead?.bid == standing.lead?.bid and result.closes_at == standing.closes_at
+  claim (result.lead?.price else 0) >= (standing.lead?.price else 0)
+  claim if standing.is_withdrawn { result == standing }
+  claim if is_priced_to_reserve(standing) { is_priced_to_reserve(result) }
+
   last = orders.last() else return standing
   after_order(after_orders(standing, orders[..orders.size - 1]), last)
 }

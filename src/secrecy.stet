@@ -2,8 +2,13 @@
 // compares two sales that differ only in those secrets.
 part of house
 
-// All that settling one bid may give away about the maximums and the reserve.
-spec type Disclosure = nothing | too_low | accepted(contest: Contest?, met_reserve: Amount?)
+// All that settling one bid or order may give away about the maximums and the reserve.
+spec type Disclosure =
+  | nothing
+  | too_low
+  | accepted(contest: Contest?, met_reserve: Amount?)
+  | not_lower
+  | lowered(met_reserve: Amount?)
 
 // A contest shows who won it, and the loser's maximum. It shows the winner's only if that's too
 // close to pay a whole increment more.
@@ -44,14 +49,39 @@ spec fn disclosure(rules: Rules, listing: Listing, standing: Standing, entry: En
   }
 }
 
+// A lowering shows whether its amount is below the reserve, and the amount only if that's then met.
+spec fn order_disclosure(standing: Standing, order: LineOrder) -> Disclosure {
+  :lower_reserve(amount) = order.action else return :nothing
+  if standing.is_late(order.at) or meets_reserve(standing) { return :nothing }
+  if amount >= (standing.reserve else 0) { return :not_lower }
+  :lowered(if amount <= (standing.lead?.bid.max else 0) { amount } else { none })
+}
+
+spec fn order_disclosures(standing: Standing, orders: [LineOrder]) -> [Disclosure] {
+  last = orders.last() else return []
+  ahead = orders[..orders.size - 1]
+  order_disclosures(standing, ahead) + [order_disclosure(after_orders(standing, ahead), last)]
+}
+
 // ## Differing only in secrets
 
 spec fn bids_match(a: Bid, b: Bid) -> Bool { Bid { ..a, max: b.max } == b }
 
-spec fn lines_match(a: [Entry], b: [Entry]) -> Bool {
+spec fn orders_match(a: [LineOrder], b: [LineOrder]) -> Bool {
   a.size == b.size and every i in 0..a.size {
-    bids_match(a[i].bid, b[i].bid) and Entry { ..a[i], bid: b[i].bid } == b[i]
+    LineOrder { ..a[i], action: b[i].action } == b[i]
+      and (a[i].action is :withdraw) == (b[i].action is :withdraw)
   }
+}
+
+spec fn entries_match(a: Entry, b: Entry) -> Bool {
+  bids_match(a.bid, b.bid)
+    and orders_match(a.orders, b.orders)
+    and Entry { ..a, bid: b.bid, orders: b.orders } == b
+}
+
+spec fn lines_match(a: [Entry], b: [Entry]) -> Bool {
+  a.size == b.size and every i in 0..a.size { entries_match(a[i], b[i]) }
 }
 
 spec fn listings_match(a: Listing, b: Listing) -> Bool { Listing { ..a, reserve: b.reserve } == b }
@@ -73,6 +103,13 @@ spec fn lots_match(a: Lot, b: Lot) -> Bool {
 spec fn events_match(a: Event, b: Event) -> Bool {
   if a is :arrived(first) and b is :arrived(second) {
     first.lot == second.lot and bids_match(first.bid, second.bid)
+  } else if a is :ordered(given)
+      and given.order is :lower_reserve(first)
+      and b is :ordered(Instruction { order: :lower_reserve(second), .. }) {
+    b == :ordered(Instruction {
+      ..given,
+      order: :lower_reserve(Lowering { ..first, reserve: second.reserve }),
+    })
   } else {
     a == b
   }
@@ -80,11 +117,14 @@ spec fn events_match(a: Event, b: Event) -> Bool {
 
 // ## The proof
 
+// A spec's Int has no limit, and a house's does.
+type OrderCount = Int where Int.min_value() <= it <= Int.max_value()
+
 // What one event did to a lot.
 spec data Turn {
   was: Lot,
   event: Event,
-  order_count: Int,
+  order_count: OrderCount,
   countdown: Countdown,
   now: Lot,
   told: List<Notice>,
@@ -99,15 +139,39 @@ spec fn Turn.disclosure_at(self, i: Int) -> Disclosure {
   disclosure(@was.rules, @was.listing, @was.standing_after(@line()[..i]), entry)
 }
 
+// How the lot stands after the bid at this place in the line, and before the orders behind it.
+spec fn Turn.placed_at(self, i: Int) -> Standing {
+  Entry { bid, check, .. } = @line().get(i) else return @was.standing
+  @was.standing_after(@line()[..i]).place(@was.rules, @was.listing, bid, check is :approved).0
+}
+
+spec fn Turn.disclosures_behind(self, i: Int) -> [Disclosure] {
+  entry = @line().get(i) else return []
+  order_disclosures(@placed_at(i), entry.orders)
+}
+
+// The event's own order, if that finds the line empty.
+spec fn Turn.prompt_orders(self) -> [LineOrder] {
+  :ordered(given) = @event else return []
+  order = line_order(given, @order_count, @countdown) else return []
+  if @was.line.size == 0 { [order] } else { [] }
+}
+
+spec fn disclose_alike(a: Turn, b: Turn, i: Int) -> Bool {
+  a.disclosure_at(i) == b.disclosure_at(i) and a.disclosures_behind(i) == b.disclosures_behind(i)
+}
+
 // Both are what `House.apply` claims to do. Their lots and their events differ only in secrets, and
-// the bids that they settle give away the same.
+// the bids and orders that they settle give away the same.
 spec fn turns_match(a: Turn, b: Turn) -> Bool {
   leads_to(a.was, a.event, a.order_count, a.countdown, a.now, a.told)
     and leads_to(b.was, b.event, b.order_count, b.countdown, b.now, b.told)
     and (a.order_count, a.countdown) == (b.order_count, b.countdown)
     and lots_match(a.was, b.was)
     and events_match(a.event, b.event)
-    and every i in 0..a.answer_count() { a.disclosure_at(i) == b.disclosure_at(i) }
+    and order_disclosures(a.was.standing, a.prompt_orders())
+      == order_disclosures(b.was.standing, b.prompt_orders())
+    and every i in 0..a.answer_count() { disclose_alike(a, b, i) }
 }
 
 // Then their notices are the same. The lots still differ only in secrets, so that goes for the next
@@ -118,8 +182,14 @@ pub proof fn notices_keep_secrets(a: Turn, b: Turn) {
   claim a.told == b.told
   claim lots_match(a.now, b.now)
 
-  if a.event is :ordered(given) and line_order(given, a.order_count, a.countdown) is some(order) {
-    orders_match(a.was.standing, b.was.standing, [order])
+  if a.event is :ordered(_) {
+    rulings_match(
+      a.was.listing.id,
+      a.was.standing,
+      a.prompt_orders(),
+      b.was.standing,
+      b.prompt_orders(),
+    )
   } else if a.event is not :closed(_) {
     spec first = if a.event is :arrived(_) { 1 } else { 0 }
     settlements_match(a, a.told[first..], b, b.told[first..])
@@ -130,7 +200,7 @@ proof fn settlements_match(a: Turn, told_a: [Notice], b: Turn, told_b: [Notice])
   require is_settlement(a.was, a.line(), a.countdown, a.now, told_a)
   require is_settlement(b.was, b.line(), b.countdown, b.now, told_b), a.countdown == b.countdown
   require lots_match(a.was, b.was), lines_match(a.line(), b.line())
-  require every i in 0..a.answer_count() { a.disclosure_at(i) == b.disclosure_at(i) }
+  require every i in 0..a.answer_count() { disclose_alike(a, b, i) }
 
   claim told_a == told_b
   claim lots_match(a.now, b.now)
@@ -167,7 +237,7 @@ proof fn was_ready(told: [Notice], lot: Lot, line: [Entry], count: Int, i: Int) 
 
 proof fn answers_match(a: Turn, told_a: [Notice], b: Turn, told_b: [Notice], count: Int) {
   require lots_match(a.was, b.was), lines_match(a.line(), b.line()), 0 <= count <= a.line().size
-  require every i in 0..count { a.disclosure_at(i) == b.disclosure_at(i) }
+  require every i in 0..count { disclose_alike(a, b, i) }
   require are_answers(told_a, a.was, a.line()[..count]),
     are_answers(told_b, b.was, b.line()[..count])
 
@@ -192,7 +262,7 @@ spec fn match_after(a: Turn, b: Turn, count: Int) -> Bool {
 
 proof fn prefixes_match(a: Turn, b: Turn, count: Int) {
   require lots_match(a.was, b.was), lines_match(a.line(), b.line()), 0 <= count <= a.line().size
-  require every i in 0..count { a.disclosure_at(i) == b.disclosure_at(i) }
+  require every i in 0..count { disclose_alike(a, b, i) }
 
   claim match_after(a, b, count)
 
@@ -214,7 +284,7 @@ spec fn Turn.rulings_at(self, i: Int) -> [Notice] {
 
 proof fn next_bids_match(a: Turn, b: Turn, i: Int) {
   require lots_match(a.was, b.was), lines_match(a.line(), b.line()), 0 <= i < a.line().size
-  require match_after(a, b, i), a.disclosure_at(i) == b.disclosure_at(i)
+  require match_after(a, b, i), disclose_alike(a, b, i)
 
   claim a.outcome_at(i) == b.outcome_at(i)
   claim a.rulings_at(i) == b.rulings_at(i)
@@ -229,6 +299,13 @@ proof fn next_bids_match(a: Turn, b: Turn, i: Int) {
     b.was.standing_after(b.line()[..i]),
     b.line()[i],
   )
+  rulings_match(
+    a.was.listing.id,
+    a.placed_at(i),
+    a.line()[i].orders,
+    b.placed_at(i),
+    b.line()[i].orders,
+  )
 }
 
 proof fn placings_match(
@@ -241,22 +318,30 @@ proof fn placings_match(
   entry_b: Entry,
 ) {
   require listings_match(listing_a, listing_b), standings_match(a, b)
-  require bids_match(entry_a.bid, entry_b.bid), Entry { ..entry_a, bid: entry_b.bid } == entry_b
+  require entries_match(entry_a, entry_b)
   require disclosure(rules, listing_a, a, entry_a) == disclosure(rules, listing_b, b, entry_b)
 
   spec placed_a = a.place(rules, listing_a, entry_a.bid, entry_a.check is :approved)
   spec placed_b = b.place(rules, listing_b, entry_b.bid, entry_b.check is :approved)
   claim placed_a.1 == placed_b.1
   claim standings_match(placed_a.0, placed_b.0)
-  claim due_orders(placed_a.0, entry_a.orders) == due_orders(placed_b.0, entry_b.orders)
-
-  orders_match(placed_a.0, placed_b.0, entry_a.orders)
 }
 
-proof fn orders_match(a: Standing, b: Standing, orders: [LineOrder]) {
-  require (a.closes_at, a.is_withdrawn) == (b.closes_at, b.is_withdrawn)
+proof fn rulings_match(
+  lot: Str,
+  a: Standing,
+  orders_a: [LineOrder],
+  b: Standing,
+  orders_b: [LineOrder],
+) {
+  require standings_match(a, b), orders_match(orders_a, orders_b)
+  require order_disclosures(a, orders_a) == order_disclosures(b, orders_b)
 
-  claim due_orders(a, orders) == due_orders(b, orders)
+  claim due_rulings(lot, due_orders(a, orders_a)) == due_rulings(lot, due_orders(b, orders_b))
+  claim standings_match(after_orders(a, orders_a), after_orders(b, orders_b))
 
-  if orders.size > 0 { orders_match(a, b, orders[..orders.size - 1]) }
+  if orders_a.size > 0 {
+    spec i = orders_a.size - 1
+    rulings_match(lot, a, orders_a[..i], b, orders_b[..i])
+  }
 }
