@@ -368,7 +368,6 @@ fn settle(edit lot: Lot, countdown: Countdown) -> List<Notice> {
     spec entry = line[count - 1]
     spec standing = was.standing_after(line[..count - 1])
     spec placed = standing.place(was.rules, was.listing, entry.bid, entry.check is :approved)
-    spec earlier = told
     prove lot.standing == after_orders(placed.0, entry.orders)
     prove answer.orders == due_orders(placed.0, entry.orders)
     prove was.standing_after(line[..count]) == lot.standing
@@ -381,7 +380,6 @@ fn settle(edit lot: Lot, countdown: Countdown) -> List<Notice> {
     }))
 
     told.append(order_notices(lot.listing.id, answer.orders))
-    prove is_answer(told[earlier.size], was, standing, entry, was.settled_count + count)
     prove are_answers(told, was, line[..count])
   }
 
