@@ -48,7 +48,7 @@ It prints notices as lines of JSON, about ten times a second at most. Each has a
 |-|-|-|
 | `received` | `id`, `lot`, `number`, `at` | The bid is safely in the log. `number` is its place among the lot's arrivals |
 | `answer` | `id`, `lot`, `number`, `bidder`, `outcome` | The bid was `leading`, `outbid`, `too_low`, `declined` or `late` |
-| `order` | `number`, the order's fields, `outcome`, `at` | The order is in the log, and was `done` or had `no_effect`. `number` is its place among the sale's orders. Only a `pause` or `resume` that's done has `at` |
+| `order` | `number`, `id`, `order`, `lot`, `bidder`, `approved`, `outcome`, `at`, `reserve` | The order is in the log, and was `done` or had `no_effect`. `number` is its place among the sale's orders. It has `lot`, `bidder` and `approved` if the order does. Only a `pause` or `resume` that's done has `at`, and only a `lower_reserve` that's done and leaves the reserve met has `reserve` |
 | `price` | `lot`, `leader`, `price`, `next_bid`, `is_reserve_met`, `closes_at` | How the lot stands. Changes since the last notice are combined. There's no leader or price until a bid is accepted |
 | `sold` | `lot`, `winner`, `price`, `closed_at` | The lot has a winner |
 | `no_sale` | `lot`, `closed_at` | It had no accepted bid, or its reserve wasn't met |
@@ -67,11 +67,15 @@ Orders go among the bids on standard input. **The front end must pass on orders 
     {"id":"o2","order":"pause"}
     {"id":"o3","order":"resume"}
     {"id":"o4","order":"withdraw","lot":"vase"}
+    {"id":"o5","order":"lower_reserve","lot":"desk","reserve":25000}
 
 - `decide` gives this verdict to that bidder's bids on that lot that are waiting for one, if any are. Their check isn't tried again, and its answer is ignored. A later bid gets a new check.
-- `pause` stops the countdown, but not the bidding or the checks. Bids and withdrawals count as if they were stamped when it began. A lot whose time had already run out ends as usual. A pause outlasts a restart and the end of the input.
+- `pause` stops the countdown, but not the bidding or the checks. Bids, withdrawals and lowered reserves count as if they were stamped when it began. A lot whose time had already run out ends as usual. A pause outlasts a restart and the end of the input.
 - `resume` moves the other lots' closing times later by the pause's length.
 - `withdraw` waits for the bids ahead of it, so one that's stuck needs a `decide`. It has no effect if a bid in its place would be `late`. Otherwise the lot ends unsold, even in a pause, and the bids behind it are `late`.
+- `lower_reserve` waits its turn in the same way. It has no effect if a bid in its place would be `late`, if the lot has no reserve or has met it, or if the amount isn't below it. Otherwise that's the reserve from then on. If the leader's maximum reaches it, the price rises to it unless it's already that high, and a `price` shows that it's met. If not, the new reserve is as secret as the old one, so the notice leaves it out.
+
+Whoever lowers a reserve in small steps can find the leader's maximum, and bring the price up to it. The worker doesn't limit that.
 
 ## After an outage
 The countdown runs on while the worker is down, so a plain restart closes every overdue lot, at once and for good. To give that time back:
@@ -80,7 +84,7 @@ The countdown runs on while the worker is down, so a plain restart closes every 
 
        auction run LOG --approval URL --paused-since 2026-06-01T11:58:00Z
 
-2. Send again any bid that had no `received`, and any order that has no notice. A `withdraw` may only be waiting for its turn, but a second one does no harm.
+2. Send again any bid that had no `received`, and any order that has no notice. A `withdraw` or a `lower_reserve` may only be waiting for its turn, but a second one does no harm.
 3. Once bidders are back, send `{"id":"back","order":"resume"}`.
 
 Leave the option out of later restarts, or they'll pause the sale again.
@@ -98,24 +102,25 @@ An extension counts from a bid's stamp, so if its check waits longer than that, 
 These hold for a lot (src/lot.stet and src/bidding.stet), for any bids and any order of verdicts:
 - Unless it's withdrawn, it doesn't close before its closing time, or while a bid that it has received is unsettled. It ends once, and its leader and price then stay as they are.
 - A withdrawal is settled right after the bids ahead of it. It ends the lot exactly when a bid in its place would be in time, and every bid behind it is then `late`.
-- It settles bids in the order that it received them. Its leader, price and closing time are what they'd be if each bid had been checked at once.
+- A lowering is settled right after the bids ahead of it, and changes none of their answers. It's done exactly when a bid in its place would be in time, and its amount is below a reserve that isn't met. It never changes the leader or the closing time, and moves the price only up to a new reserve that the leader can meet.
+- It settles bids in the order that it received them. Its leader, price, reserve and closing time are what they'd be if each bid had been checked at once.
 - A bid counts exactly when it's in time, approved and high enough. It then moves the close to one extension after its stamp, if that's later. Any other is `late`, `declined` or `too_low`, by the first of those tests that it fails.
 - The leader has the highest accepted maximum, and of equal ones the earliest.
 - The price never falls or exceeds the leader's maximum. A contest sets it one increment above the lower maximum, or at the higher one if that's less, and it's raised to a reserve that the leader can meet.
-- It's sold to the leader at that price if their maximum reaches any reserve, and otherwise it's no sale.
+- It's sold to the leader at that price if their maximum reaches any reserve, and otherwise it's no sale. It never sells for less than the last reserve that was set, by its terms or by an order that was done.
 
 These hold for pauses (src/countdown.stet and src/house.stet):
-- Lots judge bids, withdrawals and closings by the countdown. That stands still during a pause, and runs on from the same time at the resume. Neither order changes any lot.
+- Lots judge bids, withdrawals, lowerings and closings by the countdown. That stands still during a pause, and runs on from the same time at the resume. Neither order changes any lot.
 - A resume moves just the closing times that the countdown hadn't reached, each by the pause's length.
 - A closing time that's shown has run out exactly when the clock has reached it, or had when the pause began.
 
 These hold for a whole sale (src/house.stet), for any series of events. An event is a bid's arrival, a verdict, an order or a closing.
 - An event changes no lot but its own. It's refused exactly when it can't come next, and then changes nothing.
 - Each arrival gets a `received` notice. It gets one `answer`, with the outcome above, as soon as it's at the front of its line and either has a verdict or is late. A bid is only `late` if its time on the countdown is, or it's behind a withdrawal that was done.
-- Each order takes the next number, and gets one notice with its fields, ahead of those that it causes. Only a withdrawal's waits for a check.
-- A `price` notice follows the answers exactly when what it shows has changed and the lot is still open, and follows a resume for each open lot that it moves. It has the lot's leader, price, next bid and extended close, and says whether the leader's maximum reaches the reserve. So do the prices that are worked out for a restart.
+- Each order takes the next number, and gets one notice with its fields, ahead of those that it causes. Only a withdrawal's or a lowering's waits for a check. A lowering's has its amount exactly when it's done and the leader's maximum reaches that.
+- A `price` notice follows the answers, or a lowering, exactly when what it shows has changed and the lot is still open, and follows a resume for each open lot that it moves. It has the lot's leader, price, next bid and extended close, and says whether the leader's maximum reaches the reserve. So do the prices that are worked out for a restart.
 - Every lot that's due is given a closing, whose one notice has the ending above. The sale is over exactly when every lot has closed or been withdrawn.
-- The notices for a lot's events depend on the maximums and the reserve only as far as bidding gives those away (src/secrecy.stet). That's whether a bid was high enough, who won a contest, the loser's maximum, a winner's that's less than an increment above it, whether the reserve is met, and its amount once it is.
+- The notices for a lot's events depend on the maximums and the reserves, lowered ones included, only as far as bidding gives those away (src/secrecy.stet). That's whether a bid was high enough, who won a contest, the loser's maximum, a winner's that's less than an increment above it, whether a lowering was below the reserve, whether the reserve is met, and its amount once it is.
 
 The clerk (src/clerk.stet) makes a closing only from a tick, and a verdict only from a check that got one or from a `decide`. It drops no closing that's due, and no verdict that a bid is waiting for. A line that the JSON library reads as a bid for a lot in the sale makes one arrival, with that id, lot, bidder and maximum, and one that it reads as an order for this sale records that order. No other line makes an event. An arrival or an order has the time that its line was read and a closing the time of its tick, unless that's before the last such event's. The pause for `--paused-since` has its TIME on the same terms, and is only made in an unfinished sale.
 
@@ -134,11 +139,11 @@ The proofs stop at events and notices as values. They don't cover the JSON, the 
 - That `--paused-since` comes before any closing, and that the service isn't asked again about a decided check (src/orders.tests).
 - That the real calls follow the schedule, that a retry starts when it may, that neither kind is put off forever, and that each bid gets its one `delayed`. So it's also only tested that one lot's repeated bids or failed checks don't change who wins another (src/crowding.tests).
 - That a hung disk or a slow reader of the notices doesn't make a bid late. Bids are stamped on a thread of their own, where the compiler refuses any use of files, the network or the output.
-- That a maximum doesn't reach an `invalid` or `delayed` notice, or the approval service. Nothing checks what the timing of a notice gives away.
+- That a maximum or a reserve doesn't reach an `invalid` or `delayed` notice, or the approval service. Nothing checks what the timing of a notice gives away.
 - That the worker stops if its input, its output or its log fails.
 - That a replay gives the same result, and that nothing announced is lost in a kill, a power cut or a disk failure.
 
 ## What's checked at run time
 A replay or a restart checks each line's checksum and number, that each event can come next, and that the bids lead to each recorded result. It takes a `decide`'s outcome from the log.
 
-test/burst.py runs the built program on 50,000 bids for 1,000 lots, and test/orders.py on as many orders. In a run by hand with 100,000 lots and a million bids in about ten seconds, a bid was stamped within 1 ms of being sent. A restart with a million bids in its log, each with its own check, used 770 MB. A million bids and as many orders took 22 s and 850 MB. Each `resume` goes through every lot. The backlog is kept in memory with no limit, so feed it from a front end that you trust.
+test/burst.py runs the built program on 50,000 bids for 1,000 lots, and test/orders.py and test/reserves.py on as many orders. In a run by hand with 100,000 lots and a million bids in about ten seconds, a bid was stamped within 1 ms of being sent. A restart with a million bids in its log, each with its own check, used about 770 MB. A million bids and as many orders took about 24 s, and a restart on their log used 1,000 MB. A million lowerings took 6 s. Each `resume` goes through every lot. The backlog is kept in memory with no limit, so feed it from a front end that you trust.
