@@ -38,9 +38,13 @@ FakeApproval is Peers {
 fn scene_time() -> Moment { Moment.from_ms(checkpoint().at) }
 
 fn with_sale(closes_at: Moment, scene: fn()) {
+  with_lots([("A", closes_at), ("B", closes_at)], scene)
+}
+
+fn with_lots(closing_times: [(Text, Moment)], scene: fn()) {
   terms = json.encode(Sale {
     rules: Rules { increments: [Increment { from: 0, step: 5 }], extension: 3s },
-    lots: ["A", "B"].map(id => Listing { id, opening: 50, closes_at }),
+    lots: closing_times.map(((id, closes_at)) => Listing { id, opening: 50, closes_at }),
   })
 
   scenarios.run(main.main, autostart: false, files: [("sale.json", terms)], () => {
@@ -175,24 +179,28 @@ test "a call that's cut short by a signal isn't reported as a failure" {
 
 // ## Trouble on another lot
 
-// Ann bids on A before the trouble, and Bo outbids her half a second before the close. She has to
-// hear of it in time to win.
+// Ann bids on A before the trouble.
 fn expect_fair_contest(options: Str, make_trouble: fn(HostProcess)) {
   with_sale(at(3), () => {
     worker = start_worker(options)
     worker.type_text(bid("A", "ann", 100))
     wait(500ms)
     make_trouble(worker)
-    outbid_at = at(2) + 500ms
-    wait(outbid_at - scene_time())
-    worker.type_text(bid("A", "bo", 200))
-    wait_to_see(worker, `"bidder":"bo"`)
-    heard_at = scene_time()
-    worker.type_text(bid("A", "ann", 300))
-    wait_to_see(worker, `"type":"sold","lot":"A"`)
-    expect winner(worker, "A") == "ann at 205"
-    expect heard_at - outbid_at < 250ms
+    expect_ann_to_answer_bo(worker)
   })
+}
+
+// Bo outbids her half a second before the close. She has to hear of it in time to win.
+fn expect_ann_to_answer_bo(worker: HostProcess) {
+  outbid_at = at(2) + 500ms
+  wait(outbid_at - scene_time())
+  worker.type_text(bid("A", "bo", 200))
+  wait_to_see(worker, `"bidder":"bo"`)
+  heard_at = scene_time()
+  worker.type_text(bid("A", "ann", 300))
+  wait_to_see(worker, `"type":"sold","lot":"A"`)
+  expect winner(worker, "A") == "ann at 205"
+  expect heard_at - outbid_at < 250ms
 }
 
 test "one bidder's unanswered bids don't change who wins another lot" {
@@ -260,6 +268,70 @@ test "however many checks have failed, and however their retries go, another lot
       wait(400ms)
     },
   )
+}
+
+// ## Checks that no bid is waiting for
+
+// The scene begins at 0.3 s, after Ann's first bid on A.
+fn with_b_closing_after(time: Duration, scene: fn(HostProcess)) {
+  with_lots([("A", at(3)), ("B", at(0) + time), ("C", at(60))], () => {
+    worker = start_worker()
+    worker.type_text(bid("A", "ann", 100))
+    wait(300ms)
+    scene(worker)
+  })
+}
+
+fn crowd_on_b(reply: Reply) -> Text {
+  var bids = ""
+  for i in 0..640 {
+    Peers.replies["p{i}"] = [reply]
+    bids.add(bid("B", "p{i}", 70))
+  }
+
+  bids
+}
+
+const withdraw_b: Text = `{"id":"w","order":"withdraw","lot":"B"}` + "\n"
+
+test "the late bids on a withdrawn lot don't change who wins another" {
+  slow_yes = Reply { delay_ms: 1000 }
+  Peers.replies["cy"] = [slow_yes]
+  with_b_closing_after(3s, worker => {
+    worker.type_text(bid("B", "cy", 60) + withdraw_b + crowd_on_b(slow_yes))
+    wait(1300ms)
+    expect outcomes(worker) == [Outcome.leading, :leading] + List.filled(640, Outcome.late)
+    expect worker.stdout().contains(`{"type":"withdrawn","lot":"B"}`)
+    expect_ann_to_answer_bo(worker)
+    expect Peers.calls.count(call => call.lot == "B") <= 128
+  })
+}
+
+test "the late bids on a closed lot don't change who wins another" {
+  slow_no = Reply { delay_ms: 1000, is_approved: false }
+  Peers.replies["cy"] = [slow_no]
+  with_b_closing_after(500ms, worker => {
+    worker.type_text(bid("B", "cy", 60))
+    wait(500ms)
+    worker.type_text(crowd_on_b(slow_no))
+    wait(800ms)
+    expect outcomes(worker) == [Outcome.leading, :declined] + List.filled(640, Outcome.late)
+    expect worker.stdout().contains(`"type":"no_sale","lot":"B"`)
+    expect_ann_to_answer_bo(worker)
+    expect Peers.calls.count(call => call.lot == "B") <= 128
+  })
+}
+
+test "a bid that only looks late keeps its check" {
+  Peers.replies["cy"] = [Reply { delay_ms: 1000 }]
+  Peers.replies["di"] = [not_found, not_found, Reply { delay_ms: 0 }]
+  with_b_closing_after(500ms, worker => {
+    worker.type_text(bid("B", "cy", 60))
+    wait(500ms)
+    worker.type_text(bid("B", "di", 90))
+    expect_ann_to_answer_bo(worker)
+    expect winner(worker, "B") == "di at 65" and Peers.calls.count(call => call.bidder == "di") == 3
+  })
 }
 
 // ## What the service sees
