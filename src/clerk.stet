@@ -51,6 +51,13 @@ pub type Clerk { pub readonly sale: House, checks: Checks }
     }
   }
 
+  // No check is open unless a bid is waiting for it.
+  claim every question: Question {
+    if @checks.open.has(question) {
+      any number: Int { @sale.awaits(question, number) }
+    }
+  }
+
 // Takes over a sale, and starts the checks for the bids that are waiting in it.
 pub fn Work.take_over(edit self, take sale: House) -> Clerk {
   claim identical(result.sale, old sale)

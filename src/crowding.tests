@@ -273,9 +273,9 @@ test "however many checks have failed, and however their retries go, another lot
 // ## Checks that no bid is waiting for
 
 // The scene begins at 0.3 s, after Ann's first bid on A.
-fn with_b_closing_after(time: Duration, scene: fn(HostProcess)) {
+fn with_b_closing_after(time: Duration, options: Str, scene: fn(HostProcess)) {
   with_lots([("A", at(3)), ("B", at(0) + time), ("C", at(60))], () => {
-    worker = start_worker()
+    worker = start_worker(options)
     worker.type_text(bid("A", "ann", 100))
     wait(300ms)
     scene(worker)
@@ -297,7 +297,7 @@ const withdraw_b: Text = `{"id":"w","order":"withdraw","lot":"B"}` + "\n"
 test "the late bids on a withdrawn lot don't change who wins another" {
   slow_yes = Reply { delay_ms: 1000 }
   Peers.replies["cy"] = [slow_yes]
-  with_b_closing_after(3s, worker => {
+  with_b_closing_after(3s, "", worker => {
     worker.type_text(bid("B", "cy", 60) + withdraw_b + crowd_on_b(slow_yes))
     wait(1300ms)
     expect outcomes(worker) == [Outcome.leading, :leading] + List.filled(640, Outcome.late)
@@ -310,7 +310,7 @@ test "the late bids on a withdrawn lot don't change who wins another" {
 test "the late bids on a closed lot don't change who wins another" {
   slow_no = Reply { delay_ms: 1000, is_approved: false }
   Peers.replies["cy"] = [slow_no]
-  with_b_closing_after(500ms, worker => {
+  with_b_closing_after(500ms, "", worker => {
     worker.type_text(bid("B", "cy", 60))
     wait(500ms)
     worker.type_text(crowd_on_b(slow_no))
@@ -325,12 +325,47 @@ test "the late bids on a closed lot don't change who wins another" {
 test "a bid that only looks late keeps its check" {
   Peers.replies["cy"] = [Reply { delay_ms: 1000 }]
   Peers.replies["di"] = [not_found, not_found, Reply { delay_ms: 0 }]
-  with_b_closing_after(500ms, worker => {
+  with_b_closing_after(500ms, "", worker => {
     worker.type_text(bid("B", "cy", 60))
     wait(500ms)
     worker.type_text(bid("B", "di", 90))
     expect_ann_to_answer_bo(worker)
     expect winner(worker, "B") == "di at 65" and Peers.calls.count(call => call.bidder == "di") == 3
+  })
+}
+
+// Cy's bid holds up the crowds on B, until his verdict shows that they're all late.
+test "however a lot ends, no call about it starts once its bids have been answered" (
+  checks: Checks,
+  crowds: Crowds,
+  is_withdrawn: Bool,
+  is_decided: Bool,
+) {
+  sim.set_max_delay(0ms)
+  Peers.replies["cy"] = [
+    if is_decided { silence } else { Reply { delay_ms: 2000, is_approved: false } },
+  ]
+  with_b_closing_after(1s, "--checks {checks} --timeout 2500ms", worker => {
+    worker.type_text(bid("B", "cy", 60))
+    if is_withdrawn { worker.type_text(withdraw_b) } else { wait(800ms) }
+    for c, crowd in crowds {
+      for i in 0..crowd.size {
+        Peers.replies["p{c}.{i}"] = crowd.retries.map(pace => pace.reply) + [not_found]
+        worker.type_text(bid("B", "p{c}.{i}", 70).repeat(c + 1))
+      }
+    }
+
+    wait(1200ms)
+    if is_decided {
+      worker.type_text(
+        `{"id":"d","order":"decide","lot":"B","bidder":"cy","approved":false}` + "\n"
+      )
+    }
+
+    wait_to_see(worker, "declined")
+    answered_at = scene_time()
+    wait(6s)
+    expect Peers.calls.count(call => call.at > answered_at + jitter) == 0
   })
 }
 
