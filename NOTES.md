@@ -13,7 +13,7 @@
 7. Whatever the worker has announced is in the log, orders included, and a replay or a restart gives the same result.
 8. The notices give away no more of a maximum or a reserve than bidding has to. A contest shows the loser's maximum, and the winner's only if it's less than an increment above that. A reserve shows only once the leader's maximum reaches it.
 9. A verdict settles only the bids of the bidder and lot that the service was asked about, or that staff named. Once staff have decided a check, its answer or failure reaches no bid, not even a later one.
-10. Every bid that's waiting for a verdict has a check under way or still to come, also after a restart.
+10. Every bid that's waiting for a verdict has a check under way or still to come, also after a restart. Once every bid that shares a check has been answered, no new try of it starts.
 11. The service never has more than `--checks` calls from the worker at once.
 12. A pause neither costs nor gains a lot any countdown. Winners and prices are those of the same sale with the paused time cut out.
 13. A lot never sells for less than the last reserve that was set for it.
@@ -30,7 +30,7 @@
 - A leader can raise their maximum by any amount, which leaves the price alone unless it now meets the reserve. They can't repeat or lower it (`too_low`).
 - A bid with several faults is `late` before it's `declined`, and `declined` before it's `too_low`.
 - Bids by one bidder on one lot that are waiting at the same time share one check, with one call at a time, also after a restart. Its verdict settles all of them that are waiting when it comes back, and a later bid gets a new check. Each bid keeps its own place in line, `received` and `answer`.
-- The worker never gives up on a check by itself, so a lot stays open until each timely bid has a yes or a no. A check whose bids have all turned out to be late makes at most one more try.
+- The worker never gives up on a check that a bid is waiting for, so a lot stays open until each timely bid has a yes or a no. A bid that will turn out to be late is checked too, until the bids ahead of it have been answered.
 - When a try fails, each bid that's waiting for it gets a `delayed`, unless it has had one in this run.
 - `--checks` limits the calls under way, and a check that's pausing doesn't count. Retries use at most half of it, rounded up. First tries may use all that's free, and don't wait while any is.
 - First tries start in order, and retries start oldest first across all lots. When either could have a free call, they take turns, so neither is put off forever.
@@ -48,7 +48,7 @@
 - Orders are numbered as they arrive. The notice of a withdrawal or a `lower_reserve` waits for its turn, so it can follow those of later orders.
 - A `lower_reserve` that's `done` shows the new reserve only if the leader's maximum reaches it at the order's turn (rule 8). Otherwise it causes no `price` notice either.
 - A reserve can be lowered again until it's met, even to below the opening price. The first bid still has to reach the opening price, and pays at least that.
-- A `decide` drops its check's next try, even a first one. A call that's already under way runs to its end and counts toward `--checks`, and a later bid's check may start beside it.
+- Once no bid is waiting for a check, because of a `decide` or because they've all turned out to be late, its next try is dropped, even a first one. A call that's already under way runs to its end and counts toward `--checks`, and a later bid's check may start beside it.
 - A `decide` can't change a verdict that a bid already has, even if that bid hasn't been answered yet.
 - During a pause, `closes_at` leaves out that pause, so it may be in the past.
 - A paused worker whose input has ended keeps running. To resume the sale, stop it and start another.

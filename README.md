@@ -90,7 +90,7 @@ The countdown runs on while the worker is down, so a plain restart closes every 
 Leave the option out of later restarts, or they'll pause the sale again.
 
 ## When the service is slow or failing
-The worker never gives up on a check by itself. It retries after at least 1 s. Retries use at most half of `--checks`, rounded up, and at most `--checks` of them start in a second, so the other half stays free for new checks.
+The worker never gives up on a check while a bid is waiting for it, and starts no new try once none is. It retries after at least 1 s. Retries use at most half of `--checks`, rounded up, and at most `--checks` of them start in a second, so the other half stays free for new checks.
 
 Retries start oldest first across all lots. So a bid whose first try fails waits behind every other lot's retries, which is about 10 s for 640 that fail at once, and longer if they hang. Staff can `decide` a check that can't wait.
 
@@ -136,7 +136,8 @@ These hold for the clerk (src/clerk.stet), which turns input lines, the service'
 These hold for the checks (src/clerk.stet and src/schedule.stet):
 - A verdict goes only to waiting bids of the bidder and the lot that it's about, and leaves none of those waiting.
 - A `decide` is `done` exactly when such a bid is waiting. A check that has ended never opens again, and a reply to it changes nothing.
-- Every bid that's waiting for a verdict belongs to a check, also after a restart. For each open check, the clerk has asked for exactly one try whose reply it hasn't yet handled.
+- Every bid that's waiting for a verdict belongs to a check, also after a restart. A check stays open for exactly as long as a bid is waiting for it.
+- For each open check, the clerk has asked for exactly one try whose reply it hasn't yet handled. It asks for that try to be dropped exactly when the check ends first, and never asks for a try of a check that has ended.
 - The schedule, which says when each call to the service starts, loses no try, and removes just those that it's told to. By its own count, at most `--checks` are under way, and at most half of that, rounded up, are retries. It never leaves a call free while a first try waits.
 - By the times that it's given, it holds each retry for at least 1 s, and starts at most `--checks` retries in any one second.
 
@@ -145,7 +146,7 @@ These hold for the checks (src/clerk.stet and src/schedule.stet):
 - That only a clear yes or no from the service is taken for a verdict (src/approval.tests).
 - That a whole sale has the same answers, winners and prices with its paused time cut out (src/house.tests).
 - That `--paused-since` comes before any closing, and that the service isn't asked again about a decided check (src/orders.tests).
-- That the real calls follow the schedule, that a retry starts when it may, that neither kind is put off forever, and that each bid gets its one `delayed`. So it's also only tested that one lot's repeated bids or failed checks don't change who wins another (src/crowding.tests).
+- That the real calls follow the schedule, that a retry starts when it may, that neither kind is put off forever, that a dropped try isn't made, and that each bid gets its one `delayed`. So it's also only tested that one lot's repeated bids, late bids or failed checks don't change who wins another (src/crowding.tests).
 - That a hung disk or a slow reader of the notices doesn't make a bid late. Bids are stamped on a thread of their own, where the compiler refuses any use of files, the network or the output.
 - That a maximum or a reserve doesn't reach an `invalid` or `delayed` notice, or the approval service. Nothing checks what the timing of a notice gives away.
 - That the worker stops if its input, its output or its log fails.

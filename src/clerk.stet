@@ -1,8 +1,8 @@
 // Decides what to log, announce and ask for each thing that reaches the worker.
 import json { Json }
 import ./bidding { Bid }
-import ./house { Arrival, Event, House, Instruction, Question, Verdict }
-import ./notices { Delayed, Invalid, Notice }
+import ./house { Arrival, Event, House, Instruction, Question, Verdict, has_answer }
+import ./notices { Answered, Delayed, Invalid, Notice }
 import ./orders { Decision, LotOrder, Lowering, Order, SaleOrder }
 import ./sale { Amount, Name }
 import ./schedule { Attempt, CheckId }
@@ -20,12 +20,12 @@ pub type Input =
 pub data Line { number: Int, text: List<u8>, at: Moment }
 
 // What some inputs led to. The events have to be saved before any of the notices is printed.
-// `decided` has the checks that staff have ended, whose attempts are no longer wanted.
+// `dropped` has the checks that have ended without a reply, whose attempts are no longer wanted.
 pub data Work {
   events: List<Event> = [],
   notices: List<Notice> = [],
   attempts: List<Attempt> = [],
-  decided: Set<CheckId> = Set(),
+  dropped: Set<CheckId> = Set(),
 }
 
 data Request is Json { id: Text, lot: Text, bidder: Name, max: Amount }
@@ -35,11 +35,14 @@ const no_such_lot = "there's no such lot"
 // The numbers of the bids that share a check. The first `delayed_count` have seen a try fail.
 data Check { serial: Int, numbers: List<Int> = [], delayed_count: Size = 0 }
 
-// Each check has one attempt out at a time, and stays open until that attempt's reply is handled,
-// or staff decide it.
+// Each check has one attempt out at a time, and stays open for as long as a bid is waiting for it.
 type Checks { open: Map<Question, Check> = Map(), started_count: Int = 0 }
 
 fn Checks.is_open(self, id: CheckId) -> Bool { @open.get(id.question)?.serial == id.serial }
+
+fn Checks.id_for(self, question: Question) -> CheckId? {
+  CheckId { question, serial: (try @open.get(question)).serial }
+}
 
 pub type Clerk { pub readonly sale: House, checks: Checks }
   claim every _, check in @checks.open { check.serial <= @checks.started_count }
@@ -115,19 +118,25 @@ pub fn Work.handle(edit self, edit clerk: Clerk, input: Input) {
     @events.size == (old @events).size + if (old clerk.sale).is_over() { 0 } else { 1 }
   }
 
-  // A check only ends at a reply or a decision. It gets one attempt as it starts, and one for each
-  // reply that it outlasts, so it always has exactly one out.
+  // A check goes on exactly if a bid is still waiting for it.
   claim every id: CheckId {
-    is_still_out = (old clerk.checks).is_open(id) and not input.replies_to(id)
-    (clerk.checks.is_open(id) or not is_still_out or input.decides(id.question))
-      and @attempt_count(id) - (old self).attempt_count(id)
-        == if clerk.checks.is_open(id) and not is_still_out { 1 } else { 0 }
+    if (old clerk.checks).is_open(id) {
+      clerk.checks.is_open(id) == any number: Int { clerk.sale.awaits(id.question, number) }
+    }
   }
 
-  // An attempt is dropped exactly when staff have ended its check.
+  // It gets one attempt as it starts, and one for each reply that it outlasts, so it always has
+  // exactly one out.
   claim every id: CheckId {
-    has_ended = (old clerk.checks).is_open(id) and not clerk.checks.is_open(id)
-    @decided.has(id) == ((old @decided).has(id) or (has_ended and input.decides(id.question)))
+    is_still_out = (old clerk.checks).is_open(id) and not input.replies_to(id)
+    @attempt_count(id) - (old self).attempt_count(id)
+      == if clerk.checks.is_open(id) and not is_still_out { 1 } else { 0 }
+  }
+
+  // An attempt is dropped exactly when its check ends while it's still out.
+  claim every id: CheckId {
+    has_ended = clerk.checks.has_ended(id, old clerk.checks)
+    @dropped.has(id) == ((old @dropped).has(id) or (has_ended and not input.replies_to(id)))
   }
 
   // A check that has ended never opens again, and a reply to it changes nothing.
@@ -155,7 +164,7 @@ pub fn Work.handle(edit self, edit clerk: Clerk, input: Input) {
 }
 
 // Only a tick closes a lot, and at its own time. A bid or an order keeps the time that it was read.
-// A verdict only reaches the bidder and the lot that were asked about or decided, and a failed try
+// A verdict only reaches the bidder and the lot that were asked about or dropped, and a failed try
 // is never taken for one.
 spec fn stands_for(input: Input, event: Event, sale: House) -> Bool {
   match input {
@@ -184,21 +193,24 @@ spec fn carries_out(order: Order, time: Moment, event: Event, sale: House) -> Bo
   }
 }
 
-// None has started, and only this question's has ended.
-spec fn Checks.are_all_but(self, earlier: Checks, question: Question) -> Bool {
-  @started_count == earlier.started_count and every id: CheckId {
-    @is_open(id) == (earlier.is_open(id) and id.question != question)
+// None has started, though some may have ended.
+spec fn Checks.are_among(self, earlier: Checks) -> Bool {
+  @started_count == earlier.started_count and every question: Question {
+    if @open.get(question) is some(check) { earlier.open.get(question)?.serial == check.serial }
   }
+}
+
+spec fn Checks.has_ended(self, id: CheckId, earlier: Checks) -> Bool {
+  earlier.is_open(id) and not @is_open(id)
+}
+
+spec fn Checks.is_awaited(self, question: Question, sale: House) -> Bool {
+  @open.get(question) is some(check)
+    and any number in check.numbers { sale.awaits(question, number) }
 }
 
 spec fn Input.replies_to(self, id: CheckId) -> Bool {
   self is :verdict(asked, _) | :no_verdict(asked, _) and asked == id
-}
-
-spec fn Input.decides(self, question: Question) -> Bool {
-  self is :line(line)
-    and order_in(line) is some(:decide(decision))
-    and (decision.lot, decision.bidder) == (question.lot, question.bidder)
 }
 
 // The order is recorded first. Only a `decide` that's awaited adds more, and leaves no bid of its
@@ -256,6 +268,7 @@ fn Work.receive(edit self, edit clerk: Clerk, line: Line) {
   bid = Bid { id, bidder, max, at: clerk.sale.time_at(line.at) }
   @record(edit clerk.sale, :arrived(Arrival { lot, bid }))
   if clerk.sale.newest_number(lot) is some(number) {
+    prove clerk.sale.awaits(Question { lot, bidder }, number)
     @join_check(edit clerk.checks, Question { lot, bidder }, number)
   }
 }
@@ -267,33 +280,21 @@ fn Work.obey(edit self, edit clerk: Clerk, order: Order, time: Moment) {
   }
 
   claim @attempts == old @attempts
-  claim if order is :decide(Decision { lot, bidder, .. })
-      and (old clerk).awaited_check(Question { lot, bidder }) is some(ended) {
-    clerk.checks.are_all_but(old clerk.checks, ended.question)
-      and every id: CheckId { @decided.has(id) == ((old @decided).has(id) or id == ended) }
-  } else {
-    identical(clerk.checks, old clerk.checks) and identical(@decided, old @decided)
+  claim clerk.checks.are_among(old clerk.checks)
+  claim order is :decide(_) or identical(clerk.checks, old clerk.checks)
+  claim every id: CheckId {
+    @dropped.has(id) == ((old @dropped).has(id) or clerk.checks.has_ended(id, old clerk.checks))
   }
 
   given = Instruction { order, at: clerk.sale.time_at(time) }
   :decide(decision) = order else return @record(edit clerk.sale, :ordered(given))
 
-  awaited = clerk.awaited_check(Question { lot: decision.lot, bidder: decision.bidder })
+  awaited = clerk.checks.id_for(Question { lot: decision.lot, bidder: decision.bidder })
   @record(edit clerk.sale, :ordered(Instruction { ..given, is_awaited: awaited is not none }))
   if awaited is some(id) {
     @end_check(edit clerk, id.question, decision.approved)
-    @decided.add(id)
+    @dropped.add(id)
   }
-}
-
-// This question's check, if any bid is still waiting for it.
-fn Clerk.awaited_check(self, question: Question) -> CheckId? {
-  claim if result is some(id) { id.question == question and @checks.is_open(id) }
-  claim (result is not none) == any number: Int { @sale.awaits(question, number) }
-
-  check = try @checks.open.get(question)
-  is_awaited = check.numbers.any(number => @sale.waiting_bid(question, number) is not none)
-  if is_awaited { CheckId { question, serial: check.serial } } else { none }
 }
 
 fn Work.join_check(edit self, edit checks: Checks, question: Question, number: Int) {
@@ -305,10 +306,15 @@ fn Work.join_check(edit self, edit checks: Checks, question: Question, number: I
   @attempts.push(Attempt { check: CheckId { question, serial } })
 }
 
-// The log gets a verdict for each bid.
+// The log gets a verdict for each bid. Those can show that the bids behind them are late, which
+// ends their checks too.
 fn Work.end_check(edit self, edit clerk: Clerk, question: Question, is_approved: Bool) {
-  claim @attempts == old @attempts and identical(@decided, old @decided)
-  claim clerk.checks.are_all_but(old clerk.checks, question)
+  claim @attempts == old @attempts and clerk.checks.are_among(old clerk.checks)
+  claim every id: CheckId {
+    has_ended = clerk.checks.has_ended(id, old clerk.checks)
+    @dropped.has(id) == ((old @dropped).has(id) or (has_ended and id.question != question))
+  }
+
   claim every number: Int { not clerk.sale.awaits(question, number) }
   claim (old @events).is_prefix_of(@events) and every i in (old @events).size..@events.size {
     @events[i] is :checked(verdict)
@@ -317,6 +323,7 @@ fn Work.end_check(edit self, edit clerk: Clerk, question: Question, is_approved:
   }
 
   check = clerk.checks.open.swap_remove(question) else return
+  told_count = @notices.size
   for i, number in check.numbers {
     invariant every other: Question, n: Int {
       if clerk.sale.awaits(other, n) {
@@ -324,24 +331,60 @@ fn Work.end_check(edit self, edit clerk: Clerk, question: Question, is_approved:
       }
     }
 
+    invariant told_count <= @notices.size and identical(@dropped, old @dropped)
+    invariant every other: Question, n: Int {
+      if (old clerk.sale).awaits(other, n) and other != question {
+        clerk.sale.awaits(other, n) or has_answer(@notices[told_count..], other)
+      }
+    }
+
     // A bid that turned out to be late was answered without waiting for its check.
     if clerk.sale.waiting_bid(question, number) is none { continue }
     @record(edit clerk.sale, :checked(Verdict { lot: question.lot, number, is_approved }))
   }
+
+  @dropped.add_all(clerk.checks.end_unawaited(clerk.sale, @notices[told_count..]))
+}
+
+// Ends the checks whose last waiting bid got one of these notices, and returns them.
+fn Checks.end_unawaited(edit self, sale: House, told: [Notice]) -> Set<CheckId> {
+  claim @started_count == old @started_count
+  claim every id: CheckId { result.has(id) == @has_ended(id, old self) }
+  claim every question: Question {
+    is_over = has_answer(told, question) and not (old self).is_awaited(question, sale)
+    @open.get(question) == if is_over { none } else { (old @open).get(question) }
+  }
+
+  var ended = Set<CheckId>()
+  for i, notice in told {
+    invariant every id: CheckId { ended.has(id) == @has_ended(id, old self) }
+    invariant every question: Question {
+      is_over = has_answer(told[..i], question) and not (old self).is_awaited(question, sale)
+      @open.get(question) == if is_over { none } else { (old @open).get(question) }
+    }
+
+    :answer(Answered { lot, bidder, .. }) = notice else continue
+    question = Question { lot, bidder }
+    check = @open.get(question) else continue
+    if check.numbers.all(number => sale.waiting_bid(question, number) is none) {
+      ended.add(CheckId { question, serial: check.serial })
+      @open.swap_remove(question)
+    }
+  }
+
+  ended
 }
 
 fn Work.retry_check(edit self, edit clerk: Clerk, id: CheckId, reason: Str) {
   require clerk.checks.is_open(id)
 
   claim @events == old @events and clerk.checks.started_count == old clerk.checks.started_count
-  claim identical(@decided, old @decided)
+  claim identical(@dropped, old @dropped)
   claim every other: CheckId {
-    other == id or clerk.checks.is_open(other) == (old clerk.checks).is_open(other)
+    clerk.checks.is_open(other) == (old clerk.checks).is_open(other)
   }
 
-  claim @attempts
-    == old @attempts
-      + if clerk.checks.is_open(id) { [Attempt { check: id, is_first: false }] } else { [] }
+  claim @attempts == old @attempts + [Attempt { check: id, is_first: false }]
 
   question = id.question
   edit check = clerk.checks.open.get(question) else panic("the check is open")
@@ -351,11 +394,7 @@ fn Work.retry_check(edit self, edit clerk: Clerk, id: CheckId, reason: Str) {
   }
 
   check.delayed_count = check.numbers.size
-  if clerk.awaited_check(question) is not none {
-    @attempts.push(Attempt { check: id, is_first: false })
-  } else {
-    clerk.checks.open.swap_remove(question)
-  }
+  @attempts.push(Attempt { check: id, is_first: false })
 }
 
 fn Work.refuse(edit self, line: Line, reason: Str) {
@@ -389,7 +428,7 @@ fn id_in(text: [u8]) -> Text? {
 
 fn Work.record(edit self, edit sale: House, take event: Event) {
   claim @events == old @events + [old event] and @attempts == old @attempts
-  claim identical(@decided, old @decided)
+  claim identical(@dropped, old @dropped)
 
   told = sale.apply(event) catch misfit {
     panic("the clerk made an event in which {misfit.message}")

@@ -262,15 +262,16 @@ type Move =
   | next_second
   | restart
   | decide(Item, Bidder, is_approved: Bool)
+  | withdraw(Item)
 
 // `out` has the attempts that have yet to get a reply, and `delayed` the bids reported in this run.
-// `decided` has the checks that staff have ended, whose replies may still come.
+// `dropped` has the checks that ended with an attempt out, whose replies may still come.
 type Trial {
   clerk: Clerk,
   second: Int,
   out: List<CheckId>,
   delayed: List<(Question, Int)> = [],
-  decided: Set<CheckId> = Set(),
+  dropped: Set<CheckId> = Set(),
 }
 
 fn Trial.new(take sale: House, second: Int) -> Trial {
@@ -288,7 +289,7 @@ fn Trial.handle(edit self, input: Input) -> Work {
     @out.push(attempt.check)
   }
 
-  @decided.add_all(work.decided)
+  @dropped.add_all(work.dropped)
   work
 }
 
@@ -303,11 +304,11 @@ fn Trial.decide(edit self, lot: Text, bidder: Name, is_approved: Bool) {
   work = @handle(:line(Line { number: 1, text: text.bytes, at: model.at(@second) }))
   expect work.notices[0] is :order(ruling) and (ruling.outcome is :no_effect) == due.is_empty()
   expect due.starts_with(work.events[1..]) and @waiting_for(question) == []
-  expect work.decided.map(check => check.question) == if due.is_empty() { [] } else { [question] }
+  expect work.dropped.any(check => check.question == question) == not due.is_empty()
 }
 
 fn Trial.reply(edit self, check: CheckId, verdict: Bool?) {
-  if @decided.has(check) {
+  if @dropped.has(check) {
     input: Input = if verdict is some(it) {
       :verdict(check, it)
     } else {
@@ -351,12 +352,16 @@ test "each waiting bid has one attempt out, whose reply reaches just its own bid
       }
       :next_second => trial.second += 1
       :decide(item, bidder, is_approved) => trial.decide(item.name, bidder.name, is_approved)
+      :withdraw(item) => {
+        given = Given { id: "o", command: :withdraw(item), at: model.at(trial.second) }
+        _ = trial.handle(:line(Line { number: 1, text: given.line().bytes, at: given.at }))
+      }
       :restart => trial = Trial(trial.clerk.sale, trial.second)
     }
 
-    wanted = trial.out.filter(check => not trial.decided.has(check))
+    wanted = trial.out.filter(check => not trial.dropped.has(check))
     asked = Set.of(wanted.map(check => check.question))
     expect asked.size == wanted.size
-    for (question, _) in trial.clerk.sale.questions() { expect asked.has(question) }
+    expect asked == Set.of(trial.clerk.sale.questions().map(bid => bid.0))
   }
 }

@@ -126,6 +126,8 @@ pub fn House.questions(self) -> List<(Question, Int)> {
     if @awaits(question, number) { result.has((question, number)) }
   }
 
+  claim every bid in result { @awaits(bid.0, bid.1) }
+
   var found = List<(Moment, Question, Int)>()
   for id, lot in @lots {
     invariant every question: Question, number: Int {
@@ -134,7 +136,11 @@ pub fn House.questions(self) -> List<(Question, Int)> {
       }
     }
 
+    invariant every item in found { @awaits(item.1, item.2) }
+
     for (number, entry) in lot.unchecked() {
+      invariant every item in found { @awaits(item.1, item.2) }
+
       found.push((entry.stamp, Question { lot: id, bidder: entry.bid.bidder }, number))
     }
   }
@@ -219,6 +225,15 @@ pub fn House.apply(edit self, event: Event) -> List<Notice> {
   claim if event is :ordered(_) {
     every question: Question, number: Int {
       @awaits(question, number) == (old self).awaits(question, number)
+    }
+  }
+
+  // A bid only stops waiting at a verdict: its own, or one that leads to its answer.
+  claim every question: Question, number: Int {
+    if succeeds and (old self).awaits(question, number) and not @awaits(question, number) {
+      event is :checked(verdict)
+        and ((question.lot, number) == (verdict.lot, verdict.number)
+          or has_answer(result, question))
     }
   }
 
@@ -349,6 +364,10 @@ fn settle(edit lot: Lot, countdown: Countdown) -> List<Notice> {
 
   claim is_settlement(old lot, (old lot).line.items(), countdown, lot, result)
 
+  claim every i in 0..lot.settled_count - (old lot).settled_count {
+    has_answer(result, Question { lot: lot.listing.id, bidder: (old lot).line[i].bid.bidder })
+  }
+
   // It only ends the lot if the line can move, and holds a withdrawal.
   claim if (old lot).is_caught_up() or every entry in (old lot).line { entry.orders.size == 0 } {
     lot.is_closed == (old lot).is_closed
@@ -360,6 +379,10 @@ fn settle(edit lot: Lot, countdown: Countdown) -> List<Notice> {
   before = price_of(lot, countdown)
   while lot.settle_next() is some(answer) {
     invariant has_answered(was, line, lot, told)
+    invariant every i in 0..lot.settled_count - was.settled_count {
+      has_answer(told, Question { lot: was.listing.id, bidder: line[i].bid.bidder })
+    }
+
     invariant if was.is_closed { lot.standing == was.standing }
     invariant if was.is_caught_up() { identical(lot, was) }
     invariant if every entry in line { entry.orders.size == 0 } { lot.is_closed == was.is_closed }
@@ -423,6 +446,13 @@ pub spec fn House.awaits(self, question: Question, number: Int) -> Bool {
   0 <= i < lot.line.size
     and lot.line[i].check is :pending
     and lot.line[i].bid.bidder == question.bidder
+}
+
+// Whether any of these notices answers a bid of the question's bidder on its lot.
+pub spec fn has_answer(told: [Notice], question: Question) -> Bool {
+  any notice in told {
+    notice is :answer(answer) and (answer.lot, answer.bidder) == (question.lot, question.bidder)
+  }
 }
 
 // Whether this event can come next. A lot can only close once, at or after its time, with no bid

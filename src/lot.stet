@@ -295,6 +295,10 @@ pub fn Lot.unchecked(self) -> List<(Int, Entry)> {
     }
   }
 
+  claim every found in result {
+    @awaits(found.0) and found.1 == @line[found.0 - @settled_count - 1]
+  }
+
   var bids = List<(Int, Entry)>()
   for i, entry in @line {
     if entry.check is :pending { bids.push((@settled_count + i + 1, entry)) }

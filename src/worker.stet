@@ -62,11 +62,11 @@ type Switchboard { schedule: Schedule }
 fn Switchboard.request(
   edit self,
   take wanted: List<Attempt>,
-  decided: Set<CheckId>,
+  dropped: Set<CheckId>,
   now: MonotonicTime,
 ) {
   for attempt in take wanted { @schedule.add(attempt, now) }
-  if not decided.is_empty() { @schedule.remove(decided) }  // It goes through the whole backlog.
+  if not dropped.is_empty() { @schedule.remove(dropped) }  // It goes through the whole backlog.
   rescheduled.wake_all()
 }
 
@@ -153,7 +153,7 @@ fn recover(edit log: Journal) -> Clerk {
   Outgoing.post(replayed.outbox.take_all())
   var work = Work {}
   clerk = work.take_over(take replayed.house)
-  Calls.request(take work.attempts, work.decided, Clock.monotonic())
+  Calls.request(take work.attempts, work.dropped, Clock.monotonic())
   clerk
 }
 
@@ -171,7 +171,7 @@ fn process(edit clerk: Clerk, edit log: Journal, inputs: [Input]) {
 
     if not work.events.is_empty() { log.save(take work.events) }
     Outgoing.post(told.take_all())
-    Calls.request(take work.attempts, work.decided, Clock.monotonic())
+    Calls.request(take work.attempts, work.dropped, Clock.monotonic())
   })
 }
 
