@@ -11,10 +11,13 @@ pub data Attempt { check: CheckId, is_first: Bool = true }
 
 data Retry { check: CheckId, due: MonotonicTime }
 
+// Searching the queues would take as long as the backlog, so an attempt that's `removed` stays in
+// its place until it reaches the front, or there are enough to be worth a sweep.
 pub type Schedule {
   max_calls: Int,
   first_tries: Deque<CheckId> = Deque(),
   retries: Deque<Retry> = Deque(),
+  removed: Set<CheckId> = Set(),
   first_tries_under_way: Size = 0,
   retries_under_way: Size = 0,
   retry_starts: Deque<MonotonicTime> = Deque(),  // of the latest `max_calls` retries
@@ -29,8 +32,12 @@ pub type Schedule {
   }
 
   claim every method except [add, remove, start] {
-    @first_tries == old @first_tries and @retries == old @retries
+    @waiting_first_tries() == (old self).waiting_first_tries()
+      and @waiting_retries() == (old self).waiting_retries()
   }
+
+  claim if @first_tries.first() is some(check) { not @removed.has(check) }
+  claim if @retries.first() is some(retry) { not @removed.has(retry.check) }
 
   // No more than `max_calls` retries start in any one second.
   claim every i in @max_calls..@all_retry_starts.size {
@@ -38,6 +45,14 @@ pub type Schedule {
   }
 
   claim @retry_starts.items() == @all_retry_starts[max(@all_retry_starts.size - @max_calls, 0)..]
+
+spec fn Schedule.waiting_first_tries(self) -> [CheckId] {
+  @first_tries.items().filter(check => not @removed.has(check))
+}
+
+spec fn Schedule.waiting_retries(self) -> [Retry] {
+  @retries.items().filter(retry => not @removed.has(retry.check))
+}
 
 pub fn Schedule.new(max_calls: Int) -> Schedule {
   require max_calls >= 1
@@ -50,13 +65,14 @@ pub fn Schedule.new(max_calls: Int) -> Schedule {
 pub fn Schedule.add(edit self, take attempt: Attempt, now: MonotonicTime) {
   // It joins the back of its own queue, and a retry is due a second later.
   spec added = old attempt
-  claim @first_tries.items()
-    == (old @first_tries).items() + if added.is_first { [added.check] } else { [] }
-  claim @retries.items()
-    == (old @retries).items()
+  claim @waiting_first_tries()
+    == (old self).waiting_first_tries() + if added.is_first { [added.check] } else { [] }
+  claim @waiting_retries()
+    == (old self).waiting_retries()
       + if added.is_first { [] } else { [Retry { check: added.check, due: now + 1s }] }
 
   Attempt { check, is_first } = take attempt
+  if @removed.has(check) { @sweep() }
   if is_first {
     @first_tries.push_back(check)
   } else {
@@ -66,11 +82,62 @@ pub fn Schedule.add(edit self, take attempt: Attempt, now: MonotonicTime) {
 
 // Removes these checks' attempts, unless they're already under way.
 pub fn Schedule.remove(edit self, unwanted: Set<CheckId>) {
-  claim @first_tries.items() == (old @first_tries).items().filter(check => not unwanted.has(check))
-  claim @retries.items() == (old @retries).items().filter(retry => not unwanted.has(retry.check))
+  claim @waiting_first_tries()
+    == (old self).waiting_first_tries().filter(check => not unwanted.has(check))
+  claim @waiting_retries()
+    == (old self).waiting_retries().filter(retry => not unwanted.has(retry.check))
 
-  @first_tries.retain(check => not unwanted.has(check))
-  @retries.retain(retry => not unwanted.has(retry.check))
+  spec earlier = @removed
+  @removed.add_all(unwanted)
+  proof filter_twice(
+    @first_tries.items(),
+    check => not earlier.has(check),
+    check => not unwanted.has(check),
+    check => not @removed.has(check),
+  )
+  proof filter_twice(
+    @retries.items(),
+    retry => not earlier.has(retry.check),
+    retry => not unwanted.has(retry.check),
+    retry => not @removed.has(retry.check),
+  )
+  skip_removed(edit @first_tries, edit @retries, @removed)
+  if @removed.size > @first_tries.size + @retries.size { @sweep() }
+}
+
+proof fn filter_twice<T: Exact>(
+  items: [T],
+  first: fn(T) -> Bool,
+  second: fn(T) -> Bool,
+  both: fn(T) -> Bool,
+) {
+  require every item in items { both(item) == (first(item) and second(item)) }
+
+  claim identical(items.filter(first).filter(second), items.filter(both))
+
+  if items.size > 0 { filter_twice(items[..items.size - 1], first, second, both) }
+}
+
+fn Schedule.sweep(edit self) {
+  claim @removed.size == 0
+
+  removed = replace(edit @removed, Set())
+  @first_tries.retain(check => not removed.has(check))
+  @retries.retain(retry => not removed.has(retry.check))
+}
+
+fn skip_removed(
+  edit first_tries: Deque<CheckId>,
+  edit retries: Deque<Retry>,
+  removed: Set<CheckId>,
+) {
+  claim first_tries.items().filter(check => not removed.has(check))
+    == (old first_tries).items().filter(check => not removed.has(check))
+  claim retries.items().filter(retry => not removed.has(retry.check))
+    == (old retries).items().filter(retry => not removed.has(retry.check))
+
+  while first_tries.first() is some(check) and removed.has(check) { first_tries.pop_front() }
+  while retries.first() is some(retry) and removed.has(retry.check) { retries.pop_front() }
 }
 
 // Returns an attempt that may start now, which is then under way until `finish`. While both kinds
@@ -78,22 +145,23 @@ pub fn Schedule.remove(edit self, unwanted: Set<CheckId>) {
 pub fn Schedule.start(edit self, now: MonotonicTime) -> Attempt? {
   // The oldest of its kind leaves its queue and is counted. No other attempt is lost.
   claim if result is some(attempt) and attempt.is_first {
-    (old @first_tries).items() == [attempt.check] + @first_tries.items()
+    (old self).waiting_first_tries() == [attempt.check] + @waiting_first_tries()
       and @first_tries_under_way == old @first_tries_under_way + 1
   } else {
-    @first_tries.items() == (old @first_tries).items()
+    @waiting_first_tries() == (old self).waiting_first_tries()
       and @first_tries_under_way == old @first_tries_under_way
   }
 
   claim if result is some(attempt) and not attempt.is_first {
-    (old @retries).first() is some(retry)
+    (old self).waiting_retries().first() is some(retry)
       and retry.check == attempt.check
       and retry.due <= now
-      and @retries.items() == (old @retries).items()[1..]
+      and @waiting_retries() == (old self).waiting_retries()[1..]
       and @retries_under_way == old @retries_under_way + 1
       and @all_retry_starts == old @all_retry_starts + [now]
   } else {
-    @retries.items() == (old @retries).items() and @retries_under_way == old @retries_under_way
+    @waiting_retries() == (old self).waiting_retries()
+      and @retries_under_way == old @retries_under_way
   }
 
   // A first try never waits while a call is free, however many checks have failed.
@@ -110,10 +178,13 @@ pub fn Schedule.start(edit self, now: MonotonicTime) -> Attempt? {
     @all_retry_starts = proof_only(@all_retry_starts + [now])
     @retries_under_way += 1
     @was_last_a_retry = true
-    return Attempt { check: @retries.remove(0).check, is_first: false }
+    retry = @retries.remove(0)
+    skip_removed(edit @first_tries, edit @retries, @removed)
+    return Attempt { check: retry.check, is_first: false }
   }
 
   check = try @first_tries.pop_front()
+  skip_removed(edit @first_tries, edit @retries, @removed)
   @first_tries_under_way += 1
   @was_last_a_retry = false
   Attempt { check }

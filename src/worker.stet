@@ -66,7 +66,7 @@ fn Switchboard.request(
   now: MonotonicTime,
 ) {
   for attempt in take wanted { @schedule.add(attempt, now) }
-  if not dropped.is_empty() { @schedule.remove(dropped) }  // It goes through the whole backlog.
+  @schedule.remove(dropped)
   rescheduled.wake_all()
 }
 
