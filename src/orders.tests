@@ -1,7 +1,7 @@
 // Orders from staff. These tests run the real main on a simulated clock.
 import server/scenarios {
   FakeResponse, HostProcess, PeerRequest, Peers, checkpoint, peer_address, power_loss, run_command,
-  start_command, wait,
+  set_disk_fault, start_command, wait,
 }
 import ./main
 import ./model { at, notices_in }
@@ -414,6 +414,42 @@ test "with nothing in the log, --paused-since may be any past time" {
     wait_until(5)
     expect lasting(worker.stdout()) is [:order(_)]
     expect worker.stdout().contains(`"outcome":"done","at":"1969-07-20T20:17:00.000Z"`)
+  })
+}
+
+// Restarts as README.md tells staff to, after an outage that began at 1 s. `seen` has what each of
+// their earlier restarts printed.
+fn restart_by_the_steps(seen: [Text]) -> HostProcess {
+  start_worker(if seen.is_empty() { "--paused-since {at(1)}" } else { "" })
+}
+
+fn with_outage(scene: fn()) {
+  with_sale(() => {
+    start_worker().type_text(bid("A", "ann", 100))
+    wait_until(1)
+    power_loss()
+    wait_until(600)
+    scene()
+  })
+}
+
+fn kill(worker: HostProcess) -> Text {
+  worker.signal(:kill)
+  expect worker.wait_for_exit(1s) is not none
+  worker.stdout()
+}
+
+test "the steps after an outage keep the sale paused, though the first restart wrote nothing" {
+  with_outage(() => {
+    set_disk_fault(:stalled("log"))
+    first = restart_by_the_steps([])
+    wait(300ms)
+    expect kill(first) == ""
+    set_disk_fault(:ok)
+
+    second = restart_by_the_steps([""])
+    wait(10s)
+    expect story(second.stdout()) == ["ann leading", "1. pause done"]
   })
 }
 
