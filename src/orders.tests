@@ -453,6 +453,41 @@ test "the steps after an outage keep the sale paused, though the first restart w
   })
 }
 
+type Tenths = Int where 0 <= it <= 4
+
+// A restart that's killed after `life`, or loses its power.
+data Restart { sync: Tenths, life: Tenths, is_resumed: Bool, is_power_cut: Bool }
+type Restarts = List<Restart> where it.size <= 4
+
+fn resume_at_restart(number: Int) -> Text { resume.replace(`"r"`, "\"back{number}\"") }
+
+fn has_seen_resume(seen: [Text]) -> Bool {
+  any i in 0..seen.size {
+    seen[i].contains("\"back{i}\"" + `,"order":"resume","outcome":"done"`)
+  }
+}
+
+test "wherever restarts are cut short, the steps give back an outage's time and end the pause" (
+  restarts: Restarts,
+) {
+  with_outage(() => {
+    var seen = List<Text>()
+    for restart in restarts {
+      set_disk_fault(:slow(100ms * restart.sync), optional: true)
+      worker = restart_by_the_steps(seen)
+      if restart.is_resumed { worker.type_text(resume_at_restart(seen.size)) }
+      wait(300ms * restart.life)
+      if restart.is_power_cut { power_loss() }
+      seen.push(kill(worker))
+    }
+
+    last = restart_by_the_steps(seen)
+    if not has_seen_resume(seen) { last.type_text(resume_at_restart(seen.size)) }
+    expect last.wait_for_exit(1m) == 0
+    expect lasting(last.stdout()).any(notice => notice is :sold(it) and it.closed_at >= at(602))
+  })
+}
+
 // ## Decide
 
 test "staff can decline a bidder whom the service doesn't know, and the lot then ends" {
