@@ -80,14 +80,17 @@ Whoever lowers a reserve in small steps can find the leader's maximum, and bring
 ## After an outage
 The countdown runs on while the worker is down, so a plain restart closes every overdue lot, at once and for good. To give that time back:
 
-1. Make the first restart with the time that bidders were cut off, written like `closes_at`. The sale begins paused, as from then or from the log's latest bid, order or closing if that's later.
+1. Restart with the time that bidders were cut off, written like `closes_at`. The sale begins paused, as from then or from the log's latest bid, order or closing if that's later.
 
        auction run LOG --approval URL --paused-since 2026-06-01T11:58:00Z
 
-2. Send again any bid that had no `received`, and any order that has no notice. A `withdraw` or a `lower_reserve` may only be waiting for its turn, but a second one does no harm.
-3. Once bidders are back, send `{"id":"back","order":"resume"}`.
+2. Wait for the pause's `order` notice, whose `id` is `start`. **A pause is only safe once its notice has been printed.** A restart that stops before then may have written nothing.
+3. Send again any bid that had no `received`, and any order that has no notice. A `withdraw` or a `lower_reserve` may only be waiting for its turn, but a second one does no harm.
+4. Once bidders are back, send `{"id":"back","order":"resume"}`.
 
-Leave the option out of later restarts, or they'll pause the sale again.
+**Give the option at every restart until you've seen your `resume` come back `done`,** and leave it out after that. It has `no_effect` on a sale that's still paused, but pauses one that has resumed.
+
+A restart first repeats the log's notices, which may include an earlier `resume`. So after each restart that has the option, send a `resume` with a new `id`, and wait for that one.
 
 ## When the service is slow or failing
 The worker never gives up on a check while a bid is waiting for it, and starts no new try once none is. It retries after at least 1 s. Retries use at most half of `--checks`, rounded up, and at most `--checks` of them start in a second, so the other half stays free for new checks.
@@ -145,7 +148,7 @@ These hold for the checks (src/clerk.stet and src/schedule.stet):
 - That no tick overtakes a stamped bid, that each bid is checked under its own bidder's name, that every lot does end, that each answer and ending is printed, and that the printed prices are up to date once they're combined. Generated sales go through the real `main`, with a slow disk, slow or failing checks, long backlogs, orders and restarts, and their notices are compared with a simple model's (src/generated_sales.tests). The compiler also refuses a wait in the two functions that read the clock and queue a line or a tick.
 - That only a clear yes or no from the service is taken for a verdict (src/approval.tests).
 - That a whole sale has the same answers, winners and prices with its paused time cut out (src/house.tests).
-- That `--paused-since` comes before any closing, and that the service isn't asked again about a decided check (src/orders.tests).
+- That `--paused-since` comes before any closing, that the steps after an outage work wherever a restart is cut short, and that the service isn't asked again about a decided check (src/orders.tests).
 - That the real calls follow the schedule, that a retry starts when it may, that neither kind is put off forever, that a dropped try isn't made, and that each bid gets its one `delayed`. So it's also only tested that one lot's repeated bids, late bids or failed checks don't change who wins another (src/crowding.tests).
 - That a hung disk or a slow reader of the notices doesn't make a bid late. Bids are stamped on a thread of their own, where the compiler refuses any use of files, the network or the output.
 - That a maximum or a reserve doesn't reach an `invalid` or `delayed` notice, or the approval service. Nothing checks what the timing of a notice gives away.

@@ -206,6 +206,21 @@ test "--paused-since adds nothing to a sale that's over" {
   })
 }
 
+test "--paused-since can be given again while its pause lasts" {
+  pause: Text = `86bd042c {"number":3,"events":[{"type":"ordered","order":{"order":"pause","id":"start"},"at":"2026-06-01T11:59:00.000Z"}]}`
+  told: List<Text> = [
+    `{"type":"order","number":1,"id":"start","order":"pause","outcome":"done","at":"2026-06-01T11:59:00.000Z"}`,
+    `{"type":"order","number":2,"id":"start","order":"pause","outcome":"no_effect"}`,
+    `{"type":"order","number":3,"id":"o1","order":"withdraw","lot":"vase","outcome":"done"}`,
+    `{"type":"withdrawn","lot":"vase"}`,
+  ]
+  with_terms(() => {
+    command = "{run_alone} --paused-since 2026-06-01T11:59:00Z"
+    input = text_of([`{"id":"o1","order":"withdraw","lot":"vase"}`])
+    expect lasting_lines(run_on_log(command, overdue_log + [pause], input)) == anns_notices + told
+  })
+}
+
 // The vase has a reserve of 200, and closes years from now.
 const reserved_vase: Text = `6cfa6673 {"rules":{"increments":[{"from":0,"step":5}],"extension_seconds":60},"lots":[{"id":"vase","opening":50,"reserve":200,"closes_at":"2099-06-01T12:00:00.000Z"}]}`
 

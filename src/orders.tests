@@ -420,7 +420,15 @@ test "with nothing in the log, --paused-since may be any past time" {
 // Restarts as README.md tells staff to, after an outage that began at 1 s. `seen` has what each of
 // their earlier restarts printed.
 fn restart_by_the_steps(seen: [Text]) -> HostProcess {
-  start_worker(if seen.is_empty() { "--paused-since {at(1)}" } else { "" })
+  start_worker(if has_seen_resume(seen) { "" } else { "--paused-since {at(1)}" })
+}
+
+fn resume_at_restart(number: Int) -> Text { resume.replace(`"r"`, "\"back{number}\"") }
+
+fn has_seen_resume(seen: [Text]) -> Bool {
+  any i in 0..seen.size {
+    seen[i].contains("\"back{i}\"" + `,"order":"resume","outcome":"done"`)
+  }
 }
 
 fn with_outage(scene: fn()) {
@@ -458,14 +466,6 @@ type Tenths = Int where 0 <= it <= 4
 // A restart that's killed after `life`, or loses its power.
 data Restart { sync: Tenths, life: Tenths, is_resumed: Bool, is_power_cut: Bool }
 type Restarts = List<Restart> where it.size <= 4
-
-fn resume_at_restart(number: Int) -> Text { resume.replace(`"r"`, "\"back{number}\"") }
-
-fn has_seen_resume(seen: [Text]) -> Bool {
-  any i in 0..seen.size {
-    seen[i].contains("\"back{i}\"" + `,"order":"resume","outcome":"done"`)
-  }
-}
 
 test "wherever restarts are cut short, the steps give back an outage's time and end the pause" (
   restarts: Restarts,
