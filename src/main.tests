@@ -305,3 +305,72 @@ test "a lowered reserve that the leader can't meet is in no notice" {
     expect run_command("replay sale.log") == CommandResult { stdout: text_of(anns_notices + told) }
   })
 }
+
+// ## Long names
+
+test "a bidder's name may have 1,000 bytes in a bid, and any number in a decide" {
+  log: List<Text> = [
+    `be0d86d6 {"rules":{"increments":[{"from":0,"step":5}],"extension_seconds":60},"lots":[{"id":"vase","opening":50,"closes_at":"2099-06-01T12:00:00.000Z"},{"id":"desk","opening":50,"closes_at":"2099-06-01T12:00:00.000Z"}]}`,
+    `25eaf3b9 {"number":1,"events":[{"type":"arrived","lot":"vase","bid":{"id":"a1","bidder":"ann","max":100,"at":"2098-01-01T00:00:00.000Z"}}]}`,
+    overdue_log[2],
+  ]
+  (longest, too_long) = ("n".repeat(1000), "n".repeat(1001))
+  input: List<Text> = [
+    `{"id":"o1","order":"withdraw","lot":"desk"}`,
+    `{"id":"b1","lot":"desk","bidder":"#","max":80}`.replace("#", too_long),
+    `{"id":"b2","lot":"desk","bidder":"#","max":80}`.replace("#", "é".repeat(501)),
+    `{"id":"b3","lot":"desk","bidder":"#","max":80}`.replace(
+      "#",
+      each(longest, `\u006e`.repeat(1000)),
+    ),
+    `{"id":"o2","order":"decide","lot":"vase","bidder":"#","approved":false}`.replace(
+      "#",
+      too_long,
+    ),
+    `{"id":"o3","order":"withdraw","lot":"vase"}`,
+  ]
+  told: List<Text> = [
+    `{"type":"received","id":"a1","lot":"vase","number":1,"at":"2098-01-01T00:00:00.000Z"}`,
+    anns_notices[1],
+    `{"type":"order","number":1,"id":"o1","order":"withdraw","lot":"desk","outcome":"done"}`,
+    `{"type":"withdrawn","lot":"desk"}`,
+    `{"type":"invalid","id":"b1","line":2,"reason":"\"bidder\": can't be longer than 1000 bytes"}`,
+    `{"type":"invalid","id":"b2","line":3,"reason":"\"bidder\": can't be longer than 1000 bytes"}`,
+    `{"type":"received","id":"b3","lot":"desk","number":1,"at":"2098-01-01T00:00:00.000Z"}`,
+    `{"type":"answer","id":"b3","lot":"desk","number":1,"bidder":"#","outcome":"late"}`.replace(
+      "#",
+      longest,
+    ),
+    `{"type":"order","number":2,"id":"o2","order":"decide","lot":"vase","bidder":"#","approved":false,"outcome":"no_effect"}`.replace(
+      "#",
+      too_long,
+    ),
+    `{"type":"order","number":3,"id":"o3","order":"withdraw","lot":"vase","outcome":"done"}`,
+    `{"type":"withdrawn","lot":"vase"}`,
+  ]
+  with_terms(() => {
+    expect lasting_lines(run_on_log(run_alone, log, text_of(input))) == told
+  })
+}
+
+test "a longer name in an old log still leads, and can be decided" {
+  name = "n".repeat(1001)
+  arrival = `d4d58154 {"number":1,"events":[{"type":"arrived","lot":"vase","bid":{"id":"a1","bidder":"#","max":100,"at":"2026-06-01T11:50:00.000Z"}}]}`.replace(
+    "#",
+    name,
+  )
+  price: Text = `{"type":"price","lot":"vase","leader":"ann","price":50,"next_bid":55,"is_reserve_met":true,"closes_at":"2026-06-01T12:00:00.000Z"}`
+  decision = `{"id":"o1","order":"decide","lot":"vase","bidder":"#","approved":true}`
+  with_terms(() => {
+    expect run_on_log("replay sale.log", [overdue_log[0], arrival, overdue_log[2]])
+      == CommandResult { stdout: text_of(anns_notices + [price]).replace("ann", name) }
+
+    result =
+      run_on_log(run_alone, [overdue_log[0], arrival], text_of([decision.replace("#", name)]))
+    expect lasting_lines(result).last()
+      == `{"type":"sold","lot":"vase","winner":"#","price":50,"closed_at":"2026-06-01T12:00:00.000Z"}`.replace(
+        "#",
+        name,
+      )
+  })
+}
