@@ -37,6 +37,7 @@
 - A check is retried no sooner than 1 s after it failed, and at most `--checks` retries start in any one second. A restart begins every check with a first try.
 - If a reused connection closes with no response, the call is sent again at once, and both count as one try. So a service that drops calls can see two within a second.
 - Ids needn't be unique, and a bid or an order that's sent twice counts twice. Sending again one that wasn't `received` is safe, but it gets a new stamp.
+- The limit of 1,000 bytes on a `bidder` is only for new bids, and is the reason given only if the bid has no other fault. A log may have a longer name, and a `decide` takes one.
 - The front end must authenticate bidders, and show each only their own answers.
 - The notices do show that a lot has a reserve that isn't met, and whether a leader's new bid raised their maximum.
 - An `invalid` notice doesn't say where in the line the mistake is, since that would show how many digits a maximum or a reserve has.

@@ -38,7 +38,7 @@ tmp/main replay tmp/sale.log
 Ann's approval comes back after Bo's, and after the listed close. She still wins the vase at 20000, and the desk isn't sold.
 
 ## What goes in and out
-Amounts are whole numbers of the currency's smallest unit, from 1 to 10^15. A bid's `id` is your own reference, which is repeated in its notices.
+Amounts are whole numbers of the currency's smallest unit, from 1 to 10^15. A bid's `id` is your own reference, which is repeated in its notices. Its `bidder` can have at most 1,000 bytes of UTF-8.
 
 To check a bid, the worker POSTs `{"lot":"vase","bidder":"ann"}` to the approval URL. It asks again until it gets a 2xx with `{"approved":true}` or `{"approved":false}`. One bidder's bids on one lot share a check if they're waiting at the same time.
 
@@ -132,7 +132,7 @@ These hold for a whole sale (src/house.stet), for any series of events. An event
 These hold for the clerk (src/clerk.stet), which turns input lines, the service's replies and ticks of the clock into events:
 - A closing comes only from a tick, and a tick closes every lot that's due.
 - A verdict comes only from a check that got one, or from a `decide`. None that a bid is waiting for is dropped.
-- A line that's read as a bid or an order is recorded once, as it was sent, unless its lot isn't found in the sale. No other line makes an event. Finding the lot is only tested.
+- A line that's read as a bid or an order is recorded once, as it was sent, unless its lot isn't found in the sale, or it's a bid whose `bidder` has over 1,000 bytes. No other line makes an event. Finding the lot is only tested.
 - A bid or an order has the time that its line was read, a closing the time of its tick, and the pause for `--paused-since` its TIME. If the last bid, order or closing has a later time, that's used instead.
 - `--paused-since` adds nothing to a finished sale.
 
@@ -158,4 +158,4 @@ These hold for the checks (src/clerk.stet and src/schedule.stet):
 ## What's checked at run time
 A replay or a restart checks each line's checksum and number, that each event can come next, and that the bids lead to each recorded result. It takes a `decide`'s outcome from the log.
 
-test/burst.py runs the built program on 50,000 bids for 1,000 lots, and test/orders.py and test/reserves.py on as many orders. In a run by hand with 100,000 lots and a million bids in about ten seconds, a bid was stamped within 1 ms of being sent. A restart with a million bids in its log, each with its own check, used about 770 MB. A million bids and as many orders took about 24 s, and a restart on their log used 1,000 MB. A million lowerings took 6 s. Each `resume` goes through every lot. The backlog is kept in memory with no limit, so feed it from a front end that you trust.
+test/burst.py runs the built program on 50,000 bids for 1,000 lots, and test/orders.py and test/reserves.py on as many orders. test/long_texts.py checks that 10 MB of text in one bid doesn't slow the later ones. In a run by hand with 100,000 lots and a million bids in about ten seconds, a bid was stamped within 1 ms of being sent. A restart with a million bids in its log, each with its own check, used about 770 MB. A million bids and as many orders took about 24 s, and a restart on their log used 1,000 MB. A million lowerings took 6 s. Each `resume` goes through every lot. The backlog is kept in memory with no limit, so feed it from a front end that you trust.

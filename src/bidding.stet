@@ -10,7 +10,8 @@ pub type Outcome = leading | outbid | too_low | declined | late
 
 pub fn Outcome.is_accepted(self) -> Bool { self is :leading | :outbid }
 
-pub type Lead { pub readonly bid: Bid, pub readonly price: Amount }
+// Every later standing shares the leader's bid, whose id may be too long to keep copying.
+pub type Lead { pub readonly bid: Frozen<Bid>, pub readonly price: Amount }
   claim @price <= @bid.max
 
 // `reserve` is the one in force. The listing's is only what it starts as.
@@ -110,12 +111,13 @@ pub fn Standing.place(
   match @lead {
     some(was) if was.bid.bidder == bid.bidder => {
       if bid.max <= was.bid.max { return (self, :too_low) }
-      (Standing { ..self, lead: @lead_at(was.price, bid), closes_at }, :leading)
+      (Standing { ..self, lead: @lead_at(was.price, Frozen.of(bid)), closes_at }, :leading)
     }
     _ if bid.max < @next_bid(rules, listing) => (self, :too_low)
-    none => (Standing { ..self, lead: @lead_at(listing.opening, bid), closes_at }, :leading)
+    none =>
+      (Standing { ..self, lead: @lead_at(listing.opening, Frozen.of(bid)), closes_at }, :leading)
     some(was) if bid.max > was.bid.max =>
-      (Standing { ..self, lead: @lead_over(was.bid, bid, rules), closes_at }, :leading)
+      (Standing { ..self, lead: @lead_over(was.bid, Frozen.of(bid), rules), closes_at }, :leading)
     some(was) => (Standing { ..self, lead: @lead_over(bid, was.bid, rules), closes_at }, :outbid)
   }
 }
@@ -154,12 +156,12 @@ pub fn Standing.with_lower_reserve(self, amount: Amount, at: Moment) -> Standing
 }
 
 // The leader pays one increment more than the runner-up's maximum, or all that they can.
-fn Standing.lead_over(self, runner_up: Bid, leader: Bid, rules: Rules) -> Lead {
+fn Standing.lead_over(self, runner_up: Bid, leader: Frozen<Bid>, rules: Rules) -> Lead {
   @lead_at(min(runner_up.max + rules.step_at(runner_up.max), leader.max), leader)
 }
 
 // A leader who can meet the reserve pays at least that.
-fn Standing.lead_at(self, price: Amount, bid: Bid) -> Lead {
+fn Standing.lead_at(self, price: Amount, bid: Frozen<Bid>) -> Lead {
   require price <= bid.max
 
   if @reserve is some(reserve) and price < reserve <= bid.max {

@@ -32,6 +32,10 @@ data Request is Json { id: Text, lot: Text, bidder: Name, max: Amount }
 
 const no_such_lot = "there's no such lot"
 
+// A leader's name is in each of the lot's prices, so a long one slows every later bid. Only new
+// bids have the limit, since an old log may have a longer name, which staff can still decide.
+const max_bidder_bytes = 1000
+
 // The numbers of the bids that share a check. The first `delayed_count` have seen a try fail.
 data Check { serial: Int, numbers: List<Int> = [], delayed_count: Size = 0 }
 
@@ -88,10 +92,12 @@ pub fn Work.handle(edit self, edit clerk: Clerk, input: Input) {
     stands_for(input, @events[i], old clerk.sale)
   }
 
-  // A bid for a lot in the sale is recorded once, just as it was sent. So is an order, and no other
-  // line is.
+  // A bid for a lot in the sale is recorded once, just as it was sent, unless its name is too long.
+  // So is an order, and no other line is.
   claim if input is :line(line) {
-    if request_in(line) is some(sent) and (old clerk.sale).has_lot(sent.lot) {
+    if request_in(line) is some(sent)
+        and (old clerk.sale).has_lot(sent.lot)
+        and sent.bidder.size <= 1000 {
       @events.size == (old @events).size + 1
         and @events.last() is some(:arrived(Arrival { lot, bid }))
         and (bid.id, lot, bid.bidder, bid.max) == (sent.id, sent.lot, sent.bidder, sent.max)
@@ -265,6 +271,10 @@ fn Work.receive(edit self, edit clerk: Clerk, line: Line) {
   }
 
   if not clerk.sale.has_lot(lot) { return @refuse(line, no_such_lot) }
+  if bidder.size > max_bidder_bytes {
+    return @refuse(line, "\"bidder\": can't be longer than {max_bidder_bytes} bytes")
+  }
+
   bid = Bid { id, bidder, max, at: clerk.sale.time_at(line.at) }
   @record(edit clerk.sale, :arrived(Arrival { lot, bid }))
   if clerk.sale.newest_number(lot) is some(number) {

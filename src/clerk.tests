@@ -47,6 +47,11 @@ test "a timely bid is checked, and the first tick after its extension closes the
 test "any bid is recorded and checked as it was sent" (id: Text, bidder: Name, max: Amount) {
   text = json.object().put("id", id).put("lot", "vase").put("bidder", bidder).put("max", max)
   work = work_for([line("{text.finish()}", 1)])
+  if bidder.size > 1000 {
+    expect work.events == [] and work.notices is [:invalid(_)]
+    return
+  }
+
   bid = Bid { id, bidder, max, at: at(1) }
   expect work.events == [:arrived(Arrival { lot: "vase", bid })]
   expect work.attempts == [Attempt { check: about(bidder, 1) }]
@@ -124,6 +129,12 @@ test refusal_of {
   `{"order":"pause","x":1}` => "must have just the fields of its kind of order, each with a valid value"
   `{"max":777,"order":1}`   => "may only have the fields id, lot, bidder and max"
   `[777]`                   => "must be an object"
+}
+
+test "a name that's too long is only blamed if the bid has no other fault" {
+  (right, wrong) = each(("vase", "sofa"), ("777", "0"), ("max", "most"))
+  faulty = anns_bid.replace(right, wrong)
+  expect refusal_of(faulty.replace("ann", "n".repeat(1001))) == refusal_of(faulty)
 }
 
 test "an invalid order is refused by its id, and takes no number" {
