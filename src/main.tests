@@ -126,6 +126,8 @@ const overdue_log: List<Text> = [
   `7cac225c {"number":2,"events":[{"type":"checked","lot":"vase","number":1,"is_approved":true}]}`,
 ]
 
+const terms_due_later: Text = `63380428 {"rules":{"increments":[{"from":0,"step":5}],"extension_seconds":60},"lots":[{"id":"vase","opening":50,"closes_at":"2099-06-01T12:00:00.000Z"}]}`
+
 const anns_notices: List<Text> = [
   `{"type":"received","id":"a1","lot":"vase","number":1,"at":"2026-06-01T11:50:00.000Z"}`,
   `{"type":"answer","id":"a1","lot":"vase","number":1,"bidder":"ann","outcome":"leading"}`,
@@ -140,7 +142,6 @@ fn lasting_lines(result: CommandResult) -> List<Text> {
 }
 
 test "each order gets a notice that repeats its fields, also in a replay and a restart" {
-  terms_due_later: Text = `63380428 {"rules":{"increments":[{"from":0,"step":5}],"extension_seconds":60},"lots":[{"id":"vase","opening":50,"closes_at":"2099-06-01T12:00:00.000Z"}]}`
   orders: List<Text> = [
     `{"id":"o1","order":"decide","lot":"vase","bidder":"ann","approved":false}`,
     `{"id":"o2","order":"resume"}`,
@@ -372,5 +373,31 @@ test "a longer name in an old log still leads, and can be decided" {
         "#",
         name,
       )
+  })
+}
+
+// ## Repeated fields
+
+test "a line with a repeated field keeps its one id, and an order gets an order's reason" {
+  input: List<Text> = [
+    `{"id":"o1","order":"lower_reserve","lot":"vase","reserve":80,"reserve":70}`,
+    `{"lot":"vase","bidder":"bo","max":180,"max":170,"id":"b1"}`,
+    `{"id":"o2","order":"pause","order":"pause"}`,
+    `{"id":"b2","id":"b3","lot":"vase","bidder":"bo","max":180}`,
+    `{"id":"o3","id":"o4","order":"withdraw","lot":"vase"}`,
+    `{"id":"o5","order":"withdraw","lot":"vase"}`,
+  ]
+  told: List<Text> = [
+    `{"type":"invalid","id":"o1","line":1,"reason":"must have just the fields of its kind of order, each with a valid value"}`,
+    `{"type":"invalid","id":"b1","line":2,"reason":"\"max\": appears twice"}`,
+    `{"type":"invalid","id":"o2","line":3,"reason":"must have just the fields of its kind of order, each with a valid value"}`,
+    `{"type":"invalid","line":4,"reason":"\"id\": appears twice"}`,
+    `{"type":"invalid","line":5,"reason":"must have just the fields of its kind of order, each with a valid value"}`,
+    `{"type":"order","number":1,"id":"o5","order":"withdraw","lot":"vase","outcome":"done"}`,
+    `{"type":"withdrawn","lot":"vase"}`,
+  ]
+  with_terms(() => {
+    result = run_on_log(run_alone, [terms_due_later] + overdue_log[1..], text_of(input))
+    expect lasting_lines(result) == anns_notices + told
   })
 }
