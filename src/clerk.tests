@@ -265,6 +265,56 @@ test "whatever field follows a maximum, it's blamed rightly and gives nothing aw
   expect reason.starts_with(if is_known { "\"{name}\": " } else { "may only have the fields" })
 }
 
+// ## Repeated fields
+
+// The fields of a valid line, apart from its id. # is its secret amount.
+table Kind      | fields: Str {
+  bid           | `"lot":"vase","bidder":"ann","max":#`
+  decide        | `"order":"decide","lot":"vase","bidder":"ann","approved":true`
+  pause         | `"order":"pause"`
+  resume        | `"order":"resume"`
+  withdraw      | `"order":"withdraw","lot":"vase"`
+  lower_reserve | `"order":"lower_reserve","lot":"vase","reserve":#`
+}
+
+type Repeat = own_field(u8) | id | escaped_id | unknown_field | nested_id | deep_value
+type Repeats = List<(Repeat, u8)> where 1 <= it.size <= 3
+
+test "whatever a line repeats, it's refused as its own kind, by its one id, and keeps its secret" (
+  kind: Kind,
+  repeats: Repeats,
+) {
+  own = kind.fields.split(',').list()
+  var fields: List<Text> = [`"id":"mine"`] + own.map(field => copy field)
+  for (repeat, place) in repeats {
+    fields.insert(Int(place) % (fields.size + 1), match repeat {
+      :own_field(choice) => own[Int(choice) % own.size]
+      :id => `"id":"mine"`
+      :escaped_id => `"\u0069d":"other"`
+      :unknown_field => `"note":#,"note":#`
+      :nested_id => `"note":{"id":"inner","id":"inner"}`
+      :deep_value => `"note":#,"note":` + "[".repeat(200) + "]".repeat(200)
+    })
+  }
+
+  template = "\{{fields.join(",")}}"
+  work = work_for([line(template.replace("#", "777"), 1)])
+  expect work.events == [] and work == work_for([line(template.replace("#", "8888888"), 1)])
+
+  [:invalid(invalid)] = work.notices else panic("it has one notice")
+  has_two_ids = repeats.any(((repeat, _)) => repeat is :id | :escaped_id)
+  expect invalid.id == if has_two_ids { none } else { "mine" }
+  expect invalid.reason.contains("its kind of order") == (kind is not :bid)
+}
+
+test "a repeated field doesn't make an id of what isn't text" {
+  text = `{"id":#,"order":"pause","order":"pause"}`.replace(
+    "#",
+    each("7", "null", `["a"]`, `7,"id":"a"`),
+  )
+  expect work_for([line(text, 1)]).notices is [:invalid(Invalid { id: none, .. })]
+}
+
 // ## Shared checks
 
 type Move =
