@@ -46,6 +46,7 @@
 - A worker that restarts prints the log's `received`, `answer`, `order`, `sold`, `no_sale` and `withdrawn` notices again, and the price of each open lot, as `replay` does. A reader can tell repeats by their type, lot and number.
 - The worker exits when the last lot ends, and doesn't read bids or orders sent after that. It also stops if its input, its output or its log fails. After a signal or a failure of its input, it first logs the bids and orders that it has read, and prints their notices so far. A signal gives it 30 s for that.
 - A line with an `order` and no `max` is judged as an order, and any other as a bid. An `invalid` order gets no number.
+- A line that repeats a field is `invalid`. Any `invalid` notice has the line's `id` if the line is a JSON object with exactly one, and that's text.
 - Orders are numbered as they arrive. The notice of a withdrawal or a `lower_reserve` waits for its turn, so it can follow those of later orders.
 - A `lower_reserve` that's `done` shows the new reserve only if the leader's maximum reaches it at the order's turn (rule 8). Otherwise it causes no `price` notice either.
 - A reserve can be lowered again until it's met, even to below the opening price. The first bid still has to reach the opening price, and pays at least that.

@@ -421,7 +421,7 @@ fn reason_for(mistake: json.Error, text: [u8]) -> Text {
 }
 
 fn is_meant_as_order(text: [u8]) -> Bool {
-  document = json.parse(text) catch _ { return false }
+  document = parse_with_repeats(text) else return false
   document.root().get("order") is not none and document.root().get("max") is none
 }
 
@@ -432,8 +432,14 @@ fn order_reason_for(mistake: json.Error) -> Text {
 
 // A line that isn't a valid bid or order may still say which one it was meant to be.
 fn id_in(text: [u8]) -> Text? {
-  document = json.parse(text) catch _ { return none }
-  copy document.at("id").as_text()
+  document = try parse_with_repeats(text)
+  [id] = (try document.root().as_object()).filter(member => member.name == "id") else return none
+  copy id.value.as_text()
+}
+
+fn parse_with_repeats(text: [u8]) -> json.Doc? {
+  options = json.Options { allow_duplicates: true, keep_deeper_raw: true }
+  json.parse_with(text, options) catch _ { none }
 }
 
 fn Work.record(edit self, edit sale: House, take event: Event) {
