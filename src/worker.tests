@@ -1,8 +1,9 @@
 // These tests run the real main against a fake approval service, on a simulated clock.
 import json
 import server/scenarios {
-  FakeResponse, HostProcess, PeerRequest, PeerResponse, Peers, peer_address, power_loss, read_file,
-  run_command, set_disk_fault, set_peer, start_command, wait, write_file,
+  Behavior, FakeResponse, HostProcess, PeerRequest, PeerResponse, Peers, peer_address, power_loss,
+  read_file, run_command, set_disk_fault, set_peer, set_peer_behavior, start_command, wait,
+  write_file,
 }
 import ./bidding { Outcome }
 import ./main
@@ -191,6 +192,26 @@ test "a check is given up at --timeout, and tried again a second later" {
     expect Peers.calls == 1
     wait(400ms)
     expect Peers.calls == 2
+  })
+}
+
+test "a body that's still trickling in at --timeout is reported with no figure" {
+  with_sale(() => {
+    worker = start_worker("--timeout 500ms")
+    set_peer_behavior("approval", Behavior {
+      response: :status(200),
+      body: " ".repeat(100),
+      send_duration: 10s,
+    })
+
+    send(worker, "vase", "ann", 200)
+    wait(800ms)
+    set_peer_behavior("approval", Behavior { response: :status(200), body: `{"approved":true}` })
+    expect finish(worker) == ["desk: no sale", "vase: ann at 50"]
+    expect notices_in(worker.stdout()).filter(notice => notice is :delayed(_) | :answer(_))
+        is [:delayed(delayed), :answer(answer)]
+      and answer.outcome is :leading
+      and delayed.reason == "the response was incomplete, because the time ran out"
   })
 }
 
