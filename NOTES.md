@@ -31,7 +31,7 @@
 - A bid with several faults is `late` before it's `declined`, and `declined` before it's `too_low`.
 - Bids by one bidder on one lot that are waiting at the same time share one check, with one call at a time, also after a restart. Its verdict settles all of them that are waiting when it comes back, and a later bid gets a new check. Each bid keeps its own place in line, `received` and `answer`.
 - The worker never gives up on a check that a bid is waiting for, so a lot stays open until each timely bid has a yes or a no. A bid that will turn out to be late is checked too, until the bids ahead of it have been answered.
-- When a try fails, each bid that's waiting for it gets a `delayed`, unless it has had one in this run.
+- When a try fails, each bid that's waiting for it gets a `delayed`, unless it has had one in this run. If the time ran out, its reason says so with no figure, unless the service had sent a 4xx or a 5xx, which it names instead.
 - `--checks` limits the calls under way, and a check that's pausing doesn't count. Retries use at most half of it, rounded up. First tries may use all that's free, and don't wait while any is.
 - First tries start in order, and retries start oldest first across all lots. When either could have a free call, they take turns, so neither is put off forever.
 - A check is retried no sooner than 1 s after it failed, and at most `--checks` retries start in any one second. A restart begins every check with a first try.

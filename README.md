@@ -146,7 +146,7 @@ These hold for the checks (src/clerk.stet and src/schedule.stet):
 
 ## What's only tested
 - That no tick overtakes a stamped bid, that each bid is checked under its own bidder's name, that every lot does end, that each answer and ending is printed, and that the printed prices are up to date once they're combined. Generated sales go through the real `main`, with a slow disk, slow or failing checks, long backlogs, orders and restarts, and their notices are compared with a simple model's (src/generated_sales.tests). The compiler also refuses a wait in the two functions that read the clock and queue a line or a tick.
-- That only a clear yes or no from the service is taken for a verdict (src/approval.tests).
+- That only a clear yes or no from the service is taken for a verdict, and what a `delayed` gives as its reason (src/approval.tests).
 - That a whole sale has the same answers, winners and prices with its paused time cut out (src/house.tests).
 - That `--paused-since` comes before any closing, that the steps after an outage work wherever a restart is cut short, and that the service isn't asked again about a decided check (src/orders.tests).
 - That the real calls follow the schedule, that a retry starts when it may, that neither kind is put off forever, that a dropped try isn't made, and that each bid gets its one `delayed`. So it's also only tested that one lot's repeated bids, late bids or failed checks don't change who wins another (src/crowding.tests).

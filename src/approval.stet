@@ -17,7 +17,22 @@ pub fn Service.new(url: Url, timeout: Duration) -> Service {
 
 pub fn Service.ask(self, lot: Str, bidder: Str) -> Reply {
   body = json.encode(Request { lot, bidder })
-  response = @api.post_json<Response>("/", body, effect: :reads) catch e {
+  call = web.Request {
+    method: "POST",
+    headers: [("accept", "application/json")],
+    body: :json(body),
+    effect: :reads,
+    allow_close_delimited: true,
+    decompress: true,
+  }
+
+  // The library's words for this name its own default timeout, and not ours.
+  sent = @api.send("/", call)
+  if sent is :truncated(status, :timed_out | :stalled | :out_of_time) and status < 400 {
+    return :no_verdict("the response was incomplete, because the time ran out")
+  }
+
+  response = sent.require_success(call).parse_json<Response>() catch e {
     return :no_verdict(e.operator_message())
   }
 
