@@ -1,7 +1,7 @@
 # Notes
 
 ## Open questions
-1. **May a `lower_reserve` notice show a reserve that isn't met?** The ticket has every one that's `done` add the new reserve, but rule 8 keeps a reserve secret until the leader's maximum reaches it. The ticket doesn't name that rule, so it stands, and such a notice has no `reserve`. Showing it would tell bidders the least that the seller will take, and that the leader's maximum is below that. The alternative is to relax rule 8, and have the front end keep these notices for staff.
+None.
 
 ## Rules that must always hold
 1. A lot never closes while a bid that came in time is still being checked. Only a withdrawal ends it before its closing time, and a bid behind that isn't in time.
@@ -11,7 +11,7 @@
 5. A bidder who wasn't approved never changes a lot.
 6. Every lot ends once, with a winner, no sale or a withdrawal, and nothing changes it afterward.
 7. Whatever the worker has announced is in the log, orders included, and a replay or a restart gives the same result.
-8. The notices give away no more of a maximum or a reserve than bidding has to. A contest shows the loser's maximum, and the winner's only if it's less than an increment above that. A reserve shows only once the leader's maximum reaches it.
+8. The notices give away no more of a maximum or a reserve than bidding has to. A contest shows the loser's maximum, and the winner's only if it's less than an increment above that. A reserve shows only once the leader's maximum reaches it, even in a `lower_reserve` notice. No `invalid` or `delayed` notice gives away anything of a maximum or a reserve.
 9. A verdict settles only the bids of the bidder and lot that the service was asked about, or that staff named. Once staff have decided a check, its answer or failure reaches no bid, not even a later one.
 10. Every bid that's waiting for a verdict has a check under way or still to come, also after a restart. Once every bid that shares a check has been answered, no new try of it starts.
 11. The service never has more than `--checks` calls from the worker at once.
