@@ -341,7 +341,6 @@ fn Work.end_check(edit self, edit clerk: Clerk, question: Question, is_approved:
       }
     }
 
-    invariant told_count <= @notices.size and identical(@dropped, old @dropped)
     invariant every other: Question, n: Int {
       if (old clerk.sale).awaits(other, n) and other != question {
         clerk.sale.awaits(other, n) or has_answer(@notices[told_count..], other)

@@ -139,8 +139,6 @@ pub fn House.questions(self) -> List<(Question, Int)> {
     invariant every item in found { @awaits(item.1, item.2) }
 
     for (number, entry) in lot.unchecked() {
-      invariant every item in found { @awaits(item.1, item.2) }
-
       found.push((entry.stamp, Question { lot: id, bidder: entry.bid.bidder }, number))
     }
   }
