@@ -90,7 +90,7 @@ The countdown runs on while the worker is down, so a plain restart closes every 
 
 **Give the option at every restart until you've seen your `resume` come back `done`,** and leave it out after that. It has `no_effect` on a sale that's still paused, but pauses one that has resumed.
 
-A restart first repeats the log's notices, which may include an earlier `resume`. So after each restart that has the option, send a `resume` with a new `id`, and wait for that one.
+A restart first repeats the log's notices, which may include an earlier `resume`. So each restart that has the option needs a `resume` of its own. Give that a new `id`, and wait for its notice.
 
 ## When the service is slow or failing
 The worker never gives up on a check while a bid is waiting for it, and starts no new try once none is. It retries after at least 1 s. Retries use at most half of `--checks`, rounded up, and at most `--checks` of them start in a second, so the other half stays free for new checks.

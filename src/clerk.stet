@@ -170,7 +170,7 @@ pub fn Work.handle(edit self, edit clerk: Clerk, input: Input) {
 }
 
 // Only a tick closes a lot, and at its own time. A bid or an order keeps the time that it was read.
-// A verdict only reaches the bidder and the lot that were asked about or dropped, and a failed try
+// A verdict only reaches the bidder and the lot that were asked about or decided, and a failed try
 // is never taken for one.
 spec fn stands_for(input: Input, event: Event, sale: House) -> Bool {
   match input {

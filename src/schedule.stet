@@ -72,7 +72,7 @@ pub fn Schedule.add(edit self, take attempt: Attempt, now: MonotonicTime) {
       + if added.is_first { [] } else { [Retry { check: added.check, due: now + 1s }] }
 
   Attempt { check, is_first } = take attempt
-  if @removed.has(check) { @sweep() }
+  if @removed.has(check) { @sweep() }  // A removal doesn't reach a later attempt.
   if is_first {
     @first_tries.push_back(check)
   } else {
@@ -103,19 +103,6 @@ pub fn Schedule.remove(edit self, unwanted: Set<CheckId>) {
   )
   skip_removed(edit @first_tries, edit @retries, @removed)
   if @removed.size > @first_tries.size + @retries.size { @sweep() }
-}
-
-proof fn filter_twice<T: Exact>(
-  items: [T],
-  first: fn(T) -> Bool,
-  second: fn(T) -> Bool,
-  both: fn(T) -> Bool,
-) {
-  require every item in items { both(item) == (first(item) and second(item)) }
-
-  claim identical(items.filter(first).filter(second), items.filter(both))
-
-  if items.size > 0 { filter_twice(items[..items.size - 1], first, second, both) }
 }
 
 fn Schedule.sweep(edit self) {
@@ -208,3 +195,16 @@ pub fn Schedule.next_retry_at(self) -> MonotonicTime? {
 }
 
 fn Schedule.is_full(self) -> Bool { @first_tries_under_way + @retries_under_way >= @max_calls }
+
+proof fn filter_twice<T: Exact>(
+  items: [T],
+  first: fn(T) -> Bool,
+  second: fn(T) -> Bool,
+  both: fn(T) -> Bool,
+) {
+  require every item in items { both(item) == (first(item) and second(item)) }
+
+  claim identical(items.filter(first).filter(second), items.filter(both))
+
+  if items.size > 0 { filter_twice(items[..items.size - 1], first, second, both) }
+}
