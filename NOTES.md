@@ -1,8 +1,5 @@
 # Notes
 
-## Open questions
-None.
-
 ## Rules that must always hold
 1. A lot never closes while a bid that came in time is still being checked. Only a withdrawal ends it before its closing time, and a bid behind that isn't in time.
 2. Given the same verdicts, how long the checks take, and the order that they come back in, never change the winner, the price, the closing time, or what a pause, a resume, a withdrawal or a `lower_reserve` does.
@@ -20,42 +17,48 @@ None.
 14. Lowering a reserve never changes the answer to a bid that arrived before it.
 
 ## Other rules
-- A bid's stamp is when the worker read its line. Stamps follow the system's clock, but never go backward. Bids with the same stamp keep their order in the input.
+These are the ones that neither SPEC.md nor README.md gives.
+
+### Time
+- A bid's stamp is when the worker read its line. Stamps never go backward, and bids with the same stamp keep their order in the input.
 - The worker believes the system's clock. A jump forward closes lots at once and for good, and a jump back keeps them open longer.
-- Unless the sale is paused, the countdown runs on while the worker is down, and after its input ends. Lots close at their times, on the bids that had arrived.
 - A bid is in time if its stamp is before the closing time, as extended by the bids ahead of it. One stamped exactly at the close is late.
 - Every accepted bid extends the close, even one that's outbid at once or only raises the leader's maximum. A refused bid doesn't, and there's no limit on extensions.
-- An extension counts from the bid's stamp, however long its check took.
+
+### Bidding
 - The first bid has to reach the opening price, and pays that. Any later rival has to reach `next_bid`, which is the price plus its increment, even if less would beat the leader's maximum.
 - A leader can raise their maximum by any amount, which leaves the price alone unless it now meets the reserve. They can't repeat or lower it (`too_low`).
-- A bid with several faults is `late` before it's `declined`, and `declined` before it's `too_low`.
-- Bids by one bidder on one lot that are waiting at the same time share one check, with one call at a time, also after a restart. Its verdict settles all of them that are waiting when it comes back, and a later bid gets a new check. Each bid keeps its own place in line, `received` and `answer`.
-- The worker never gives up on a check that a bid is waiting for, so a lot stays open until each timely bid has a yes or a no. A bid that will turn out to be late is checked too, until the bids ahead of it have been answered.
+
+### Input
+- Ids needn't be unique, and a bid or an order that's sent twice counts twice, each time with a new stamp.
+- A line with an `order` and no `max` is judged as an order, and any other as a bid. One that repeats a field is `invalid`.
+- An `invalid` line gets no number. Its notice has the line's `id` if the line is a JSON object with exactly one, and that's text. It doesn't say where in the line the mistake is, since that would show how many digits a maximum or a reserve has.
+- The limit on a `bidder`'s length is for new bids, and not for a log or a `decide`. It's the reason given only if the bid has no other fault.
+
+### Checks
 - When a try fails, each bid that's waiting for it gets a `delayed`, unless it has had one in this run. If the time ran out, its reason says so with no figure, unless the service had sent a 4xx or a 5xx, which it names instead.
-- `--checks` limits the calls under way, and a check that's pausing doesn't count. Retries use at most half of it, rounded up. First tries may use all that's free, and don't wait while any is.
-- First tries start in order, and retries start oldest first across all lots. When either could have a free call, they take turns, so neither is put off forever.
-- A check is retried no sooner than 1 s after it failed, and at most `--checks` retries start in any one second. A restart begins every check with a first try.
+- First tries start in order, and a restart begins every check with one. When either a first try or a retry could have a free call, they take turns.
 - If a reused connection closes with no response, the call is sent again at once, and both count as one try. So a service that drops calls can see two within a second.
-- Ids needn't be unique, and a bid or an order that's sent twice counts twice. Sending again one that wasn't `received` is safe, but it gets a new stamp.
-- The limit of 1,000 bytes on a `bidder` is only for new bids, and is the reason given only if the bid has no other fault. A log may have a longer name, and a `decide` takes one.
-- The front end must authenticate bidders, and show each only their own answers.
-- The notices do show that a lot has a reserve that isn't met, and whether a leader's new bid raised their maximum.
-- An `invalid` notice doesn't say where in the line the mistake is, since that would show how many digits a maximum or a reserve has.
-- `closed_at` is the lot's final closing time, even if a slow check made the notice come later.
-- A lot's ending replaces a price notice that hasn't been printed yet.
-- A worker that restarts prints the log's `received`, `answer`, `order`, `sold`, `no_sale` and `withdrawn` notices again, and the price of each open lot, as `replay` does. A reader can tell repeats by their type, lot and number.
-- The worker exits when the last lot ends, and doesn't read bids or orders sent after that. It also stops if its input, its output or its log fails. After a signal or a failure of its input, it first logs the bids and orders that it has read, and prints their notices so far. A signal gives it 30 s for that.
-- A line with an `order` and no `max` is judged as an order, and any other as a bid. An `invalid` order gets no number.
-- A line that repeats a field is `invalid`. Any `invalid` notice has the line's `id` if the line is a JSON object with exactly one, and that's text.
-- Orders are numbered as they arrive. The notice of a withdrawal or a `lower_reserve` waits for its turn, so it can follow those of later orders.
-- A `lower_reserve` that's `done` shows the new reserve only if the leader's maximum reaches it at the order's turn (rule 8). Otherwise it causes no `price` notice either.
-- A reserve can be lowered again until it's met, even to below the opening price. The first bid still has to reach the opening price, and pays at least that.
-- Once no bid is waiting for a check, because of a `decide` or because they've all turned out to be late, its next try is dropped, even a first one. A call that's already under way runs to its end and counts toward `--checks`, and a later bid's check may start beside it.
+- A call that's under way when its check ends runs to its end and counts toward `--checks`. A later bid's check may start beside it.
+
+### Orders
+- Orders are numbered as they arrive, so the notice of one that waits its turn can follow those of later orders.
 - A `decide` can't change a verdict that a bid already has, even if that bid hasn't been answered yet.
+- A reserve can be lowered again until it's met, even to below the opening price. A lowering that leaves it unmet causes no `price` notice.
+- `--paused-since` can't go back before any logged order, even one that had `no_effect`, or before the time that the worker closed a lot, which a slow check makes later than its `closed_at`. It adds nothing to a finished sale.
+
+### Notices
+- The notices do show that a lot has a reserve that isn't met, and whether a leader's new bid raised their maximum.
 - During a pause, `closes_at` leaves out that pause, so it may be in the past.
-- A paused worker whose input has ended keeps running. To resume the sale, stop it and start another.
-- `--paused-since` adds nothing to a finished sale. In one that's already paused, its order has `no_effect`, and the earlier pause stands.
-- `--paused-since` can't go back before any logged order, even one that had `no_effect`.
-- `--paused-since` is limited by when the worker closed a lot, which a slow check makes later than its `closed_at`.
+- `closed_at` is the lot's final closing time, even if a slow check made the notice come later.
+- A lot's ending replaces a `price` that hasn't been printed yet.
+
+### Stopping and restarting
+- The countdown runs on after the input ends, and lots close on the bids that had arrived. A paused worker keeps running then, so to resume the sale, stop it and start another.
+- The worker doesn't read bids or orders that are sent after the last lot ends.
+- After a signal or a failure of its input, the worker logs the bids and orders that it has read, and prints their notices so far, before it stops. A signal gives it 30 s for that.
+- A restart prints what `replay` does, which is the log's `received`, `answer`, `order`, `sold`, `no_sale` and `withdrawn` notices, and the price of each open lot. A reader can tell repeats by their type, lot and number.
+
+### The log
 - The log holds the maximums and the reserves, so only its owner can read it. `open` never replaces a file, and only one worker can use a log at a time.
 - A damaged line is taken for a crash's unfinished write, and is dropped with a warning, only if the start of no later line can be read. So a damaged last line is dropped whatever damaged it, and whole lines that are missing from the end go unnoticed. Any other damaged log is refused, and left as it is.

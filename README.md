@@ -58,7 +58,7 @@ It prints notices as lines of JSON, about ten times a second at most. Each has a
 
 The front end must authenticate bidders, and show each only their own answers. The worker believes the name on a bid, so anyone who can bid under the leader's name can probe their maximum: a lower one is `too_low` and changes nothing. Other people's answers also show who was declined, and when a leader raised their maximum.
 
-NOTES.md has the detailed rules of bidding, and the questions that the spec leaves open.
+NOTES.md has the rules that must always hold, and the finer points.
 
 ## Orders from staff
 Orders go among the bids on standard input. **The front end must pass on orders from staff alone,** since the worker obeys any that it reads. A `decide`'s notice shows whether a bidder was approved, so keep that for staff too.
