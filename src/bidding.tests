@@ -1,11 +1,10 @@
 import ./sale { Increment }
+import ./samples { at }
 
 const rules = Rules {
   increments: [Increment { from: 0, step: 5 }, Increment { from: 100, step: 10 }],
   extension: 30s,
 }
-
-fn at(seconds: Int) -> Moment { Moment.from_seconds(seconds) }
 
 // A lot that opens at 50 and closes after a minute.
 type Trial { listing: Listing, standing: Standing }

@@ -1,13 +1,9 @@
 import ./model { Bidder, Command, Given, Item, Max, small_sale }
-import ./sale { Increment, Listing, Rules, Sale }
-
-fn at(seconds: Int) -> Moment { Moment.from_seconds(seconds) }
+import ./sale { Listing }
+import ./samples { at, sale_of }
 
 fn one_lot() -> House {
-  House(Sale {
-    rules: Rules { increments: [Increment { from: 0, step: 5 }], extension: 30s },
-    lots: [Listing { id: "vase", opening: 50, closes_at: at(60) }],
-  })
+  House(sale_of(extension: 30s, lots: [Listing { id: "vase", opening: 50, closes_at: at(60) }]))
 }
 
 const anns_bid = `{"id":"b1","lot":"vase","bidder":"ann","max":777}`
@@ -164,7 +160,7 @@ test "an invalid order is refused by its id, and takes no number" {
   work = work_for([line(text, 1), line(`{"order":"pause","id":"o2"}`, 1)])
   expect work.events.size == 1 and work.notices[0] is :invalid(Invalid { id: some("o1"), .. })
   expect work.notices[1].line().trim()
-    == `{"type":"order","number":1,"id":"o2","order":"pause","outcome":"done","at":"1970-01-01T00:00:01.000Z"}`
+    == `{"type":"order","number":1,"id":"o2","order":"pause","outcome":"done","at":"2027-03-01T09:00:01.000Z"}`
 }
 
 test "a blank line is skipped, and any other that isn't JSON is refused" {
@@ -200,7 +196,7 @@ fn what_leaves(secret: Amount, steps: [Step]) -> (List<Text>, List<Attempt>) {
       :bid(item, bidder, max) => {
         most = if bidder is :ann { secret + max } else { max }
         request = Request { id: "b{number}", lot: item.name, bidder: bidder.name, max: most }
-        :line(Line { number, text: json.encode(request).bytes, at: model.at(second) })
+        :line(Line { number, text: json.encode(request).bytes, at: at(second) })
       }
       :order(:lower_reserve(item, cut)) => {
         order = Order.lower_reserve(Lowering {
@@ -209,10 +205,10 @@ fn what_leaves(secret: Amount, steps: [Step]) -> (List<Text>, List<Attempt>) {
           reserve: 2 * secret - cut,
         })
 
-        :line(Line { number, text: json.encode(order).bytes, at: model.at(second) })
+        :line(Line { number, text: json.encode(order).bytes, at: at(second) })
       }
       :order(command) => {
-        given = Given { id: "o{number}", command, at: model.at(second) }
+        given = Given { id: "o{number}", command, at: at(second) }
         :line(Line { number, text: given.line().bytes, at: given.at })
       }
       :verdict(choice) | :no_verdict(choice) => {
@@ -228,7 +224,7 @@ fn what_leaves(secret: Amount, steps: [Step]) -> (List<Text>, List<Attempt>) {
       }
       :next_second => {
         second += 1
-        :tick(model.at(second))
+        :tick(at(second))
       }
     }
 
@@ -362,7 +358,7 @@ fn Trial.decide(edit self, lot: Text, bidder: Name, is_approved: Bool) {
   question = Question { lot, bidder }
   due = @waiting_for(question).map(number => Event.checked(Verdict { lot, number, is_approved }))
   text = json.encode(Order.decide(Decision { id: "o", lot, bidder, approved: is_approved }))
-  work = @handle(:line(Line { number: 1, text: text.bytes, at: model.at(@second) }))
+  work = @handle(:line(Line { number: 1, text: text.bytes, at: at(@second) }))
   expect work.notices[0] is :order(ruling) and (ruling.outcome is :no_effect) == due.is_empty()
   expect due.starts_with(work.events[1..]) and @waiting_for(question) == []
   expect work.dropped.any(check => check.question == question) == not due.is_empty()
@@ -405,7 +401,7 @@ test "each waiting bid has one attempt out, whose reply reaches just its own bid
     match move {
       :bid(item, bidder, max) => {
         text = json.encode(Request { id: "b", lot: item.name, bidder: bidder.name, max })
-        _ = trial.handle(:line(Line { number: 1, text: text.bytes, at: model.at(trial.second) }))
+        _ = trial.handle(:line(Line { number: 1, text: text.bytes, at: at(trial.second) }))
       }
       :reply(choice, verdict) => if not trial.out.is_empty() {
         check = trial.out.remove(Int(choice) % trial.out.size)
@@ -414,7 +410,7 @@ test "each waiting bid has one attempt out, whose reply reaches just its own bid
       :next_second => trial.second += 1
       :decide(item, bidder, is_approved) => trial.decide(item.name, bidder.name, is_approved)
       :withdraw(item) => {
-        given = Given { id: "o", command: :withdraw(item), at: model.at(trial.second) }
+        given = Given { id: "o", command: :withdraw(item), at: at(trial.second) }
         _ = trial.handle(:line(Line { number: 1, text: given.line().bytes, at: given.at }))
       }
       :restart => trial = Trial(trial.clerk.sale, trial.second)

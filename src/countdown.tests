@@ -1,4 +1,4 @@
-fn at(seconds: Int) -> Moment { Moment.from_seconds(seconds) }
+import ./samples { at }
 
 test "the countdown stands still in a pause, and runs on from there" {
   var countdown = Countdown()
@@ -15,6 +15,6 @@ test "a closing time is moved by just the pauses that began before it" {
     expect countdown.pause(at(began)) and countdown.resume(at(ended))
   }
 
-  expect [2, 3, 4, 5, 6].map(second => countdown.clock_time(at(second)).seconds())
-    == [2, 3, 21, 22, 31]
+  expect [2, 3, 4, 5, 6].map(second => countdown.clock_time(at(second)))
+    == [2, 3, 21, 22, 31].map(at)
 }

@@ -8,8 +8,9 @@ import server/scenarios {
 import sim
 import ./bidding { Outcome }
 import ./main
-import ./model { at, notices_in }
+import ./model { notices_in }
 import ./sale { Increment, Listing, Rules, Sale }
+import ./samples { at }
 
 with scenarios, Peers = FakeApproval {}
 

@@ -1,7 +1,8 @@
 import ./model {
-  Act, Bidder, Command, Given, Item, Max, Sent, answers_in, at, endings_in, expected_for, prices_in,
+  Act, Bidder, Command, Given, Item, Max, Sent, answers_in, endings_in, expected_for, prices_in,
   rulings_in, small_sale,
 }
+import ./samples { at }
 
 fn two_lots() -> House { House(small_sale()) }
 

@@ -2,13 +2,14 @@ import clock { FakeRandom }
 import system { FakeDisk, FakeLog }
 import ./bidding { Bid }
 import ./house { Arrival, Closing, Verdict }
-import ./sale { Increment, Listing, Rules }
+import ./sale { Listing }
+import ./samples { at, sale_of }
 
 with Fs, Disk, FileInfo, FileControl = FakeDisk.new(),
   Random = FakeRandom.new(),
   Log = FakeLog.new()
 
-const end = Moment.from_seconds(60)
+const end = at(60)
 
 fn closing(winner: Text) -> Event {
   :closed(Closing { lot: "vase", at: end, ending: :sold(winner, 50) })
@@ -16,14 +17,12 @@ fn closing(winner: Text) -> Event {
 
 // Writes a log of four lines, in which Ann buys a vase, and returns them.
 fn write_log(last: Event = closing("ann")) -> List<Text> {
-  create("log", Sale {
-    rules: Rules { increments: [Increment { from: 0, step: 5 }], extension: 30s },
-    lots: [Listing { id: "vase", opening: 50, closes_at: end }],
-  })
+  vase = Listing { id: "vase", opening: 50, closes_at: end }
+  create("log", sale_of(extension: 30s, lots: [vase]))
 
   var log = Journal.lock("log")
   _ = log.recover()
-  bid = Bid { id: "b1", bidder: "ann", max: 200, at: Moment.epoch() }
+  bid = Bid { id: "b1", bidder: "ann", max: 200, at: at(0) }
   log.save([:arrived(Arrival { lot: "vase", bid })])
   log.save([:checked(Verdict { lot: "vase", number: 1, is_approved: true })])
   log.save([last])

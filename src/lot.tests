@@ -1,6 +1,5 @@
 import ./sale { Increment }
-
-fn at(seconds: Int) -> Moment { Moment.from_seconds(seconds) }
+import ./samples { at }
 
 // It opens at 50 and closes after a minute, and a bid extends it to 30 seconds from its arrival.
 fn new_lot(reserve: Amount? = none) -> Lot {

@@ -5,9 +5,7 @@ import json
 import ./bidding { Outcome }
 import ./notices { Answered, NoSale, Notice, Price, Ruling, Sold, Withdrawn }
 import ./sale { Increment, Listing, Rules, Sale }
-
-// The sale begins at 09:00 on 2027-03-01, as a scene's clock does.
-pub fn at(seconds: Int) -> Moment { Moment.from_seconds(1_803_891_600 + seconds) }
+import ./samples { at }
 
 pub table Item | opening: Int | reserve: Int? | closes: Int {
   vase         | 2            | none          | 4

@@ -4,9 +4,10 @@ import server/scenarios {
   set_disk_fault, start_command, wait,
 }
 import ./main
-import ./model { at, notices_in }
+import ./model { notices_in }
 import ./notices { Notice, Price }
 import ./sale { Increment, Listing, Rules, Sale }
+import ./samples { at }
 
 with scenarios, Peers = FakeApproval {}
 
