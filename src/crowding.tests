@@ -8,7 +8,7 @@ import server/scenarios {
 import sim
 import ./bidding { Outcome }
 import ./main
-import ./model { notices_in }
+import ./rig { notices_in }
 import ./sale { Increment, Listing, Rules, Sale }
 import ./samples { at }
 

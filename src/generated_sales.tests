@@ -7,10 +7,11 @@ import server/scenarios {
 }
 import ./main
 import ./model {
-  Act, Bidder, Command, Given, Item, Max, Sent, answers_in, endings_in, expected_for, notices_in,
-  prices_in, rulings_in, small_sale,
+  Act, Bidder, Command, Given, Item, Max, Sent, answers_in, endings_in, expected_for, prices_in,
+  rulings_in, small_sale,
 }
 import ./notices { Notice, Price }
+import ./rig { notices_in }
 import ./worker { max_batch }
 
 with scenarios, Peers = FakeApproval {}

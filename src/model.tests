@@ -200,10 +200,6 @@ pub fn expected_for(item: Item, acts: [Act], bid_count: Int? = none) -> Expected
 
 // ## What the program said
 
-pub fn notices_in(output: Str) -> List<Notice> {
-  output.lines().map(line => json.decode_strict<Notice>(line))
-}
-
 pub fn answers_in(told: [Notice], item: Item) -> List<Answered> {
   told.filter_map(notice => if notice is :answer(it) and it.lot == item.name { it } else { none })
 }

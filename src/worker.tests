@@ -7,7 +7,7 @@ import server/scenarios {
 }
 import ./bidding { Outcome }
 import ./main
-import ./model { notices_in }
+import ./rig { notices_in }
 
 with scenarios, Peers = FakeApproval {}
 
