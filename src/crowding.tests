@@ -1,67 +1,26 @@
 // How checks share the approval service, and whether one lot's can crowd out another's. These tests
 // run the real main on a simulated clock, and see only its notices and its calls.
-import json
-import server/scenarios {
-  FakeResponse, HostProcess, PeerRequest, Peers, checkpoint, peer_address, run_command,
-  start_command, wait,
-}
 import sim
+import server/scenarios { HostProcess, Peers, wait }
 import ./bidding { Outcome }
-import ./main
-import ./rig { notices_in }
-import ./sale { Increment, Listing, Rules, Sale }
-import ./samples { at }
+import ./rig {
+  Call, FakeApproval, Reply, bid, decide, kill, notices_in, outcomes, scene_time, start_worker,
+  wait_until, with_sale, withdraw,
+}
+import ./sale { Listing, Sale }
+import ./samples { at, sale_of }
 
-with scenarios, Peers = FakeApproval {}
+with scenarios, Peers = FakeApproval { usual: Reply { delay: 50ms } }
 
-data Reply { delay_ms: Int, status: Int = 200, is_approved: Bool = true }
+const not_found = Reply { status: 404 }
+const silence = Reply { delay: 1h }
 
-const not_found = Reply { delay_ms: 0, status: 404 }
-const silence = Reply { delay_ms: 3_600_000 }
-
-data Call { lot: Text, bidder: Text, at: Moment, reply: Reply }
-
-// The calls about a bidder get that bidder's replies in turn, and the last one from then on.
-// Anyone else is approved in 50 ms.
-shared type FakeApproval { replies: Map<Text, List<Reply>> = Map(), calls: List<Call> = [] }
-
-FakeApproval is Peers {
-  fn respond(edit self, request: PeerRequest) -> FakeResponse {
-    bidder = request.text_at("bidder")
-    edit replies = @replies.get_or_insert(bidder, [Reply { delay_ms: 50 }])
-    reply = if replies.size > 1 { replies.remove(0) } else { replies[0] }
-    @calls.push(Call { lot: request.text_at("lot"), bidder, at: request.at, reply })
-    body = json.object().put("approved", reply.is_approved).finish()
-    FakeResponse { status: reply.status, body, delay_ms: reply.delay_ms }
-  }
+fn lots_closing(times: [(Text, Moment)]) -> Sale {
+  lots = times.map(((id, closes_at)) => Listing { id, opening: 50, closes_at })
+  sale_of(extension: 3s, lots: lots)
 }
 
-fn scene_time() -> Moment { Moment.from_ms(checkpoint().at) }
-
-fn with_sale(closes_at: Moment, scene: fn()) {
-  with_lots([("A", closes_at), ("B", closes_at)], scene)
-}
-
-fn with_lots(closing_times: [(Text, Moment)], scene: fn()) {
-  terms = json.encode(Sale {
-    rules: Rules { increments: [Increment { from: 0, step: 5 }], extension: 3s },
-    lots: closing_times.map(((id, closes_at)) => Listing { id, opening: 50, closes_at }),
-  })
-
-  scenarios.run(main.main, autostart: false, files: [("sale.json", terms)], () => {
-    expect run_command("open sale.json log").exit_code == 0
-    scene()
-  })
-}
-
-fn start_worker(options: Str = "") -> HostProcess {
-  start_command("run log --approval {peer_address("approval")} {options}")
-}
-
-fn bid(lot: Str, bidder: Str, max: Int) -> Text {
-  fields = json.object().put("id", "{bidder} {max}").put("lot", lot).put("bidder", bidder)
-  "{fields.put("max", max).finish()}\n"
-}
+fn two_lots(closes_at: Moment) -> Sale { lots_closing([("A", closes_at), ("B", closes_at)]) }
 
 fn wait_to_see(worker: HostProcess, text: Str) {
   deadline = scene_time() + 1m
@@ -69,11 +28,6 @@ fn wait_to_see(worker: HostProcess, text: Str) {
     expect scene_time() < deadline
     wait(50ms)
   }
-}
-
-fn outcomes(worker: HostProcess) -> List<Outcome> {
-  notices_in(worker.stdout())
-    .filter_map(notice => if notice is :answer(it) { it.outcome } else { none })
 }
 
 fn delayed_ids(worker: HostProcess) -> List<Text> {
@@ -92,67 +46,68 @@ fn winner(worker: HostProcess, lot: Str) -> Text? {
 // ## Bids that share a check
 
 test "one bidder's waiting bids on one lot share a call, and keep their places" {
-  for bidder in ["ann", "bo"] { Peers.replies[bidder] = [Reply { delay_ms: 1000 }] }
-  with_sale(at(10), () => {
+  for bidder in ["ann", "bo"] { Peers.replies[bidder] = [Reply { delay: 1s }] }
+  with_sale(two_lots(closes_at: at(10)), () => {
     worker = start_worker()
     worker.type_text(
       bid("A", "ann", 100) + bid("A", "bo", 150) + bid("A", "ann", 200) + bid("B", "ann", 80)
     )
     expect worker.wait_for_exit(1m) == 0 and Peers.calls.size == 3
-    expect outcomes(worker) == [:leading, :leading, :leading, :leading]
+    expect outcomes(worker.stdout()) == [:leading, :leading, :leading, :leading]
     expect winner(worker, "A") == "ann at 155" and winner(worker, "B") == "ann at 50"
   })
 }
 
 test "a bid that follows a verdict gets a new check" {
-  Peers.replies["ann"] = [Reply { delay_ms: 1000, is_approved: false }, Reply { delay_ms: 1000 }]
-  with_sale(at(10), () => {
+  Peers.replies["ann"] = [Reply { delay: 1s, is_approved: false }, Reply { delay: 1s }]
+  with_sale(two_lots(closes_at: at(10)), () => {
     worker = start_worker()
     worker.type_text(bid("A", "ann", 100) + bid("A", "ann", 200))
     wait_to_see(worker, "declined")
     worker.type_text(bid("A", "ann", 90))
     expect worker.wait_for_exit(1m) == 0 and Peers.calls.size == 2
-    expect outcomes(worker) == [:declined, :declined, :leading]
+    expect outcomes(worker.stdout()) == [:declined, :declined, :leading]
     expect winner(worker, "A") == "ann at 50"
   })
 }
 
 test "the bids that a restart finds waiting share a check, and are reported again" {
-  Peers.replies["ann"] = [Reply { delay_ms: 0, status: 503 }]
-  with_sale(at(10), () => {
+  Peers.replies["ann"] = [Reply { status: 503 }]
+  with_sale(two_lots(closes_at: at(10)), () => {
     first = start_worker()
-    first.type_text(bid("A", "ann", 100) + bid("A", "bo", 150) + bid("A", "ann", 200))
+    first.type_text(
+      bid("A", "ann", 100, id: "a1") + bid("A", "bo", 150) + bid("A", "ann", 200, id: "a2")
+    )
     wait_to_see(first, "delayed")
     wait(200ms)
-    first.signal(:kill)
-    expect first.wait_for_exit(1s) is not none
+    kill(first)
 
     Peers.calls.clear()
-    Peers.replies["ann"] = [Reply { delay_ms: 0, status: 503 }, Reply { delay_ms: 0 }]
+    Peers.replies["ann"] = [Reply { status: 503 }, Reply {}]
     second = start_worker()
     expect second.wait_for_exit(1m) == 0 and Peers.calls.map(call => call.bidder) == ["ann", "ann"]
-    expect delayed_ids(second) == ["ann 100", "ann 200"] and winner(second, "A") == "ann at 155"
+    expect delayed_ids(second) == ["a1", "a2"] and winner(second, "A") == "ann at 155"
   })
 }
 
 test "a bid joins a check that's pausing, and each is reported once" {
-  failure = Reply { delay_ms: 500, status: 503 }
-  Peers.replies["ann"] = [failure, failure, Reply { delay_ms: 500 }]
-  with_sale(at(10), () => {
+  failure = Reply { delay: 500ms, status: 503 }
+  Peers.replies["ann"] = [failure, failure, Reply { delay: 500ms }]
+  with_sale(two_lots(closes_at: at(10)), () => {
     worker = start_worker()
-    worker.type_text(bid("A", "ann", 100))
+    worker.type_text(bid("A", "ann", 100, id: "a1"))
     wait_to_see(worker, "delayed")
-    worker.type_text(bid("A", "ann", 200))
+    worker.type_text(bid("A", "ann", 200, id: "a2"))
     expect worker.wait_for_exit(1m) == 0 and Peers.calls.size == 3
-    expect delayed_ids(worker) == ["ann 100", "ann 200"]
-    expect outcomes(worker) == [:leading, :leading]
+    expect delayed_ids(worker) == ["a1", "a2"]
+    expect outcomes(worker.stdout()) == [:leading, :leading]
   })
 }
 
 // ## First tries and retries
 
 test "retries that hang leave half of --checks for first tries" {
-  with_sale(at(10), () => {
+  with_sale(two_lots(closes_at: at(10)), () => {
     worker = start_worker("--checks 4")
     for i in 0..20 {
       Peers.replies["p{i}"] = [not_found, silence]
@@ -169,7 +124,7 @@ test "retries that hang leave half of --checks for first tries" {
 
 test "a call that's cut short by a signal isn't reported as a failure" {
   Peers.replies["ann"] = [silence]
-  with_sale(at(10), () => {
+  with_sale(two_lots(closes_at: at(10)), () => {
     worker = start_worker()
     worker.type_text(bid("A", "ann", 100))
     wait(1s)
@@ -182,7 +137,7 @@ test "a call that's cut short by a signal isn't reported as a failure" {
 
 // Ann bids on A before the trouble.
 fn expect_fair_contest(options: Str, make_trouble: fn(HostProcess)) {
-  with_sale(at(3), () => {
+  with_sale(two_lots(closes_at: at(3)), () => {
     worker = start_worker(options)
     worker.type_text(bid("A", "ann", 100))
     wait(500ms)
@@ -194,7 +149,7 @@ fn expect_fair_contest(options: Str, make_trouble: fn(HostProcess)) {
 // Bo outbids her half a second before the close. She has to hear of it in time to win.
 fn expect_ann_to_answer_bo(worker: HostProcess) {
   outbid_at = at(2) + 500ms
-  wait(outbid_at - scene_time())
+  wait_until(outbid_at)
   worker.type_text(bid("A", "bo", 200))
   wait_to_see(worker, `"bidder":"bo"`)
   heard_at = scene_time()
@@ -220,11 +175,11 @@ test "many bidders' failing checks don't change who wins another lot" {
 }
 
 table Pace   | reply: Reply {
-  yes        | Reply { delay_ms: 50 }
-  slow_no    | Reply { delay_ms: 700, is_approved: false }
-  slow_yes   | Reply { delay_ms: 5000 }
+  yes        | Reply { delay: 50ms }
+  slow_no    | Reply { delay: 700ms, is_approved: false }
+  slow_yes   | Reply { delay: 5s }
   error      | not_found
-  slow_error | Reply { delay_ms: 700, status: 503 }
+  slow_error | Reply { delay: 700ms, status: 503 }
   silent     | silence
 }
 
@@ -275,7 +230,7 @@ test "however many checks have failed, and however their retries go, another lot
 
 // The scene begins at 0.3 s, after Ann's first bid on A.
 fn with_b_closing_after(time: Duration, options: Str, scene: fn(HostProcess)) {
-  with_lots([("A", at(3)), ("B", at(0) + time), ("C", at(60))], () => {
+  with_sale(lots_closing([("A", at(3)), ("B", at(0) + time), ("C", at(60))]), () => {
     worker = start_worker(options)
     worker.type_text(bid("A", "ann", 100))
     wait(300ms)
@@ -293,15 +248,13 @@ fn crowd_on_b(reply: Reply) -> Text {
   bids
 }
 
-const withdraw_b: Text = `{"id":"w","order":"withdraw","lot":"B"}` + "\n"
-
 test "the late bids on a withdrawn lot don't change who wins another" {
-  slow_yes = Reply { delay_ms: 1000 }
+  slow_yes = Reply { delay: 1s }
   Peers.replies["cy"] = [slow_yes]
   with_b_closing_after(3s, "", worker => {
-    worker.type_text(bid("B", "cy", 60) + withdraw_b + crowd_on_b(slow_yes))
+    worker.type_text(bid("B", "cy", 60) + withdraw("B") + crowd_on_b(slow_yes))
     wait(1300ms)
-    expect outcomes(worker) == [Outcome.leading, :leading] + List.filled(640, Outcome.late)
+    expect outcomes(worker.stdout()) == [Outcome.leading, :leading] + List.filled(640, Outcome.late)
     expect worker.stdout().contains(`{"type":"withdrawn","lot":"B"}`)
     expect_ann_to_answer_bo(worker)
     expect Peers.calls.count(call => call.lot == "B") <= 128
@@ -309,14 +262,15 @@ test "the late bids on a withdrawn lot don't change who wins another" {
 }
 
 test "the late bids on a closed lot don't change who wins another" {
-  slow_no = Reply { delay_ms: 1000, is_approved: false }
+  slow_no = Reply { delay: 1s, is_approved: false }
   Peers.replies["cy"] = [slow_no]
   with_b_closing_after(500ms, "", worker => {
     worker.type_text(bid("B", "cy", 60))
     wait(500ms)
     worker.type_text(crowd_on_b(slow_no))
     wait(800ms)
-    expect outcomes(worker) == [Outcome.leading, :declined] + List.filled(640, Outcome.late)
+    expect outcomes(worker.stdout())
+      == [Outcome.leading, :declined] + List.filled(640, Outcome.late)
     expect worker.stdout().contains(`"type":"no_sale","lot":"B"`)
     expect_ann_to_answer_bo(worker)
     expect Peers.calls.count(call => call.lot == "B") <= 128
@@ -324,8 +278,8 @@ test "the late bids on a closed lot don't change who wins another" {
 }
 
 test "a bid that only looks late keeps its check" {
-  Peers.replies["cy"] = [Reply { delay_ms: 1000 }]
-  Peers.replies["di"] = [not_found, not_found, Reply { delay_ms: 0 }]
+  Peers.replies["cy"] = [Reply { delay: 1s }]
+  Peers.replies["di"] = [not_found, not_found, Reply {}]
   with_b_closing_after(500ms, "", worker => {
     worker.type_text(bid("B", "cy", 60))
     wait(500ms)
@@ -343,12 +297,10 @@ test "however a lot ends, no call about it starts once its bids have been answer
   is_decided: Bool,
 ) {
   sim.set_max_delay(0ms)
-  Peers.replies["cy"] = [
-    if is_decided { silence } else { Reply { delay_ms: 2000, is_approved: false } },
-  ]
+  Peers.replies["cy"] = [if is_decided { silence } else { Reply { delay: 2s, is_approved: false } }]
   with_b_closing_after(1s, "--checks {checks} --timeout 2500ms", worker => {
     worker.type_text(bid("B", "cy", 60))
-    if is_withdrawn { worker.type_text(withdraw_b) } else { wait(800ms) }
+    if is_withdrawn { worker.type_text(withdraw("B")) } else { wait(800ms) }
     for c, crowd in crowds {
       for i in 0..crowd.size {
         Peers.replies["p{c}.{i}"] = crowd.retries.map(pace => pace.reply) + [not_found]
@@ -357,12 +309,7 @@ test "however a lot ends, no call about it starts once its bids have been answer
     }
 
     wait(1200ms)
-    if is_decided {
-      worker.type_text(
-        `{"id":"d","order":"decide","lot":"B","bidder":"cy","approved":false}` + "\n"
-      )
-    }
-
+    if is_decided { worker.type_text(decide("B", "cy", false)) }
     wait_to_see(worker, "declined")
     answered_at = scene_time()
     wait(6s)
@@ -377,14 +324,12 @@ const timeout = 2s
 // The simulated service sees a call up to this long after it starts, and can answer as much early.
 const jitter = 1010us
 
-fn Call.ends_at(self) -> Moment {
-  @at + min(Duration.from_ms(@reply.delay_ms), timeout) - jitter
-}
+fn Call.ends_at(self) -> Moment { @at + min(@reply.delay, timeout) - jitter }
 
 test "the service sees the limits kept, and every check gets its turn" (crowds: Crowds) {
   checks = each(1, 3, 8)
   sim.set_max_delay(0ms)
-  with_sale(at(10), () => {
+  with_sale(two_lots(closes_at: at(10)), () => {
     worker = start_worker("--checks {checks} --timeout {timeout}")
     for c, crowd in crowds {
       for i in 0..crowd.size {
@@ -397,7 +342,7 @@ test "the service sees the limits kept, and every check gets its turn" (crowds: 
     }
 
     expect worker.wait_for_exit(1h) == 0
-    expect outcomes(worker).size == crowds.sum(crowd => crowd.size)
+    expect outcomes(worker.stdout()).size == crowds.sum(crowd => crowd.size)
   })
 
   calls = Peers.calls
