@@ -1,65 +1,33 @@
 // These tests run the real main against a fake approval service, on a simulated clock.
-import json
 import server/scenarios {
-  Behavior, FakeResponse, HostProcess, PeerRequest, PeerResponse, Peers, peer_address, power_loss,
-  read_file, run_command, set_disk_fault, set_peer, set_peer_behavior, start_command, wait,
-  write_file,
+  Behavior, HostProcess, PeerResponse, Peers, power_loss, read_file, run_command, set_disk_fault,
+  set_peer, set_peer_behavior, wait, write_file,
 }
-import ./bidding { Outcome }
 import ./main
-import ./rig { notices_in }
+import ./rig {
+  FakeApproval, Reply, bid, finish, lasting, notices_in, open_sale, outcomes, start_worker,
+  with_sale, worker_command,
+}
+import ./sale { Listing }
+import ./samples { at, sale_of }
 
-with scenarios, Peers = FakeApproval {}
+const terms = sale_of(extension: 30s, lots: [
+  Listing { id: "vase", opening: 50, closes_at: at(60) },
+  Listing { id: "desk", opening: 20, closes_at: at(60) },
+])
 
-// The clock starts just after 09:00, so the lots are due in a minute.
-const terms = """
-  \{
-    "rules": \{"increments": [\{"from": 0, "step": 5}], "extension_seconds": 30},
-    "lots": [
-      \{"id": "vase", "opening": 50, "closes_at": "2027-03-01T09:01:00Z"},
-      \{"id": "desk", "opening": 20, "closes_at": "2027-03-01T09:01:00Z"}
-    ]
+const yes = Reply { delay: 1s }
+const no = Reply { delay: 1s, is_approved: false }
+const slow_yes = Reply { delay: 20s }
+
+with scenarios,
+  Peers = FakeApproval {
+    usual: yes,
+    replies: Map.of_pairs([("slow ann", [slow_yes]), ("barred", [no])]),
   }
-  """
-
-// It takes 20 s over a bidder whose name begins with "slow", and 1 s over any other. It only lets
-// the potter bid on the vase.
-shared type FakeApproval { calls: Int = 0 }
-
-FakeApproval is Peers {
-  fn respond(edit self, request: PeerRequest) -> FakeResponse {
-    expect request.route == ["POST", "check"] and not request.body.contains("max")
-    @calls += 1
-    bidder = request.text_at("bidder")
-    expect request.body
-      == json.object().put("lot", request.text_at("lot")).put("bidder", bidder).finish()
-    if bidder == "broken" { return FakeResponse { status: 500 } }
-    may_bid_here = bidder != "potter" or request.text_at("lot") == "vase"
-    FakeResponse {
-      body: `{"approved":` + "{may_bid_here and not bidder.ends_with("barred")}}",
-      delay_ms: if bidder.starts_with("slow") { 20_000 } else { 1000 },
-    }
-  }
-}
-
-fn with_sale(scene: fn()) {
-  scenarios.run(main.main, autostart: false, files: [("sale.json", terms)], () => {
-    expect run_command("open sale.json log").exit_code == 0
-    scene()
-  })
-}
-
-fn start_worker(options: Str = "") -> HostProcess {
-  start_command("run log --approval {peer_address("approval")}/check {options}")
-}
 
 fn send(worker: HostProcess, lot: Str, bidder: Str, max: Int) {
-  bid = json.object().put("id", bidder).put("lot", lot).put("bidder", bidder).put("max", max)
-  worker.type_text("{bid.finish()}\n")
-}
-
-fn outcomes(output: Str) -> List<Outcome> {
-  notices_in(output).filter_map(notice => if notice is :answer(it) { it.outcome } else { none })
+  worker.type_text(bid(lot, bidder, max))
 }
 
 fn endings(output: Str) -> List<Text> {
@@ -72,20 +40,12 @@ fn endings(output: Str) -> List<Text> {
     .sorted()
 }
 
-// The notices that come from the log, which are all that a finished sale's replay prints.
-fn lasting(output: Str) -> List<Notice> {
-  notices_in(output).filter(notice => notice is not :price(_) | :invalid(_) | :delayed(_))
-}
-
-// Waits for the sale to end, and returns its endings once the replay has agreed with the worker.
-fn finish(worker: HostProcess, stderr: Str = "") -> List<Text> {
-  expect worker.wait_for_exit(10m) == 0 and worker.stderr() == stderr
-  expect notices_in(run_command("replay log").stdout) == lasting(worker.stdout())
-  endings(worker.stdout())
+fn final_endings(worker: HostProcess, stderr: Str = "") -> List<Text> {
+  endings(finish(worker, 10m, stderr))
 }
 
 test "every lot ends with a winner or no sale, and no maximum is shown" {
-  with_sale(() => {
+  with_sale(terms, () => {
     worker = start_worker()
     send(worker, "vase", "ann", 7_654_321)
     send(worker, "vase", "bo", 100)
@@ -93,24 +53,24 @@ test "every lot ends with a winner or no sale, and no maximum is shown" {
     worker.close_input()
     wait(55s)
     expect endings(worker.stdout()) == []
-    expect finish(worker) == ["desk: no sale", "vase: ann at 105"]
+    expect final_endings(worker) == ["desk: no sale", "vase: ann at 105"]
     expect not worker.stdout().contains("7654321")
   })
 }
 
 test "a tie goes to the earlier bid, though it's approved last" {
-  with_sale(() => {
+  with_sale(terms, () => {
     worker = start_worker()
     send(worker, "vase", "slow ann", 200)
     send(worker, "vase", "bo", 200)
     wait(5s)
-    expect Peers.calls == 2 and outcomes(worker.stdout()) == []
-    expect finish(worker) == ["desk: no sale", "vase: slow ann at 200"]
+    expect Peers.calls.size == 2 and outcomes(worker.stdout()) == []
+    expect final_endings(worker) == ["desk: no sale", "vase: slow ann at 200"]
   })
 }
 
 test "a lot waits for a timely bid's check, while the others close" {
-  with_sale(() => {
+  with_sale(terms, () => {
     worker = start_worker()
     wait(58s)
     send(worker, "vase", "slow ann", 200)
@@ -120,20 +80,22 @@ test "a lot waits for a timely bid's check, while the others close" {
     // These are after the listed close. The first is within the extension that Ann has yet to get.
     send(worker, "vase", "bo", 300)
     send(worker, "desk", "cy", 300)
-    expect finish(worker) == ["desk: no sale", "vase: bo at 205"]
+    expect final_endings(worker) == ["desk: no sale", "vase: bo at 205"]
     expect outcomes(worker.stdout()) == [:late, :leading, :leading]
   })
 }
 
 test "a bidder's approval for one lot doesn't count for another" {
-  with_sale(() => {
+  Peers.replies["potter"] = [yes, no]
+  with_sale(terms, () => {
     worker = start_worker()
     for lot in ["vase", "desk"] {
       send(worker, lot, "potter", 200)
       wait(5s)
     }
 
-    expect finish(worker) == ["desk: no sale", "vase: potter at 50"]
+    expect final_endings(worker) == ["desk: no sale", "vase: potter at 50"]
+    expect Peers.calls.map(call => call.lot) == ["vase", "desk"]
   })
 }
 
@@ -141,27 +103,28 @@ test "a bidder's approval for one lot doesn't count for another" {
 
 test "the number of checks at once changes the wait, and not the result" {
   checks = each(1, 3, 64)
-  with_sale(() => {
+  with_sale(terms, () => {
     worker = start_worker("--checks {checks}")
     wait(55s)
     for i in 0..6 {
+      Peers.replies["slow {i}"] = [slow_yes]
       send(worker, if i < 3 { "vase" } else { "desk" }, "slow {i}", 100 + i / 2 * 50)
     }
 
     wait(10s)
-    expect Peers.calls == min(checks, 6)
+    expect Peers.calls.size == min(checks, 6)
 
     // They're stamped now, however many checks are ahead of them.
     send(worker, "desk", "ann", 900)
     wait(22s)
     send(worker, "vase", "bo", 900)
-    expect finish(worker) == ["desk: ann at 205", "vase: slow 2 at 105"]
+    expect final_endings(worker) == ["desk: ann at 205", "vase: slow 2 at 105"]
   })
 }
 
 test "an outage delays the close, and costs nobody their bid" {
   trouble = each(PeerResponse.down, :stall, :drop, :status(404))
-  with_sale(() => {
+  with_sale(terms, () => {
     worker = start_worker()
     set_peer("approval", trouble)
     send(worker, "vase", "ann", 200)
@@ -170,12 +133,13 @@ test "an outage delays the close, and costs nobody their bid" {
     expect notices_in(worker.stdout()).count(notice => notice is :delayed(_)) == 1
 
     set_peer("approval", :ok)
-    expect finish(worker) == ["desk: no sale", "vase: ann at 50"]
+    expect final_endings(worker) == ["desk: no sale", "vase: ann at 50"]
   })
 }
 
 test "a check that keeps failing holds up only its own lot" {
-  with_sale(() => {
+  Peers.replies["broken"] = [Reply { status: 500 }]
+  with_sale(terms, () => {
     worker = start_worker("--checks 1")
     send(worker, "vase", "broken", 200)
     send(worker, "desk", "ann", 200)
@@ -185,18 +149,18 @@ test "a check that keeps failing holds up only its own lot" {
 }
 
 test "a check is given up at --timeout, and tried again a second later" {
-  with_sale(() => {
+  with_sale(terms, () => {
     worker = start_worker("--timeout 2s")
     send(worker, "vase", "slow ann", 200)
     wait(2800ms)
-    expect Peers.calls == 1
+    expect Peers.calls.size == 1
     wait(400ms)
-    expect Peers.calls == 2
+    expect Peers.calls.size == 2
   })
 }
 
 test "a body that's still trickling in at --timeout is reported with no figure" {
-  with_sale(() => {
+  with_sale(terms, () => {
     worker = start_worker("--timeout 500ms")
     set_peer_behavior("approval", Behavior {
       response: :status(200),
@@ -207,7 +171,7 @@ test "a body that's still trickling in at --timeout is reported with no figure" 
     send(worker, "vase", "ann", 200)
     wait(800ms)
     set_peer_behavior("approval", Behavior { response: :status(200), body: `{"approved":true}` })
-    expect finish(worker) == ["desk: no sale", "vase: ann at 50"]
+    expect final_endings(worker) == ["desk: no sale", "vase: ann at 50"]
     expect notices_in(worker.stdout()).filter(notice => notice is :delayed(_) | :answer(_))
         is [:delayed(delayed), :answer(answer)]
       and answer.outcome is :leading
@@ -216,7 +180,7 @@ test "a body that's still trickling in at --timeout is reported with no figure" 
 }
 
 test "a slow disk doesn't make a bid late" {
-  with_sale(() => {
+  with_sale(terms, () => {
     worker = start_worker()
     wait(55s)
     set_disk_fault(:slow(20s))
@@ -225,12 +189,12 @@ test "a slow disk doesn't make a bid late" {
     send(worker, "desk", "bo", 200)
     wait(10s)
     expect not worker.stdout().contains("received")  // Nothing is announced until it's saved.
-    expect finish(worker) == ["desk: bo at 20", "vase: ann at 50"]
+    expect final_endings(worker) == ["desk: bo at 20", "vase: ann at 50"]
   })
 }
 
 test "a write to the log that hangs doesn't make a bid late" {
-  with_sale(() => {
+  with_sale(terms, () => {
     worker = start_worker()
     wait(55s)
     set_disk_fault(:stalled("log"))
@@ -239,16 +203,16 @@ test "a write to the log that hangs doesn't make a bid late" {
     send(worker, "desk", "bo", 200)
     wait(10s)
     set_disk_fault(:ok)
-    expect finish(worker) == ["desk: bo at 20", "vase: ann at 50"]
+    expect final_endings(worker) == ["desk: bo at 20", "vase: ann at 50"]
   })
 }
 
 test "a burst of bids gets an answer each, and one price notice" {
-  with_sale(() => {
+  with_sale(terms, () => {
     worker = start_worker()
     send(worker, "vase", "slow ann", 100)
     for i in 1..=20 { send(worker, "vase", "bidder {i}", 100 + i * 10) }
-    expect finish(worker) == ["desk: no sale", "vase: bidder 20 at 295"]
+    expect final_endings(worker) == ["desk: no sale", "vase: bidder 20 at 295"]
     expect outcomes(worker.stdout()).size == 21
 
     // The first two are the lots before any bid.
@@ -259,14 +223,14 @@ test "a burst of bids gets an answer each, and one price notice" {
 }
 
 test "a steady stream of bids gets about ten price notices a second" {
-  with_sale(() => {
+  with_sale(terms, () => {
     worker = start_worker()
     for i in 0..50 {
       send(worker, "vase", "bidder {i}", 100 + i * 10)
       wait(20ms)
     }
 
-    expect finish(worker) == ["desk: no sale", "vase: bidder 49 at 585"]
+    expect final_endings(worker) == ["desk: no sale", "vase: bidder 49 at 585"]
     changes =
       notices_in(worker.stdout()).count(notice => notice is :price(it) and it.leader is not none)
     expect 9 <= changes <= 12
@@ -274,17 +238,17 @@ test "a steady stream of bids gets about ten price notices a second" {
 }
 
 test "an invalid line is answered, and the sale goes on" {
-  with_sale(() => {
+  with_sale(terms, () => {
     worker = start_worker()
     worker.type_text("\nnonsense\n")
     send(worker, "vase", "ann", 200)
-    expect finish(worker) == ["desk: no sale", "vase: ann at 50"]
+    expect final_endings(worker) == ["desk: no sale", "vase: ann at 50"]
     expect worker.stdout().contains(`{"type":"invalid","line":2,`)
   })
 }
 
 test "in any order of tasks, simultaneous bids are settled as they arrived" {
-  with_sale(() => {
+  with_sale(terms, () => {
     worker = simulate(only: [], () => {
       started = start_worker()
       wait(40s)
@@ -296,14 +260,14 @@ test "in any order of tasks, simultaneous bids are settled as they arrived" {
       started
     })
 
-    expect finish(worker) == ["desk: ann at 200", "vase: ann at 200"]
+    expect final_endings(worker) == ["desk: ann at 200", "vase: ann at 200"]
   })
 }
 
 // ## Crashes and stops
 
 test "a worker that restarts after the close still checks the bids that came in time" {
-  with_sale(() => {
+  with_sale(terms, () => {
     first = start_worker()
     wait(50s)
     send(first, "vase", "slow ann", 200)
@@ -313,9 +277,9 @@ test "a worker that restarts after the close still checks the bids that came in 
     wait(1h)
 
     second = start_worker()
-    expect finish(second) == ["desk: no sale", "vase: slow ann at 200"]
-    expect Peers.calls == 3  // Bo's verdict was in the log.
-    expect finish(start_worker()) == endings(second.stdout())
+    expect final_endings(second) == ["desk: no sale", "vase: slow ann at 200"]
+    expect Peers.calls.size == 3  // Bo's verdict was in the log.
+    expect final_endings(start_worker()) == endings(second.stdout())
   })
 }
 
@@ -323,27 +287,26 @@ const torn_line_ignored = "auction: ignoring the log's unfinished last line\n"
 const torn_line_removed = "auction: removed the log's unfinished last line\n"
 
 test "a torn last line is reported" {
-  with_sale(() => {
+  with_sale(terms, () => {
     write_file("log", ((read_file("log") else panic("the sale is open")).bytes) + "0123")
     expect run_command("replay log").stderr == torn_line_ignored
-    expect finish(start_worker(), torn_line_removed) == ["desk: no sale", "vase: no sale"]
+    expect final_endings(start_worker(), torn_line_removed) == ["desk: no sale", "vase: no sale"]
   })
 }
 
 test "whatever fails, nothing that was announced is taken back" {
-  with_sale(() => {
-    command = "run log --approval {peer_address("approval")}/check"
+  with_sale(terms, () => {
     bids = """
       \{"id":"b1","lot":"vase","bidder":"slow ann","max":200}
       \{"id":"b2","lot":"vase","bidder":"bo","max":200}
       """
     wait(50s)
-    output = simulate(() => run_command(command, input: bids)).stdout
+    output = simulate(() => run_command(worker_command(), input: bids)).stdout
     power_loss()
 
     is_torn = run_command("replay log").stderr == torn_line_ignored
-    second = start_command(command)
-    ended = finish(second, if is_torn { torn_line_removed } else { "" })
+    second = start_worker()
+    ended = final_endings(second, if is_torn { torn_line_removed } else { "" })
     whole_lines = output[..(output.find_last('\n') else 0)]
     expect lasting(second.stdout()).starts_with(lasting(whole_lines))
     expect ended.size == 2
@@ -354,19 +317,19 @@ test "whatever fails, nothing that was announced is taken back" {
 }
 
 test "a second worker is refused, and a replay isn't" {
-  with_sale(() => {
+  with_sale(terms, () => {
     first = start_worker()
     send(first, "vase", "ann", 200)
     wait(5s)
     second = start_worker()
     expect second.wait_for_exit(1s) == 3 and second.stderr().contains("another worker")
     expect outcomes(run_command("replay log").stdout) == [:leading]
-    expect finish(first) == ["desk: no sale", "vase: ann at 50"]
+    expect final_endings(first) == ["desk: no sale", "vase: ann at 50"]
   })
 }
 
 test "a worker that can't write its log stops without acknowledging the bid" {
-  with_sale(() => {
+  with_sale(terms, () => {
     worker = start_worker()
     wait(1s)
     set_disk_fault(:full)
@@ -376,13 +339,13 @@ test "a worker that can't write its log stops without acknowledging the bid" {
 }
 
 test "a worker whose output is closed stops, and the next one repeats the notices" {
-  with_sale(() => {
+  with_sale(terms, () => {
     first = start_worker()
     wait(1s)
     first.close_output()
     send(first, "vase", "ann", 200)
     expect first.wait_for_exit(5s) == 3
-    expect finish(start_worker()) == ["desk: no sale", "vase: ann at 50"]
+    expect final_endings(start_worker()) == ["desk: no sale", "vase: ann at 50"]
   })
 }
 
@@ -408,8 +371,8 @@ fn main_with_breaking_input() -> u8 {
 }
 
 test "a worker whose input fails logs the bids that it has read, and stops before any lot closes" {
-  scenarios.run(main_with_breaking_input, autostart: false, files: [("sale.json", terms)], () => {
-    expect run_command("open sale.json log").exit_code == 0
+  scenarios.run(main_with_breaking_input, autostart: false, () => {
+    open_sale(terms)
     first = start_worker()
     wait(1s)
     set_disk_fault(:slow(1s))
@@ -423,12 +386,12 @@ test "a worker whose input fails logs the bids that it has read, and stops befor
 
     second = start_worker()
     send(second, "desk", "cy", 200)
-    expect finish(second) == ["desk: cy at 20", "vase: ann at 105"]
+    expect final_endings(second) == ["desk: cy at 20", "vase: ann at 105"]
   })
 }
 
 test "a signal stops the worker once it has logged every bid that it has read" {
-  with_sale(() => {
+  with_sale(terms, () => {
     first = start_worker()
     wait(1s)
     set_disk_fault(:slow(1s))
@@ -439,7 +402,7 @@ test "a signal stops the worker once it has logged every bid that it has read" {
     first.signal(:term)
     expect first.wait_for_exit(20s) == 143
     expect lasting(first.stdout()) is [:received(_), :received(_)]
-    expect finish(start_worker()) == ["desk: bo at 20", "vase: ann at 50"]
+    expect final_endings(start_worker()) == ["desk: bo at 20", "vase: ann at 50"]
   })
 }
 
@@ -450,5 +413,5 @@ test "a wrong option is refused" {
     "--approval http://a --checks 0",
     "--approval http://a --timeout 0s",
   )
-  with_sale(() => { expect run_command("run log {options}").exit_code == 2 })
+  with_sale(terms, () => { expect run_command("run log {options}").exit_code == 2 })
 }
