@@ -2,34 +2,28 @@
 // queues or restarts, so a lot that closed ahead of a stamped bid would disagree with it.
 import json
 import server/scenarios {
-  FakeResponse, HostProcess, PeerRequest, Peers, checkpoint, peer_address, power_loss, read_file,
-  run_command, set_disk_fault, start_command, wait,
+  HostProcess, Peers, power_loss, read_file, run_command, set_disk_fault, wait,
 }
-import ./main
 import ./model {
   Act, Bidder, Command, Given, Item, Max, Sent, answers_in, endings_in, expected_for, prices_in,
   rulings_in, small_sale,
 }
 import ./notices { Notice, Price }
-import ./rig { notices_in }
+import ./rig { FakeApproval, Reply, bid, lasting, notices_in, scene_time, start_worker, with_sale }
 import ./worker { max_batch }
 
 with scenarios, Peers = FakeApproval {}
 
-table Pace  | status: Int | delay_ms: Int {
-  quick     | 200         | 10
-  slow      | 200         | 1500
-  very_slow | 200         | 7000
-  failing   | 503         | 0
+table Pace  | reply: Reply {
+  quick     | Reply { delay: 10ms }
+  slow      | Reply { delay: 1500ms }
+  very_slow | Reply { delay: 7s }
+  failing   | Reply { status: 503 }
 }
 
-shared type FakeApproval { pace: Pace = :quick }
-
-FakeApproval is Peers {
-  fn respond(edit self, request: PeerRequest) -> FakeResponse {
-    body = json.object().put("approved", request.text_at("bidder") != "barred").finish()
-    FakeResponse { status: @pace.status, body, delay_ms: @pace.delay_ms }
-  }
+fn set_pace(pace: Pace) {
+  Peers.usual = pace.reply
+  Peers.replies["barred"] = [Reply { ..pace.reply, is_approved: false }]
 }
 
 type Tenths = Int where 0 <= it <= 20
@@ -54,17 +48,7 @@ type Trial {
   sent: List<Act> = [],
   sent_before_start: Size = 0,
   at_risk: Set<Text> = Set(),
-  outputs: List<List<Notice>> = [],
-}
-
-fn scene_time() -> Moment { Moment.from_ms(checkpoint().at) }
-
-fn start_worker(checks: Checks) -> HostProcess {
-  start_command("run log --approval {peer_address("approval")} --checks {checks}")
-}
-
-fn lasting(told: [Notice]) -> List<Notice> {
-  told.filter(notice => notice is not :price(_) | :delayed(_))
+  outputs: List<Text> = [],
 }
 
 fn set_sync_time(seconds: SyncSeconds) {
@@ -88,7 +72,7 @@ fn Trial.give(edit self, command: Command) {
 fn Trial.take_step(edit self, step: Step, order: Command?) {
   match step.trouble {
     none => {}
-    some(:approval(pace)) => Peers.pace = pace
+    some(:approval(pace)) => set_pace(pace)
     some(:disk(seconds)) => {
       @sync_seconds = seconds
       set_sync_time(seconds)
@@ -106,8 +90,7 @@ fn Trial.take_step(edit self, step: Step, order: Command?) {
   Step { item, bidder, max, .. } = step
   id = "b{@sent.size}"
   @sent.push(:bid(Sent { id, item, bidder, max, at: scene_time() }))
-  bid = json.object().put("id", id).put("lot", item.name).put("bidder", bidder.name).put("max", max)
-  @worker.type_text("{bid.finish()}\n")
+  @worker.type_text(bid(item.name, bidder.name, max, id))
 
   // A signal only saves the bids that have been read, and a flood takes about 4 ms to read.
   wait(if step.trouble is some(:flood) { 10ms } else { 1ms })
@@ -126,9 +109,9 @@ fn Trial.restart(edit self, stop: Stop, downtime: Tenths) {
     @at_risk.extend(@sent[@sent_before_start..].map(act => id_and_time(act).0))
   }
 
-  @outputs.push(notices_in(@worker.stdout()))
+  @outputs.push(@worker.stdout())
   wait(100ms * downtime)
-  @worker = start_worker(@checks)
+  @worker = start_worker("--checks {@checks}")
   @sent_before_start = @sent.size
 }
 
@@ -161,7 +144,7 @@ fn Trial.stamped_acts(self, told: [Notice]) -> List<Act> {
     at = stamps.get(id) else continue
     expect sent_at <= at < sent_at + 20ms
     stamped.push(match act {
-      :bid(bid) => :bid(Sent { ..bid, at })
+      :bid(sent) => :bid(Sent { ..sent, at })
       :order(given) => :order(Given { ..given, at })
     })
   }
@@ -195,7 +178,7 @@ fn check_prices(told: [Notice], item: Item, stamped: [Act]) {
 }
 
 fn Trial.finish(self) {
-  Peers.pace = :quick
+  set_pace(:quick)
   @end_hang()
   expect @worker.wait_for_exit(5m) == 0
   told = notices_in(@worker.stdout())
@@ -214,19 +197,21 @@ fn Trial.finish(self) {
     }
   }
 
-  expect notices_in(run_command("replay log").stdout) == lasting(told)
-  for output in @outputs + [told] {
-    expect lasting(told).starts_with(lasting(output))
-    for item in Item.all { check_prices(output, item, stamped) }
+  logged = lasting(@worker.stdout())
+  expect notices_in(run_command("replay log").stdout) == logged
+  for output in @outputs + [@worker.stdout()] {
+    printed = notices_in(output)
+    expect logged.starts_with(lasting(output))
+    expect not printed.any(notice => notice is :invalid(_))
+    for item in Item.all { check_prices(printed, item, stamped) }
   }
 }
 
 fn play(checks: Checks, sync_seconds: SyncSeconds, steps: [Step], orders: [Command?] = []) {
-  terms = json.encode(small_sale())
-  scenarios.run(main.main, autostart: false, files: [("sale.json", terms)], () => {
-    expect run_command("open sale.json log").exit_code == 0
+  set_pace(:quick)
+  with_sale(small_sale(), () => {
     set_sync_time(sync_seconds)
-    var trial = Trial { checks, sync_seconds, worker: start_worker(checks) }
+    var trial = Trial { checks, sync_seconds, worker: start_worker("--checks {checks}") }
     for i, step in steps {
       trial.take_step(step, if i < orders.size { orders[i] } else { none })
     }
