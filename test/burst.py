@@ -4,15 +4,15 @@
 Nobody reads its notices until the burst is over, its approvals come back out of order, and it's
 killed once while it's still checking them. Usage: burst.py [LOTS BIDS]
 """
-import asyncio, json, os, random, subprocess, sys, threading, time
+import asyncio, json, random, subprocess, sys, threading, time
 from collections import defaultdict
 from datetime import datetime, timezone
 
-PROGRAM = os.environ["PROGRAM"]
+from rig import OPENING, STEP, check_replay, json_lines, lasting, open_sale, run_to_end, worker_command
+
 LOTS, BIDS = map(int, sys.argv[1:]) if sys.argv[1:] else (1000, 50_000)
 OPEN_SECONDS = 5 + BIDS / 100_000
 EXTENSION = OPEN_SECONDS + 1  # So every accepted bid extends its lot.
-OPENING, STEP = 50, 5
 
 
 def is_approved(bidder):
@@ -64,16 +64,11 @@ bids = [
      "max": 10 * choose.randrange(1, 60)}
     for i in range(BIDS)
 ]
-burst = "".join(json.dumps(bid) + "\n" for bid in bids).encode()
+burst = json_lines(bids)
 
 closes_at = datetime.fromtimestamp(time.time() + OPEN_SECONDS, timezone.utc).isoformat()
-with open("sale.json", "w") as file:
-    json.dump({
-        "rules": {"increments": [{"from": 0, "step": STEP}], "extension_seconds": EXTENSION},
-        "lots": [{"id": f"lot{i}", "opening": OPENING, "closes_at": closes_at} for i in range(LOTS)],
-    }, file)
-subprocess.run([PROGRAM, "open", "sale.json", "log"], check=True)
-command = [PROGRAM, "run", "log", "--approval", start_service(), "--checks", "400"]
+open_sale([{"id": f"lot{i}", "closes_at": closes_at} for i in range(LOTS)], EXTENSION)
+command = worker_command("--checks", "400", approval=start_service())
 
 with subprocess.Popen(command, stdin=subprocess.PIPE, stdout=subprocess.PIPE) as first:
     try:
@@ -82,22 +77,18 @@ with subprocess.Popen(command, stdin=subprocess.PIPE, stdout=subprocess.PIPE) as
         first.stdin.flush()
         print(f"{BIDS} bids were taken in {time.time() - started:.2f} s")
 
-        announced, received = [], 0
+        printed, received = [], 0
         while received < BIDS:
-            line = first.stdout.readline()
-            kind = json.loads(line)["type"]
-            received += kind == "received"
-            if kind not in ("price", "delayed"):
-                announced.append(line)
+            printed.append(first.stdout.readline())
+            received += json.loads(printed[-1])["type"] == "received"
     finally:
         first.kill()
 
-output = subprocess.run(command, stdin=subprocess.DEVNULL, stdout=subprocess.PIPE, check=True, timeout=600)
-lasting = [line for line in output.stdout.splitlines(True) if json.loads(line)["type"] not in ("price", "delayed")]
-assert lasting[:len(announced)] == announced, "the restart changed what had been announced"
-assert subprocess.check_output([PROGRAM, "replay", "log"]).splitlines(True) == lasting, "the replay differs"
+output = run_to_end(command)
+announced = lasting(printed)
+assert lasting(output.splitlines(True))[:len(announced)] == announced, "the restart changed what had been announced"
 
-notices = [json.loads(line) for line in lasting]
+notices = check_replay(output)
 outcomes = [notice["outcome"] for notice in notices if notice["type"] == "answer"]
 assert len(outcomes) == BIDS and "late" not in outcomes, "a bid was lost or made late"
 

@@ -3,9 +3,11 @@
 
 One clerk serves every lot, so that would stall the whole sale. Staff decide the checks.
 """
-import json, os, resource, subprocess
+import resource, subprocess
 
-PROGRAM = os.environ["PROGRAM"]
+from rig import json_lines, open_sale, run_to_end, worker_command
+
+LOT = {"id": "B", "reserve": 10**12, "closes_at": "2099-01-01T00:00:00Z"}
 LEADER = {"id": "first", "lot": "B", "bidder": "ann", "max": 10**9}
 COUNT = 4000
 
@@ -32,20 +34,13 @@ def cost_of_sale(log, leader):
             bid("mal", 100), order("decide", bidder="mal", approved=False),
             order("lower_reserve", reserve=10**12 - 1 - i),
         ]
-    sent = "".join(json.dumps(line) + "\n" for line in lines + [order("withdraw")]).encode()
+    sent = json_lines(lines + [order("withdraw")])
 
-    subprocess.run([PROGRAM, "open", "sale.json", log], check=True)
+    open_sale([LOT], extension_seconds=3, log=log)
     before = processor_seconds()
-    command = [PROGRAM, "run", log, "--approval", "http://127.0.0.1:9"]
-    subprocess.run(command, input=sent, stdout=subprocess.DEVNULL, check=True, timeout=600)
+    run_to_end(worker_command(log=log), sent, stdout=subprocess.DEVNULL)
     return processor_seconds() - before
 
-
-with open("sale.json", "w") as file:
-    json.dump({
-        "rules": {"increments": [{"from": 0, "step": 5}], "extension_seconds": 3},
-        "lots": [{"id": "B", "opening": 50, "reserve": 10**12, "closes_at": "2099-01-01T00:00:00Z"}],
-    }, file)
 
 usual = cost_of_sale("usual.log", LEADER)
 costs = {

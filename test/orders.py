@@ -4,10 +4,11 @@
 Staff decide every check, newest first, withdraw every other lot, and pause and resume many times.
 Half of the bids are on one lot. Usage: orders.py [LOTS BIDS PAUSES]
 """
-import json, os, subprocess, sys, time
+import sys, time
 from datetime import datetime, timedelta
 
-PROGRAM = os.environ["PROGRAM"]
+from rig import check_replay, json_lines, open_sale, run_to_end, worker_command
+
 LOTS, BIDS, PAUSES = map(int, sys.argv[1:]) if sys.argv[1:] else (1000, 50_000, 1000)
 WENT_DOWN, CLOSES_AT = "2020-01-01T12:00:00+00:00", "2020-01-01T12:00:05+00:00"
 
@@ -16,12 +17,7 @@ def moment(text):
     return datetime.fromisoformat(text.replace("Z", "+00:00"))
 
 
-with open("sale.json", "w") as file:
-    json.dump({
-        "rules": {"increments": [{"from": 0, "step": 5}], "extension_seconds": 1},
-        "lots": [{"id": f"lot{i}", "opening": 50, "closes_at": CLOSES_AT} for i in range(LOTS)],
-    }, file)
-subprocess.run([PROGRAM, "open", "sale.json", "log"], check=True)
+open_sale([{"id": f"lot{i}", "closes_at": CLOSES_AT} for i in range(LOTS)], extension_seconds=1)
 
 bids = [
     {"id": f"b{i}", "lot": f"lot{i // 2 % LOTS if i % 2 else 0}", "bidder": f"p{i}", "max": 100 + 10 * i}
@@ -34,17 +30,13 @@ orders = (
        for bid in reversed(bids)]
     + [{"id": kind, "order": kind} for kind in ["resume"] + ["pause", "resume"] * PAUSES]
 )
-sent = "".join(json.dumps(line) + "\n" for line in bids + orders).encode()
+sent = json_lines(bids + orders)
 
 started = time.time()
-command = [PROGRAM, "run", "log", "--approval", "http://127.0.0.1:9", "--paused-since", WENT_DOWN]
-output = subprocess.run(command, input=sent, stdout=subprocess.PIPE, check=True, timeout=600).stdout
+output = run_to_end(worker_command("--paused-since", WENT_DOWN), sent)
 print(f"{BIDS} bids and {len(orders)} orders took {time.time() - started:.1f} s")
 
-lasting = [line for line in output.splitlines(True) if json.loads(line)["type"] not in ("price", "delayed")]
-assert subprocess.check_output([PROGRAM, "replay", "log"]).splitlines(True) == lasting, "the replay differs"
-
-notices = [json.loads(line) for line in lasting]
+notices = check_replay(output)
 rulings = sorted((notice for notice in notices if notice["type"] == "order"), key=lambda it: it["number"])
 assert [ruling["number"] for ruling in rulings] == list(range(1, len(orders) + 2))
 assert all(ruling["outcome"] == "done" for ruling in rulings)
