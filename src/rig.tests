@@ -1,8 +1,8 @@
 // Runs the real main on a simulated machine, against a fake approval service.
 import json
 import server/scenarios {
-  FakeResponse, HostProcess, PeerRequest, Peers, checkpoint, peer_address, run_command,
-  start_command, wait, write_file,
+  CommandResult, FakeResponse, HostProcess, PeerRequest, Peers, checkpoint, peer_address,
+  run_command, start_command, wait, write_file,
 }
 import ./bidding { Outcome }
 import ./main
@@ -43,8 +43,10 @@ fn FakeApproval.next_reply(edit self, bidder: Str) -> Reply {
 
 // ## Running a sale
 
+pub fn with_machine(scene: fn()) { scenarios.run(main.main, autostart: false, scene) }
+
 pub fn with_sale(terms: Sale, scene: fn()) {
-  scenarios.run(main.main, autostart: false, () => {
+  with_machine(() => {
     open_sale(terms)
     scene()
   })
@@ -54,6 +56,14 @@ pub fn open_sale(terms: Sale) {
   write_file("sale.json", json.encode(terms))
   expect run_command("open sale.json log").exit_code == 0
 }
+
+pub fn run_on_log(command: Str, log: Str, input: Str = "") -> CommandResult {
+  write_file("log", log)
+  run_command(command, input: input)
+}
+
+// No service answers at this address.
+pub const run_alone = "run log --approval http://127.0.0.1:9"
 
 pub fn worker_command() -> Text { "run log --approval {peer_address("approval")}/check" }
 
@@ -78,6 +88,8 @@ pub fn finish(worker: HostProcess, time_limit: Duration, stderr: Str = "") -> Te
 }
 
 // ## Lines of input
+
+pub fn text_of(lines: [Text]) -> Text { "{lines.join("\n")}\n" }
 
 pub fn bid(lot: Str, bidder: Str, max: Int, id: Str = "b") -> Text {
   fields = json.object().put("id", id).put("lot", lot).put("bidder", bidder)
