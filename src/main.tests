@@ -1,4 +1,5 @@
-// These tests run the real main on a simulated machine, whose clock starts at 09:00.
+// Each command's exact output and exit code. These tests run the real main on a simulated machine,
+// with no approval service.
 import crc
 import server/scenarios { CommandResult, read_file, run_command, write_file }
 import ./bidding { Bid }
@@ -10,6 +11,8 @@ import ./sale { Listing }
 import ./samples { sale_of }
 
 with scenarios
+
+// ## Opening a sale
 
 const terms = """
   \{
@@ -59,26 +62,7 @@ test "whatever fails, a sale is opened whole or not at all" {
   })
 }
 
-test "replay says what's wrong with a log" {
-  with_terms(() => {
-    expect run_command("replay sale.json") == CommandResult {
-      exit_code: 1,
-      stderr: "auction: line 1 of the log: this isn't the log of a sale\n",
-    }
-
-    expect run_command("replay log")
-      == CommandResult { exit_code: 3, stderr: "auction: \"log\": no such file or folder\n" }
-  })
-}
-
-test "--checks 0 is refused, even for a sale that's over" {
-  with_machine(() => {
-    result = run_on_log("{run_alone} --checks 0", finished_log())
-    expect result.exit_code == 2 and result.stdout == "" and result.stderr.contains("--checks")
-  })
-}
-
-// ## Orders, to the letter
+// ## The logs that the later tests start from
 
 fn moment(text: Str) -> Moment { time.parse(text) else panic("it's a valid time") }
 
@@ -124,6 +108,8 @@ fn lasting_lines(result: CommandResult) -> List<Text> {
     .map(line => copy line)
 }
 
+// ## The notices of orders
+
 test "each order gets a notice that repeats its fields, also in a replay and a restart" {
   orders: List<Text> = [
     `{"id":"o1","order":"decide","lot":"vase","bidder":"ann","approved":false}`,
@@ -143,6 +129,8 @@ test "each order gets a notice that repeats its fields, also in a replay and a r
       == CommandResult { stdout: text_of(anns_notices + told) }
   })
 }
+
+// ## Starting with --paused-since
 
 test "--paused-since is moved up to the latest bid, and comes before any lot can close" {
   orders: List<Text> = [
@@ -174,16 +162,6 @@ test "a lot that's due exactly as the pause begins ends as usual" {
   })
 }
 
-test "a malformed or future --paused-since leaves the log alone, even its torn end" {
-  since = each("2099-01-01T00:00:00Z", "2027-03-01T09:00:01Z", "2026-06-01T11:00:00", "noon")
-  with_machine(() => {
-    log = log_of([overdue_vase], ann_leads) + "torn\n"
-    result = run_on_log("{run_alone} --paused-since {since}", log)
-    expect result.exit_code == 2 and result.stdout == ""
-    expect result.stderr.contains("--paused-since") and read_file("log") == log
-  })
-}
-
 test "--paused-since adds nothing to a sale that's over" {
   sold: Text =
     `{"type":"sold","lot":"vase","winner":"ann","price":50,"closed_at":"2026-06-01T12:00:00.000Z"}`
@@ -210,6 +188,8 @@ test "--paused-since can be given again while its pause lasts" {
     expect lasting_lines(run_on_log(command, log, input)) == anns_notices + told
   })
 }
+
+// ## Lowering a reserve
 
 test "a reserve is lowered only to less than it is, and only until it's met" {
   orders: List<Text> = [
@@ -294,7 +274,7 @@ test "a lowered reserve that the leader can't meet is in no notice" {
   })
 }
 
-// ## Long names
+// ## The limit on a bidder's name
 
 test "a bidder's name may have 1,000 bytes in a bid, and any number in a decide" {
   // The log is ahead of the clock, so a new bid's stamp is known.
@@ -349,7 +329,7 @@ test "a longer name in an old log still leads, and can be decided" {
   })
 }
 
-// ## Repeated fields
+// ## Invalid lines
 
 test "a line with a repeated field keeps its one id, and an order gets an order's reason" {
   input: List<Text> = [
@@ -372,5 +352,36 @@ test "a line with a repeated field keeps its one id, and an order gets an order'
   with_machine(() => {
     result = run_on_log(run_alone, log_of([vase], ann_leads), text_of(input))
     expect lasting_lines(result) == anns_notices + told
+  })
+}
+
+// ## Wrong files and options
+
+test "replay says what's wrong with a log" {
+  with_terms(() => {
+    expect run_command("replay sale.json") == CommandResult {
+      exit_code: 1,
+      stderr: "auction: line 1 of the log: this isn't the log of a sale\n",
+    }
+
+    expect run_command("replay log")
+      == CommandResult { exit_code: 3, stderr: "auction: \"log\": no such file or folder\n" }
+  })
+}
+
+test "--checks 0 is refused, even for a sale that's over" {
+  with_machine(() => {
+    result = run_on_log("{run_alone} --checks 0", finished_log())
+    expect result.exit_code == 2 and result.stdout == "" and result.stderr.contains("--checks")
+  })
+}
+
+test "a malformed or future --paused-since leaves the log alone, even its torn end" {
+  since = each("2099-01-01T00:00:00Z", "2027-03-01T09:00:01Z", "2026-06-01T11:00:00", "noon")
+  with_machine(() => {
+    log = log_of([overdue_vase], ann_leads) + "torn\n"
+    result = run_on_log("{run_alone} --paused-since {since}", log)
+    expect result.exit_code == 2 and result.stdout == ""
+    expect result.stderr.contains("--paused-since") and read_file("log") == log
   })
 }
