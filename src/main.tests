@@ -45,6 +45,34 @@ test "opening a sale never replaces a file" {
   })
 }
 
+test "a sale is only opened once, and its closing times are shown in UTC" {
+  with_offset = """
+    \{
+      "rules": \{
+        "increments": [
+          \{"from": 0, "step": 5}, \{"from": 100, "step": 10}, \{"from": 200, "step": 25}
+        ],
+        "extension_seconds": 60
+      },
+      "lots": [
+        \{"id": "vase", "opening": 50, "closes_at": "2099-06-01T14:00:00+02:00"},
+        \{"id": "desk", "opening": 120, "reserve": 333, "closes_at": "2099-06-01T12:05:00Z"}
+      ]
+    }
+    """
+  told: List<Text> = [
+    `{"type":"price","lot":"vase","next_bid":50,"is_reserve_met":true,"closes_at":"2099-06-01T12:00:00.000Z"}`,
+    `{"type":"price","lot":"desk","next_bid":120,"is_reserve_met":false,"closes_at":"2099-06-01T12:05:00.000Z"}`,
+  ]
+  with_machine(() => {
+    write_file("sale.json", with_offset)
+    expect run_command("open sale.json log") == CommandResult {}
+    again = run_command("open sale.json log")
+    expect again.exit_code == 3 and again.stdout == "" and again.stderr.contains("exists")
+    expect run_command("replay log") == CommandResult { stdout: text_of(told) }
+  })
+}
+
 test "invalid terms make no log" {
   with_terms(() => {
     write_file("sale.json", terms.replace("50", "0"))
@@ -330,6 +358,33 @@ test "a longer name in an old log still leads, and can be decided" {
 }
 
 // ## Invalid lines
+
+test "a line that's neither a bid nor an order gets its reason, and a blank one is only counted" {
+  sent: List<Text> = [
+    "",
+    `bid 100`,
+    `[100]`,
+    `{"id":"b1","lot":"lamp","bidder":"TOO_LONG","max":100}`,
+    `{"id":"b2","order":"pause","max":100}`,
+    `{"id":"o1","order":"pause","lot":"vase"}`,
+    `{"id":"o2","order":"decide","lot":"lamp","bidder":"ann","approved":true}`,
+    `{"id":"o3","order":"withdraw","lot":"vase"}`,
+  ]
+  told: List<Text> = [
+    `{"type":"invalid","line":2,"reason":"must be JSON"}`,
+    `{"type":"invalid","line":3,"reason":"must be an object"}`,
+    `{"type":"invalid","id":"b1","line":4,"reason":"there's no such lot"}`,
+    `{"type":"invalid","id":"b2","line":5,"reason":"may only have the fields id, lot, bidder and max"}`,
+    `{"type":"invalid","id":"o1","line":6,"reason":"must have just the fields of its kind of order, each with a valid value"}`,
+    `{"type":"invalid","id":"o2","line":7,"reason":"there's no such lot"}`,
+    `{"type":"order","number":1,"id":"o3","order":"withdraw","lot":"vase","outcome":"done"}`,
+    `{"type":"withdrawn","lot":"vase"}`,
+  ]
+  with_machine(() => {
+    input = text_of(sent).replace("TOO_LONG", "n".repeat(1001))
+    expect lasting_lines(run_on_log(run_alone, log_of([vase], []), input)) == told
+  })
+}
 
 test "a line with a repeated field keeps its one id, and an order gets an order's reason" {
   input: List<Text> = [

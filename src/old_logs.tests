@@ -75,3 +75,65 @@ test "an old log with every kind of order is replayed" {
     expect run_on_log(each("replay log", run_alone), log) == CommandResult { stdout: told }
   })
 }
+
+// ## One sale's log, when it's whole, torn or damaged
+
+// Five bids go up through three rows of increments, and their verdicts come in reverse order.
+const contest = text_of([
+  `f42dae0f {"rules":{"increments":[{"from":0,"step":5},{"from":100,"step":10},{"from":200,"step":25}],"extension_seconds":60},"lots":[{"id":"vase","opening":50,"closes_at":"2026-06-01T12:00:00.000Z"}]}`,
+  `949cd756 {"number":1,"events":[{"type":"arrived","lot":"vase","bid":{"id":"a1","bidder":"ann","max":200,"at":"2026-06-01T11:50:00.000Z"}},{"type":"arrived","lot":"vase","bid":{"id":"b1","bidder":"bo","max":100,"at":"2026-06-01T11:51:00.000Z"}},{"type":"arrived","lot":"vase","bid":{"id":"c1","bidder":"cy","max":119,"at":"2026-06-01T11:52:00.000Z"}},{"type":"arrived","lot":"vase","bid":{"id":"b2","bidder":"bo","max":200,"at":"2026-06-01T11:59:30.000Z"}},{"type":"arrived","lot":"vase","bid":{"id":"c2","bidder":"cy","max":900,"at":"2026-06-01T12:00:30.000Z"}}]}`,
+  `429bfa95 {"number":2,"events":[{"type":"checked","lot":"vase","number":5,"is_approved":true},{"type":"checked","lot":"vase","number":4,"is_approved":true},{"type":"checked","lot":"vase","number":3,"is_approved":true},{"type":"checked","lot":"vase","number":2,"is_approved":true},{"type":"checked","lot":"vase","number":1,"is_approved":true}]}`,
+])
+
+const sold_to_ann = text_of([
+  `f791765e {"number":3,"events":[{"type":"closed","lot":"vase","at":"2026-06-01T12:02:00.000Z","ending":{"sold":["ann",200]}}]}`,
+])
+
+const contest_notices = text_of([
+  `{"type":"received","id":"a1","lot":"vase","number":1,"at":"2026-06-01T11:50:00.000Z"}`,
+  `{"type":"received","id":"b1","lot":"vase","number":2,"at":"2026-06-01T11:51:00.000Z"}`,
+  `{"type":"received","id":"c1","lot":"vase","number":3,"at":"2026-06-01T11:52:00.000Z"}`,
+  `{"type":"received","id":"b2","lot":"vase","number":4,"at":"2026-06-01T11:59:30.000Z"}`,
+  `{"type":"received","id":"c2","lot":"vase","number":5,"at":"2026-06-01T12:00:30.000Z"}`,
+  `{"type":"answer","id":"a1","lot":"vase","number":1,"bidder":"ann","outcome":"leading"}`,
+  `{"type":"answer","id":"b1","lot":"vase","number":2,"bidder":"bo","outcome":"outbid"}`,
+  `{"type":"answer","id":"c1","lot":"vase","number":3,"bidder":"cy","outcome":"too_low"}`,
+  `{"type":"answer","id":"b2","lot":"vase","number":4,"bidder":"bo","outcome":"outbid"}`,
+  `{"type":"answer","id":"c2","lot":"vase","number":5,"bidder":"cy","outcome":"late"}`,
+])
+
+test "the bids are answered as they arrived, though their verdicts came in reverse" {
+  sold: Text =
+    `{"type":"sold","lot":"vase","winner":"ann","price":200,"closed_at":"2026-06-01T12:00:30.000Z"}`
+  with_machine(() => {
+    expect run_on_log("replay log", contest + sold_to_ann)
+      == CommandResult { stdout: contest_notices + text_of([sold]) }
+  })
+}
+
+test "a torn closing is ignored with a warning, and leaves its lot open" {
+  torn = `f791765e {"number":3,"events":[{"type":"`
+  price: Text = `{"type":"price","lot":"vase","leader":"ann","price":200,"next_bid":225,"is_reserve_met":true,"closes_at":"2026-06-01T12:00:30.000Z"}`
+  with_machine(() => {
+    result = run_on_log("replay log", contest + torn)
+    expect result.exit_code == 0 and result.stderr.contains("unfinished")
+    expect result.stdout == contest_notices + text_of([price])
+  })
+}
+
+test "a log with a changed maximum is refused, and nothing is printed" {
+  with_machine(() => {
+    result = run_on_log("replay log", contest.replace(`"max":119`, `"max":919`) + sold_to_ann)
+    expect result.exit_code == 1 and result.stdout == "" and result.stderr.contains("checksum")
+  })
+}
+
+test "a log that records the wrong winner is refused, though its checksums are right" {
+  sold_to_bo = text_of([
+    `97cb68db {"number":3,"events":[{"type":"closed","lot":"vase","at":"2026-06-01T12:02:00.000Z","ending":{"sold":["bo",200]}}]}`,
+  ])
+  with_machine(() => {
+    result = run_on_log("replay log", contest + sold_to_bo)
+    expect result.exit_code == 1 and result.stdout == "" and result.stderr.contains("recorded")
+  })
+}
