@@ -28,7 +28,7 @@ pub data Work {
   dropped: Set<CheckId> = Set(),
 }
 
-data Request is Json { id: Text, lot: Text, bidder: Name, max: Amount }
+data SentBid is Json { id: Text, lot: Text, bidder: Name, max: Amount }
 
 const no_such_lot = "there's no such lot"
 
@@ -40,20 +40,20 @@ const max_bidder_bytes = 1000
 data Check { serial: Int, numbers: List<Int> = [], delayed_count: Size = 0 }
 
 // Each check has one attempt out at a time, and stays open for as long as a bid is waiting for it.
-type Checks { open: Map<Question, Check> = Map(), started_count: Int = 0 }
+type OpenChecks { open: Map<Question, Check> = Map(), started_count: Int = 0 }
 
-fn Checks.is_open(self, id: CheckId) -> Bool { @open.get(id.question)?.serial == id.serial }
+fn OpenChecks.is_open(self, id: CheckId) -> Bool { @open.get(id.question)?.serial == id.serial }
 
-fn Checks.id_for(self, question: Question) -> CheckId? {
+fn OpenChecks.id_for(self, question: Question) -> CheckId? {
   CheckId { question, serial: (try @open.get(question)).serial }
 }
 
-pub type Clerk { pub readonly sale: House, checks: Checks }
+pub type Clerk { pub readonly house: House, checks: OpenChecks }
   claim every _, check in @checks.open { check.serial <= @checks.started_count }
 
   // Every bid that's waiting for a verdict is in the check of its own bidder and lot.
   claim every question: Question, number: Int {
-    if @sale.awaits(question, number) {
+    if @house.awaits(question, number) {
       @checks.open.get(question) is some(check) and check.numbers.has(number)
     }
   }
@@ -61,20 +61,20 @@ pub type Clerk { pub readonly sale: House, checks: Checks }
   // No check is open unless a bid is waiting for it.
   claim every question: Question {
     if @checks.open.has(question) {
-      any number: Int { @sale.awaits(question, number) }
+      any number: Int { @house.awaits(question, number) }
     }
   }
 
 // Takes over a sale, and starts the checks for the bids that are waiting in it.
-pub fn Work.take_over(edit self, take sale: House) -> Clerk {
-  claim identical(result.sale, old sale)
+pub fn Work.take_over(edit self, take house: House) -> Clerk {
+  claim identical(result.house, old house)
   claim every id: CheckId {
     @attempt_count(id) - (old self).attempt_count(id)
       == if result.checks.is_open(id) { 1 } else { 0 }
   }
 
-  var checks = Checks {}
-  waiting = sale.questions()
+  var checks = OpenChecks {}
+  waiting = house.questions()
   for i, (question, number) in waiting {
     invariant every bid in waiting[..i] {
       checks.open.get(bid.0) is some(check) and check.numbers.has(bid.1)
@@ -83,27 +83,27 @@ pub fn Work.take_over(edit self, take sale: House) -> Clerk {
     @join_check(edit checks, question, number)
   }
 
-  Clerk { sale, checks }
+  Clerk { house, checks }
 }
 
 pub fn Work.handle(edit self, edit clerk: Clerk, input: Input) {
   // Events are only ever added, and each is what this input stands for.
   claim (old @events).is_prefix_of(@events) and every i in (old @events).size..@events.size {
-    stands_for(input, @events[i], old clerk.sale)
+    stands_for(input, @events[i], old clerk.house)
   }
 
   // A bid for a lot in the sale is recorded once, just as it was sent, unless its name is too long.
   // So is an order, and no other line is.
   claim if input is :line(line) {
     if request_in(line) is some(sent)
-        and (old clerk.sale).has_lot(sent.lot)
+        and (old clerk.house).has_lot(sent.lot)
         and sent.bidder.size <= 1000 {
       @events.size == (old @events).size + 1
         and @events.last() is some(:arrived(Arrival { lot, bid }))
         and (bid.id, lot, bid.bidder, bid.max) == (sent.id, sent.lot, sent.bidder, sent.max)
     } else if request_in(line) is none
         and order_in(line) is some(sent)
-        and is_for(old clerk.sale, sent) {
+        and is_for(old clerk.house, sent) {
       @has_obeyed(old self, sent, old clerk, clerk)
     } else {
       @events == old @events
@@ -112,22 +112,22 @@ pub fn Work.handle(edit self, edit clerk: Clerk, input: Input) {
 
   // No verdict that a bid is waiting for is dropped, and nor is any closing that's due.
   claim if input is :verdict(id, _) and (old clerk.checks).is_open(id) {
-    every number: Int { not clerk.sale.awaits(id.question, number) }
+    every number: Int { not clerk.house.awaits(id.question, number) }
   }
 
   claim if input is :tick(time) {
-    @events == old @events + (old clerk.sale).closings((old clerk.sale).time_at(time))
+    @events == old @events + (old clerk.house).closings((old clerk.house).time_at(time))
   }
 
   // Only an unfinished sale begins with a pause.
   claim if input is :paused_since(_) {
-    @events.size == (old @events).size + if (old clerk.sale).is_over() { 0 } else { 1 }
+    @events.size == (old @events).size + if (old clerk.house).is_over() { 0 } else { 1 }
   }
 
   // A check goes on exactly if a bid is still waiting for it.
   claim every id: CheckId {
     if (old clerk.checks).is_open(id) {
-      clerk.checks.is_open(id) == any number: Int { clerk.sale.awaits(id.question, number) }
+      clerk.checks.is_open(id) == any number: Int { clerk.house.awaits(id.question, number) }
     }
   }
 
@@ -156,14 +156,14 @@ pub fn Work.handle(edit self, edit clerk: Clerk, input: Input) {
 
   match input {
     :line(line) => @receive(edit clerk, line)
-    :tick(time) => for closing in clerk.sale.closings(clerk.sale.time_at(time)) {
-      @record(edit clerk.sale, closing)
+    :tick(time) => for closing in clerk.house.closings(clerk.house.time_at(time)) {
+      @record(edit clerk.house, closing)
     }
     :verdict(id, is_approved) => if clerk.checks.is_open(id) {
       @end_check(edit clerk, id.question, is_approved)
     }
     :no_verdict(id, reason) => if clerk.checks.is_open(id) { @retry_check(edit clerk, id, reason) }
-    :paused_since(time) => if not clerk.sale.is_over() {
+    :paused_since(time) => if not clerk.house.is_over() {
       @obey(edit clerk, :pause(SaleOrder { id: "start" }), time)
     }
   }
@@ -172,47 +172,47 @@ pub fn Work.handle(edit self, edit clerk: Clerk, input: Input) {
 // Only a tick closes a lot, and at its own time. A bid or an order keeps the time that it was read.
 // A verdict only reaches the bidder and the lot that were asked about or decided, and a failed try
 // is never taken for one.
-spec fn stands_for(input: Input, event: Event, sale: House) -> Bool {
+spec fn stands_for(input: Input, event: Event, house: House) -> Bool {
   match input {
     :line(line) => if event is :arrived(arrival) {
-      arrival.bid.at == sale.time_at(line.at)
+      arrival.bid.at == house.time_at(line.at)
     } else {
-      order_in(line) is some(order) and carries_out(order, line.at, event, sale)
+      order_in(line) is some(order) and carries_out(order, line.at, event, house)
     }
-    :tick(time) => event is :closed(closing) and closing.at == sale.time_at(time)
+    :tick(time) => event is :closed(closing) and closing.at == house.time_at(time)
     :verdict(CheckId { question, .. }, is_approved) => event is :checked(verdict)
       and (verdict.lot, verdict.is_approved) == (question.lot, is_approved)
-      and sale.awaits(question, verdict.number)
+      and house.awaits(question, verdict.number)
     :no_verdict(_, _) => false
     :paused_since(time) => event is :ordered(Instruction { order: :pause(order), at, .. })
-      and (order.id, at) == ("start", sale.time_at(time))
+      and (order.id, at) == ("start", house.time_at(time))
   }
 }
 
-spec fn carries_out(order: Order, time: Moment, event: Event, sale: House) -> Bool {
+spec fn carries_out(order: Order, time: Moment, event: Event, house: House) -> Bool {
   match event {
-    :ordered(given) => given.order == order and given.at == sale.time_at(time)
+    :ordered(given) => given.order == order and given.at == house.time_at(time)
     :checked(verdict) => order is :decide(Decision { lot, bidder, approved, .. })
       and (verdict.lot, verdict.is_approved) == (lot, approved)
-      and sale.awaits(Question { lot, bidder }, verdict.number)
+      and house.awaits(Question { lot, bidder }, verdict.number)
     :arrived(_) | :closed(_) => false
   }
 }
 
 // None has started, though some may have ended.
-spec fn Checks.are_among(self, earlier: Checks) -> Bool {
+spec fn OpenChecks.are_among(self, earlier: OpenChecks) -> Bool {
   @started_count == earlier.started_count and every question: Question {
     if @open.get(question) is some(check) { earlier.open.get(question)?.serial == check.serial }
   }
 }
 
-spec fn Checks.has_ended(self, id: CheckId, earlier: Checks) -> Bool {
+spec fn OpenChecks.has_ended(self, id: CheckId, earlier: OpenChecks) -> Bool {
   earlier.is_open(id) and not @is_open(id)
 }
 
-spec fn Checks.is_awaited(self, question: Question, sale: House) -> Bool {
+spec fn OpenChecks.is_awaited(self, question: Question, house: House) -> Bool {
   @open.get(question) is some(check)
-    and any number in check.numbers { sale.awaits(question, number) }
+    and any number in check.numbers { house.awaits(question, number) }
 }
 
 spec fn Input.replies_to(self, id: CheckId) -> Bool {
@@ -227,9 +227,9 @@ spec fn Work.has_obeyed(self, earlier: Work, order: Order, was: Clerk, now: Cler
   given.order == order
     and if order is :decide(Decision { lot, bidder, .. }) {
       question = Question { lot, bidder }
-      given.is_awaited == (any number: Int { was.sale.awaits(question, number) })
+      given.is_awaited == (any number: Int { was.house.awaits(question, number) })
         and (every event in rest { event is :checked(_) })
-        and every number: Int { not now.sale.awaits(question, number) }
+        and every number: Int { not now.house.awaits(question, number) }
     } else {
       rest.size == 0
     }
@@ -239,46 +239,46 @@ spec fn Work.attempt_count(self, id: CheckId) -> Int {
   @attempts.count(attempt => attempt.check == id)
 }
 
-spec fn request_in(line: Line) -> Request? {
-  json.decode_strict<Request>(line.text) catch _ { none }
+spec fn request_in(line: Line) -> SentBid? {
+  json.decode_strict<SentBid>(line.text) catch _ { none }
 }
 
 spec fn order_in(line: Line) -> Order? {
   json.decode_strict<Order>(line.text) catch _ { none }
 }
 
-spec fn is_for(sale: House, order: Order) -> Bool {
+spec fn is_for(house: House, order: Order) -> Bool {
   if order is :decide(Decision { lot, .. })
       | :withdraw(LotOrder { lot, .. })
       | :lower_reserve(Lowering { lot, .. }) {
-    sale.has_lot(lot)
+    house.has_lot(lot)
   }
 }
 
 fn Work.receive(edit self, edit clerk: Clerk, line: Line) {
-  Request { id, lot, bidder, max } = json.decode_strict<Request>(line.text) catch not_a_bid {
+  SentBid { id, lot, bidder, max } = json.decode_strict<SentBid>(line.text) catch not_a_bid {
     order = json.decode_strict<Order>(line.text) catch not_an_order {
       if line.text.trim().is_empty() { return }
       if is_meant_as_order(line.text) { return @refuse(line, order_reason_for(not_an_order)) }
       return @refuse(line, reason_for(not_a_bid, line.text))
     }
 
-    if order.lot() is some(named) and not clerk.sale.has_lot(named) {
+    if order.lot() is some(named) and not clerk.house.has_lot(named) {
       return @refuse(line, no_such_lot)
     }
 
     return @obey(edit clerk, order, line.at)
   }
 
-  if not clerk.sale.has_lot(lot) { return @refuse(line, no_such_lot) }
+  if not clerk.house.has_lot(lot) { return @refuse(line, no_such_lot) }
   if bidder.size > max_bidder_bytes {
     return @refuse(line, "\"bidder\": can't be longer than {max_bidder_bytes} bytes")
   }
 
-  bid = Bid { id, bidder, max, at: clerk.sale.time_at(line.at) }
-  @record(edit clerk.sale, :arrived(Arrival { lot, bid }))
-  if clerk.sale.newest_number(lot) is some(number) {
-    prove clerk.sale.awaits(Question { lot, bidder }, number)
+  bid = Bid { id, bidder, max, at: clerk.house.time_at(line.at) }
+  @record(edit clerk.house, :arrived(Arrival { lot, bid }))
+  if clerk.house.newest_number(lot) is some(number) {
+    prove clerk.house.awaits(Question { lot, bidder }, number)
     @join_check(edit clerk.checks, Question { lot, bidder }, number)
   }
 }
@@ -286,7 +286,7 @@ fn Work.receive(edit self, edit clerk: Clerk, line: Line) {
 fn Work.obey(edit self, edit clerk: Clerk, order: Order, time: Moment) {
   claim @has_obeyed(old self, order, old clerk, clerk)
   claim (old @events).is_prefix_of(@events) and every i in (old @events).size..@events.size {
-    carries_out(order, time, @events[i], old clerk.sale)
+    carries_out(order, time, @events[i], old clerk.house)
   }
 
   claim @attempts == old @attempts
@@ -296,18 +296,18 @@ fn Work.obey(edit self, edit clerk: Clerk, order: Order, time: Moment) {
     @dropped.has(id) == ((old @dropped).has(id) or clerk.checks.has_ended(id, old clerk.checks))
   }
 
-  given = Instruction { order, at: clerk.sale.time_at(time) }
-  :decide(decision) = order else return @record(edit clerk.sale, :ordered(given))
+  given = Instruction { order, at: clerk.house.time_at(time) }
+  :decide(decision) = order else return @record(edit clerk.house, :ordered(given))
 
   awaited = clerk.checks.id_for(Question { lot: decision.lot, bidder: decision.bidder })
-  @record(edit clerk.sale, :ordered(Instruction { ..given, is_awaited: awaited is not none }))
+  @record(edit clerk.house, :ordered(Instruction { ..given, is_awaited: awaited is not none }))
   if awaited is some(id) {
     @end_check(edit clerk, id.question, decision.approved)
     @dropped.add(id)
   }
 }
 
-fn Work.join_check(edit self, edit checks: Checks, question: Question, number: Int) {
+fn Work.join_check(edit self, edit checks: OpenChecks, question: Question, number: Int) {
   if edit checks.open.get(question) is some(check) { return check.numbers.push(number) }
 
   checks.started_count += 1
@@ -325,42 +325,42 @@ fn Work.end_check(edit self, edit clerk: Clerk, question: Question, is_approved:
     @dropped.has(id) == ((old @dropped).has(id) or (has_ended and id.question != question))
   }
 
-  claim every number: Int { not clerk.sale.awaits(question, number) }
+  claim every number: Int { not clerk.house.awaits(question, number) }
   claim (old @events).is_prefix_of(@events) and every i in (old @events).size..@events.size {
     @events[i] is :checked(verdict)
       and (verdict.lot, verdict.is_approved) == (question.lot, is_approved)
-      and (old clerk.sale).awaits(question, verdict.number)
+      and (old clerk.house).awaits(question, verdict.number)
   }
 
   check = clerk.checks.open.swap_remove(question) else return
   told_count = @notices.size
   for i, number in check.numbers {
     invariant every other: Question, n: Int {
-      if clerk.sale.awaits(other, n) {
-        (old clerk.sale).awaits(other, n) and not (other == question and check.numbers[..i].has(n))
+      if clerk.house.awaits(other, n) {
+        (old clerk.house).awaits(other, n) and not (other == question and check.numbers[..i].has(n))
       }
     }
 
     invariant every other: Question, n: Int {
-      if (old clerk.sale).awaits(other, n) and other != question {
-        clerk.sale.awaits(other, n) or has_answer(@notices[told_count..], other)
+      if (old clerk.house).awaits(other, n) and other != question {
+        clerk.house.awaits(other, n) or has_answer(@notices[told_count..], other)
       }
     }
 
     // A bid that turned out to be late was answered without waiting for its check.
-    if clerk.sale.waiting_bid(question, number) is none { continue }
-    @record(edit clerk.sale, :checked(Verdict { lot: question.lot, number, is_approved }))
+    if clerk.house.waiting_bid(question, number) is none { continue }
+    @record(edit clerk.house, :checked(Verdict { lot: question.lot, number, is_approved }))
   }
 
-  @dropped.add_all(clerk.checks.end_unawaited(clerk.sale, @notices[told_count..]))
+  @dropped.add_all(clerk.checks.end_unawaited(clerk.house, @notices[told_count..]))
 }
 
 // Ends the checks whose last waiting bid got one of these notices, and returns them.
-fn Checks.end_unawaited(edit self, sale: House, told: [Notice]) -> Set<CheckId> {
+fn OpenChecks.end_unawaited(edit self, house: House, told: [Notice]) -> Set<CheckId> {
   claim @started_count == old @started_count
   claim every id: CheckId { result.has(id) == @has_ended(id, old self) }
   claim every question: Question {
-    is_over = has_answer(told, question) and not (old self).is_awaited(question, sale)
+    is_over = has_answer(told, question) and not (old self).is_awaited(question, house)
     @open.get(question) == if is_over { none } else { (old @open).get(question) }
   }
 
@@ -368,14 +368,14 @@ fn Checks.end_unawaited(edit self, sale: House, told: [Notice]) -> Set<CheckId> 
   for i, notice in told {
     invariant every id: CheckId { ended.has(id) == @has_ended(id, old self) }
     invariant every question: Question {
-      is_over = has_answer(told[..i], question) and not (old self).is_awaited(question, sale)
+      is_over = has_answer(told[..i], question) and not (old self).is_awaited(question, house)
       @open.get(question) == if is_over { none } else { (old @open).get(question) }
     }
 
     :answer(Answered { lot, bidder, .. }) = notice else continue
     question = Question { lot, bidder }
     check = @open.get(question) else continue
-    if check.numbers.all(number => sale.waiting_bid(question, number) is none) {
+    if check.numbers.all(number => house.waiting_bid(question, number) is none) {
       ended.add(CheckId { question, serial: check.serial })
       @open.swap_remove(question)
     }
@@ -398,7 +398,7 @@ fn Work.retry_check(edit self, edit clerk: Clerk, id: CheckId, reason: Str) {
   question = id.question
   edit check = clerk.checks.open.get(question) else panic("the check is open")
   for number in check.numbers[check.delayed_count..] {
-    bid = clerk.sale.waiting_bid(question, number) else continue
+    bid = clerk.house.waiting_bid(question, number) else continue
     @notices.push(:delayed(Delayed { id: bid.id, lot: question.lot, number, reason }))
   }
 
@@ -441,11 +441,11 @@ fn parse_with_repeats(text: [u8]) -> json.Doc? {
   json.parse_with(text, options) catch _ { none }
 }
 
-fn Work.record(edit self, edit sale: House, take event: Event) {
+fn Work.record(edit self, edit house: House, take event: Event) {
   claim @events == old @events + [old event] and @attempts == old @attempts
   claim identical(@dropped, old @dropped)
 
-  told = sale.apply(event) catch misfit {
+  told = house.apply(event) catch misfit {
     panic("the clerk made an event in which {misfit.message}")
   }
 

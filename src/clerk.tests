@@ -195,7 +195,7 @@ fn what_leaves(secret: Amount, steps: [Step]) -> (List<Text>, List<Attempt>) {
     input: Input = match step {
       :bid(item, bidder, max) => {
         most = if bidder is :ann { secret + max } else { max }
-        request = Request { id: "b{number}", lot: item.name, bidder: bidder.name, max: most }
+        request = SentBid { id: "b{number}", lot: item.name, bidder: bidder.name, max: most }
         :line(Line { number, text: json.encode(request).bytes, at: at(second) })
       }
       :order(:lower_reserve(item, cut)) => {
@@ -212,7 +212,7 @@ fn what_leaves(secret: Amount, steps: [Step]) -> (List<Text>, List<Attempt>) {
         :line(Line { number, text: given.line().bytes, at: given.at })
       }
       :verdict(choice) | :no_verdict(choice) => {
-        questions = clerk.sale.questions()
+        questions = clerk.house.questions()
         if questions.is_empty() { continue }
         (question, _) = questions[Int(choice) % questions.size]
         is_approved = question.bidder != "barred"
@@ -231,7 +231,7 @@ fn what_leaves(secret: Amount, steps: [Step]) -> (List<Text>, List<Attempt>) {
     work.handle(edit clerk, input)
   }
 
-  ((work.notices + clerk.sale.open_prices()).map(notice => notice.line()), work.attempts)
+  ((work.notices + clerk.house.open_prices()).map(notice => notice.line()), work.attempts)
 }
 
 test "nothing that leaves depends on an unbeaten maximum or an unmet reserve" (steps: List<Step>) {
@@ -331,9 +331,9 @@ type Trial {
   dropped: Set<CheckId> = Set(),
 }
 
-fn Trial.new(take sale: House, second: Int) -> Trial {
+fn Trial.new(take house: House, second: Int) -> Trial {
   var work = Work {}
-  clerk = work.take_over(sale)
+  clerk = work.take_over(house)
   expect work.attempts.all(attempt => attempt.is_first)
   Trial { clerk, second, out: work.attempts.map(attempt => attempt.check) }
 }
@@ -351,7 +351,7 @@ fn Trial.handle(edit self, input: Input) -> Work {
 }
 
 fn Trial.waiting_for(self, question: Question) -> List<Int> {
-  @clerk.sale.questions().filter(bid => bid.0 == question).map(bid => bid.1)
+  @clerk.house.questions().filter(bid => bid.0 == question).map(bid => bid.1)
 }
 
 fn Trial.decide(edit self, lot: Text, bidder: Name, is_approved: Bool) {
@@ -400,7 +400,7 @@ test "each waiting bid has one attempt out, whose reply reaches just its own bid
   for move in moves {
     match move {
       :bid(item, bidder, max) => {
-        text = json.encode(Request { id: "b", lot: item.name, bidder: bidder.name, max })
+        text = json.encode(SentBid { id: "b", lot: item.name, bidder: bidder.name, max })
         _ = trial.handle(:line(Line { number: 1, text: text.bytes, at: at(trial.second) }))
       }
       :reply(choice, verdict) => if not trial.out.is_empty() {
@@ -413,12 +413,12 @@ test "each waiting bid has one attempt out, whose reply reaches just its own bid
         given = Given { id: "o", command: :withdraw(item), at: at(trial.second) }
         _ = trial.handle(:line(Line { number: 1, text: given.line().bytes, at: given.at }))
       }
-      :restart => trial = Trial(trial.clerk.sale, trial.second)
+      :restart => trial = Trial(trial.clerk.house, trial.second)
     }
 
     wanted = trial.out.filter(check => not trial.dropped.has(check))
     asked = Set.of(wanted.map(check => check.question))
     expect asked.size == wanted.size
-    expect asked == Set.of(trial.clerk.sale.questions().map(bid => bid.0))
+    expect asked == Set.of(trial.clerk.house.questions().map(bid => bid.0))
   }
 }

@@ -203,14 +203,14 @@ test "whatever fewer bidders than --checks send, it doesn't change who wins anot
   )
 }
 
-type Checks = Int where 2 <= it <= 8
+type CallLimit = Int where 2 <= it <= 8
 
 // Each bidder's first try fails at once, and their retries go at these paces.
 data Crowd { size: Many, retries: List<Pace> } where retries.size <= 3
 type Crowds = List<Crowd> where it.size <= 3
 
 test "however many checks have failed, and however their retries go, another lot isn't held up" (
-  checks: Checks,
+  checks: CallLimit,
   crowds: Crowds,
 ) {
   expect_fair_contest(
@@ -291,7 +291,7 @@ test "a bid that only looks late keeps its check" {
 
 // Cy's bid holds up the crowds on B, until his verdict shows that they're all late.
 test "however a lot ends, no call about it starts once its bids have been answered" (
-  checks: Checks,
+  checks: CallLimit,
   crowds: Crowds,
   is_withdrawn: Bool,
   is_decided: Bool,

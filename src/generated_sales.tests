@@ -28,7 +28,7 @@ fn set_pace(pace: Pace) {
 
 type Tenths = Int where 0 <= it <= 20
 type SyncSeconds = Int where 0 <= it <= 4
-type Checks = Int where 1 <= it <= 3
+type CallLimit = Int where 1 <= it <= 3
 type Stop = signal | kill | power_cut
 
 // A flood is more blank lines than the worker handles in one batch. A hang blocks any core that
@@ -42,7 +42,7 @@ type Steps = List<Step> where it.size <= 16
 // `sent` has each bid and order with the time that it was sent, and `at_risk` the ids of those sent
 // to a worker that then crashed. `outputs` has what each of the earlier workers printed.
 type Trial {
-  checks: Checks,
+  checks: CallLimit,
   sync_seconds: SyncSeconds,
   worker: HostProcess,
   sent: List<Act> = [],
@@ -207,7 +207,7 @@ fn Trial.finish(self) {
   }
 }
 
-fn play(checks: Checks, sync_seconds: SyncSeconds, steps: [Step], orders: [Command?] = []) {
+fn play(checks: CallLimit, sync_seconds: SyncSeconds, steps: [Step], orders: [Command?] = []) {
   set_pace(:quick)
   with_sale(small_sale(), () => {
     set_sync_time(sync_seconds)
@@ -222,7 +222,7 @@ fn play(checks: Checks, sync_seconds: SyncSeconds, steps: [Step], orders: [Comma
 }
 
 test "backlogs, outages and restarts don't change a sale's notices" (
-  checks: Checks,
+  checks: CallLimit,
   sync_seconds: SyncSeconds,
   steps: Steps,
 ) {
@@ -234,7 +234,7 @@ test "backlogs, outages and restarts don't change a sale's notices" (
 type Orders = List<Command?> where it.size <= 16
 
 test "backlogs, outages and restarts don't change what orders do" (
-  checks: Checks,
+  checks: CallLimit,
   sync_seconds: SyncSeconds,
   steps: Steps,
   orders: Orders,

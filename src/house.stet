@@ -388,7 +388,7 @@ fn settle(edit lot: Lot, countdown: Countdown) -> List<Notice> {
     spec count = lot.settled_count - was.settled_count
     spec entry = line[count - 1]
     spec standing = was.standing_after(line[..count - 1])
-    spec placed = standing.place(was.rules, was.listing, entry.bid, entry.check is :approved)
+    spec placed = standing.place(was.rules, was.listing, entry.bid, entry.approval is :approved)
     prove lot.standing == after_orders(placed.0, entry.orders)
     prove answer.orders == due_orders(placed.0, entry.orders)
     prove was.standing_after(line[..count]) == lot.standing
@@ -442,7 +442,7 @@ pub spec fn House.awaits(self, question: Question, number: Int) -> Bool {
   lot = @lots.get(question.lot) else return false
   i = number - lot.settled_count - 1
   0 <= i < lot.line.size
-    and lot.line[i].check is :pending
+    and lot.line[i].approval is :pending
     and lot.line[i].bid.bidder == question.bidder
 }
 
@@ -631,14 +631,14 @@ spec fn line_with(lot: Lot, event: Event, countdown: Countdown) -> [Entry] {
   match event {
     :arrived(Arrival { bid, .. }) => {
       counted = Bid { ..bid, at: countdown.time_at(bid.at) }
-      line + [Entry { bid: counted, stamp: bid.at, check: :pending }]
+      line + [Entry { bid: counted, stamp: bid.at, approval: :pending }]
     }
     :checked(verdict) => {
       i = verdict.number - lot.settled_count - 1
       if i < 0 or i >= line.size { return line }
       line.with_item_at(i, Entry {
         ..line[i],
-        check: if verdict.is_approved { :approved } else { :declined },
+        approval: if verdict.is_approved { :approved } else { :declined },
       })
     }
     :closed(_) | :ordered(_) => line
@@ -688,18 +688,18 @@ spec fn are_answers(told: [Notice], lot: Lot, entries: [Entry]) -> Bool {
 }
 
 spec fn rulings_behind(entry: Entry, lot: Lot, standing: Standing) -> [Notice] {
-  placed = standing.place(lot.rules, lot.listing, entry.bid, entry.check is :approved).0
+  placed = standing.place(lot.rules, lot.listing, entry.bid, entry.approval is :approved).0
   due_rulings(lot.listing.id, due_orders(placed, entry.orders))
 }
 
 // The bid has its verdict or is late, and the notice has its outcome against this standing.
 spec fn is_answer(notice: Notice, lot: Lot, standing: Standing, entry: Entry, number: Int) -> Bool {
-  Entry { bid, check, .. } = entry
-  (check is not :pending or bid.at >= standing.closes_at or standing.is_withdrawn)
+  Entry { bid, approval, .. } = entry
+  (approval is not :pending or bid.at >= standing.closes_at or standing.is_withdrawn)
     and notice is :answer(answer)
     and (answer.id, answer.lot, answer.bidder) == (bid.id, lot.listing.id, bid.bidder)
     and answer.number == number
-    and answer.outcome == standing.place(lot.rules, lot.listing, bid, check is :approved).1
+    and answer.outcome == standing.place(lot.rules, lot.listing, bid, approval is :approved).1
 }
 
 spec fn due_price(lot: Lot, countdown: Countdown) -> Price {

@@ -4,11 +4,12 @@
 import ./bidding { Bid, Outcome, Standing }
 import ./sale { Amount, Listing, Name, Rules }
 
-pub type Check = pending | approved | declined
+// Whether a bid has its verdict yet, and which.
+pub type Approval = pending | approved | declined
 
 // `stamp` is by the clock, so it shows which of the bids in a pause has waited longest.
 // `orders` are those that came after this bid and before the next.
-pub data Entry { bid: Bid, stamp: Moment, check: Check, orders: List<LineOrder> = [] }
+pub data Entry { bid: Bid, stamp: Moment, approval: Approval, orders: List<LineOrder> = [] }
 
 // An order that takes its place in a lot's line. `number` is its place among the sale's orders.
 pub data LineOrder { number: Int, id: Text, at: Moment, action: Action }
@@ -107,7 +108,10 @@ spec fn after_moves(rules: Rules, listing: Listing, moves: [Move]) -> Standing {
 }
 
 spec fn after_entry(rules: Rules, listing: Listing, standing: Standing, entry: Entry) -> Standing {
-  after_orders(standing.place(rules, listing, entry.bid, entry.check is :approved).0, entry.orders)
+  after_orders(
+    standing.place(rules, listing, entry.bid, entry.approval is :approved).0,
+    entry.orders,
+  )
 }
 
 pub spec fn after_orders(standing: Standing, orders: [LineOrder]) -> Standing {
@@ -160,7 +164,7 @@ pub spec fn Lot.standing_after(self, entries: [Entry]) -> Standing {
 // Whether every bid that could be settled has been. Only a timely one's check holds up the line.
 pub spec fn Lot.is_caught_up(self) -> Bool {
   front = @line.first() else return true
-  not @is_closed and front.check is :pending and front.bid.at < @standing.closes_at
+  not @is_closed and front.approval is :pending and front.bid.at < @standing.closes_at
 }
 
 pub fn Lot.new(take rules: Frozen<Rules>, take listing: Listing) -> Lot {
@@ -174,11 +178,11 @@ pub fn Lot.next_bid(self) -> Int { @standing.next_bid(@rules, @listing) }
 // its turn, since a bid ahead of it may extend the close.
 pub fn Lot.receive(edit self, take bid: Bid, stamp: Moment) -> Int {
   claim @line.size == (old @line).size + 1 and result == @settled_count + @line.size
-  claim @line[@line.size - 1] == Entry { bid: old bid, stamp, check: :pending }
+  claim @line[@line.size - 1] == Entry { bid: old bid, stamp, approval: :pending }
   claim every i in 0..(old @line).size { @line[i] == (old @line)[i] }
   claim @settled == old @settled and @settled_count == old @settled_count
 
-  @line.push_back(Entry { bid, stamp, check: :pending })
+  @line.push_back(Entry { bid, stamp, approval: :pending })
   @settled_count + @line.size
 }
 
@@ -272,10 +276,10 @@ spec fn are_settled(
 // Whether the bid with this number is in the line, and has no verdict yet.
 pub fn Lot.awaits(self, number: Int) -> Bool {
   claim result == any i in 0..@line.size {
-    @settled_count + i + 1 == number and @line[i].check is :pending
+    @settled_count + i + 1 == number and @line[i].approval is :pending
   }
 
-  number > @settled_count and @line.get(number - @settled_count - 1)?.check == :pending
+  number > @settled_count and @line.get(number - @settled_count - 1)?.approval == :pending
 }
 
 pub fn Lot.waiting_bid(self, number: Int) -> read Bid? {
@@ -290,7 +294,7 @@ pub fn Lot.newest_number(self) -> Int? {
 // Returns the bids that have no verdict yet, with their numbers.
 pub fn Lot.unchecked(self) -> List<(Int, Entry)> {
   claim every i in 0..@line.size {
-    if @line[i].check is :pending {
+    if @line[i].approval is :pending {
       any found in result { found.0 == @settled_count + i + 1 and found.1 == @line[i] }
     }
   }
@@ -301,7 +305,7 @@ pub fn Lot.unchecked(self) -> List<(Int, Entry)> {
 
   var bids = List<(Int, Entry)>()
   for i, entry in @line {
-    if entry.check is :pending { bids.push((@settled_count + i + 1, entry)) }
+    if entry.approval is :pending { bids.push((@settled_count + i + 1, entry)) }
   }
 
   bids
@@ -312,18 +316,18 @@ pub fn Lot.record_verdict(edit self, number: Int, is_approved: Bool) {
 
   // The verdict goes to that bid alone, and no bid moves.
   claim @line.size == (old @line).size and every i in 0..@line.size {
-    @line[i] == Entry { ..(old @line)[i], check: @line[i].check }
-      and @line[i].check
+    @line[i] == Entry { ..(old @line)[i], approval: @line[i].approval }
+      and @line[i].approval
         == if @settled_count + i + 1 == number {
-          if is_approved { Check.approved } else { Check.declined }
+          if is_approved { Approval.approved } else { Approval.declined }
         } else {
-          (old @line)[i].check
+          (old @line)[i].approval
         }
   }
 
   claim @settled == old @settled and @settled_count == old @settled_count
 
-  @line[number - @settled_count - 1].check = if is_approved { :approved } else { :declined }
+  @line[number - @settled_count - 1].approval = if is_approved { :approved } else { :declined }
 }
 
 // Settles the bid at the front of the line, unless it's still being checked, and then the
@@ -331,7 +335,7 @@ pub fn Lot.record_verdict(edit self, number: Int, is_approved: Bool) {
 pub fn Lot.settle_next(edit self) -> Answer? {
   claim (result is not none)
     == ((old @line).first() is some(front)
-      and (front.check is not :pending
+      and (front.approval is not :pending
         or front.bid.at >= (old @standing).closes_at
         or old @is_closed))
   claim if result is none { identical(self, old self) }
@@ -348,7 +352,7 @@ pub fn Lot.settle_next(edit self) -> Answer? {
     (placed, outcome) = if old @is_closed {
       (old @standing, Outcome.late)
     } else {
-      (old @standing).place(@rules, @listing, answer.bid, (old @line)[0].check is :approved)
+      (old @standing).place(@rules, @listing, answer.bid, (old @line)[0].approval is :approved)
     }
 
     answer.outcome == outcome
@@ -357,7 +361,7 @@ pub fn Lot.settle_next(edit self) -> Answer? {
 
   // Nobody is told that they were declined unless the service said so.
   claim if result is some(answer) and answer.outcome is :declined {
-    (old @line)[0].check is :declined
+    (old @line)[0].approval is :declined
   }
 
   // Until the close, every bid joins the history in its turn, with its own verdict.
@@ -369,11 +373,11 @@ pub fn Lot.settle_next(edit self) -> Answer? {
 
   // Only an approved bid, or an order, changes anything.
   claim @standing == old @standing
-    or (old @line)[0].check is :approved
+    or (old @line)[0].approval is :approved
     or @standing == after_orders(old @standing, (old @line)[0].orders)
 
   front = try @line.first()
-  if front.check is :pending and not @is_closed and not @standing.is_late(front.bid.at) {
+  if front.approval is :pending and not @is_closed and not @standing.is_late(front.bid.at) {
     return none
   }
 
@@ -381,7 +385,7 @@ pub fn Lot.settle_next(edit self) -> Answer? {
   @settled_count += 1
   var outcome = Outcome.late
   if not @is_closed {
-    (@standing, outcome) = @standing.place(@rules, @listing, entry.bid, entry.check is :approved)
+    (@standing, outcome) = @standing.place(@rules, @listing, entry.bid, entry.approval is :approved)
     @settled = proof_only(@settled + [Move.bid(entry)])
     if outcome.is_accepted() { @accepted = proof_only(@accepted + [entry.bid]) }
   }
@@ -446,7 +450,7 @@ spec fn turn_of_orders(
 ) -> (Standing, [LineOrder]) {
   match move {
     :bid(entry) =>
-      (before.place(rules, listing, entry.bid, entry.check is :approved).0, entry.orders)
+      (before.place(rules, listing, entry.bid, entry.approval is :approved).0, entry.orders)
     :order(order) => (before, [order])
   }
 }
@@ -482,8 +486,8 @@ proof fn orders_leave_last_reserve(standing: Standing, orders: [LineOrder]) {
 
 // The outcome of the bid at this place in the line, by its own verdict.
 spec fn Lot.outcome_at(self, line: [Entry], i: Int) -> Outcome? {
-  Entry { bid, check, .. } = line.get(i) else return none
-  @standing_after(line[..i]).place(@rules, @listing, bid, check is :approved).1
+  Entry { bid, approval, .. } = line.get(i) else return none
+  @standing_after(line[..i]).place(@rules, @listing, bid, approval is :approved).1
 }
 
 // A bid's outcome is the same in two lines that differ only in what came after it, even the orders

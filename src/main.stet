@@ -24,13 +24,13 @@ type Command =
 
 data RunOptions {
   approval: cli.Setting,          // where to ask whether a bidder is approved
-  checks: Checks = 64,            // how many calls to the service at once
+  checks: CallLimit = 64,         // how many calls to the service at once
   timeout: Timeout = 30s,         // how long to wait for a verdict before asking again
   paused_since: time.Timestamp?,  // begin with a pause from this time, as after an outage
 }
 
 // Each call has a connection, and a process is often allowed only 1,024 open files.
-type Checks = Int where 1 <= it <= 1000
+type CallLimit = Int where 1 <= it <= 1000
 type Timeout = Duration where it > 0s, "must be more than 0s"
 
 Options is cli.Cli { command as "COMMAND" }

@@ -1,7 +1,7 @@
-// The schedule against the rules in NOTES.md, which are judged from a history of its calls.
+// The schedule against the rules in README.md and NOTES.md, judged from a history of its calls.
 type Limit = Int where 1 <= it <= 5
 type Tenths = Int where 1 <= it <= 12
-type Step = new_check | answer(u8) | error(u8) | decide(u8) | pause(Tenths)
+type Step = new_check | answer(u8) | error(u8) | drop(u8) | pause(Tenths)
 
 data Timed { attempt: Attempt, at: MonotonicTime }
 
@@ -69,7 +69,7 @@ fn Trial.take_step(edit self, step: Step) {
       @schedule.finish(attempt)
       if step is :error(_) { @add(Attempt { ..attempt, is_first: false }) }
     }
-    :decide(choice) => {
+    :drop(choice) => {
       checks = (@waiting.map(added => added.attempt) + @under_way).map(attempt => attempt.check)
       if not checks.is_empty() {
         check = checks[Int(choice) % checks.size]

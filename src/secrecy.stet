@@ -16,7 +16,7 @@ spec data Contest { is_overtaken: Bool, losing_max: Int, narrow_winning_max: Int
 
 spec fn disclosure(rules: Rules, listing: Listing, standing: Standing, entry: Entry) -> Disclosure {
   bid = entry.bid
-  if standing.is_late(bid.at) or entry.check is not :approved { return :nothing }
+  if standing.is_late(bid.at) or entry.approval is not :approved { return :nothing }
 
   top = max(bid.max, standing.lead?.bid.max else 0)
   met_reserve = if standing.reserve is some(reserve) and reserve <= top {
@@ -141,8 +141,8 @@ spec fn Turn.disclosure_at(self, i: Int) -> Disclosure {
 
 // How the lot stands after the bid at this place in the line, and before the orders behind it.
 spec fn Turn.placed_at(self, i: Int) -> Standing {
-  Entry { bid, check, .. } = @line().get(i) else return @was.standing
-  @was.standing_after(@line()[..i]).place(@was.rules, @was.listing, bid, check is :approved).0
+  Entry { bid, approval, .. } = @line().get(i) else return @was.standing
+  @was.standing_after(@line()[..i]).place(@was.rules, @was.listing, bid, approval is :approved).0
 }
 
 spec fn Turn.disclosures_behind(self, i: Int) -> [Disclosure] {
@@ -227,7 +227,7 @@ spec fn Turn.without_price(self, told: [Notice]) -> [Notice] {
 proof fn was_ready(told: [Notice], lot: Lot, line: [Entry], count: Int, i: Int) {
   require 0 <= i < count <= line.size, are_answers(told, lot, line[..count])
 
-  claim line[i].check is not :pending or lot.standing_after(line[..i]).is_late(line[i].bid.at)
+  claim line[i].approval is not :pending or lot.standing_after(line[..i]).is_late(line[i].bid.at)
 
   if i < count - 1 {
     spec rulings = rulings_behind(line[count - 1], lot, lot.standing_after(line[..count - 1]))
@@ -273,8 +273,8 @@ proof fn prefixes_match(a: Turn, b: Turn, count: Int) {
 }
 
 spec fn Turn.outcome_at(self, i: Int) -> Outcome? {
-  Entry { bid, check, .. } = @line().get(i) else return none
-  @was.standing_after(@line()[..i]).place(@was.rules, @was.listing, bid, check is :approved).1
+  Entry { bid, approval, .. } = @line().get(i) else return none
+  @was.standing_after(@line()[..i]).place(@was.rules, @was.listing, bid, approval is :approved).1
 }
 
 spec fn Turn.rulings_at(self, i: Int) -> [Notice] {
@@ -321,8 +321,8 @@ proof fn placings_match(
   require entries_match(entry_a, entry_b)
   require disclosure(rules, listing_a, a, entry_a) == disclosure(rules, listing_b, b, entry_b)
 
-  spec placed_a = a.place(rules, listing_a, entry_a.bid, entry_a.check is :approved)
-  spec placed_b = b.place(rules, listing_b, entry_b.bid, entry_b.check is :approved)
+  spec placed_a = a.place(rules, listing_a, entry_a.bid, entry_a.approval is :approved)
+  spec placed_b = b.place(rules, listing_b, entry_b.bid, entry_b.approval is :approved)
   claim placed_a.1 == placed_b.1
   claim standings_match(placed_a.0, placed_b.0)
 }

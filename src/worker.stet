@@ -98,15 +98,15 @@ type Tray { log: Journal? }
 fn Tray.take_log(edit self) -> Journal { @log.take() else panic("only the clerk takes the log") }
 
 // Runs the sale until every lot has ended, or until it's canceled.
-pub fn run(take log: Journal, service: Service, max_checks: Int, paused_since: Moment?) {
+pub fn run(take log: Journal, service: Service, max_calls: Int, paused_since: Moment?) {
   with Inbox = queue.Queue<Input>.new(system.no_limit),
-      Calls = Switchboard { schedule: Schedule(max_checks) },
+      Calls = Switchboard { schedule: Schedule(max_calls) },
       Attempts = queue.Queue<Attempt>.new(system.no_limit),
       Outgoing = Mailroom {},
       Handover = Tray { log } {
     (input_failure, _) = tasks.all(
       () => {
-        failure = conduct_sale(service, max_checks, paused_since)
+        failure = conduct_sale(service, max_calls, paused_since)
         tasks.cancel_siblings()
         failure
       },
@@ -118,7 +118,7 @@ pub fn run(take log: Journal, service: Service, max_checks: Int, paused_since: M
 }
 
 // Returns the input's failure, if it had one, so that the last notices can be printed first.
-fn conduct_sale(service: Service, max_checks: Int, paused_since: Moment?) -> io.Error? {
+fn conduct_sale(service: Service, max_calls: Int, paused_since: Moment?) -> io.Error? {
   (input_failure, stopped, _, _) = tasks.all(
     () => stamp_on_another_core(),
     () => {
@@ -128,7 +128,7 @@ fn conduct_sale(service: Service, max_checks: Int, paused_since: Moment?) -> io.
 
       // This goes ahead of the inbox, whose first tick would close every lot that's overdue.
       if paused_since is some(time) { process(edit clerk, edit log, [:paused_since(time)]) }
-      while not clerk.sale.is_over() and queue.pop_many(inbox, max_batch) is :ok(inputs) {
+      while not clerk.house.is_over() and queue.pop_many(inbox, max_batch) is :ok(inputs) {
         process(edit clerk, edit log, inputs)
       }
 
@@ -136,7 +136,7 @@ fn conduct_sale(service: Service, max_checks: Int, paused_since: Moment?) -> io.
       (clerk, log)
     },
     () => dispatch(),
-    () => tasks.each_index(max_checks, _ => check_bidders(service)),
+    () => tasks.each_index(max_calls, _ => check_bidders(service)),
   )
 
   // Unless the log itself has failed, every bid and order that was read gets logged.
@@ -190,13 +190,14 @@ fn stamp_on_another_core() -> io.Error? {
 // It may use no port that blocks its core.
 fn stamp() uses Stdin, Clock.now, Inbox, tasks {
   _ = tasks.all(
-    () => read_bids(),
+    () => read_lines(),
     () => while tasks.sleep(tick_interval) is :woke { submit_tick() },
   )
 }
 
-// It leaves even the parsing to the clerk, so that it's back for the next bid as soon as it can be.
-fn read_bids() {
+// It leaves even the parsing to the clerk, so that it's back for the next line as soon as it can
+// be.
+fn read_lines() {
   var number = 0
   io.each_stdin_line(text => {
     number += 1
