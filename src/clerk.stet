@@ -1,10 +1,10 @@
 // Decides what to log, announce and ask for each thing that reaches the worker.
-import json { Json }
+import json
 import ./bidding { Bid }
 import ./house { Arrival, Event, House, Instruction, Question, Verdict, has_answer }
+import ./messages { SentBid, id_in, read_message }
 import ./notices { Answered, Delayed, Invalid, Notice }
 import ./orders { Decision, LotOrder, Lowering, Order, SaleOrder }
-import ./sale { Amount, Name }
 import ./schedule { Attempt, CheckId }
 
 // Time passes here only by ticks, which wait in the same queue as the bids. So a lot can't close
@@ -27,14 +27,6 @@ pub data Work {
   attempts: List<Attempt> = [],
   dropped: Set<CheckId> = Set(),
 }
-
-data SentBid is Json { id: Text, lot: Text, bidder: Name, max: Amount }
-
-const no_such_lot = "there's no such lot"
-
-// A leader's name is in each of the lot's prices, so a long one slows every later bid. Only new
-// bids have the limit, since an old log may have a longer name, which staff can still decide.
-const max_bidder_bytes = 1000
 
 // The numbers of the bids that share a check. The first `delayed_count` have seen a try fail.
 data Check { serial: Int, numbers: List<Int> = [], delayed_count: Size = 0 }
@@ -95,13 +87,13 @@ pub fn Work.handle(edit self, edit clerk: Clerk, input: Input) {
   // A bid for a lot in the sale is recorded once, just as it was sent, unless its name is too long.
   // So is an order, and no other line is.
   claim if input is :line(line) {
-    if request_in(line) is some(sent)
+    if bid_in(line) is some(sent)
         and (old clerk.house).has_lot(sent.lot)
         and sent.bidder.size <= 1000 {
       @events.size == (old @events).size + 1
         and @events.last() is some(:arrived(Arrival { lot, bid }))
         and (bid.id, lot, bid.bidder, bid.max) == (sent.id, sent.lot, sent.bidder, sent.max)
-    } else if request_in(line) is none
+    } else if bid_in(line) is none
         and order_in(line) is some(sent)
         and is_for(old clerk.house, sent) {
       @has_obeyed(old self, sent, old clerk, clerk)
@@ -155,7 +147,7 @@ pub fn Work.handle(edit self, edit clerk: Clerk, input: Input) {
   }
 
   match input {
-    :line(line) => @receive(edit clerk, line)
+    :line(line) => @handle_line(edit clerk, line)
     :tick(time) => for closing in clerk.house.closings(clerk.house.time_at(time)) {
       @record(edit clerk.house, closing)
     }
@@ -239,7 +231,7 @@ spec fn Work.attempt_count(self, id: CheckId) -> Int {
   @attempts.count(attempt => attempt.check == id)
 }
 
-spec fn request_in(line: Line) -> SentBid? {
+spec fn bid_in(line: Line) -> SentBid? {
   json.decode_strict<SentBid>(line.text) catch _ { none }
 }
 
@@ -255,27 +247,19 @@ spec fn is_for(house: House, order: Order) -> Bool {
   }
 }
 
-fn Work.receive(edit self, edit clerk: Clerk, line: Line) {
-  SentBid { id, lot, bidder, max } = json.decode_strict<SentBid>(line.text) catch not_a_bid {
-    order = json.decode_strict<Order>(line.text) catch not_an_order {
-      if line.text.trim().is_empty() { return }
-      if is_meant_as_order(line.text) { return @refuse(line, order_reason_for(not_an_order)) }
-      return @refuse(line, reason_for(not_a_bid, line.text))
-    }
-
-    if order.lot() is some(named) and not clerk.house.has_lot(named) {
-      return @refuse(line, no_such_lot)
-    }
-
-    return @obey(edit clerk, order, line.at)
+fn Work.handle_line(edit self, edit clerk: Clerk, line: Line) {
+  match read_message(line.text, clerk.house) {
+    :bid(sent) => @receive(edit clerk, sent, line.at)
+    :order(order) => @obey(edit clerk, order, line.at)
+    :invalid(reason) =>
+      @notices.push(:invalid(Invalid { id: id_in(line.text), line: line.number, reason }))
+    :blank => {}
   }
+}
 
-  if not clerk.house.has_lot(lot) { return @refuse(line, no_such_lot) }
-  if bidder.size > max_bidder_bytes {
-    return @refuse(line, "\"bidder\": can't be longer than {max_bidder_bytes} bytes")
-  }
-
-  bid = Bid { id, bidder, max, at: clerk.house.time_at(line.at) }
+fn Work.receive(edit self, edit clerk: Clerk, take sent: SentBid, time: Moment) {
+  SentBid { id, lot, bidder, max } = take sent
+  bid = Bid { id, bidder, max, at: clerk.house.time_at(time) }
   @record(edit clerk.house, :arrived(Arrival { lot, bid }))
   if clerk.house.newest_number(lot) is some(number) {
     prove clerk.house.awaits(Question { lot, bidder }, number)
@@ -404,41 +388,6 @@ fn Work.retry_check(edit self, edit clerk: Clerk, id: CheckId, reason: Str) {
 
   check.delayed_count = check.numbers.size
   @attempts.push(Attempt { check: id, is_first: false })
-}
-
-fn Work.refuse(edit self, line: Line, reason: Str) {
-  @notices.push(:invalid(Invalid { id: id_in(line.text), line: line.number, reason }))
-}
-
-// The library gives the column of a syntax error or an unknown field, which would show how many
-// digits the maximum has. So its words are only used for the fields of a bid.
-fn reason_for(mistake: json.Error, text: [u8]) -> Text {
-  if mistake.cause is :not_json { return "must be JSON" }
-  if mistake.path is "id" | "lot" | "bidder" | "max" { return mistake.public_message() }
-  if mistake.has_wrong_form() or text.trim() == "null" { return "must be an object" }
-  "may only have the fields id, lot, bidder and max"
-}
-
-fn is_meant_as_order(text: [u8]) -> Bool {
-  document = parse_with_repeats(text) else return false
-  document.root().get("order") is not none and document.root().get("max") is none
-}
-
-fn order_reason_for(mistake: json.Error) -> Text {
-  if mistake.has_wrong_form() or mistake.has_own_message() { return mistake.public_message() }
-  "must have just the fields of its kind of order, each with a valid value"
-}
-
-// A line that isn't a valid bid or order may still say which one it was meant to be.
-fn id_in(text: [u8]) -> Text? {
-  document = try parse_with_repeats(text)
-  [id] = (try document.root().as_object()).filter(member => member.name == "id") else return none
-  copy id.value.as_text()
-}
-
-fn parse_with_repeats(text: [u8]) -> json.Doc? {
-  options = json.Options { allow_duplicates: true, keep_deeper_raw: true }
-  json.parse_with(text, options) catch _ { none }
 }
 
 fn Work.record(edit self, edit house: House, take event: Event) {
