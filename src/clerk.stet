@@ -1,11 +1,12 @@
 // Decides what to log, announce and ask for each thing that reaches the worker.
 import json
 import ./bidding { Bid }
+import ./checks { CheckId, OpenChecks }
 import ./house { Arrival, Event, House, Instruction, Question, Verdict, has_answer }
 import ./messages { SentBid, id_in, read_message }
-import ./notices { Answered, Delayed, Invalid, Notice }
+import ./notices { Delayed, Invalid, Notice }
 import ./orders { Decision, LotOrder, Lowering, Order, SaleOrder }
-import ./schedule { Attempt, CheckId }
+import ./schedule { Attempt }
 
 // Time passes here only by ticks, which wait in the same queue as the bids. So a lot can't close
 // ahead of a bid that has been stamped, however far behind the worker is.
@@ -28,21 +29,8 @@ pub data Work {
   dropped: Set<CheckId> = Set(),
 }
 
-// The numbers of the bids that share a check. The first `delayed_count` have seen a try fail.
-data Check { serial: Int, numbers: List<Int> = [], delayed_count: Size = 0 }
-
 // Each check has one attempt out at a time, and stays open for as long as a bid is waiting for it.
-type OpenChecks { open: Map<Question, Check> = Map(), started_count: Int = 0 }
-
-fn OpenChecks.is_open(self, id: CheckId) -> Bool { @open.get(id.question)?.serial == id.serial }
-
-fn OpenChecks.id_for(self, question: Question) -> CheckId? {
-  CheckId { question, serial: (try @open.get(question)).serial }
-}
-
 pub type Clerk { pub readonly house: House, checks: OpenChecks }
-  claim every _, check in @checks.open { check.serial <= @checks.started_count }
-
   // Every bid that's waiting for a verdict is in the check of its own bidder and lot.
   claim every question: Question, number: Int {
     if @house.awaits(question, number) {
@@ -65,7 +53,7 @@ pub fn Work.take_over(edit self, take house: House) -> Clerk {
       == if result.checks.is_open(id) { 1 } else { 0 }
   }
 
-  var checks = OpenChecks {}
+  var checks = OpenChecks()
   waiting = house.questions()
   for i, (question, number) in waiting {
     invariant every bid in waiting[..i] {
@@ -152,7 +140,7 @@ pub fn Work.handle(edit self, edit clerk: Clerk, input: Input) {
       @record(edit clerk.house, closing)
     }
     :verdict(id, is_approved) => if clerk.checks.is_open(id) {
-      @end_check(edit clerk, id.question, is_approved)
+      @end_check(edit clerk, id, is_approved, :service)
     }
     :no_verdict(id, reason) => if clerk.checks.is_open(id) { @retry_check(edit clerk, id, reason) }
     :paused_since(time) => if not clerk.house.is_over() {
@@ -172,9 +160,7 @@ spec fn stands_for(input: Input, event: Event, house: House) -> Bool {
       order_in(line) is some(order) and carries_out(order, line.at, event, house)
     }
     :tick(time) => event is :closed(closing) and closing.at == house.time_at(time)
-    :verdict(CheckId { question, .. }, is_approved) => event is :checked(verdict)
-      and (verdict.lot, verdict.is_approved) == (question.lot, is_approved)
-      and house.awaits(question, verdict.number)
+    :verdict(id, is_approved) => is_verdict(event, id.question, is_approved, house)
     :no_verdict(_, _) => false
     :paused_since(time) => event is :ordered(Instruction { order: :pause(order), at, .. })
       and (order.id, at) == ("start", house.time_at(time))
@@ -184,27 +170,17 @@ spec fn stands_for(input: Input, event: Event, house: House) -> Bool {
 spec fn carries_out(order: Order, time: Moment, event: Event, house: House) -> Bool {
   match event {
     :ordered(given) => given.order == order and given.at == house.time_at(time)
-    :checked(verdict) => order is :decide(Decision { lot, bidder, approved, .. })
-      and (verdict.lot, verdict.is_approved) == (lot, approved)
-      and house.awaits(Question { lot, bidder }, verdict.number)
+    :checked(_) => order is :decide(Decision { lot, bidder, approved, .. })
+      and is_verdict(event, Question { lot, bidder }, approved, house)
     :arrived(_) | :closed(_) => false
   }
 }
 
-// None has started, though some may have ended.
-spec fn OpenChecks.are_among(self, earlier: OpenChecks) -> Bool {
-  @started_count == earlier.started_count and every question: Question {
-    if @open.get(question) is some(check) { earlier.open.get(question)?.serial == check.serial }
-  }
-}
-
-spec fn OpenChecks.has_ended(self, id: CheckId, earlier: OpenChecks) -> Bool {
-  earlier.is_open(id) and not @is_open(id)
-}
-
-spec fn OpenChecks.is_awaited(self, question: Question, house: House) -> Bool {
-  @open.get(question) is some(check)
-    and any number in check.numbers { house.awaits(question, number) }
+// The event gives this verdict to a bid that's waiting for the answer to this question.
+spec fn is_verdict(event: Event, question: Question, is_approved: Bool, house: House) -> Bool {
+  event is :checked(verdict)
+    and (verdict.lot, verdict.is_approved) == (question.lot, is_approved)
+    and house.awaits(question, verdict.number)
 }
 
 spec fn Input.replies_to(self, id: CheckId) -> Bool {
@@ -285,87 +261,87 @@ fn Work.obey(edit self, edit clerk: Clerk, order: Order, time: Moment) {
 
   awaited = clerk.checks.id_for(Question { lot: decision.lot, bidder: decision.bidder })
   @record(edit clerk.house, :ordered(Instruction { ..given, is_awaited: awaited is not none }))
-  if awaited is some(id) {
-    @end_check(edit clerk, id.question, decision.approved)
-    @dropped.add(id)
-  }
+  if awaited is some(id) { @end_check(edit clerk, id, decision.approved, :staff) }
 }
 
 fn Work.join_check(edit self, edit checks: OpenChecks, question: Question, number: Int) {
-  if edit checks.open.get(question) is some(check) { return check.numbers.push(number) }
-
-  checks.started_count += 1
-  serial = checks.started_count
-  checks.open[question] = Check { serial, numbers: [number] }
-  @attempts.push(Attempt { check: CheckId { question, serial } })
+  if checks.join(question, number) is some(check) { @attempts.push(Attempt { check }) }
 }
 
-// The log gets a verdict for each bid. Those can show that the bids behind them are late, which
-// ends their checks too.
-fn Work.end_check(edit self, edit clerk: Clerk, question: Question, is_approved: Bool) {
+// Who gave a verdict.
+type Judge = service | staff
+
+// No check ends, and no attempt is dropped, anywhere else.
+fn Work.end_check(edit self, edit clerk: Clerk, id: CheckId, is_approved: Bool, judge: Judge) {
+  proved require clerk.checks.is_open(id)
+
   claim @attempts == old @attempts and clerk.checks.are_among(old clerk.checks)
-  claim every id: CheckId {
-    has_ended = clerk.checks.has_ended(id, old clerk.checks)
-    @dropped.has(id) == ((old @dropped).has(id) or (has_ended and id.question != question))
+  claim every other: CheckId {
+    has_ended = clerk.checks.has_ended(other, old clerk.checks)
+    has_reply = other == id and judge is :service
+    @dropped.has(other) == ((old @dropped).has(other) or (has_ended and not has_reply))
   }
 
-  claim every number: Int { not clerk.house.awaits(question, number) }
+  claim every number: Int { not clerk.house.awaits(id.question, number) }
   claim (old @events).is_prefix_of(@events) and every i in (old @events).size..@events.size {
-    @events[i] is :checked(verdict)
-      and (verdict.lot, verdict.is_approved) == (question.lot, is_approved)
-      and (old clerk.house).awaits(question, verdict.number)
+    is_verdict(@events[i], id.question, is_approved, old clerk.house)
   }
 
-  check = clerk.checks.open.swap_remove(question) else return
+  // The service's verdict is the reply to the check's attempt. With staff's, that's still out.
+  numbers = clerk.checks.end(id)
+  if judge is :staff { @dropped.add(id) }
+
   told_count = @notices.size
-  for i, number in check.numbers {
+  @record_verdicts(edit clerk.house, id.question, numbers, is_approved)
+
+  // Those can show that the bids behind them are late, which ends their checks too.
+  for other in clerk.checks.unawaited(clerk.house, @notices[told_count..]) {
+    _ = clerk.checks.end(other)
+    @dropped.add(other)
+  }
+}
+
+// The log gets a verdict for each bid.
+fn Work.record_verdicts(
+  edit self,
+  edit house: House,
+  question: Question,
+  numbers: [Int],
+  is_approved: Bool,
+) {
+  claim @attempts == old @attempts and identical(@dropped, old @dropped)
+  claim (old @events).is_prefix_of(@events) and every i in (old @events).size..@events.size {
+    is_verdict(@events[i], question, is_approved, old house)
+  }
+
+  // These bids stop waiting, and anyone else's only does if it's answered.
+  spec told_count = old @notices.size
+  claim @notices.size >= told_count
+  claim every other: Question, n: Int {
+    if house.awaits(other, n) {
+      (old house).awaits(other, n) and not (other == question and numbers.has(n))
+    } else if (old house).awaits(other, n) and other != question {
+      has_answer(@notices[told_count..], other)
+    }
+  }
+
+  for i, number in numbers {
     invariant every other: Question, n: Int {
-      if clerk.house.awaits(other, n) {
-        (old clerk.house).awaits(other, n) and not (other == question and check.numbers[..i].has(n))
+      if house.awaits(other, n) {
+        (old house).awaits(other, n) and not (other == question and numbers[..i].has(n))
       }
     }
 
     invariant every other: Question, n: Int {
-      if (old clerk.house).awaits(other, n) and other != question {
-        clerk.house.awaits(other, n) or has_answer(@notices[told_count..], other)
+      if (old house).awaits(other, n) and other != question {
+        house.awaits(other, n) or has_answer(@notices[told_count..], other)
       }
     }
 
     // A bid that turned out to be late was answered without waiting for its check.
-    if clerk.house.waiting_bid(question, number) is none { continue }
-    @record(edit clerk.house, :checked(Verdict { lot: question.lot, number, is_approved }))
+    if house.waiting_bid(question, number) is none { continue }
+    @record(edit house, :checked(Verdict { lot: question.lot, number, is_approved }))
   }
-
-  @dropped.add_all(clerk.checks.end_unawaited(clerk.house, @notices[told_count..]))
-}
-
-// Ends the checks whose last waiting bid got one of these notices, and returns them.
-fn OpenChecks.end_unawaited(edit self, house: House, told: [Notice]) -> Set<CheckId> {
-  claim @started_count == old @started_count
-  claim every id: CheckId { result.has(id) == @has_ended(id, old self) }
-  claim every question: Question {
-    is_over = has_answer(told, question) and not (old self).is_awaited(question, house)
-    @open.get(question) == if is_over { none } else { (old @open).get(question) }
-  }
-
-  var ended = Set<CheckId>()
-  for i, notice in told {
-    invariant every id: CheckId { ended.has(id) == @has_ended(id, old self) }
-    invariant every question: Question {
-      is_over = has_answer(told[..i], question) and not (old self).is_awaited(question, house)
-      @open.get(question) == if is_over { none } else { (old @open).get(question) }
-    }
-
-    :answer(Answered { lot, bidder, .. }) = notice else continue
-    question = Question { lot, bidder }
-    check = @open.get(question) else continue
-    if check.numbers.all(number => house.waiting_bid(question, number) is none) {
-      ended.add(CheckId { question, serial: check.serial })
-      @open.swap_remove(question)
-    }
-  }
-
-  ended
 }
 
 fn Work.retry_check(edit self, edit clerk: Clerk, id: CheckId, reason: Str) {
@@ -380,13 +356,11 @@ fn Work.retry_check(edit self, edit clerk: Clerk, id: CheckId, reason: Str) {
   claim @attempts == old @attempts + [Attempt { check: id, is_first: false }]
 
   question = id.question
-  edit check = clerk.checks.open.get(question) else panic("the check is open")
-  for number in check.numbers[check.delayed_count..] {
+  for number in clerk.checks.mark_delayed(id) {
     bid = clerk.house.waiting_bid(question, number) else continue
     @notices.push(:delayed(Delayed { id: bid.id, lot: question.lot, number, reason }))
   }
 
-  check.delayed_count = check.numbers.size
   @attempts.push(Attempt { check: id, is_first: false })
 }
 

@@ -1,12 +1,10 @@
 // Decides when each call to the approval service starts, so that failed checks neither crowd out
 // new ones nor flood the service. It reads no clock.
-import ./house { Question }
+import ./checks { CheckId }
 
 const retry_pause = 1s
 const rate_period = 1s
 
-// A question can be asked again, so `serial` tells its checks apart within a run.
-pub data CheckId { question: Question, serial: Int }
 pub data Attempt { check: CheckId, is_first: Bool = true }
 
 data Retry { check: CheckId, due: MonotonicTime }

@@ -1,4 +1,6 @@
 // The schedule against the rules in README.md and NOTES.md, judged from a history of its calls.
+import ./house { Question }
+
 type Limit = Int where 1 <= it <= 5
 type Tenths = Int where 1 <= it <= 12
 type Step = new_check | answer(u8) | error(u8) | drop(u8) | pause(Tenths)

@@ -12,10 +12,11 @@ import queue
 import system
 import tasks
 import ./approval { Service }
+import ./checks { CheckId }
 import ./clerk { Clerk, Input, Line, Work }
 import ./journal { Journal }
 import ./notices { Notice, Outbox }
-import ./schedule { Attempt, CheckId, Schedule }
+import ./schedule { Attempt, Schedule }
 
 const tick_interval = 100ms
 const notice_interval = 100ms
