@@ -4,6 +4,8 @@
 import ./bidding { Bid, Outcome, Standing }
 import ./sale { Amount, Listing, Name, Rules }
 
+part specs/lot, proofs/lowering
+
 // Whether a bid has its verdict yet, and which.
 pub type Approval = pending | approved | declined
 
@@ -81,92 +83,6 @@ pub type Lot {
     if old @is_closed { @is_closed and @standing == old @standing }
   }
 
-spec fn is_priced_to_reserve(standing: Standing) -> Bool {
-  if standing.lead is some(lead) and standing.reserve is some(reserve) and reserve <= lead.bid.max {
-    lead.price >= reserve
-  }
-}
-
-spec fn one_at_a_time(
-  rules: Rules,
-  listing: Listing,
-  start: Standing,
-  entries: [Entry],
-) -> Standing {
-  last = entries.last() else return start
-  before = one_at_a_time(rules, listing, start, entries[..entries.size - 1])
-  after_entry(rules, listing, before, last)
-}
-
-spec fn after_moves(rules: Rules, listing: Listing, moves: [Move]) -> Standing {
-  last = moves.last() else return Standing(listing)
-  before = after_moves(rules, listing, moves[..moves.size - 1])
-  match last {
-    :bid(entry) => after_entry(rules, listing, before, entry)
-    :order(order) => after_order(before, order)
-  }
-}
-
-spec fn after_entry(rules: Rules, listing: Listing, standing: Standing, entry: Entry) -> Standing {
-  after_orders(
-    standing.place(rules, listing, entry.bid, entry.approval is :approved).0,
-    entry.orders,
-  )
-}
-
-pub spec fn after_orders(standing: Standing, orders: [LineOrder]) -> Standing {
-  // Orders never change the leader or the closing time, or lower the price.
-  claim result.lead?.bid == standing.lead?.bid and result.closes_at == standing.closes_at
-  claim (result.lead?.price else 0) >= (standing.lead?.price else 0)
-  claim if standing.is_withdrawn { result == standing }
-  claim if is_priced_to_reserve(standing) { is_priced_to_reserve(result) }
-
-  last = orders.last() else return standing
-  after_order(after_orders(standing, orders[..orders.size - 1]), last)
-}
-
-pub spec fn after_order(standing: Standing, order: LineOrder) -> Standing {
-  match order.action {
-    :withdraw => Standing {
-      ..standing,
-      is_withdrawn: standing.is_withdrawn or order.at < standing.closes_at,
-    }
-    :lower_reserve(amount) => standing.with_lower_reserve(amount, order.at) else standing
-  }
-}
-
-pub spec fn due_orders(standing: Standing, orders: [LineOrder]) -> [SettledOrder] {
-  last = orders.last() else return []
-  ahead = orders[..orders.size - 1]
-  due_orders(standing, ahead) + [due_order(after_orders(standing, ahead), last)]
-}
-
-// A withdrawal is done unless a bid in its place would be late.
-pub spec fn due_order(standing: Standing, order: LineOrder) -> SettledOrder {
-  match order.action {
-    :withdraw => SettledOrder {
-      order,
-      is_done: order.at < standing.closes_at and not standing.is_withdrawn,
-    }
-    :lower_reserve(amount) => {
-      is_done = standing.with_lower_reserve(amount, order.at) is not none
-      is_met = is_done and amount <= (standing.lead?.bid.max else 0)
-      SettledOrder { order, is_done, met_reserve: if is_met { amount } else { none } }
-    }
-  }
-}
-
-// How the lot would stand if these bids, and the orders behind them, were settled next.
-pub spec fn Lot.standing_after(self, entries: [Entry]) -> Standing {
-  one_at_a_time(@rules, @listing, @standing, entries)
-}
-
-// Whether every bid that could be settled has been. Only a timely one's check holds up the line.
-pub spec fn Lot.is_caught_up(self) -> Bool {
-  front = @line.first() else return true
-  not @is_closed and front.approval is :pending and front.bid.at < @standing.closes_at
-}
-
 pub fn Lot.new(take rules: Frozen<Rules>, take listing: Listing) -> Lot {
   standing = Standing(listing)
   Lot { rules, listing, standing }
@@ -212,11 +128,6 @@ pub fn Lot.receive_order(edit self, order: LineOrder) -> List<SettledOrder> {
   settle_orders(edit @standing, edit @is_closed, [order])
 }
 
-pub spec fn with_order(line: [Entry], order: LineOrder) -> [Entry] {
-  last = line.last() else return []
-  line.with_item_at(line.size - 1, Entry { ..last, orders: last.orders + [order] })
-}
-
 fn settle_orders(
   edit standing: Standing,
   edit is_closed: Bool,
@@ -255,21 +166,6 @@ fn settle_order(edit standing: Standing, order: LineOrder) -> SettledOrder {
       met_reserve: Amount? = if standing.is_reserve_met() { amount } else { none }
       SettledOrder { order, is_done: true, met_reserve }
     }
-  }
-}
-
-// A lot that has closed stays as it is, and turns orders away as a withdrawn one does.
-spec fn are_settled(
-  was: Standing,
-  was_closed: Bool,
-  orders: [LineOrder],
-  now: Standing,
-  settled: [SettledOrder],
-) -> Bool {
-  if was_closed {
-    now == was and settled == due_orders(Standing { ..was, is_withdrawn: true }, orders)
-  } else {
-    now == after_orders(was, orders) and settled == due_orders(was, orders)
   }
 }
 
@@ -422,79 +318,4 @@ pub fn Lot.is_due(self, now: Moment) -> Bool {
 pub fn Lot.ending(self) -> Ending {
   lead = @standing.lead else return :no_sale
   if @standing.is_reserve_met() { :sold(lead.bid.bidder, lead.price) } else { :no_sale }
-}
-
-// ## What lowering a reserve must never do
-
-// The amount of the last of these that lowered the reserve.
-spec fn last_lowering(settled: [SettledOrder]) -> Amount? {
-  last = settled.last() else return none
-  if last.is_done and last.order.action is :lower_reserve(amount) { return amount }
-  last_lowering(settled[..settled.size - 1])
-}
-
-// The last reserve that was set, by an order that was done or else by the listing.
-spec fn last_reserve(rules: Rules, listing: Listing, moves: [Move]) -> Amount? {
-  last = moves.last() else return listing.reserve
-  ahead = moves[..moves.size - 1]
-  (standing, orders) = turn_of_orders(rules, listing, after_moves(rules, listing, ahead), last)
-  last_lowering(due_orders(standing, orders)) else last_reserve(rules, listing, ahead)
-}
-
-// A move's orders, and how the lot stands when their turn comes.
-spec fn turn_of_orders(
-  rules: Rules,
-  listing: Listing,
-  before: Standing,
-  move: Move,
-) -> (Standing, [LineOrder]) {
-  match move {
-    :bid(entry) =>
-      (before.place(rules, listing, entry.bid, entry.approval is :approved).0, entry.orders)
-    :order(order) => (before, [order])
-  }
-}
-
-// A seller never gets less than they last agreed to.
-pub proof fn sells_for_last_reserve(lot: Lot) {
-  claim if lot.ending() is :sold(_, price) {
-    price >= (last_reserve(lot.rules, lot.listing, lot.settled) else 0)
-  }
-
-  moves_leave_last_reserve(lot.rules, lot.listing, lot.settled)
-}
-
-proof fn moves_leave_last_reserve(rules: Rules, listing: Listing, moves: [Move]) {
-  claim after_moves(rules, listing, moves).reserve == last_reserve(rules, listing, moves)
-
-  if moves.last() is some(last) {
-    spec ahead = moves[..moves.size - 1]
-    spec turn = turn_of_orders(rules, listing, after_moves(rules, listing, ahead), last)
-    moves_leave_last_reserve(rules, listing, ahead)
-    orders_leave_last_reserve(turn.0, turn.1)
-  }
-}
-
-proof fn orders_leave_last_reserve(standing: Standing, orders: [LineOrder]) {
-  claim after_orders(standing, orders).reserve
-    == (last_lowering(due_orders(standing, orders)) else standing.reserve)
-
-  if orders.size > 0 {
-    orders_leave_last_reserve(standing, orders[..orders.size - 1])
-  }
-}
-
-// The outcome of the bid at this place in the line, by its own verdict.
-spec fn Lot.outcome_at(self, line: [Entry], i: Int) -> Outcome? {
-  Entry { bid, approval, .. } = line.get(i) else return none
-  @standing_after(line[..i]).place(@rules, @listing, bid, approval is :approved).1
-}
-
-// A bid's outcome is the same in two lines that differ only in what came after it, even the orders
-// right behind it.
-pub proof fn earlier_answers_stand(lot: Lot, a: [Entry], b: [Entry], i: Int) {
-  require 0 <= i < min(a.size, b.size), a[..i] == b[..i]
-  require Entry { ..a[i], orders: b[i].orders } == b[i]
-
-  claim lot.outcome_at(a, i) == lot.outcome_at(b, i)
 }
