@@ -374,7 +374,7 @@ fn settle(edit lot: Lot, countdown: Countdown) -> List<Notice> {
     spec count = lot.settled_count - was.settled_count
     spec entry = line[count - 1]
     spec standing = was.standing_after(line[..count - 1])
-    spec placed = standing.place(was.rules, was.listing, entry.bid, entry.approval is :approved)
+    spec placed = entry.placed(was.rules, was.listing, standing)
     prove lot.standing == after_orders(placed.0, entry.orders)
     prove answer.orders == due_orders(placed.0, entry.orders)
     prove was.standing_after(line[..count]) == lot.standing

@@ -248,7 +248,7 @@ pub fn Lot.settle_next(edit self) -> Answer? {
     (placed, outcome) = if old @is_closed {
       (old @standing, Outcome.late)
     } else {
-      (old @standing).place(@rules, @listing, answer.bid, (old @line)[0].approval is :approved)
+      (old @line)[0].placed(@rules, @listing, old @standing)
     }
 
     answer.outcome == outcome

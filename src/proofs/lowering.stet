@@ -24,8 +24,7 @@ spec fn turn_of_orders(
   move: Move,
 ) -> (Standing, [LineOrder]) {
   match move {
-    :bid(entry) =>
-      (before.place(rules, listing, entry.bid, entry.approval is :approved).0, entry.orders)
+    :bid(entry) => (entry.placed(rules, listing, before).0, entry.orders)
     :order(order) => (before, [order])
   }
 }

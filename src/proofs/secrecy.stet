@@ -141,8 +141,8 @@ spec fn Turn.disclosure_at(self, i: Int) -> Disclosure {
 
 // How the lot stands after the bid at this place in the line, and before the orders behind it.
 spec fn Turn.placed_at(self, i: Int) -> Standing {
-  Entry { bid, approval, .. } = @line().get(i) else return @was.standing
-  @was.standing_after(@line()[..i]).place(@was.rules, @was.listing, bid, approval is :approved).0
+  entry = @line().get(i) else return @was.standing
+  entry.placed(@was.rules, @was.listing, @was.standing_after(@line()[..i])).0
 }
 
 spec fn Turn.disclosures_behind(self, i: Int) -> [Disclosure] {
@@ -272,11 +272,6 @@ proof fn prefixes_match(a: Turn, b: Turn, count: Int) {
   }
 }
 
-spec fn Turn.outcome_at(self, i: Int) -> Outcome? {
-  Entry { bid, approval, .. } = @line().get(i) else return none
-  @was.standing_after(@line()[..i]).place(@was.rules, @was.listing, bid, approval is :approved).1
-}
-
 spec fn Turn.rulings_at(self, i: Int) -> [Notice] {
   entry = @line().get(i) else return []
   rulings_behind(entry, @was, @was.standing_after(@line()[..i]))
@@ -286,7 +281,7 @@ proof fn next_bids_match(a: Turn, b: Turn, i: Int) {
   require lots_match(a.was, b.was), lines_match(a.line(), b.line()), 0 <= i < a.line().size
   require match_after(a, b, i), disclose_alike(a, b, i)
 
-  claim a.outcome_at(i) == b.outcome_at(i)
+  claim a.was.outcome_at(a.line(), i) == b.was.outcome_at(b.line(), i)
   claim a.rulings_at(i) == b.rulings_at(i)
   claim match_after(a, b, i + 1)
 
@@ -321,8 +316,8 @@ proof fn placings_match(
   require entries_match(entry_a, entry_b)
   require disclosure(rules, listing_a, a, entry_a) == disclosure(rules, listing_b, b, entry_b)
 
-  spec placed_a = a.place(rules, listing_a, entry_a.bid, entry_a.approval is :approved)
-  spec placed_b = b.place(rules, listing_b, entry_b.bid, entry_b.approval is :approved)
+  spec placed_a = entry_a.placed(rules, listing_a, a)
+  spec placed_b = entry_b.placed(rules, listing_b, b)
   claim placed_a.1 == placed_b.1
   claim standings_match(placed_a.0, placed_b.0)
 }

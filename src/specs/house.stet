@@ -144,7 +144,7 @@ spec fn are_answers(told: [Notice], lot: Lot, entries: [Entry]) -> Bool {
 }
 
 spec fn rulings_behind(entry: Entry, lot: Lot, standing: Standing) -> [Notice] {
-  placed = standing.place(lot.rules, lot.listing, entry.bid, entry.approval is :approved).0
+  placed = entry.placed(lot.rules, lot.listing, standing).0
   due_rulings(lot.listing.id, due_orders(placed, entry.orders))
 }
 
@@ -155,7 +155,7 @@ spec fn is_answer(notice: Notice, lot: Lot, standing: Standing, entry: Entry, nu
     and notice is :answer(answer)
     and (answer.id, answer.lot, answer.bidder) == (bid.id, lot.listing.id, bid.bidder)
     and answer.number == number
-    and answer.outcome == standing.place(lot.rules, lot.listing, bid, approval is :approved).1
+    and answer.outcome == entry.placed(lot.rules, lot.listing, standing).1
 }
 
 // ## Orders

@@ -16,11 +16,18 @@ pub spec fn with_order(line: [Entry], order: LineOrder) -> [Entry] {
 
 // ## Settling bids
 
+// How the lot stands after this bid, and the bid's outcome, by its own verdict.
+pub spec fn Entry.placed(
+  self,
+  rules: Rules,
+  listing: Listing,
+  standing: Standing,
+) -> (Standing, Outcome) {
+  standing.place(rules, listing, @bid, @approval is :approved)
+}
+
 spec fn after_entry(rules: Rules, listing: Listing, standing: Standing, entry: Entry) -> Standing {
-  after_orders(
-    standing.place(rules, listing, entry.bid, entry.approval is :approved).0,
-    entry.orders,
-  )
+  after_orders(entry.placed(rules, listing, standing).0, entry.orders)
 }
 
 spec fn one_at_a_time(
@@ -39,10 +46,10 @@ pub spec fn Lot.standing_after(self, entries: [Entry]) -> Standing {
   one_at_a_time(@rules, @listing, @standing, entries)
 }
 
-// The outcome of the bid at this place in the line, by its own verdict.
-spec fn Lot.outcome_at(self, line: [Entry], i: Int) -> Outcome? {
-  Entry { bid, approval, .. } = line.get(i) else return none
-  @standing_after(line[..i]).place(@rules, @listing, bid, approval is :approved).1
+// The outcome of the bid at this place in the line.
+pub spec fn Lot.outcome_at(self, line: [Entry], i: Int) -> Outcome? {
+  entry = line.get(i) else return none
+  entry.placed(@rules, @listing, @standing_after(line[..i])).1
 }
 
 spec fn after_moves(rules: Rules, listing: Listing, moves: [Move]) -> Standing {
