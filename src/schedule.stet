@@ -1,5 +1,6 @@
 // Decides when each call to the approval service starts, so that failed checks neither crowd out
 // new ones nor flood the service. It reads no clock.
+import ./attempt_queue { AttemptQueue, Queued, without }
 import ./checks { CheckId }
 
 const retry_pause = 1s
@@ -7,15 +8,10 @@ const rate_period = 1s
 
 pub data Attempt { check: CheckId, is_first: Bool = true }
 
-data Retry { check: CheckId, due: MonotonicTime }
-
-// Searching the queues would take as long as the backlog, so an attempt that's `removed` stays in
-// its place until it reaches the front, or there are enough to be worth a sweep.
 pub type Schedule {
   max_calls: Int,
-  first_tries: Deque<CheckId> = Deque(),
-  retries: Deque<Retry> = Deque(),
-  removed: Set<CheckId> = Set(),
+  first_tries: AttemptQueue = AttemptQueue(),
+  retries: AttemptQueue = AttemptQueue(),
   first_tries_under_way: Size = 0,
   retries_under_way: Size = 0,
   retry_starts: Deque<MonotonicTime> = Deque(),  // of the latest `max_calls` retries
@@ -30,12 +26,9 @@ pub type Schedule {
   }
 
   claim every method except [add, remove, start] {
-    @waiting_first_tries() == (old self).waiting_first_tries()
-      and @waiting_retries() == (old self).waiting_retries()
+    @first_tries.waiting() == (old @first_tries).waiting()
+      and @retries.waiting() == (old @retries).waiting()
   }
-
-  claim if @first_tries.first() is some(check) { not @removed.has(check) }
-  claim if @retries.first() is some(retry) { not @removed.has(retry.check) }
 
   // No more than `max_calls` retries start in any one second.
   claim every i in @max_calls..@all_retry_starts.size {
@@ -43,14 +36,6 @@ pub type Schedule {
   }
 
   claim @retry_starts.items() == @all_retry_starts[max(@all_retry_starts.size - @max_calls, 0)..]
-
-spec fn Schedule.waiting_first_tries(self) -> [CheckId] {
-  @first_tries.items().filter(check => not @removed.has(check))
-}
-
-spec fn Schedule.waiting_retries(self) -> [Retry] {
-  @retries.items().filter(retry => not @removed.has(retry.check))
-}
 
 pub fn Schedule.new(max_calls: Int) -> Schedule {
   require max_calls >= 1
@@ -63,66 +48,28 @@ pub fn Schedule.new(max_calls: Int) -> Schedule {
 pub fn Schedule.add(edit self, take attempt: Attempt, now: MonotonicTime) {
   // It joins the back of its own queue, and a retry is due a second later.
   spec added = old attempt
-  claim @waiting_first_tries()
-    == (old self).waiting_first_tries() + if added.is_first { [added.check] } else { [] }
-  claim @waiting_retries()
-    == (old self).waiting_retries()
-      + if added.is_first { [] } else { [Retry { check: added.check, due: now + 1s }] }
+  claim @first_tries.waiting()
+    == (old @first_tries).waiting()
+      + if added.is_first { [Queued { check: added.check, due: now }] } else { [] }
+  claim @retries.waiting()
+    == (old @retries).waiting()
+      + if added.is_first { [] } else { [Queued { check: added.check, due: now + 1s }] }
 
   Attempt { check, is_first } = take attempt
-  if @removed.has(check) { @sweep() }  // A removal doesn't reach a later attempt.
   if is_first {
-    @first_tries.push_back(check)
+    @first_tries.push(Queued { check, due: now })
   } else {
-    @retries.push_back(Retry { check, due: now + retry_pause })
+    @retries.push(Queued { check, due: now + retry_pause })
   }
 }
 
 // Removes these checks' attempts, unless they're already under way.
 pub fn Schedule.remove(edit self, unwanted: Set<CheckId>) {
-  claim @waiting_first_tries()
-    == (old self).waiting_first_tries().filter(check => not unwanted.has(check))
-  claim @waiting_retries()
-    == (old self).waiting_retries().filter(retry => not unwanted.has(retry.check))
+  claim @first_tries.waiting() == without((old @first_tries).waiting(), unwanted)
+  claim @retries.waiting() == without((old @retries).waiting(), unwanted)
 
-  spec earlier = @removed
-  @removed.add_all(unwanted)
-  proof filter_twice(
-    @first_tries.items(),
-    check => not earlier.has(check),
-    check => not unwanted.has(check),
-    check => not @removed.has(check),
-  )
-  proof filter_twice(
-    @retries.items(),
-    retry => not earlier.has(retry.check),
-    retry => not unwanted.has(retry.check),
-    retry => not @removed.has(retry.check),
-  )
-  skip_removed(edit @first_tries, edit @retries, @removed)
-  if @removed.size > @first_tries.size + @retries.size { @sweep() }
-}
-
-fn Schedule.sweep(edit self) {
-  claim @removed.size == 0
-
-  removed = replace(edit @removed, Set())
-  @first_tries.retain(check => not removed.has(check))
-  @retries.retain(retry => not removed.has(retry.check))
-}
-
-fn skip_removed(
-  edit first_tries: Deque<CheckId>,
-  edit retries: Deque<Retry>,
-  removed: Set<CheckId>,
-) {
-  claim first_tries.items().filter(check => not removed.has(check))
-    == (old first_tries).items().filter(check => not removed.has(check))
-  claim retries.items().filter(retry => not removed.has(retry.check))
-    == (old retries).items().filter(retry => not removed.has(retry.check))
-
-  while first_tries.first() is some(check) and removed.has(check) { first_tries.pop_front() }
-  while retries.first() is some(retry) and removed.has(retry.check) { retries.pop_front() }
+  @first_tries.remove(unwanted)
+  @retries.remove(unwanted)
 }
 
 // Returns an attempt that may start now, which is then under way until `finish`. While both kinds
@@ -130,28 +77,29 @@ fn skip_removed(
 pub fn Schedule.start(edit self, now: MonotonicTime) -> Attempt? {
   // The oldest of its kind leaves its queue and is counted. No other attempt is lost.
   claim if result is some(attempt) and attempt.is_first {
-    (old self).waiting_first_tries() == [attempt.check] + @waiting_first_tries()
+    (old @first_tries).waiting().first() is some(oldest)
+      and oldest.check == attempt.check
+      and @first_tries.waiting() == (old @first_tries).waiting()[1..]
       and @first_tries_under_way == old @first_tries_under_way + 1
   } else {
-    @waiting_first_tries() == (old self).waiting_first_tries()
+    @first_tries.waiting() == (old @first_tries).waiting()
       and @first_tries_under_way == old @first_tries_under_way
   }
 
   claim if result is some(attempt) and not attempt.is_first {
-    (old self).waiting_retries().first() is some(retry)
+    (old @retries).waiting().first() is some(retry)
       and retry.check == attempt.check
       and retry.due <= now
-      and @waiting_retries() == (old self).waiting_retries()[1..]
+      and @retries.waiting() == (old @retries).waiting()[1..]
       and @retries_under_way == old @retries_under_way + 1
       and @all_retry_starts == old @all_retry_starts + [now]
   } else {
-    @waiting_retries() == (old self).waiting_retries()
-      and @retries_under_way == old @retries_under_way
+    @retries.waiting() == (old @retries).waiting() and @retries_under_way == old @retries_under_way
   }
 
   // A first try never waits while a call is free, however many checks have failed.
   claim if result is none {
-    @first_tries.size == 0 or @first_tries_under_way + @retries_under_way == @max_calls
+    @first_tries.waiting().size == 0 or @first_tries_under_way + @retries_under_way == @max_calls
   }
 
   if @is_full() { return none }
@@ -163,16 +111,13 @@ pub fn Schedule.start(edit self, now: MonotonicTime) -> Attempt? {
     @all_retry_starts = proof_only(@all_retry_starts + [now])
     @retries_under_way += 1
     @was_last_a_retry = true
-    retry = @retries.remove(0)
-    skip_removed(edit @first_tries, edit @retries, @removed)
-    return Attempt { check: retry.check, is_first: false }
+    return Attempt { check: @retries.pop().check, is_first: false }
   }
 
-  check = try @first_tries.pop_front()
-  skip_removed(edit @first_tries, edit @retries, @removed)
+  if @first_tries.is_empty() { return none }
   @first_tries_under_way += 1
   @was_last_a_retry = false
-  Attempt { check }
+  Attempt { check: @first_tries.pop().check }
 }
 
 pub fn Schedule.finish(edit self, attempt: Attempt) {
@@ -188,21 +133,8 @@ pub fn Schedule.finish(edit self, attempt: Attempt) {
 pub fn Schedule.next_retry_at(self) -> MonotonicTime? {
   if @is_full() or @retries_under_way >= @max_calls.ceil_div(2) { return none }
 
-  due = (try @retries.first()).due
+  due = try @retries.first_due()
   if @retry_starts.size < @max_calls { due } else { max(due, @retry_starts[0] + rate_period) }
 }
 
 fn Schedule.is_full(self) -> Bool { @first_tries_under_way + @retries_under_way >= @max_calls }
-
-proof fn filter_twice<T: Exact>(
-  items: [T],
-  first: fn(T) -> Bool,
-  second: fn(T) -> Bool,
-  both: fn(T) -> Bool,
-) {
-  require every item in items { both(item) == (first(item) and second(item)) }
-
-  claim identical(items.filter(first).filter(second), items.filter(both))
-
-  if items.size > 0 { filter_twice(items[..items.size - 1], first, second, both) }
-}
