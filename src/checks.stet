@@ -49,6 +49,25 @@ pub fn OpenChecks.end(edit self, id: CheckId) -> List<Int> {
   check.numbers
 }
 
+pub fn OpenChecks.end_all(edit self, ids: Set<CheckId>) {
+  proved require every id in ids { @is_open(id) }
+
+  claim @started_count == old @started_count
+  claim every question: Question {
+    is_listed = (old self).id_for(question) is some(id) and ids.has(id)
+    @open.get(question) == if is_listed { none } else { (old @open).get(question) }
+  }
+
+  for id in ids {
+    invariant every question: Question {
+      is_done = (old self).id_for(question) is some(was) and ids.has(was) and not _rest.has(was)
+      @open.get(question) == if is_done { none } else { (old @open).get(question) }
+    }
+
+    _ = @end(id)
+  }
+}
+
 // The checks whose last waiting bid got one of these notices.
 pub fn OpenChecks.unawaited(self, house: House, told: [Notice]) -> Set<CheckId> {
   claim every id: CheckId { result.has(id) == @is_unawaited(id, house, told) }

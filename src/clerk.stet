@@ -223,10 +223,9 @@ fn Work.end_check(edit self, edit clerk: Clerk, id: CheckId, is_approved: Bool, 
   @record_verdicts(edit clerk.house, id.question, numbers, is_approved)
 
   // Those can show that the bids behind them are late, which ends their checks too.
-  for other in clerk.checks.unawaited(clerk.house, @notices[told_count..]) {
-    _ = clerk.checks.end(other)
-    @dropped.add(other)
-  }
+  unawaited = clerk.checks.unawaited(clerk.house, @notices[told_count..])
+  clerk.checks.end_all(unawaited)
+  @dropped.add_all(unawaited)
 }
 
 // The log gets a verdict for each bid.
