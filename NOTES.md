@@ -25,10 +25,6 @@ These are the ones that neither SPEC.md nor README.md gives.
 - A bid is in time if its stamp is before the closing time, as extended by the bids ahead of it. One stamped exactly at the close is late.
 - Every accepted bid extends the close, even one that's outbid at once or only raises the leader's maximum. A refused bid doesn't, and there's no limit on extensions.
 
-### Bidding
-- The first bid has to reach the opening price, and pays that. Any later rival has to reach `next_bid`, which is the price plus its increment, even if less would beat the leader's maximum.
-- A leader can raise their maximum by any amount, which leaves the price alone unless it now meets the reserve. They can't repeat or lower it (`too_low`).
-
 ### Input
 - Ids needn't be unique, and a bid or an order that's sent twice counts twice, each time with a new stamp.
 - A line with an `order` and no `max` is judged as an order, and any other as a bid. One that repeats a field is `invalid`.
@@ -48,6 +44,7 @@ These are the ones that neither SPEC.md nor README.md gives.
 - `--paused-since` can't go back before any logged order, even one that had `no_effect`, or before the time that the worker closed a lot, which a slow check makes later than its `closed_at`. It adds nothing to a finished sale.
 
 ### Notices
+- A bid with several faults is `late` before it's `declined`, and `declined` before it's `too_low`.
 - The notices do show that a lot has a reserve that isn't met, and whether a leader's new bid raised their maximum.
 - During a pause, `closes_at` leaves out that pause, so it may be in the past.
 - `closed_at` is the lot's final closing time, even if a slow check made the notice come later.

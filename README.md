@@ -1,19 +1,45 @@
 # auction
 
-A worker that closes the lots of an auction. It stamps each maximum bid as it arrives, checks many bidders at once with a slow approval service, and applies each lot's bids in arrival order. Only the stamps, the verdicts and the staff's orders decide who wins, however long the checks take.
+This program runs the closing of an online auction, when most of the bids come in at once. It's a worker that sits behind your front end. It reads bids, asks your approval service whether each bidder may bid, and announces each lot's price and winner. It stamps every bid on arrival and applies a lot's bids in that order, whichever approval comes back first. A log lets it carry on after a crash.
 
+## How bidding works
+**A bid is a secret maximum:** the most that the bidder will pay. The highest maximum leads, and of two equal ones the earlier leads. The visible price rises only as far as it takes to beat the runner-up.
+
+- The first bid has to reach the lot's opening price, which then becomes the price.
+- A rival has to bid at least the price plus one increment, even if less would beat the leader. The price then goes to one increment above the lower of their two maximums, but never above the higher one.
+- The leader can raise their maximum by any amount without bidding against themselves. They can't repeat it or lower it.
+- A lot may have a *reserve*, which is the seller's secret minimum. Once the leader's maximum reaches it, the price is at least the reserve. Until then the lot can't sell.
+- An accepted bid near the close extends it, so that rivals have time to answer.
+
+Say that a vase opens at 5000, and Ann bids 20000. She leads at 5000. Then Bo bids 12000, where the increment is 1000. Ann still leads, now at 13000.
+
+## The terms of a sale
+You describe a sale in a JSON file, called SALE below. The example in the next section has one.
+
+| Field | Meaning |
+|-|-|
+| `rules.increments` | The table of increments. Each row's `step` applies from its `from` up to the next row's. The first row is from 0, and each later one from a higher amount |
+| `rules.extension_seconds` | An accepted bid moves its lot's close to this long after its stamp, if that's later. It may be 0 |
+| `lots[].id` | The lot's name, which can't be empty or the same as another's |
+| `lots[].opening` | The opening price |
+| `lots[].reserve` | The reserve. Leave it out if there's none |
+| `lots[].closes_at` | The closing time before any extension, such as `2026-06-01T12:00:00Z` or `2026-06-01T14:00:00+02:00` |
+
+Amounts, here and in bids, are whole numbers of the currency's smallest unit, from 1 to 10^15.
+
+## Running a sale
     auction open SALE LOG            start a sale's log from its terms
     auction run LOG --approval URL   take bids and orders from standard input until every lot has ended
     auction replay LOG               work out the notices again from the log alone
 
-`run` also takes `--checks N`, the most calls to the service at once (64), and `--timeout DURATION`, the time that each try gets (30s). After a crash or a signal, run it again and it carries on, but see "After an outage" first. The exit code is 0 for success, 1 for invalid terms or a damaged log, 2 for a wrong option, and 3 if a file or a stream can't be used.
+`stet build` writes the program as tmp/main. It needs the `stet-tls-…` file that's built beside it, so copy the two together.
 
-## Try it
-Build it with `stet build`, which writes tmp/main. This needs Python and GNU date.
+This example runs a whole sale in a few seconds, with a stand-in approval service that stops by itself after a minute. Run it from the top of the project. It needs Python and GNU date.
 
 ```sh
+stet build
 python3 examples/approval.py & sleep 1
-soon=$(date -u -d '+2 seconds' +%FT%TZ)
+soon=$(date -u -d '+3 seconds' +%FT%TZ)
 cat > tmp/sale.json <<END
 {
   "rules": {
@@ -26,23 +52,33 @@ cat > tmp/sale.json <<END
   ]
 }
 END
+rm -f tmp/sale.log
 tmp/main open tmp/sale.json tmp/sale.log
 tmp/main run tmp/sale.log --approval http://127.0.0.1:8700 <<END
 {"id": "b1", "lot": "vase", "bidder": "ann", "max": 20000}
-{"id": "b2", "lot": "vase", "bidder": "bo", "max": 20000}
+{"id": "b2", "lot": "vase", "bidder": "bo", "max": 12000}
 {"id": "b3", "lot": "desk", "bidder": "mallory", "max": 90000}
 END
 tmp/main replay tmp/sale.log
 ```
 
-Ann's approval comes back after Bo's, and after the listed close. She still wins the vase at 20000, and the desk isn't sold.
+Ann's approval comes back after Bo's, and after the listed close. She still wins the vase at 13000. Mallory is declined, so the desk isn't sold.
 
-## What goes in and out
-Amounts are whole numbers of the currency's smallest unit, from 1 to 10^15. A bid's `id` is your own reference, which is repeated in its notices. Its `bidder` can have at most 1,000 bytes of UTF-8.
+`run` takes these options:
 
-To check a bid, the worker POSTs `{"lot":"vase","bidder":"ann"}` to the approval URL. It asks again until it gets a 2xx with `{"approved":true}` or `{"approved":false}`. One bidder's bids on one lot share a check if they're waiting at the same time.
+| Option | Meaning |
+|-|-|
+| `--approval URL` | The approval service's http or https URL. It can't have a password or a fragment |
+| `--checks N` | The most calls to the service at once, which is 64 by default |
+| `--timeout DURATION` | The time that each call gets, which is `30s` by default |
+| `--paused-since TIME` | Begins with the sale paused, to give back the time that an outage took |
 
-It prints notices as lines of JSON, about ten times a second at most. Each has a `type`:
+The worker stops early at a signal, or if its input, its output or its log fails. Run it again and it carries on, but read "After an outage" first. The exit code is 0 for success, 1 for invalid terms or a damaged log, 2 for a wrong option, and 3 if a file or a stream can't be used.
+
+## Bids and notices
+Each bid is a line of JSON, as in the example. Its `id` is your own reference, which is repeated in its notices. Its `bidder` can have at most 1,000 bytes of UTF-8.
+
+The worker prints notices as lines of JSON, about ten times a second at most. Each has a `type`:
 
 | Type | Fields | Meaning |
 |-|-|-|
@@ -56,7 +92,7 @@ It prints notices as lines of JSON, about ten times a second at most. Each has a
 | `delayed` | `id`, `lot`, `number`, `reason` | The bid's check failed, and is being tried again |
 | `invalid` | `id` if it has one, `line`, `reason` | That line isn't a bid or an order for this sale |
 
-The front end must authenticate bidders, and show each only their own answers. The worker believes the name on a bid, so anyone who can bid under the leader's name can probe their maximum: a lower one is `too_low` and changes nothing. Other people's answers also show who was declined, and when a leader raised their maximum.
+**The front end must authenticate bidders, and show each only their own answers.** The worker believes the name on a bid, so anyone who can bid under the leader's name can probe their maximum: a lower one is `too_low` and changes nothing. Other people's answers also show who was declined, and when a leader raised their maximum.
 
 NOTES.md has the rules that must always hold, and the finer points.
 
@@ -92,8 +128,10 @@ The countdown runs on while the worker is down, so a plain restart closes every 
 
 A restart first repeats the log's notices, which may include an earlier `resume`. So each restart that has the option needs a `resume` of its own. Give that a new `id`, and wait for its notice.
 
-## When the service is slow or failing
-The worker never gives up on a check while a bid is waiting for it, and starts no new try once none is. It retries after at least 1 s. Retries use at most half of `--checks`, rounded up, and at most `--checks` of them start in a second, so the other half stays free for new checks.
+## The approval service
+To check a bid, the worker POSTs `{"lot":"vase","bidder":"ann"}` to the approval URL. It asks again until it gets a *verdict*, which is a 2xx with `{"approved":true}` or `{"approved":false}`. One bidder's bids on one lot share a check and its verdict if they're waiting at the same time, also after a restart. A check makes one call at a time, and a bid that comes after its verdict gets a new check.
+
+The worker never gives up on a check while a bid is waiting for it, and starts no new try once none is. It retries after at least 1 s, and a check doesn't count toward `--checks` while it waits for that. Retries use at most half of `--checks`, rounded up, and at most `--checks` of them start in a second, so the other half stays free for new checks, which may use any call that's free.
 
 Retries start oldest first across all lots. So a bid whose first try fails waits behind every other lot's retries, which is about 10 s for 640 that fail at once, and longer if they hang. Staff can `decide` a check that can't wait.
 
