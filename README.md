@@ -140,60 +140,41 @@ Many different checks that are slow on their first try can still fill `--checks`
 An extension counts from a bid's stamp, so if its check waits longer than that, a rival hears of it too late to answer. Choose an extension that's well above the service's delay, and a `--checks` above the number of slow checks that you expect at once.
 
 ## What's proved
-The proofs are about what the worker decides. Reading and writing JSON, calling the service, keeping the log, and getting a notice to the output once it's worked out are only tested. The proofs don't rule out a panic.
+The proofs cover what the worker decides, for any bids, orders and verdicts in any order. They don't cover its input and output, and they don't rule out a panic.
 
-Bids, withdrawals and lowerings (`lower_reserve` orders) wait in their lot's *line*, in arrival order. Each is *settled* when it gets its outcome. The *countdown* is the clock with the pauses cut out.
+- **Bids count in the order that they arrived.** A lot's leader, price and closing time are what they'd be if each bid had got the same verdict at once. But a slow check can change which verdict a bid gets, since a bidder's waiting bids share one.
+- **The leader and the price follow the rules of bidding above.** A bid counts exactly when it's in time, approved and high enough. The price never falls or exceeds the leader's maximum, and a lot never sells for less than the last reserve that was set.
+- **A lot waits for its bids.** Unless it's withdrawn, it doesn't close before its time, or while a bid that has reached it is unanswered. It never ends twice, and its result doesn't change afterward.
+- **Orders do to the lots what "Orders from staff" says.** A pause neither costs nor gains a lot any time, and a lowering never changes the answer to an earlier bid.
+- **What's read is recorded as it was sent.** Each line that's read as a valid bid or order is recorded once, with its stamp. The notices that are worked out from those records have the right answers, prices and endings.
+- **Those notices keep the secrets.** They show whether a bid was high enough, who won a contest, the loser's maximum, and the winner's if it's less than an increment above that. They show whether a lowering was below the reserve, whether the reserve is met, and its amount once it is. They show no more of a maximum or a reserve, but that's still enough to find the leader's maximum by repeated lowerings, or by bids under their name.
+- **Every bid that's waiting for a verdict has a check,** also after a restart. A verdict goes to all the waiting bids of its bidder and lot, and to no others. A check is open only while a bid waits for it, and a reply after that changes nothing.
+- **The schedule of calls keeps the limits in "The approval service",** by its own count and the times that it's given. It loses no try, and never leaves a call free while a first try waits.
 
-These hold for a lot (src/lot.stet and src/bidding.stet), for any bids and any order of verdicts:
-- Unless it's withdrawn, it doesn't close before its closing time, or while a bid that it has received is unsettled. It never ends twice, and its leader and price don't change after it ends.
-- A withdrawal is settled right after the bids ahead of it. It ends the lot exactly when a bid in its place would be in time, and every bid behind it is then `late`.
-- A lowering is settled right after the bids ahead of it, and changes none of their answers. It's done exactly when a bid in its place would be in time, and its amount is below a reserve that isn't met. It never changes the leader or the closing time, and moves the price only up to a new reserve that the leader can meet.
-- The lot settles bids in the order that it received them. Its leader, price, reserve and closing time are what they'd be if each bid had got the same verdict at once. But a slow check can change which verdict a bid gets, since a bidder's waiting bids share one.
-- A bid counts exactly when it's in time, approved and high enough. It then moves the close to one extension after its stamp, if that's later. Any other is `late`, `declined` or `too_low`, by the first of those tests that it fails.
-- The leader has the highest accepted maximum, and of equal ones the earliest.
-- The price never falls or exceeds the leader's maximum. A contest sets it one increment above the lower maximum, or at the higher one if that's less, and it's raised to a reserve that the leader can meet.
-- The lot is sold to the leader at that price if their maximum reaches any reserve, and otherwise it's no sale. It never sells for less than the last reserve that was set, by its terms or by an order that was done.
-
-These hold for pauses (src/countdown.stet and src/house.stet):
-- Lots judge bids, withdrawals, lowerings and closings by the countdown. That stands still during a pause, and runs on from the same time at the resume. Neither order changes any lot.
-- A resume moves just the closing times that the countdown hadn't reached, each by the pause's length.
-- A closing time that's shown has run out exactly when the clock has reached it, or had when the pause began. A timely bid that's still waiting can extend it even then.
-
-These hold for a whole sale (src/house.stet), for any series of events. An event is a bid's arrival, a verdict, an order or a closing.
-- An event changes no lot but its own. It's refused exactly when it can't come next, and then changes nothing.
-- Each arrival gets a `received` notice. It gets one `answer`, with the outcome above, as soon as it's at the front of its line and either has a verdict or is late. A bid is only `late` if its time on the countdown is, or it's behind a withdrawal that was done.
-- Each order takes the next number, and gets one notice with its fields, ahead of those that it causes. Only the notice of a withdrawal or a lowering waits for a check. A lowering's notice shows the new reserve exactly when the order is done and the leader's maximum reaches that reserve.
-- A `price` notice follows answers or a lowering exactly when what it shows has changed and the lot is still open. One also follows a resume, for each open lot whose close moved. It has the lot's leader, price, next bid and extended close, and says whether the leader's maximum reaches the reserve. So do the prices that are worked out for a restart.
-- Every lot that's due is given a closing, whose one notice has the ending above. The sale is over exactly when every lot has closed or been withdrawn.
-- The notices for a lot's events show only this of its maximums and reserves (src/secrecy.stet): whether a bid was high enough, who won a contest, the loser's maximum, the winner's if it's less than an increment above that, whether a lowering was below the reserve, whether the reserve is met, and its amount once it is. That's still enough to find the leader's maximum, by repeated lowerings or by bids under their name.
-
-These hold for the clerk (src/clerk.stet), which turns input lines, the service's replies and ticks of the clock into events:
-- A closing comes only from a tick, and a tick closes every lot that's due.
-- A verdict comes only from a check that got one, or from a `decide`. None that a bid is waiting for is dropped.
-- A line that's read as a bid or an order is recorded once, as it was sent, unless its lot isn't found in the sale, or it's a bid whose `bidder` has over 1,000 bytes. No other line makes an event. Finding the lot is only tested.
-- A bid or an order has the time that its line was read, a closing the time of its tick, and the pause for `--paused-since` its TIME. If the last bid, order or closing has a later time, that's used instead.
-- `--paused-since` adds nothing to a finished sale.
-
-These hold for the checks (src/clerk.stet and src/schedule.stet):
-- A verdict goes only to waiting bids of the bidder and the lot that it's about, and leaves none of those waiting.
-- A `decide` is `done` exactly when such a bid is waiting. A check that has ended never opens again, and a reply to it changes nothing.
-- Every bid that's waiting for a verdict belongs to a check, also after a restart. A check stays open for exactly as long as a bid is waiting for it.
-- For each open check, the clerk has asked for exactly one try whose reply it hasn't yet handled. It asks for that try to be dropped exactly when the check ends first, and never asks for a try of a check that has ended.
-- The schedule, which says when each call to the service starts, loses no try, and removes just those that it's told to. By its own count, at most `--checks` are under way, and at most half of that, rounded up, are retries. It never leaves a call free while a first try waits.
-- By the times that it's given, it holds each retry for at least 1 s, and starts at most `--checks` retries in any one second.
+The claims are at the top of the functions and types in src/. src/specs/ defines most of the words that they use, and src/proofs/ has the longer arguments. `stet prove` checks them.
 
 ## What's only tested
-- That no tick overtakes a stamped bid, that each bid is checked under its own bidder's name, that every lot does end, that each answer and ending is printed, and that the printed prices are up to date once they're combined. Generated sales go through the real `main`, with a slow disk, slow or failing checks, long backlogs, orders and restarts, and their notices are compared with a simple model's (src/generated_sales.tests). The compiler also refuses a wait in the two functions that read the clock and queue a line or a tick.
-- That only a clear yes or no from the service is taken for a verdict, and what a `delayed` gives as its reason (src/approval.tests).
-- That a whole sale has the same answers, winners and prices with its paused time cut out (src/house.tests).
-- That `--paused-since` comes before any closing, that the steps after an outage work wherever a restart is cut short, and that the service isn't asked again about a decided check (src/orders.tests).
-- That the real calls follow the schedule, that a retry starts when it may, that neither kind is put off forever, that a dropped try isn't made, and that each bid gets its one `delayed`. So it's also only tested that one lot's repeated bids, late bids or failed checks don't change who wins another (src/crowding.tests).
-- That a hung disk or a slow reader of the notices doesn't make a bid late. Bids are stamped on a thread of their own, where the compiler refuses any use of files, the network or the output.
-- That a maximum or a reserve doesn't reach an `invalid` or `delayed` notice, or the approval service. Nothing checks what the timing of a notice gives away.
-- That the worker stops if its input, its output or its log fails.
-- That a replay gives the same result, and that nothing announced is lost in a kill, a power cut or a disk failure.
+Most of these tests run the real program on a simulated machine, with slow disks, failing checks and crashes. `stet test --scripts` runs them all.
 
-## What's checked at run time
-A replay or a restart checks each line's checksum and number, that each event can come next, and that the bids lead to each recorded result. It takes a `decide`'s outcome from the log.
+- JSON is read and written correctly, a line's lot is found, and only a clear yes or no from the service is taken for a verdict.
+- No lot closes ahead of a bid that has been stamped but hasn't reached it yet. A hung disk or a slow reader of the notices doesn't delay a stamp.
+- Each bid is checked under its own bidder's name, every lot does end, and its answers, its latest price and its ending are printed. Generated sales compare those notices with a simple model's.
+- A replay gives the same result, and nothing that was announced is lost in a kill, a power cut or a disk failure. The worker stops if its input, its output or its log fails.
+- A whole sale has the same answers, winners and prices with its paused time cut out, and the steps after an outage work wherever a restart is cut short.
+- The real calls follow the schedule. A retry starts when it may, no try is put off forever, one that no bid is waiting for isn't made, and each bid whose check fails gets one `delayed`.
+- Up to several hundred repeated bids, late bids or failed checks on one lot don't change who wins another. Far more can.
+- No maximum or reserve reaches an `invalid` or `delayed` notice, or the approval service. Nothing checks what the timing of a notice gives away.
 
-test/burst.py runs the built program on 50,000 bids for 1,000 lots, and test/orders.py and test/reserves.py on as many orders. test/long_texts.py checks that 10 MB of text in one bid doesn't slow the later ones. In a run by hand with 100,000 lots and a million bids in about ten seconds, a bid was stamped within 1 ms of being sent. A restart with a million bids in its log, each with its own check, used about 770 MB. A million bids and as many orders took about 24 s, and a restart on their log used 1,000 MB. A million lowerings took 6 s. Each `resume` goes through every lot. The backlog is kept in memory with no limit, so feed it from a front end that you trust.
+Every replay and restart also checks the log as it reads it: each line's checksum and number, that each event can come next, and that the bids lead to each recorded result. It takes a `decide`'s outcome from the log.
+
+## Measurements
+These were taken by hand with the built program.
+
+| Load | Result |
+|-|-|
+| A million bids on 100,000 lots, in about 10 s | A bid was stamped within 1 ms of being sent |
+| A restart with a million bids, each with its own check | It used about 770 MB |
+| A million bids and as many orders | They took about 24 s, and a restart on their log used 1,000 MB |
+| A million lowerings | They took 6 s |
+
+Each `resume` goes through every lot. The scripts in test/ run 50,000 bids and as many orders on 1,000 lots, and check that 10 MB of text in one bid doesn't slow the later ones.
