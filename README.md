@@ -133,11 +133,20 @@ To check a bid, the worker POSTs `{"lot":"vase","bidder":"ann"}` to the approval
 
 The worker never gives up on a check while a bid is waiting for it, and starts no new try once none is. It retries after at least 1 s, and a check doesn't count toward `--checks` while it waits for that. Retries use at most half of `--checks`, rounded up, and at most `--checks` of them start in a second, so the other half stays free for new checks, which may use any call that's free.
 
-Retries start oldest first across all lots. So a bid whose first try fails waits behind every other lot's retries, which is about 10 s for 640 that fail at once, and longer if they hang. Staff can `decide` a check that can't wait.
+## Limits
+**A delayed answer can change who wins.** An extension counts from a bid's stamp, so if the bid's answer takes longer than that, a rival hears of it too late to respond. Any of these can hold up an answer:
 
-Many different checks that are slow on their first try can still fill `--checks`, each for up to `--timeout`, and then every lot's new bids wait. That takes as many pairs of a bidder and a lot as `--checks`, so one bidder on that many lots is enough. With `--checks 1`, a slow retry fills it too.
+- **A slow check** holds up all the bids behind it on its lot. Staff can `decide` a check that can't wait.
+- **A flood of bids or a slow disk** holds up every lot. With an extension of 3 s, 1,000,000 repeats of one bid on another lot changed the winner, and so did one sync of the log that took 4 s.
+- **Many slow checks** can fill `--checks`, each for up to `--timeout`, and then every lot's new bids wait. One bidder on that many lots is enough, and with `--checks 1`, so is one slow retry.
+- **Bids behind a slow check** are checked until they're answered, even if they turn out to be late. They can fill `--checks` until then.
+- **Retries** start oldest first across all lots, so a bid whose first try fails waits behind every other lot's retries. That's about 10 s for 640 that fail at once, and longer if they hang.
 
-An extension counts from a bid's stamp, so if its check waits longer than that, a rival hears of it too late to answer. Choose an extension that's well above the service's delay, and a `--checks` above the number of slow checks that you expect at once.
+So choose an extension that's well above the service's delay, the disk's slowest sync and the time to work through your largest burst, all added together. Choose a `--checks` above the number of slow checks that you expect at once.
+
+**The backlog is kept in memory with no limit,** so feed the worker from a front end that you trust.
+
+**A mistyped `--paused-since` or lowering can't be taken back.** If the time is too early, the `resume` moves the closes too far, and a restart with the right time has no effect. No order raises a reserve, so all that staff can do about one that's too low is to withdraw the lot.
 
 ## What's proved
 The proofs cover what the worker decides, for any bids, orders and verdicts in any order. They don't cover its input and output, and they don't rule out a panic.
@@ -162,7 +171,7 @@ Most of these tests run the real program on a simulated machine, with slow disks
 - A replay gives the same result, and nothing that was announced is lost in a kill, a power cut or a disk failure. The worker stops if its input, its output or its log fails.
 - A whole sale has the same answers, winners and prices with its paused time cut out, and the steps after an outage work wherever a restart is cut short.
 - The real calls follow the schedule. A retry starts when it may, no try is put off forever, one that no bid is waiting for isn't made, and each bid whose check fails gets one `delayed`.
-- Up to several hundred repeated bids, late bids or failed checks on one lot don't change who wins another. Far more can.
+- Up to several hundred repeated bids, late bids or failed checks on one lot don't change who wins another. Far more can, as "Limits" says.
 - No maximum or reserve reaches an `invalid` or `delayed` notice, or the approval service. Nothing checks what the timing of a notice gives away.
 
 Every replay and restart also checks the log as it reads it: each line's checksum and number, that each event can come next, and that the bids lead to each recorded result. It takes a `decide`'s outcome from the log.
