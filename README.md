@@ -1,6 +1,6 @@
 # auction
 
-This program runs the closing of an online auction, when most of the bids come in at once. It's a worker that sits behind your front end. It reads bids, asks your approval service whether each bidder may bid, and announces each lot's price and winner. It stamps every bid on arrival and applies a lot's bids in that order, whichever approval comes back first. A log lets it carry on after a crash.
+This program runs the closing of an online auction, when most of the bids come in at once. It's a worker that sits behind your front end. It reads bids, asks your approval service whether each bidder may bid, and announces each lot's price and winner. It stamps every bid with its time of arrival, and applies a lot's bids in that order, whichever approval comes back first. A log lets it carry on after a crash.
 
 ## How bidding works
 **A bid is a secret maximum:** the most that the bidder will pay. The highest maximum leads, and of two equal ones the earlier leads. The visible price rises only as far as it takes to beat the runner-up.
@@ -109,7 +109,7 @@ Orders go among the bids on standard input. **The front end must pass on orders 
 - `pause` stops the countdown, but not the bidding or the checks. Bids, withdrawals and lowered reserves count as if they were stamped when it began. A lot whose time had already run out ends as usual. A pause outlasts a restart and the end of the input.
 - `resume` moves the other lots' closing times later by the pause's length.
 - `withdraw` waits for the bids ahead of it, so one that's stuck needs a `decide`. It has no effect if a bid in its place would be `late`. Otherwise the lot ends unsold, even in a pause, and the bids behind it are `late`.
-- `lower_reserve` waits its turn in the same way. It has no effect if a bid in its place would be `late`, if the lot has no reserve or has met it, or if the amount isn't below it. Otherwise that's the reserve from then on. If the leader's maximum reaches it, the price rises to it unless it's already that high, and a `price` shows that it's met. If not, the new reserve is as secret as the old one, so the notice leaves it out.
+- `lower_reserve`, or a *lowering*, waits its turn in the same way. It has no effect if a bid in its place would be `late`, if the lot has no reserve or has met it, or if the amount isn't below it. Otherwise that's the reserve from then on. If the leader's maximum reaches it, the price rises to it unless it's already that high, and a `price` shows that it's met. If not, the new reserve is as secret as the old one, so the notice leaves it out.
 
 Whoever lowers a reserve in small steps can find the leader's maximum, and bring the price up to it. The worker doesn't limit that.
 
@@ -154,11 +154,11 @@ The proofs cover what the worker decides, for any bids, orders and verdicts in a
 - **Bids count in the order that they arrived.** A lot's leader, price and closing time are what they'd be if each bid had got the same verdict at once. But a slow check can change which verdict a bid gets, since a bidder's waiting bids share one.
 - **The leader and the price follow the rules of bidding above.** A bid counts exactly when it's in time, approved and high enough. The price never falls or exceeds the leader's maximum, and a lot never sells for less than the last reserve that was set.
 - **A lot waits for its bids.** Unless it's withdrawn, it doesn't close before its time, or while a bid that has reached it is unanswered. It never ends twice, and its result doesn't change afterward.
-- **Orders do to the lots what "Orders from staff" says.** A pause neither costs nor gains a lot any time, and a lowering never changes the answer to an earlier bid.
+- **Orders keep their place among the bids.** A withdrawal or a lowering takes its turn right after the bids ahead of it, and changes none of their answers. It's `done` in just the cases given above. A pause neither costs nor gains a lot any time.
 - **What's read is recorded as it was sent.** Each line that's read as a valid bid or order is recorded once, with its stamp. The notices that are worked out from those records have the right answers, prices and endings.
 - **Those notices keep the secrets.** They show whether a bid was high enough, who won a contest, the loser's maximum, and the winner's if it's less than an increment above that. They show whether a lowering was below the reserve, whether the reserve is met, and its amount once it is. They show no more of a maximum or a reserve, but that's still enough to find the leader's maximum by repeated lowerings, or by bids under their name.
 - **Every bid that's waiting for a verdict has a check,** also after a restart. A verdict goes to all the waiting bids of its bidder and lot, and to no others. A check is open only while a bid waits for it, and a reply after that changes nothing.
-- **The schedule of calls keeps the limits in "The approval service",** by its own count and the times that it's given. It loses no try, and never leaves a call free while a first try waits.
+- **The schedule of calls keeps to `--checks` and the limits on retries,** by its own count and the times that it's given. It loses no try, and never leaves a call free while a first try waits.
 
 The claims are at the top of the functions and types in src/. src/specs/ defines most of the words that they use, and src/proofs/ has the longer arguments. `stet prove` checks them.
 
